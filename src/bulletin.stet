@@ -1,0 +1,109 @@
+// Reads the notices in one bulletin. README.md describes the format.
+import time
+
+// What a bulletin says about one notice. Only a notice that cancels another may have no end.
+pub data Statement { id: Text, ends: Moment?, note: Note? = none }
+
+// A notice's note that it replaces or cancels the earlier notice `target`.
+pub data Note { action: Action, target: Text }
+pub type Action = replaces | cancels
+
+// A notice that has a mistake is left out of `statements`, and has one entry in `mistakes`.
+pub data Bulletin { statements: List<Statement> = [], mistakes: List<Mistake> = [] }
+pub data Mistake { line_number: Int, reason: Reason }
+
+pub table Reason | message: Str {
+  no_notice      | "this comes before any Notice line"
+  bad_id         | "an identifier has to be one word"
+  bad_time       | "expected a time such as 2027-01-07T18:00:00Z"
+  no_end         | "the notice has no Ends line"
+  second_end     | "the notice already has an Ends line"
+  second_note    | "the notice already has a Replaces or Cancels line"
+  names_itself   | "a notice can't replace or cancel itself"
+  cut_short      | "the line has no line break, so it may have been cut short"
+}
+
+type Label = notice | ends | replaces | cancels
+type Field { line_number: Int, label: Label, value: Text, has_line_break: Bool }
+
+pub fn parse(contents: [u8]) -> Bulletin {
+  var bulletin = Bulletin {}
+  for fields in fields_by_notice(contents) {
+    statement = parse_notice(fields) catch mistake {
+      bulletin.mistakes.push(mistake)
+      continue
+    }
+
+    bulletin.statements.push(statement)
+  }
+
+  bulletin
+}
+
+// Returns the labeled lines, in groups that aren't empty. Each Notice line starts a new group.
+fn fields_by_notice(contents: [u8]) -> List<List<Field>> {
+  var groups = List<List<Field>>(), line_number = 0
+  var rest: [u8]? = contents.strip_prefix("\u{feff}") else contents
+  while rest is some(unread) {
+    (line, after) = unread.cut('\n')
+    rest = after
+    line_number += 1
+
+    (name, some(value)) = line.cut(':') else continue
+    label = Label.all.first_where(each => name.equals_no_case_ascii(each.name)) else continue
+    if label is :notice or groups.is_empty() { groups.push([]) }
+    groups[groups.size - 1].push(Field {
+      line_number,
+      label,
+      value: value.trim().utf8_lossy(),
+      has_line_break: after is not none,
+    })
+  }
+
+  groups
+}
+
+fn parse_notice(fields: [Field]) -> Statement {
+  // "Cancels: A12" that's cut short would close A1 for good.
+  if fields.first_where(field => not field.has_line_break) is some(last) {
+    fail last.mistake(:cut_short)
+  }
+
+  heading = fields[0]
+  if heading.label is not :notice { fail heading.mistake(:no_notice) }
+
+  var statement = Statement { id: heading.identifier(), ends: none }
+  for field in fields[1..] {
+    match field.label {
+      :notice => panic("a Notice line starts a new group")
+      :ends => statement.set_end(field)
+      :replaces => statement.set_note(:replaces, field)
+      :cancels => statement.set_note(:cancels, field)
+    }
+  }
+
+  if statement.ends is none and statement.note?.action != :cancels { fail heading.mistake(:no_end) }
+  statement
+}
+
+fn Statement.set_end(edit self, field: Field) {
+  if @ends is not none { fail field.mistake(:second_end) }
+  @ends = time.parse(field.value) else fail field.mistake(:bad_time)
+}
+
+fn Statement.set_note(edit self, action: Action, field: Field) {
+  if @note is not none { fail field.mistake(:second_note) }
+  target = field.identifier()
+  if target == @id { fail field.mistake(:names_itself) }
+  @note = Note { action, target }
+}
+
+fn Field.identifier(self) -> Text {
+  // U+FFFD stands for any bytes that aren't UTF-8, so it could make two identifiers the same.
+  is_one_word = not @value.is_empty()
+    and @value.chars.all(c => not c.is_space() and not c.is_unsafe_to_print() and c != '\u{fffd}')
+  if not is_one_word { fail @mistake(:bad_id) }
+  @value
+}
+
+fn Field.mistake(self, reason: Reason) -> Mistake { Mistake { line_number: @line_number, reason } }

@@ -1,0 +1,63 @@
+const noon = Moment.from_seconds(1_799_323_200)
+const ends_at_noon = "Ends: 2027-01-07T12:00:00Z\n"
+
+test "a bulletin has notices, replacements and cancellations among its free text" {
+  bulletin = parse(
+    "From: Harbor office\n\nNotice: A1\n{ends_at_noon}The lock is closed.\n"
+      + "Notice: A2\nReplaces: A1\n{ends_at_noon}  Cancels: an indented line is free text\n"
+      + "Notice: A3\nCancels: A2\nThe last line needs no line break."
+  )
+  expect bulletin == Bulletin {
+    statements: [
+      Statement { id: "A1", ends: noon },
+      Statement { id: "A2", ends: noon, note: Note { action: :replaces, target: "A1" } },
+      Statement { id: "A3", ends: none, note: Note { action: :cancels, target: "A2" } },
+    ],
+  }
+}
+
+test "senders may differ in case, spacing, line endings, time zone and encoding" {
+  latin1: [u8] = [0xe9, '\n']
+  contents = concat(["\u{feff}NOTICE:Å/27 \r\n", latin1, "ends:\t2027-01-07 13:00:00+01:00\r\n"])
+  expect parse(contents) == Bulletin { statements: [Statement { id: "Å/27", ends: noon }] }
+}
+
+fn refused(line_number: Int, reason: Reason) -> Bulletin {
+  Bulletin { mistakes: [Mistake { line_number, reason }] }
+}
+
+expect parse("") == Bulletin {}
+expect parse("Cancels: A\n") == refused(1, :no_notice)
+expect parse("Notice:\n{ends_at_noon}") == refused(1, :bad_id)
+expect parse("Notice: A\nCancels: B and C\n") == refused(2, :bad_id)
+expect parse("Notice: A\u{1b}[2J\n{ends_at_noon}") == refused(1, :bad_id)
+expect parse(concat(["Notice: A", [0xff], "\n", ends_at_noon])) == refused(1, :bad_id)
+expect parse("Notice: A\nEnds: 2027-01-07T12:00:00\n") == refused(2, :bad_time)
+expect parse("Notice: A\nEnds: 2027-02-30T12:00:00Z\n") == refused(2, :bad_time)
+expect parse("\nNotice: A\n") == refused(2, :no_end)
+expect parse("Notice: A\nReplaces: B\n") == refused(1, :no_end)
+expect parse("Notice: A\n{ends_at_noon}{ends_at_noon}") == refused(3, :second_end)
+expect parse("Notice: A\nCancels: B\nReplaces: C\n") == refused(3, :second_note)
+expect parse("Notice: A\nCancels: A\n") == refused(2, :names_itself)
+expect parse("Notice: A\nCancels: B") == refused(2, :cut_short)
+
+test "a mistake costs only its own notice" {
+  bulletin = parse("Notice: A\n{ends_at_noon}Notice: B\nEnds: soon\nNotice: C\n{ends_at_noon}")
+  expect bulletin.statements.map(statement => statement.id) == ["A", "C"]
+  expect bulletin.mistakes == [Mistake { line_number: 4, reason: :bad_time }]
+}
+
+test "a bulletin that's cut short anywhere says nothing that the whole one doesn't" {
+  whole = "Notice: A13\nEnds: 2027-01-07T17:30:00+05:30\nCancels: A12\n".bytes
+  for statement in parse(whole[..each(0..=whole.size)]).statements {
+    expect statement.id == "A13" and statement.ends == noon
+    expect statement.note is none or statement.note == Note { action: :cancels, target: "A12" }
+  }
+}
+
+test "damage to one notice never loses the next" (position: u8, byte: u8) {
+  var first = copy "Notice: A\nReplaces: B\n{ends_at_noon}".bytes
+  first[Int(position) % first.size] = byte
+  bulletin = parse(concat([first, "\nNotice: Z\n", ends_at_noon]))
+  expect bulletin.statements.last() == Statement { id: "Z", ends: noon }
+}
