@@ -1,0 +1,124 @@
+import ./bulletin { Note }
+
+fn at(seconds: Int) -> Moment { Moment.from_seconds(seconds) }
+
+// Adds a notice from a file that's named after its day and the notice.
+fn Board.hear(edit self, day: time.DayNumber, id: Str, ends: Int?, note: Note? = none) {
+  source = Source { day, modified: at(0), path: "{day}/{id}", inode: 0 }
+  @add(Statement { id, ends: ends.map(seconds => at(seconds)), note }, source)
+}
+
+fn replacing(target: Str) -> Note { Note { action: :replaces, target } }
+fn canceling(target: Str) -> Note { Note { action: :cancels, target } }
+
+fn lapsed(seconds: Int, path: Str) -> Status {
+  :overdue(Lapse { at: at(seconds), last_mentioned_in: path })
+}
+
+test "a notice is overdue only strictly after its end" {
+  var board = Board.new()
+  board.hear(1, "A", 100)
+  expect board.status("A", at(100)) == :open
+  expect board.status("A", at(100) + 1us) == lapsed(100, "1/A")
+  expect board.status("B", at(100)) is none
+}
+
+test "a replacement closes the notice, and can lapse itself" {
+  var board = Board.new()
+  board.hear(1, "A", 100)
+  board.hear(each(1, 2), "B", 200, replacing("A"))
+  expect board.status("A", at(300)) is some(:closed(Closing { action: :replaces, by: "B", .. }))
+  expect board.status("B", at(300)) is some(:overdue(_))
+}
+
+test "a cancellation holds when the notice arrives afterwards, or is sent again" {
+  var board = Board.new()
+  board.hear(3, "C", none, canceling("A"))
+  for day in [2, 1, 4] {
+    board.hear(day, "A", 100)
+    expect board.status("A", at(300))
+      == :closed(Closing { action: :cancels, by: "C", day: 3, path: "3/C" })
+  }
+
+  expect board.status("C", at(300)) == :open
+}
+
+test "a cancellation from before the notice's day doesn't hide it" {
+  var board = Board.new()
+  board.hear(1, "C", none, canceling("A"))
+  board.hear(2, "A", 100)
+  expect board.status("A", at(300)) == lapsed(100, "2/A")
+}
+
+test "the latest file sets the end, whenever it arrives" {
+  var board = Board.new()
+  board.hear(2, "A", 200)
+  board.hear(1, "A", 400)
+  expect board.status("A", at(300)) == lapsed(200, "2/A")
+}
+
+// With so few names, days and times, generated files often overlap or tie.
+type Name = a | b | c | d
+type Small = Int where 0 <= it <= 3
+type Sent { day: Small, minute: Small, name: Name, ends: Small?, note: (Action, Name)? }
+
+// File n has the nth notice. They're read in the order of `arrivals`, and then from last to first.
+fn board_of(files: [Sent], arrivals: [u8]) -> Board {
+  var board = Board.new()
+  order = arrivals.map(n => Int(n)).filter(n => n < files.size)
+    + List.filled_by(files.size, n => files.size - 1 - n)
+  for n in order {
+    sent = files[n]
+    statement = Statement {
+      id: sent.name.name,
+      ends: sent.ends.map(seconds => at(seconds)),
+      note: sent.note.map(((action, target)) => Note { action, target: target.name }),
+    }
+
+    modified = at(sent.minute * 60)
+    board.add(statement, Source { day: sent.day, modified, path: n.zero_pad(4), inode: n })
+  }
+
+  board
+}
+
+fn model_closes(files: [Sent], name: Name, action: Action) -> Bool {
+  files.any(
+    issue => issue.name == name
+      and files.any(later => later.note == (action, name) and later.day >= issue.day)
+  )
+}
+
+// Returns the number of the last file that `is_wanted` accepts.
+fn model_last(files: [Sent], is_wanted: fn(Sent) -> Bool) -> Int? {
+  List
+    .filled_by(files.size, n => n)
+    .filter(n => is_wanted(files[n]))
+    .max_by(n => (files[n].day, files[n].minute, n))
+}
+
+test "statuses match a plain model, in any order of arrival" (
+  files: List<Sent>,
+  arrivals: List<u8>,
+  now: Small,
+) {
+  board = board_of(files, arrivals)
+  for name in Name.all {
+    status = board.status(name.name, at(now))
+    latest = model_last(files, sent => sent.name == name) else {
+      expect status is none
+      continue
+    }
+
+    if model_closes(files, name, :cancels) {
+      expect status is some(:closed(Closing { action: :cancels, .. }))
+    } else if model_closes(files, name, :replaces) {
+      expect status is some(:closed(Closing { action: :replaces, .. }))
+    } else if files[latest].ends is some(end) and now > end {
+      mention = model_last(files, sent => sent.name == name or sent.note?.1 == name)
+      expect mention is some(n) and status == lapsed(end, n.zero_pad(4))
+    } else {
+      expect status == :open
+    }
+  }
+}
