@@ -1,5 +1,5 @@
 // Every notice that has been read, and the rules for when one is overdue or closed.
-import idmap { NamedIdMap }
+import idmap { Id, ManyToMany, NamedIdMap }
 import time
 import ./bulletin { Action, Statement }
 import ./sources { Source }
@@ -18,22 +18,46 @@ pub data Lapse { at: Moment, last_mentioned_in: Text }
 pub type Board {
   notices: NamedIdMap<Text, Notice> = NamedIdMap.new(),
   closings: Map<Text, Set<Closing>> = Map(),
+  // Each link goes from a replacement to the notice that it replaces.
+  links: ManyToMany<Notice, Notice, ()> = ManyToMany.new(),
 }
+  // Every replacement link points at a notice that has been read.
+  claim @links.joins(@notices.by_id, @notices.by_id)
 
 pub fn Board.new() -> Board { Board {} }
 
 // Takes in what a file says about one notice. Files may come in any order, and more than once.
 pub fn Board.add(edit self, statement: Statement, source: Source) {
-  if @notices.find(statement.id) is some(known) {
-    @notices.at(known).restate(statement.ends, source)
-  } else {
-    notice = Notice { first_day: source.day, ends: statement.ends, stated_in: source }
-    _ = @notices.add(statement.id, notice)
+  is_earliest =
+    @notices.find(statement.id).map(known => source.day < @notices.at(known).first_day) else true
+  @add_notice(statement.id, statement.ends, source)
+
+  // Replacements that were read before may only now have an earlier notice to point at.
+  if is_earliest {
+    for closing in copy (@closings.get(statement.id) else Set()) { @link(statement.id, closing) }
   }
 
   if statement.note is some(note) {
     closing = Closing { action: note.action, by: statement.id, day: source.day, path: source.path }
     @closings.get_or_insert(note.target, Set()).add(closing)
+    @link(note.target, closing)
+  }
+}
+
+fn Board.add_notice(edit self, id: Text, ends: Moment?, source: Source) {
+  if @notices.find(id) is some(known) {
+    @notices.at(known).restate(ends, source)
+  } else {
+    _ = @notices.add(id, Notice { first_day: source.day, ends, stated_in: source })
+  }
+}
+
+// Adds a link if `closing` replaces `target`, and that notice has been read.
+fn Board.link(edit self, target: Text, closing: Closing) {
+  replaced = @notices.find(target) else return
+  if closing.action is :replaces and @notices.at(replaced).is_closed_by(closing) {
+    replacement = @notices.find(closing.by) else panic("a closing is read with its own notice")
+    _ = @links.add(replacement, replaced, ())
   }
 }
 
@@ -70,4 +94,37 @@ fn closing_of(notice: Notice, closings: Set<Closing>, action: Action) -> Closing
   }
 
   none
+}
+
+// Returns the notices that this one has replaced, directly or through others, nearest first.
+pub fn Board.chain(self, id: Text) -> List<Text> {
+  start = @notices.find(id) else return []
+  @with_all_replaced([start]).keys()[1..].map(each => @notices.name_of(each))
+}
+
+// Returns the notices whose replacements only lead round in a circle, sorted. The rules close them,
+// though nothing has really taken their place.
+pub fn Board.replaced_in_a_circle(self) -> List<Text> {
+  all = @notices.by_id.ids()
+  chain_ends = all.filter(each => @links.lefts_of(each).is_empty() or @is_canceled(each))
+  in_a_chain = @with_all_replaced(chain_ends)
+  all.filter(each => not in_a_chain.has(each)).map(each => copy @notices.name_of(each)).sorted()
+}
+
+fn Board.is_canceled(self, notice: Id<Notice>) -> Bool {
+  closings = @closings.get(@notices.name_of(notice)) else return false
+  closing_of(@notices.at(notice), closings, :cancels) is not none
+}
+
+// Returns `starts`, and then every notice that their links lead to, breadth first.
+fn Board.with_all_replaced(self, starts: [Id<Notice>]) -> Set<Id<Notice>> {
+  var found = Set.of(starts), waiting = Deque<Id<Notice>>()
+  for start in starts { waiting.push_back(start) }
+  while waiting.pop_front() is some(replacement) {
+    for replaced in @links.rights_of(replacement).sorted_by(each => @notices.name_of(each)[..]) {
+      if found.add(replaced) { waiting.push_back(replaced) }
+    }
+  }
+
+  found
 }

@@ -57,6 +57,24 @@ test "the latest file sets the end, whenever it arrives" {
   expect board.status("A", at(300)) == lapsed(200, "2/A")
 }
 
+test "a chain is joined up as its notices arrive, and has only those that were read" {
+  var board = Board.new()
+  board.hear(3, "C", 100, replacing("B"))
+  board.hear(1, "A", 100, replacing("never sent"))
+  expect board.chain("C").is_empty()
+  board.hear(2, "B", 100, replacing("A"))
+  expect board.chain("C") == ["B", "A"] and board.chain("B") == ["A"]
+}
+
+test "notices that replace each other are reported until another takes their place" {
+  var board = Board.new()
+  board.hear(1, "A", 100, replacing("B"))
+  board.hear(1, "B", 100, replacing("A"))
+  expect board.replaced_in_a_circle() == ["A", "B"] and board.chain("A") == ["B"]
+  board.hear(2, "C", 100, each(replacing("A"), canceling("A")))
+  expect board.replaced_in_a_circle().is_empty()
+}
+
 // With so few names, days and times, generated files often overlap or tie.
 type Name = a | b | c | d
 type Small = Int where 0 <= it <= 3
@@ -120,5 +138,33 @@ test "statuses match a plain model, in any order of arrival" (
     } else {
       expect status == :open
     }
+  }
+}
+
+// Whether `newer` replaces `older` by a chain of at most `steps` links.
+fn model_replaces(files: [Sent], newer: Name, older: Name, steps: Int = 3) -> Bool {
+  is_direct = files.any(
+    later => later.name == newer
+      and later.note == (Action.replaces, older)
+      and files.any(issue => issue.name == older and later.day >= issue.day)
+  )
+  is_direct
+    or steps > 1
+      and Name.all.any(
+        middle => model_replaces(files, newer, middle, 1)
+          and model_replaces(files, middle, older, steps - 1)
+      )
+}
+
+test "chains match a plain model, in any order of arrival" (files: List<Sent>, arrivals: List<u8>) {
+  board = board_of(files, arrivals)
+  chain_ends = Name.all.filter(
+    name => model_closes(files, name, :cancels) or not model_closes(files, name, :replaces)
+  )
+  for name in Name.all {
+    replaced = Name.all.filter(older => older != name and model_replaces(files, name, older))
+    expect board.chain(name.name).sorted() == replaced.map(older => copy older.name)
+    expect board.replaced_in_a_circle().has(name.name)
+      == not chain_ends.any(end => end == name or model_replaces(files, end, name))
   }
 }
