@@ -72,6 +72,11 @@ fn Notice.restate(edit self, ends: Moment?, source: Source) {
 // It's measured from the first day, so that sending a notice again can't reopen it.
 fn Notice.is_closed_by(self, closing: Closing) -> Bool { closing.day >= @first_day }
 
+// Returns the identifier of every notice, in the order they were first read.
+pub fn Board.ids(self) -> List<Text> {
+  @notices.by_id.ids().map(each => copy @notices.name_of(each))
+}
+
 // Returns none if no notice with this identifier has been read.
 pub fn Board.status(self, id: Text, now: Moment) -> Status? {
   notice = @notices.at(try @notices.find(id))

@@ -1,0 +1,50 @@
+// The list that the desk sees.
+import printf
+import time
+import ./board { Board, Lapse }
+import ./inbox { Problem }
+
+data Entry { id: Text, lapse: Lapse, replaces: List<Text> }
+
+// It leaves out the time that it was made, so two are equal if the desk has nothing new to see.
+pub type Listing { overdue: List<Entry>, in_a_circle: List<Text>, problems: List<Problem> }
+
+pub fn Listing.new(notices: Board, problems: [Problem], now: Moment) -> Listing {
+  var overdue = List<Entry>()
+  for id in notices.ids() {
+    if notices.status(id, now) is some(:overdue(lapse)) {
+      overdue.push(Entry { id, lapse, replaces: notices.chain(id) })
+    }
+  }
+
+  overdue.sort_by(entry => (entry.lapse.at, entry.id[..]))
+  Listing {
+    overdue,
+    in_a_circle: notices.replaced_in_a_circle(),
+    problems: problems.sorted_by(problem => problem.path[..]),
+  }
+}
+
+pub fn Listing.has_problems(self) -> Bool {
+  not @problems.is_empty() or not @in_a_circle.is_empty()
+}
+
+pub fn Listing.text(self, now: Moment) -> Text {
+  var lines: List<Text> = ["{@overdue.size} overdue at {time.format_ms(now)}"]
+  for entry in @overdue { lines.push("  {entry.text()}") }
+  for problem in @problems { lines.push("  problem: {problem.path}: {problem.message}") }
+  if not @in_a_circle.is_empty() {
+    lines.push("  problem: replaced only by one another, so not flagged: {@in_a_circle.join(", ")}")
+  }
+
+  // Senders choose the files' names, which could otherwise forge a line or clear the screen.
+  lines.map(line => printf.replace_control_chars(line) + "\n").join("")
+}
+
+fn Entry.text(self) -> Text {
+  line = "{@id}  lapsed {timestamp(@lapse.at)}  last mentioned in {@lapse.last_mentioned_in}"
+  if @replaces.is_empty() { line } else { "{line}  replaces {@replaces.join(", ")}" }
+}
+
+// Unlike a Moment's own text, this has no fraction for a whole second.
+fn timestamp(moment: Moment) -> Text { "{time.Timestamp.of(moment)}" }
