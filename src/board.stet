@@ -93,6 +93,11 @@ pub fn Board.status(self, id: Text, now: Moment) -> Status? {
   }
 }
 
+// Whether any notice's end is passed as the clock moves between these times, in either direction.
+pub fn Board.has_end_between(self, one: Moment, other: Moment) -> Bool {
+  @notices.by_id.values.any(notice => notice.ends is some(end) and (one > end) != (other > end))
+}
+
 fn closing_of(notice: Notice, closings: Set<Closing>, action: Action) -> Closing? {
   for closing in closings {
     if closing.action == action and notice.is_closed_by(closing) { return closing }

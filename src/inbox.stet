@@ -1,16 +1,30 @@
 // Reads the bulletins in the folder tree onto a board. Others fill the tree, so no link in it is
 // followed, and whatever can't be read becomes a problem for the desk to see.
 import io
+import system
+import unix
 import ./board { Board }
 import ./bulletin
 import ./sources { Source }
 
-// `path` is relative to the top of the tree.
+// Paths here are relative to the top of the tree, which is itself "".
 pub data Problem { path: Text, message: Text }
 
-pub type Inbox { top: Path, pub readonly board: Board, pub readonly problems: List<Problem> = [] }
+// The top's path no longer leads to the folder that's being watched.
+pub data FolderGone {}
 
-pub fn Inbox.new(top: Path) -> Inbox { Inbox { top, board: Board.new() } }
+pub type Inbox {
+  top: Path,
+  top_at_start: io.Stat?,
+  pub readonly board: Board = Board.new(),
+  pub readonly problems: List<Problem> = [],
+  // The files and folders that have changed, or that couldn't be read last time.
+  unread: Set<Text> = Set.of([""]),
+  // The files that the watch has seen written, but not yet closed.
+  unclosed: Set<Text> = Set(),
+}
+
+pub fn Inbox.new(top: Path) -> Inbox { Inbox { top, top_at_start: io.stat(top) } }
 
 // Senders give a file such a name until it's complete.
 fn is_temporary(path: Str) -> Bool {
@@ -20,24 +34,99 @@ fn is_temporary(path: Str) -> Bool {
   )
 }
 
-// Fails only if the top folder can't be read.
-pub fn Inbox.read_all(edit self) {
-  folder = io.Folder.open_to_read(@top)
-  entries = folder.walk(
-    enter: path => not is_temporary(path),
-    on_failure: (path, e) => @report(path, "{e.reason}"),
-  )
-
-  for entry in entries {
-    if entry.stat.kind is :folder or is_temporary(entry.name) { continue }
-    @read_file(folder, entry.name) catch e {
-      if e.reason is not :missing { @report(entry.name, "{e.reason}") }
-    }
+// Whether `path` is somewhere below one of `folders`.
+fn is_below_any(path: Str, folders: Set<Text>) -> Bool {
+  var rest = path
+  while rest.cut_last('/') is (parent, some(_)) {
+    if folders.has(parent) { return true }
+    rest = parent
   }
+
+  not path.is_empty() and folders.has("")
 }
 
-fn Inbox.read_file(edit self, folder: io.Folder, path: Str) {
-  day = sources.day_of(path) else return @report(path, "it isn't in a dated folder")
+// Notes a change that the watch reported, for the next `catch_up` to read.
+pub fn Inbox.note(edit self, change: unix.Change) {
+  path = system.decode_file_name(change.name)
+  if is_temporary(path) { return }
+  match change.kind {
+    :watch_ended => fail FolderGone {}
+    :events_lost => @unclosed.clear()
+    :written => @unclosed.add(path)
+    :closed_after_write | :removed | :moved_away | :moved_here => @unclosed.swap_remove(path)
+    :created | :metadata_changed | :unreadable => {}
+  }
+
+  @unread.add(if change.kind is :events_lost { "" } else { path })
+}
+
+// Reads what has changed. Returns false if the board and the problems are sure to be as they were.
+// Fails only if the top folder is gone or can't be read.
+pub fn Inbox.catch_up(edit self) -> Bool {
+  // It's opened each time, since Linux doesn't report the removal of a folder that's held open.
+  folder = io.Folder.open_to_read(@top)
+  is_same_top =
+    folder.stat() is some(now) and @top_at_start is some(then) and now.is_same_file(then)
+  if not is_same_top { fail FolderGone {} }
+  if @unread.is_empty() { return false }
+
+  paths = replace(edit @unread, Set())
+  old_problems = copy @problems
+  @problems.retain(problem => not paths.has(problem.path) and not is_below_any(problem.path, paths))
+
+  var has_read_any = false
+  for path in paths {
+    if is_below_any(path, paths) { continue }
+    files = @files_at(folder, path) catch e {
+      if path.is_empty() { fail e }
+      @report_failure(path, e)
+      continue
+    }
+
+    for file in files {
+      was_read = @read_file(folder, file) catch e {
+        @report_failure(file, e)
+        continue
+      }
+
+      if was_read { has_read_any = true }
+    }
+  }
+
+  has_read_any or @problems != old_problems
+}
+
+// Returns everything at or below `path` that isn't a folder.
+fn Inbox.files_at(edit self, folder: io.Folder, path: Str) -> List<Text> {
+  stat = folder.stat(path) else return []
+  if stat.kind is not :folder { return [path] }
+
+  prefix = if path.is_empty() { "" } else { "{path}/" }
+  entries = folder.walk(
+    path,
+    enter: below => not is_temporary(below),
+    on_failure: (below, e) => @report_failure("{prefix}{below}", e),
+  )
+
+  entries
+    .filter(entry => entry.stat.kind is not :folder and not is_temporary(entry.name))
+    .map(entry => "{prefix}{entry.name}")
+}
+
+// Returns false if the file was passed over.
+fn Inbox.read_file(edit self, folder: io.Folder, path: Str) -> Bool {
+  day = sources.day_of(path) else {
+    @report(path, "it isn't in a dated folder")
+    return false
+  }
+
+  // Linux won't say whether another user's file is open, and then the watch is all there is.
+  if folder.is_open_for_writing(path) else @unclosed.has(path) {
+    @report(path, "it's still being written")
+    @unread.add(path)
+    return false
+  }
+
   file = folder.open(path)
   contents = bulletin.parse(file.read_all())
   stat = file.stat()
@@ -49,6 +138,14 @@ fn Inbox.read_file(edit self, folder: io.Folder, path: Str) {
   }
 
   if contents == bulletin.Bulletin {} { @report(path, "it has no notices") }
+  true
+}
+
+// A failure may clear up with no change for the watch to report, so the path is tried again.
+fn Inbox.report_failure(edit self, path: Str, failure: io.Error) {
+  if failure.reason is :missing { return }
+  @report(path, "{failure.reason}")
+  @unread.add(path)
 }
 
 fn Inbox.report(edit self, path: Str, message: Str) { @problems.push(Problem { path, message }) }

@@ -1,30 +1,33 @@
-// end-watcher FOLDER
-//
-// Lists the notices in FOLDER's bulletins that have passed their estimated end with nothing to take
-// their place.
+// end-watcher [--once] FOLDER
 import cli
 import io
-import ./inbox { Inbox }
-import ./listing { Listing }
+import ./desk
+import ./inbox
 
-// Lists the notices that have passed their estimated end with nothing to take their place.
+// Watches for notices that have passed their estimated end with nothing to take their place.
 data Options {
   folder: cli.File,  // the folder that holds the dated subfolders
+  once: Bool,        // print the list once, and exit
 }
 
 Options is cli.Cli { folder as "FOLDER" }
 
-// Returns 1 if the list has problems, since it may then be incomplete.
-fn list_once(top: Path) -> u8 {
-  var tree = Inbox.new(top)
-  tree.read_all()
-  now = Clock.now()
-  list = Listing.new(tree.board, tree.problems, now)
-  io.write_stdout(list.text(now))
-  if list.has_problems() { 1 } else { 0 }
+fn run(options: Options) -> u8 {
+  top = options.folder.path()
+  if options.once {
+    return if desk.list_once(top) { 0 } else { 1 }
+  }
+
+  desk.watch(top)
+  0
 }
 
 fn main() -> u8 {
   options = cli.read<Options>("end-watcher") catch e { return cli.report(e) }
-  list_once(options.folder.path()) catch e { io.report(2, "end-watcher: {e}") }
+  run(options) catch e {
+    match e {
+      io.Error(failure) => io.report(2, "end-watcher: {failure}")
+      inbox.FolderGone(_) => io.report(2, "end-watcher: the folder was moved, removed or replaced")
+    }
+  }
 }

@@ -1,7 +1,8 @@
 // These tests run the real main on a simulated machine.
 import file_details
+import io
 import system
-import server/scenarios { main_host, run_command, write_file }
+import server/scenarios { HostProcess, main_host, run_command, start_command, wait, write_file }
 
 const long_ago = "Ends: 2001-01-01T00:00:00Z\n"
 const far_ahead = "Ends: 9999-12-31T23:59:59Z\n"
@@ -14,11 +15,14 @@ fn with_tree(scene: fn()) {
 
 fn in_tree(path: Str) -> Path { system.any_path("in/{path}") }
 
-fn set_mode(path: Str, mode: Int) {
+// Changes the machine's files, as another program would.
+fn as_sender(change: fn() fails io.Error) {
   main_host().run_function(() => {
-    file_details.chmod(in_tree(path), mode) catch e { panic("{e}") }
+    change() catch e { panic("{e}") }
   })
 }
+
+fn set_mode(path: Str, mode: Int) { as_sender(() => file_details.chmod(in_tree(path), mode)) }
 
 const a1_entry = "A1  lapsed 2001-01-01T00:00:00Z  last mentioned in 2000-01-02/a.txt"
 
@@ -34,7 +38,7 @@ test "the list has the overdue notices, longest lapsed first, with their chains"
     write_file("in/2000-01-03/z.txt", "Notice: B1\n{long_ago}Notice: C1\n{far_ahead}")
     write_file("in/2000-01-03/a.txt", "Notice: B2\n{long_ago}Replaces: B1\n")
     write_file("in/2000-01-04/x/b", "Notice: B3\nEnds: 2000-06-01T02:00:00+02:00\nReplaces: B2\n")
-    listed = run_command("in")
+    listed = run_command("--once in")
     expect listed.exit_code == 0 and listed.stdout.starts_with("2 overdue at ")
     expect last_list(listed.stdout) == [
       "B3  lapsed 2000-06-01T00:00:00Z  last mentioned in 2000-01-04/x/b  replaces B2, B1",
@@ -51,7 +55,7 @@ test "what can't be read is listed, and doesn't hide the rest" with scenarios {
     write_file("in/misc/d", "Notice: D\n{long_ago}")
     write_file("in/2000-01-04/e", "Notice: E\n{long_ago}")
     for path in ["2000-01-03/denied", "2000-01-04"] { set_mode(path, 0) }
-    listed = run_command("in")
+    listed = run_command("--once in")
     expect listed.exit_code == 1
     expect last_list(listed.stdout) == [
       a1_entry,
@@ -68,7 +72,7 @@ test "notices that replace each other are shown as a problem" with scenarios {
   with_tree(() => {
     write_file("in/2000-01-03/b", "Notice: A2\n{long_ago}Replaces: A1\n")
     write_file("in/2000-01-04/c", "Notice: A1\n{long_ago}Replaces: A2\n")
-    listed = run_command("in")
+    listed = run_command("--once in")
     expect listed.exit_code == 1
     expect last_list(listed.stdout)
       == ["problem: replaced only by one another, so not flagged: A1, A2"]
@@ -81,15 +85,105 @@ test "files with temporary names are left alone" with scenarios {
       write_file("in/2000-01-03/{name}", "Notice: X\nCancels: A1\n")
     }
 
-    expect last_list(run_command("in").stdout) == [a1_entry]
+    expect last_list(run_command("--once in").stdout) == [a1_entry]
   })
 }
 
 test "a missing folder is an error, and not an empty list" with scenarios {
   with_tree(() => {
-    expect run_command("x") == scenarios.CommandResult {
+    expect run_command(each("x", "--once x")) == scenarios.CommandResult {
       exit_code: 2,
       stderr: "end-watcher: \"x\": no such file or folder\n",
     }
+  })
+}
+
+// Runs a test while the tool watches the tree.
+fn while_watching(scene: fn(HostProcess)) {
+  with_tree(() => {
+    watcher = start_command("in")
+    expect next_list(watcher) == [a1_entry]
+    scene(watcher)
+  })
+}
+
+// Returns the list once the watcher has had time to notice what happened.
+fn next_list(watcher: HostProcess) -> List<Text> {
+  wait(3s)
+  last_list(watcher.stdout())
+}
+
+fn count_lists(watcher: HostProcess) -> Int { watcher.stdout().count(" overdue at ") }
+
+test "a cancellation in a new folder closes a notice for good" with scenarios {
+  while_watching(watcher => {
+    write_file("in/2000-01-03/night/c", "Notice: X\nCancels: A1\n")
+    expect next_list(watcher).is_empty()
+
+    as_sender(() => io.remove_tree(in_tree("2000-01-03")))
+    for day in ["01", "04"] {
+      write_file("in/2000-01-{day}/again", "Notice: A1\n{long_ago}")
+    }
+
+    expect next_list(watcher).is_empty() and count_lists(watcher) == 2
+  })
+}
+
+test "the list follows the clock, even when it's set back" with scenarios {
+  while_watching(watcher => {
+    end = main_host().run_function(() => Clock.now()) + 1m
+    write_file("in/2000-01-03/b", "Notice: B\nEnds: {end}\n")
+    wait(56s)
+    expect next_list(watcher) == [a1_entry] and count_lists(watcher) == 1
+    expect next_list(watcher) is [_, entry] and entry.starts_with("B  lapsed ")
+
+    scenarios.move_clock(-1h)
+    expect next_list(watcher) == [a1_entry]
+    scenarios.move_clock(1h)
+    expect next_list(watcher).size == 2
+  })
+}
+
+test "a problem goes away when its file is mended, opened up or removed" with scenarios {
+  while_watching(watcher => {
+    for path in ["03/b", "03/c", "04/d"] { write_file("in/2000-01-{path}", "Notice: B\n") }
+    set_mode("2000-01-03/c", 0)
+    expect next_list(watcher).size == 4
+
+    for name in ["b", "c"] {
+      set_mode("2000-01-03/{name}", 0x1a4)
+      write_file("in/2000-01-03/{name}", "Notice: B\n{far_ahead}")
+    }
+
+    as_sender(() => io.rename(in_tree("2000-01-04"), in_tree(".old")))
+    expect next_list(watcher) == [a1_entry]
+  })
+}
+
+test "a file isn't read until its sender closes it" with scenarios {
+  while_watching(watcher => {
+    as_sender(() => {
+      file = io.open_to_write(in_tree("2000-01-02/slow"))
+      file.add("Notice: X\nCancels: A1")
+      expect next_list(watcher) == [a1_entry, "problem: 2000-01-02/slow: it's still being written"]
+      file.add("2\n")
+    })
+
+    expect next_list(watcher) == [a1_entry]
+  })
+}
+
+test "a renamed file is listed under its new name" with scenarios {
+  while_watching(watcher => {
+    as_sender(() => io.rename(in_tree("2000-01-02/a.txt"), in_tree("2000-01-02/0.txt")))
+    expect next_list(watcher) == [a1_entry.replace("a.txt", "0.txt")]
+  })
+}
+
+test "the watcher stops if its folder is taken away" with scenarios {
+  while_watching(watcher => {
+    as_sender(() => io.rename("in", "elsewhere"))
+    expect watcher.wait_for_exit(3s) == 2
+    expect watcher.stderr().ends_with("end-watcher: the folder was moved, removed or replaced\n")
   })
 }

@@ -11,7 +11,7 @@ ln -s ../outside in/2000-01-03
 mkfifo in/2000-01-02/pipe
 
 code=0
-timeout 20 "$PROGRAM" in > out || code=$?
+timeout 20 "$PROGRAM" --once in > out || code=$?
 [ "$code" = 1 ]
 tail -n +2 out > list
 diff - list <<'END'

@@ -1,0 +1,53 @@
+// The loop that keeps the desk's list up to date.
+import file_watch
+import io
+import tasks
+import ./inbox { Inbox }
+import ./listing { Listing }
+
+// Changes are gathered for this long, so that a burst of files gives one new list. The clock is
+// read as often, which also copes with its being set, and with a machine that has been asleep.
+const round = 1s
+
+// `shown` is the list that was last printed, and it was still right at `checked_at`.
+type Desk { inbox: Inbox, shown: Listing? = none, checked_at: Moment }
+
+fn Desk.new(top: Path) -> Desk { Desk { inbox: Inbox.new(top), checked_at: Clock.now() } }
+
+// Prints the list. Returns false if it has problems, and so may be incomplete.
+pub fn list_once(top: Path) -> Bool {
+  var desk = Desk.new(top)
+  desk.refresh()
+  desk.shown is some(list) and not list.has_problems()
+}
+
+// Prints the list, and prints it again whenever it changes.
+pub fn watch(top: Path) {
+  // The watch begins before the first reading, so that no file can land unseen between the two.
+  var tree = file_watch.watch_tree(top, [])
+  var desk = Desk.new(top)
+  while not tasks.is_canceled() {
+    desk.refresh()
+    tasks.limit_waits(round, () => {
+      while tree.next() is some(changes) {
+        for change in changes { desk.inbox.note(change) }
+      }
+    })
+  }
+}
+
+fn Desk.refresh(edit self) {
+  // The clock is read first, since a replacement that lands during the reading may not be seen yet.
+  now = Clock.now()
+  has_news = @inbox.catch_up()
+  before = replace(edit @checked_at, now)
+  if @shown is not none and not has_news and not @inbox.board.has_end_between(before, now) {
+    return
+  }
+
+  list = Listing.new(@inbox.board, @inbox.problems, now)
+  if @shown != list {
+    io.write_stdout(list.text(now))
+    @shown = list
+  }
+}
