@@ -3,6 +3,7 @@ import file_watch
 import io
 import tasks
 import ./inbox { Inbox }
+import ./journal { Journal }
 import ./listing { Listing }
 
 // Changes are gathered for this long, so that a burst of files gives one new list. The clock is
@@ -10,7 +11,12 @@ import ./listing { Listing }
 const round = 1s
 
 // `shown` is the list that was last printed, and it was still right at `checked_at`.
-type Desk { inbox: Inbox, shown: Listing? = none, checked_at: Moment }
+type Desk {
+  inbox: Inbox,
+  journal: Journal = Journal.new(),
+  shown: Listing? = none,
+  checked_at: Moment,
+}
 
 fn Desk.new(top: Path) -> Desk { Desk { inbox: Inbox.new(top), checked_at: Clock.now() } }
 
@@ -44,6 +50,9 @@ fn Desk.refresh(edit self) {
   if @shown is not none and not has_news and not @inbox.board.has_end_between(before, now) {
     return
   }
+
+  @journal.log_notices(@inbox.board, now)
+  @journal.log_problems(@inbox.problems)
 
   list = Listing.new(@inbox.board, @inbox.problems, now)
   if @shown != list {

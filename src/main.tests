@@ -187,3 +187,28 @@ test "the watcher stops if its folder is taken away" with scenarios {
     expect watcher.stderr().ends_with("end-watcher: the folder was moved, removed or replaced\n")
   })
 }
+
+test "each flag, each closing and each problem is logged once" with scenarios {
+  while_watching(watcher => {
+    for (name, contents) in [
+      ("03/junk", "Hello"),
+      ("03/b", "Notice: A2\n{long_ago}Replaces: A1\n"),
+      ("04/c", "Notice: A2\n{long_ago}"),
+      ("05/d", "Notice: A2\n{far_ahead}"),
+      ("06/e", "Notice: X\nCancels: A2\n"),
+    ] {
+      write_file("in/2000-01-{name}", contents)
+      wait(3s)
+    }
+
+    lapsed = `lapsed=2001-01-01T00:00:00.000Z`
+    expect watcher.stderr().lines() == [
+      "warn: flag raised notice=\"A1\" {lapsed} file=\"2000-01-02/a.txt\"",
+      `warn: not read file="2000-01-03/junk" reason="it has no notices"`,
+      `info: notice closed notice="A1" replaced_by="A2" file="2000-01-03/b"`,
+      "warn: flag raised notice=\"A2\" {lapsed} file=\"2000-01-03/b\"",
+      `info: flag lowered notice="A2"`,
+      `info: notice closed notice="A2" cancelled_by="X" file="2000-01-06/e"`,
+    ]
+  })
+}
