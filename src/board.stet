@@ -14,50 +14,100 @@ pub data Closing { action: Action, by: Text, day: time.DayNumber, path: Text }
 pub type Status = open | overdue(Lapse) | closed(Closing)
 pub data Lapse { at: Moment, last_mentioned_in: Text }
 
+// One call of `Board.add`. The claims state the rules in terms of these alone.
+data Reading { statement: Statement, source: Source }
+
 // Closings are kept under the identifier that they name, since that notice's file may arrive later.
 pub type Board {
   notices: NamedIdMap<Text, Notice> = NamedIdMap.new(),
   closings: Map<Text, Set<Closing>> = Map(),
   // Each link goes from a replacement to the notice that it replaces.
   links: ManyToMany<Notice, Notice, ()> = ManyToMany.new(),
+  readings: ProofOnly<List<Reading>> = proof_only([]),
 }
   // Every replacement link points at a notice that has been read.
   claim @links.joins(@notices.by_id, @notices.by_id)
+  // The notices and the closings hold all that was read, and nothing else.
+  claim every reading in @readings {
+    @notices.find(reading.statement.id) is some(known)
+      and covers(@notices.at(known), reading.source)
+  }
+  claim every id: Text {
+    if @notices.find(id) is some(known) { comes_from(@readings, id, @notices.at(known)) }
+  }
+  claim every reading in @readings {
+    if reading.statement.note is some(note) {
+      @closings.get(note.target) is some(closings) and closings.has(Closing {
+        action: note.action,
+        by: reading.statement.id,
+        day: reading.source.day,
+        path: reading.source.path,
+      })
+    }
+  }
+  claim every target, closings in @closings {
+    every closing in closings {
+      any reading in @readings {
+        carries(reading, target, closing.action) and reading.source.day == closing.day
+      }
+    }
+  }
 
-pub fn Board.new() -> Board { Board {} }
+pub fn Board.new() -> Board {
+  claim result.readings.is_empty()
+
+  Board {}
+}
 
 // Takes in what a file says about one notice. Files may come in any order, and more than once.
 pub fn Board.add(edit self, statement: Statement, source: Source) {
+  claim @readings == old @readings + [Reading { statement, source }]
+
+  // Nothing that arrives can reopen a notice.
+  claim every id: Text {
+    every now: Moment {
+      if (old self).status(id, now) is some(:closed(_)) { @status(id, now) is some(:closed(_)) }
+    }
+  }
+
   is_earliest =
     @notices.find(statement.id).map(known => source.day < @notices.at(known).first_day) else true
-  @add_notice(statement.id, statement.ends, source)
-
-  // Replacements that were read before may only now have an earlier notice to point at.
-  if is_earliest {
-    for closing in copy (@closings.get(statement.id) else Set()) { @link(statement.id, closing) }
+  if @notices.find(statement.id) is some(known) {
+    @notices.at(known).restate(statement.ends, source)
+  } else {
+    notice = Notice { first_day: source.day, ends: statement.ends, stated_in: source }
+    _ = @notices.add(statement.id, notice)
   }
 
   if statement.note is some(note) {
     closing = Closing { action: note.action, by: statement.id, day: source.day, path: source.path }
     @closings.get_or_insert(note.target, Set()).add(closing)
-    @link(note.target, closing)
+    link(edit @links, @notices, note.target, closing)
   }
-}
 
-fn Board.add_notice(edit self, id: Text, ends: Moment?, source: Source) {
-  if @notices.find(id) is some(known) {
-    @notices.at(known).restate(ends, source)
-  } else {
-    _ = @notices.add(id, Notice { first_day: source.day, ends, stated_in: source })
+  // Replacements that were read before may only now have an earlier notice to point at.
+  if is_earliest and @closings.get(statement.id) is some(closings) {
+    for closing in closings { link(edit @links, @notices, statement.id, closing) }
   }
+
+  @readings = proof_only(@readings + [Reading { statement, source }])
 }
 
 // Adds a link if `closing` replaces `target`, and that notice has been read.
-fn Board.link(edit self, target: Text, closing: Closing) {
-  replaced = @notices.find(target) else return
-  if closing.action is :replaces and @notices.at(replaced).is_closed_by(closing) {
-    replacement = @notices.find(closing.by) else panic("a closing is read with its own notice")
-    _ = @links.add(replacement, replaced, ())
+fn link(
+  edit links: ManyToMany<Notice, Notice, ()>,
+  notices: NamedIdMap<Text, Notice>,
+  target: Text,
+  closing: Closing,
+) {
+  claim if (old links).joins(notices.by_id, notices.by_id) {
+    links.joins(notices.by_id, notices.by_id)
+  }
+
+  replaced = notices.find(target) else return
+  if closing.action is :replaces and notices.at(replaced).is_closed_by(closing) {
+    replacement = notices.find(closing.by) else panic("a closing is read with its own notice")
+    _ = links.add(replacement, replaced, ())
   }
 }
 
@@ -74,11 +124,36 @@ fn Notice.is_closed_by(self, closing: Closing) -> Bool { closing.day >= @first_d
 
 // Returns the identifier of every notice, in the order they were first read.
 pub fn Board.ids(self) -> List<Text> {
+  claim every id: Text { result.has(id) == (@notices.find(id) is not none) }
+
   @notices.by_id.ids().map(each => copy @notices.name_of(each))
 }
 
 // Returns none if no notice with this identifier has been read.
 pub fn Board.status(self, id: Text, now: Moment) -> Status? {
+  claim (result is not none) == any reading in @readings { reading.statement.id == id }
+
+  // The notice is closed exactly when a file has replaced or cancelled it.
+  claim (result is some(:closed(_)))
+    == (was_closed(@readings, id, :cancels) or was_closed(@readings, id, :replaces))
+  claim (result is some(:closed(Closing { action: :cancels, .. })))
+    == was_closed(@readings, id, :cancels)
+
+  // Otherwise the latest file to mention the notice decides, and it's the one that's shown.
+  claim if result is some(:overdue(lapse)) {
+    now > lapse.at and any last in @readings {
+      is_last_word(@readings, id, last)
+        and last.statement.ends == lapse.at
+        and last.source.path == lapse.last_mentioned_in
+    }
+  }
+
+  claim if result is some(:open) {
+    any last in @readings {
+      is_last_word(@readings, id, last) and not (last.statement.ends is some(end) and now > end)
+    }
+  }
+
   notice = @notices.at(try @notices.find(id))
   if @closings.get(id) is some(closings) {
     if closing_of(notice, closings, :cancels) is some(closing) { return :closed(closing) }
@@ -95,6 +170,8 @@ pub fn Board.status(self, id: Text, now: Moment) -> Status? {
 
 // Whether any notice's end is passed as the clock moves between these times, in either direction.
 pub fn Board.has_end_between(self, one: Moment, other: Moment) -> Bool {
+  claim result or every id: Text { @status(id, one) == @status(id, other) }
+
   @notices.by_id.values.any(notice => notice.ends is some(end) and (one > end) != (other > end))
 }
 
@@ -137,4 +214,49 @@ fn Board.with_all_replaced(self, starts: [Id<Notice>]) -> Set<Id<Notice>> {
   }
 
   found
+}
+
+// The terms that the claims use.
+
+// Whether the notice has taken this file into account.
+spec fn covers(notice: Notice, source: Source) -> Bool {
+  notice.first_day <= source.day and not is_later(source, notice.stated_in)
+}
+
+// Whether each of the notice's fields was really read.
+spec fn comes_from(readings: [Reading], id: Text, notice: Notice) -> Bool {
+  (any first in readings {
+    first.statement.id == id and first.source.day == notice.first_day
+  })
+    and any last in readings {
+      last.statement.id == id
+        and last.statement.ends == notice.ends
+        and last.source == notice.stated_in
+    }
+}
+
+spec fn is_later(one: Source, other: Source) -> Bool {
+  one.day > other.day or (one.day == other.day and one.modified > other.modified)
+}
+
+spec fn carries(reading: Reading, target: Text, action: Action) -> Bool {
+  reading.statement.note is some(note) and note.target == target and note.action == action
+}
+
+// Whether a file replaces or cancels the notice, on or after the day of some file that gives it.
+spec fn was_closed(readings: [Reading], id: Text, action: Action) -> Bool {
+  any issue in readings {
+    issue.statement.id == id and any later in readings {
+      carries(later, id, action) and later.source.day >= issue.source.day
+    }
+  }
+}
+
+// Whether `last` gives the notice, and no later file mentions it in any way.
+spec fn is_last_word(readings: [Reading], id: Text, last: Reading) -> Bool {
+  last.statement.id == id and every other in readings {
+    if other.statement.id == id or carries(other, id, :cancels) or carries(other, id, :replaces) {
+      not is_later(other.source, last.source)
+    }
+  }
 }

@@ -10,6 +10,14 @@ data Entry { id: Text, lapse: Lapse, replaces: List<Text> }
 pub type Listing { overdue: List<Entry>, in_a_circle: List<Text>, problems: List<Problem> }
 
 pub fn Listing.new(notices: Board, problems: [Problem], now: Moment) -> Listing {
+  // It lists the overdue notices, and no others.
+  claim every entry in result.overdue { notices.status(entry.id, now) == :overdue(entry.lapse) }
+  claim every id: Text {
+    if notices.status(id, now) is some(:overdue(_)) {
+      any entry in result.overdue { entry.id == id }
+    }
+  }
+
   var overdue = List<Entry>()
   for id in notices.ids() {
     if notices.status(id, now) is some(:overdue(lapse)) {
