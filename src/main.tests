@@ -160,11 +160,16 @@ test "a problem goes away when its file is mended, opened up or removed" with sc
   })
 }
 
-test "a file isn't read until its sender closes it" with scenarios {
+test "a file isn't read until its sender closes it" (is_another_users: Bool) with scenarios {
   while_watching(watcher => {
     as_sender(() => {
       file = io.open_to_write(in_tree("2000-01-02/slow"))
       file.add("Notice: X\nCancels: A1")
+      if is_another_users {
+        main_host().edit_disk(disk => { disk.user = 1000 })
+        expect io.is_open_for_writing(in_tree("2000-01-02/slow")) is none
+      }
+
       expect next_list(watcher) == [a1_entry, "problem: 2000-01-02/slow: it's still being written"]
       file.add("2\n")
     })
@@ -210,5 +215,18 @@ test "each flag, each closing and each problem is logged once" with scenarios {
       `info: flag lowered notice="A2"`,
       `info: notice closed notice="A2" cancelled_by="X" file="2000-01-06/e"`,
     ]
+  })
+}
+
+test "a read that failed is tried again, though nothing in the tree changes" with scenarios {
+  with_tree(() => {
+    write_file("in/2000-01-03/c", "Notice: X\nCancels: A1\n")
+
+    // This fails any listing of the file's folder, and the watch doesn't hear when it's lifted.
+    main_host().edit_disk(disk => disk.denied.push("in/2000-01-03/c"))
+    watcher = start_command("in")
+    expect next_list(watcher) == [a1_entry, "problem: 2000-01-03: access is denied"]
+    main_host().edit_disk(disk => disk.denied.clear())
+    expect next_list(watcher).is_empty()
   })
 }

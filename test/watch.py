@@ -1,0 +1,108 @@
+#!/usr/bin/env python3
+"""Runs the built program, $PROGRAM, with a real watch, a real clock and many senders."""
+import datetime
+import os
+import signal
+import subprocess
+import threading
+import time
+
+PROGRAM = os.environ["PROGRAM"]
+LONG_AGO = "Ends: 2001-01-01T00:00:00Z\n"
+SENDERS = 20
+DAYS = 1000
+
+
+def drop(path, text):
+    os.makedirs(os.path.dirname(path), exist_ok=True)
+    with open(path, "w") as file:
+        file.write(text)
+
+
+def read(path):
+    with open(path) as file:
+        return file.read()
+
+
+def last_list(output):
+    return output.rpartition(" overdue at ")[2].splitlines()[1:]
+
+
+def wait_for(names):
+    """Waits until the list's lines begin with exactly these words."""
+    deadline = time.monotonic() + 60
+    while True:
+        output = read("out")
+        if output.endswith("\n"):
+            found = sorted(line.split()[0] for line in last_list(output))
+            if found == sorted(names):
+                return
+        assert time.monotonic() < deadline, f"expected {names}, but got {output[-1000:]}"
+        time.sleep(0.1)
+
+
+def folder(day):
+    return f"in/{datetime.date(1990, 1, 1) + datetime.timedelta(day)}"
+
+
+def send_chain(sender):
+    """Replaces the sender's notice each day. Every other sender starts with its last file."""
+    for day in sorted(range(DAYS), reverse=sender % 2):
+        note = f"Replaces: S{sender}-{day - 1}\n" if day else ""
+        drop(f"{folder(day)}/{sender}.txt", f"Notice: S{sender}-{day}\n{LONG_AGO}{note}")
+
+
+def check(watcher):
+    wait_for([])
+
+    # A notice lapses with no file arriving, and not before its time.
+    end = datetime.datetime.now(datetime.timezone.utc) + datetime.timedelta(seconds=3)
+    drop("in/1980-01-01/a", f"Notice: A\nEnds: {end.isoformat()}\n")
+    wait_for(["A"])
+    assert datetime.datetime.now(datetime.timezone.utc) > end
+
+    # A file that's still open isn't read, though it so far seems to cancel A.
+    with open("in/1980-01-01/slow", "w") as slow:
+        slow.write("Notice: X\nCancels: A")
+        slow.flush()
+        wait_for(["A", "problem:"])
+        slow.write("2\n")
+    wait_for(["A"])
+
+    # A file that's linked in is never written or closed under its new name.
+    drop("staging/c", "Notice: Y\nCancels: A\n")
+    os.link("staging/c", "in/1980-01-01/c")
+    wait_for([])
+
+    senders = [threading.Thread(target=send_chain, args=[n]) for n in range(SENDERS)]
+    for sender in senders:
+        sender.start()
+    for sender in senders:
+        sender.join()
+    latest = [f"S{sender}-{DAYS - 1}" for sender in range(SENDERS)]
+    wait_for(latest)
+
+    # The kernel's queue overflows while the watcher is stopped, so Z's own events are lost.
+    watcher.send_signal(signal.SIGSTOP)
+    for n in range(int(read("/proc/sys/fs/inotify/max_queued_events")) + 100):
+        os.utime(f"{folder(0)}/{n % 2}.txt")
+    drop("in/1980-01-02/z", f"Notice: Z\n{LONG_AGO}")
+    watcher.send_signal(signal.SIGCONT)
+    wait_for(latest + ["Z"])
+
+    # A new run reads the tree in another order, and has to print the same list.
+    once = subprocess.run([PROGRAM, "--once", "in"], capture_output=True, text=True, check=True)
+    assert last_list(once.stdout) == last_list(read("out"))
+    assert read("log").count("notice closed") == SENDERS * (DAYS - 1) + 1
+
+    os.rename("in", "gone")
+    assert watcher.wait(60) == 2
+
+
+os.mkdir("in")
+with open("out", "w") as out, open("log", "w") as log:
+    process = subprocess.Popen([PROGRAM, "in"], stdout=out, stderr=log)
+    try:
+        check(process)
+    finally:
+        process.kill()
