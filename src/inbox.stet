@@ -20,8 +20,8 @@ pub type Inbox {
   pub readonly problems: List<Problem> = [],
   // The files and folders that have changed, or that couldn't be read last time.
   unread: Set<Text> = Set.of([""]),
-  // The files that the watch has seen written, but not yet closed.
-  unclosed: Set<Text> = Set(),
+  // When the watch last saw a write to each file that it hasn't yet seen closed.
+  unclosed: Map<Text, MonotonicTime> = Map(),
 }
 
 pub fn Inbox.new(top: Path) -> Inbox { Inbox { top, top_at_start: io.stat(top) } }
@@ -52,7 +52,7 @@ pub fn Inbox.note(edit self, change: unix.Change) {
   match change.kind {
     :watch_ended => fail FolderGone {}
     :events_lost => @unclosed.clear()
-    :written => @unclosed.add(path)
+    :written => @unclosed[path] = Clock.monotonic()
     :closed_after_write | :removed | :moved_away | :moved_here => @unclosed.swap_remove(path)
     :created | :metadata_changed | :unreadable => {}
   }
@@ -121,7 +121,7 @@ fn Inbox.read_file(edit self, folder: io.Folder, path: Str) -> Bool {
   }
 
   // Linux won't say whether another user's file is open, and then the watch is all there is.
-  if folder.is_open_for_writing(path) else @unclosed.has(path) {
+  if folder.is_open_for_writing(path) else @seems_open(path) {
     @report(path, "it's still being written")
     @unread.add(path)
     return false
@@ -139,6 +139,12 @@ fn Inbox.read_file(edit self, folder: io.Folder, path: Str) -> Bool {
 
   if contents == bulletin.Bulletin {} { @report(path, "it has no notices") }
   true
+}
+
+// Setting a file's time can be reported as a write, and no close follows that. So the wait has to
+// end.
+fn Inbox.seems_open(self, path: Str) -> Bool {
+  @unclosed.get(path) is some(written_at) and Clock.monotonic() - written_at < 1m
 }
 
 // A failure may clear up with no change for the watch to report, so the path is tried again.

@@ -178,6 +178,21 @@ test "a file isn't read until its sender closes it" (is_another_users: Bool) wit
   })
 }
 
+test "another user's file is read after a quiet minute, though no close is seen" with scenarios {
+  while_watching(watcher => {
+    as_sender(() => {
+      file = io.open_to_write(in_tree("2000-01-02/slow"))
+      file.add("Notice: X\nCancels: A1\n")
+      main_host().edit_disk(disk => { disk.user = 1000 })
+      wait(55s)
+      expect next_list(watcher) == [a1_entry, "problem: 2000-01-02/slow: it's still being written"]
+      wait(3s)
+      expect next_list(watcher).is_empty()
+      file.add("The file was open until now.\n")
+    })
+  })
+}
+
 test "a renamed file is listed under its new name" with scenarios {
   while_watching(watcher => {
     as_sender(() => io.rename(in_tree("2000-01-02/a.txt"), in_tree("2000-01-02/0.txt")))
