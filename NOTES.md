@@ -16,3 +16,18 @@ SPEC.md leaves these open. Each has the answer that the program gives today.
 5. Every replacement link points at a notice that the program has read.
 6. The order in which the files arrive doesn't change what is overdue.
 7. A bulletin that can't be read is shown to me, and doesn't stop the others from being read.
+
+## Other rules
+- A notice that's sent again takes its end from the latest file: by the folder's date, then the file's modification time, then its path. A later end lowers its flag.
+- Sending a notice again doesn't undo a replacement or a cancellation, and cancelling a replacement doesn't bring back what it replaced.
+- A replacement or a cancellation that's dated before the notice's first day doesn't close it.
+- One that names a notice that hasn't been read waits for it, and isn't shown meanwhile.
+- A cancellation that gives an end of its own can become overdue like any other notice.
+- Notices that only replace one another, in a circle, aren't flagged, but are shown as a problem.
+- Identifiers are compared exactly, so `a1` isn't `A1`.
+- A notice with a mistake is left out whole, along with its replacement or cancellation. The rest of its file is read.
+- If dated folders are nested, the one nearest the file counts. A date in the future is taken as it stands.
+- A file with no notices, one outside any dated folder, a symbolic link, a pipe and a device are each shown as a problem.
+- A file that's open for writing is shown as a problem, and read once it's closed. Linux won't say whether another user's file is open, so that is read at its close, after a minute with no writes, or at once if no write was seen.
+- A file or a folder that couldn't be read is tried again every second.
+- A new run logs the flags and the closings again for all that's in the tree.
