@@ -21,6 +21,9 @@ data Reading { statement: Statement, source: Source }
 pub type Board {
   notices: NamedIdMap<Text, Notice> = NamedIdMap.new(),
   closings: Map<Text, Set<Closing>> = Map(),
+  // The new path of a notice's `stated_in`, if it was renamed. It's only shown, and decides
+  // nothing.
+  renamed: Map<Text, Text> = Map(),
   // Each link goes from a replacement to the notice that it replaces.
   links: ManyToMany<Notice, Notice, ()> = ManyToMany.new(),
   readings: ProofOnly<List<Reading>> = proof_only([]),
@@ -34,6 +37,9 @@ pub type Board {
   }
   claim every id: Text {
     if @notices.find(id) is some(known) { comes_from(@readings, id, @notices.at(known)) }
+  }
+  claim every id, path in @renamed {
+    @notices.find(id) is some(known) and was_stated(@readings, id, @notices.at(known), path)
   }
   claim every reading in @readings {
     if reading.statement.note is some(note) {
@@ -60,7 +66,8 @@ pub fn Board.new() -> Board {
 }
 
 // Takes in what a file says about one notice. Files may come in any order, and more than once.
-pub fn Board.add(edit self, statement: Statement, source: Source) {
+// `is_gone` says whether a file that was read before has since left its path.
+pub fn Board.add(edit self, statement: Statement, source: Source, is_gone: fn(Source) -> Bool) {
   claim @readings == old @readings + [Reading { statement, source }]
 
   // Nothing that arrives can reopen a notice.
@@ -73,7 +80,9 @@ pub fn Board.add(edit self, statement: Statement, source: Source) {
   is_earliest =
     @notices.find(statement.id).map(known => source.day < @notices.at(known).first_day) else true
   if @notices.find(statement.id) is some(known) {
-    @notices.at(known).restate(statement.ends, source)
+    edit notice = @notices.at(known)
+    notice.restate(statement.ends, source)
+    follow_rename(edit @renamed, notice, statement, source, is_gone)
   } else {
     notice = Notice { first_day: source.day, ends: statement.ends, stated_in: source }
     _ = @notices.add(statement.id, notice)
@@ -91,6 +100,25 @@ pub fn Board.add(edit self, statement: Statement, source: Source) {
   }
 
   @readings = proof_only(@readings + [Reading { statement, source }])
+}
+
+// A file that has the date, the time and the end of one that's gone is that file under a new name.
+fn follow_rename(
+  edit renamed: Map<Text, Text>,
+  notice: Notice,
+  statement: Statement,
+  source: Source,
+  is_gone: fn(Source) -> Bool,
+) {
+  if source == notice.stated_in {
+    renamed.swap_remove(statement.id)
+    return
+  }
+
+  shown = Source { ..notice.stated_in, path: renamed.get(statement.id) else notice.stated_in.path }
+  is_alike =
+    source.day == shown.day and source.modified == shown.modified and statement.ends == notice.ends
+  if is_alike and is_gone(shown) { renamed[statement.id] = source.path }
 }
 
 // Adds a link if `closing` replaces `target`, and that notice has been read.
@@ -162,7 +190,7 @@ pub fn Board.status(self, id: Text, now: Moment) -> Status? {
 
   // Any file that tried to close the notice is older than it, so `stated_in` is the last mention.
   if notice.ends is some(end) and now > end {
-    :overdue(Lapse { at: end, last_mentioned_in: notice.stated_in.path })
+    :overdue(Lapse { at: end, last_mentioned_in: @renamed.get(id) else notice.stated_in.path })
   } else {
     :open
   }
@@ -227,12 +255,18 @@ spec fn covers(notice: Notice, source: Source) -> Bool {
 spec fn comes_from(readings: [Reading], id: Text, notice: Notice) -> Bool {
   (any first in readings {
     first.statement.id == id and first.source.day == notice.first_day
-  })
-    and any last in readings {
-      last.statement.id == id
-        and last.statement.ends == notice.ends
-        and last.source == notice.stated_in
-    }
+  }) and was_stated(readings, id, notice, notice.stated_in.path)
+}
+
+// Whether the file at `path` gave the notice its end, and has the date and time of `stated_in`.
+spec fn was_stated(readings: [Reading], id: Text, notice: Notice, path: Text) -> Bool {
+  any reading in readings {
+    reading.statement.id == id
+      and reading.statement.ends == notice.ends
+      and reading.source.day == notice.stated_in.day
+      and reading.source.modified == notice.stated_in.modified
+      and reading.source.path == path
+  }
 }
 
 spec fn is_later(one: Source, other: Source) -> Bool {

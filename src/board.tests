@@ -4,8 +4,8 @@ fn at(seconds: Int) -> Moment { Moment.from_seconds(seconds) }
 
 // Adds a notice from a file that's named after its day and the notice.
 fn Board.hear(edit self, day: time.DayNumber, id: Str, ends: Int?, note: Note? = none) {
-  source = Source { day, modified: at(0), path: "{day}/{id}", inode: 0 }
-  @add(Statement { id, ends: ends.map(seconds => at(seconds)), note }, source)
+  source = Source { day, modified: at(0), path: "{day}/{id}" }
+  @add(Statement { id, ends: ends.map(seconds => at(seconds)), note }, source, _ => false)
 }
 
 fn replacing(target: Str) -> Note { Note { action: :replaces, target } }
@@ -57,6 +57,35 @@ test "the latest file sets the end, whenever it arrives" {
   expect board.status("A", at(300)) == lapsed(200, "2/A")
 }
 
+// Adds notice A from a file that has the same date and time as any other that this adds.
+fn Board.hear_tied(edit self, path: Str, ends: Int, gone: [Str] = []) {
+  source = Source { day: 1, modified: at(0), path }
+  @add(Statement { id: "A", ends: at(ends) }, source, other => gone.has(other.path))
+}
+
+test "a renamed file is shown under its new name, and keeps its place among files that tie" {
+  var board = Board.new()
+  board.hear_tied("z", 100)
+  board.hear_tied("a", 100, gone: ["z"])
+  board.hear_tied("m", 400, gone: ["z"])
+  expect board.status("A", at(300)) == lapsed(100, "a")
+  board.hear_tied("b", 100, gone: ["z"])
+  expect board.status("A", at(300)) == lapsed(100, "a")
+  board.hear_tied("b", 100, gone: ["z", "a"])
+  expect board.status("A", at(300)) == lapsed(100, "b")
+  board.hear_tied("z", 100, gone: ["a", "b"])
+  expect board.status("A", at(300)) == lapsed(100, "z")
+}
+
+test "a file that's gone isn't taken to be one with another end, date or time" {
+  var board = Board.new()
+  board.hear_tied("z", 100)
+  (ends, day, modified) = each((200, 1, 0), (100, 0, 0), (100, 1, -1))
+  source = Source { day, modified: at(modified), path: "a" }
+  board.add(Statement { id: "A", ends: at(ends) }, source, _ => true)
+  expect board.status("A", at(300)) == lapsed(100, "z")
+}
+
 test "a chain is joined up as its notices arrive, and has only those that were read" {
   var board = Board.new()
   board.hear(3, "C", 100, replacing("B"))
@@ -94,7 +123,7 @@ fn board_of(files: [Sent], arrivals: [u8]) -> Board {
     }
 
     modified = at(sent.minute * 60)
-    board.add(statement, Source { day: sent.day, modified, path: n.zero_pad(4), inode: n })
+    board.add(statement, Source { day: sent.day, modified, path: n.zero_pad(4) }, _ => false)
   }
 
   board

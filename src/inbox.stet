@@ -129,16 +129,30 @@ fn Inbox.read_file(edit self, folder: io.Folder, path: Str) -> Bool {
 
   file = folder.open(path)
   contents = bulletin.parse(file.read_all())
-  stat = file.stat()
+  source = Source { day, modified: file.stat().modified.moment(), path }
 
-  source = Source { day, modified: stat.modified.moment(), path, inode: stat.inode }
-  for statement in contents.statements { @board.add(statement, source) }
+  // Every notice in a renamed file asks about the same old path.
+  var answers = Map<Source, Bool>()
+  for statement in contents.statements {
+    @board.add(
+      statement,
+      source,
+      other => answers.get_or_insert_by(other, () => is_gone(folder, other)),
+    )
+  }
+
   for mistake in contents.mistakes {
     @report(path, "line {mistake.line_number}: {mistake.reason.message}")
   }
 
   if contents == bulletin.Bulletin {} { @report(path, "it has no notices") }
   true
+}
+
+// A path that can't be looked at may still have its file.
+fn is_gone(folder: io.Folder, source: Source) -> Bool {
+  stat = folder.stat(source.path) catch _ { return false }
+  stat.map(found => found.modified.moment()) != source.modified
 }
 
 // Setting a file's time can be reported as a write, and no close follows that. So the wait has to

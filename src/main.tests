@@ -200,6 +200,39 @@ test "a renamed file is listed under its new name" with scenarios {
   })
 }
 
+// Prepares a file outside the tree, where the watcher can't see it before its time is set.
+fn stage(name: Str, contents: Str) {
+  write_file("staged/{name}", contents)
+  modified = system.FileTime.from_seconds(1000)
+  as_sender(() => file_details.set_times("staged/{name}", modified, modified))
+}
+
+test "files that tie give one list in any order, even if two are hard links" with scenarios {
+  while_watching(watcher => {
+    stage("a", "Notice: A1\n{long_ago}")
+    stage("b", "Notice: A1\n{far_ahead}")
+    as_sender(() => {
+      file_details.make_hard_link("staged/a", "staged/c")
+      io.make_folders(in_tree("2000-01-03"))
+    })
+
+    for name in each("a b c", "a c b", "b a c", "b c a", "c a b", "c b a").words() {
+      as_sender(() => io.rename("staged/{name}", in_tree("2000-01-03/{name}")))
+      wait(3s)
+    }
+
+    expect next_list(watcher) == [a1_entry.replace("02/a.txt", "03/c")]
+  })
+}
+
+test "a file that's renamed to make way for a new one is listed under its new name" with scenarios {
+  while_watching(watcher => {
+    as_sender(() => io.rename(in_tree("2000-01-02/a.txt"), in_tree("2000-01-02/a.1.txt")))
+    write_file("in/2000-01-02/a.txt", "Notice: B\n{far_ahead}")
+    expect next_list(watcher) == [a1_entry.replace("a.txt", "a.1.txt")]
+  })
+}
+
 test "the watcher stops if its folder is taken away" with scenarios {
   while_watching(watcher => {
     as_sender(() => io.rename("in", "elsewhere"))

@@ -2,7 +2,7 @@
 import time
 
 // `day` is the date of the file's folder, and `path` is relative to the top of the tree.
-pub data Source { day: time.DayNumber, modified: Moment, path: Text, inode: Int }
+pub data Source { day: time.DayNumber, modified: Moment, path: Text }
 
 // Returns the date of the nearest folder above the file whose name is a date, such as 2027-01-07.
 pub fn day_of(path: Str) -> time.DayNumber? {
@@ -16,6 +16,6 @@ pub fn Source.supersedes(self, other: Source) -> Bool {
   if @day != other.day { return @day > other.day }
   if @modified != other.modified { return @modified > other.modified }
 
-  // A file that was renamed has to be listed under its new name.
-  @inode == other.inode or @path >= other.path
+  // Of two things that one file says, the one that was read last counts.
+  @path >= other.path
 }

@@ -7,16 +7,11 @@ expect day_of("2027-01-07") is none
 expect day_of("2027-02-30/a.txt") is none
 
 test "files are ordered by their folder's date, then by their time, and then by their path" {
-  first = Source { day: 1, modified: Moment.from_seconds(5), path: "b", inode: 1 }
+  first = Source { day: 1, modified: Moment.from_seconds(5), path: "b" }
   second = each(
-    Source { day: 2, modified: Moment.from_seconds(4), path: "a", inode: 2 },
-    Source { day: 1, modified: Moment.from_seconds(6), path: "a", inode: 2 },
-    Source { ..first, path: "c", inode: 2 },
+    Source { day: 2, modified: Moment.from_seconds(4), path: "a" },
+    Source { day: 1, modified: Moment.from_seconds(6), path: "a" },
+    Source { ..first, path: "c" },
   )
   expect second.supersedes(first) and not first.supersedes(second)
-}
-
-test "a renamed file supersedes itself" {
-  before = Source { day: 1, modified: Moment.epoch(), path: "upload", inode: 1 }
-  expect Source { ..before, path: "bulletin" }.supersedes(before)
 }
