@@ -5,8 +5,13 @@ import ./bulletin { Action, Statement }
 import ./sources { Source }
 
 // `ends` comes from `stated_in`, the latest file to give the notice. `first_day` is the day of the
-// earliest.
-type Notice { first_day: time.DayNumber, ends: Moment?, stated_in: Source }
+// earliest. `renamed_to` is the new path of `stated_in`, which is only shown, and decides nothing.
+type Notice {
+  first_day: time.DayNumber,
+  ends: Moment?,
+  stated_in: Source,
+  renamed_to: Text? = none,
+}
 
 // A replacement or a cancellation. `by` is the notice that carries it.
 pub data Closing { action: Action, by: Text, day: time.DayNumber, path: Text }
@@ -21,9 +26,6 @@ data Reading { statement: Statement, source: Source }
 pub type Board {
   notices: NamedIdMap<Text, Notice> = NamedIdMap.new(),
   closings: Map<Text, Set<Closing>> = Map(),
-  // The new path of a notice's `stated_in`, if it was renamed. It's only shown, and decides
-  // nothing.
-  renamed: Map<Text, Text> = Map(),
   // Each link goes from a replacement to the notice that it replaces.
   links: ManyToMany<Notice, Notice, ()> = ManyToMany.new(),
   readings: ProofOnly<List<Reading>> = proof_only([]),
@@ -37,9 +39,6 @@ pub type Board {
   }
   claim every id: Text {
     if @notices.find(id) is some(known) { comes_from(@readings, id, @notices.at(known)) }
-  }
-  claim every id, path in @renamed {
-    @notices.find(id) is some(known) and was_stated(@readings, id, @notices.at(known), path)
   }
   claim every reading in @readings {
     if reading.statement.note is some(note) {
@@ -80,9 +79,7 @@ pub fn Board.add(edit self, statement: Statement, source: Source, is_gone: fn(So
   is_earliest =
     @notices.find(statement.id).map(known => source.day < @notices.at(known).first_day) else true
   if @notices.find(statement.id) is some(known) {
-    edit notice = @notices.at(known)
-    notice.restate(statement.ends, source)
-    follow_rename(edit @renamed, notice, statement, source, is_gone)
+    @notices.at(known).restate(statement.ends, source, is_gone)
   } else {
     notice = Notice { first_day: source.day, ends: statement.ends, stated_in: source }
     _ = @notices.add(statement.id, notice)
@@ -100,25 +97,6 @@ pub fn Board.add(edit self, statement: Statement, source: Source, is_gone: fn(So
   }
 
   @readings = proof_only(@readings + [Reading { statement, source }])
-}
-
-// A file that has the date, the time and the end of one that's gone is that file under a new name.
-fn follow_rename(
-  edit renamed: Map<Text, Text>,
-  notice: Notice,
-  statement: Statement,
-  source: Source,
-  is_gone: fn(Source) -> Bool,
-) {
-  if source == notice.stated_in {
-    renamed.swap_remove(statement.id)
-    return
-  }
-
-  shown = Source { ..notice.stated_in, path: renamed.get(statement.id) else notice.stated_in.path }
-  is_alike =
-    source.day == shown.day and source.modified == shown.modified and statement.ends == notice.ends
-  if is_alike and is_gone(shown) { renamed[statement.id] = source.path }
 }
 
 // Adds a link if `closing` replaces `target`, and that notice has been read.
@@ -139,13 +117,29 @@ fn link(
   }
 }
 
-fn Notice.restate(edit self, ends: Moment?, source: Source) {
+fn Notice.restate(edit self, ends: Moment?, source: Source, is_gone: fn(Source) -> Bool) {
+  claim covers(self, source)
+  claim every earlier: Source {
+    if covers(old self, earlier) { covers(self, earlier) }
+  }
+
   @first_day = min(@first_day, source.day)
   if source.supersedes(@stated_in) {
     @ends = ends
     @stated_in = source
+    @renamed_to = none
+    return
+  }
+
+  // A file that has the date, the time and the end of one that's gone is that file, renamed.
+  is_alike =
+    source.day == @stated_in.day and source.modified == @stated_in.modified and ends == @ends
+  if is_alike and is_gone(Source { ..@stated_in, path: @shown_path() }) {
+    @renamed_to = source.path
   }
 }
+
+fn Notice.shown_path(self) -> Str { @renamed_to else @stated_in.path }
 
 // It's measured from the first day, so that sending a notice again can't reopen it.
 fn Notice.is_closed_by(self, closing: Closing) -> Bool { closing.day >= @first_day }
@@ -167,12 +161,12 @@ pub fn Board.status(self, id: Text, now: Moment) -> Status? {
   claim (result is some(:closed(Closing { action: :cancels, .. })))
     == was_closed(@readings, id, :cancels)
 
-  // Otherwise the latest file to mention the notice decides, and it's the one that's shown.
+  // Otherwise the latest file to mention the notice decides.
   claim if result is some(:overdue(lapse)) {
     now > lapse.at and any last in @readings {
       is_last_word(@readings, id, last)
         and last.statement.ends == lapse.at
-        and last.source.path == lapse.last_mentioned_in
+        and was_stated(@readings, id, lapse.at, last.source, lapse.last_mentioned_in)
     }
   }
 
@@ -190,7 +184,7 @@ pub fn Board.status(self, id: Text, now: Moment) -> Status? {
 
   // Any file that tried to close the notice is older than it, so `stated_in` is the last mention.
   if notice.ends is some(end) and now > end {
-    :overdue(Lapse { at: end, last_mentioned_in: @renamed.get(id) else notice.stated_in.path })
+    :overdue(Lapse { at: end, last_mentioned_in: notice.shown_path() })
   } else {
     :open
   }
@@ -244,10 +238,32 @@ fn Board.with_all_replaced(self, starts: [Id<Notice>]) -> Set<Id<Notice>> {
   found
 }
 
+// The order in which the files arrive, and how often each is read, doesn't change what's overdue.
+pub proof fn order_is_ignored(one: Board, other: Board, id: Text, now: Moment) {
+  require one.has_read_the_same_as(other)
+
+  claim lapsed_at(one.status(id, now)) == lapsed_at(other.status(id, now))
+}
+
 // The terms that the claims use.
+
+// Only the order within each file has to agree.
+pub spec fn Board.has_read_the_same_as(self, other: Board) -> Bool {
+  (every reading in @readings { other.readings.has(reading) })
+    and (every reading in other.readings { @readings.has(reading) })
+    and every reading in @readings {
+      last_reading(@readings, reading.statement.id, reading.source)
+        == last_reading(other.readings, reading.statement.id, reading.source)
+    }
+}
+
+pub spec fn lapsed_at(status: Status?) -> Moment? {
+  if status is some(:overdue(lapse)) { lapse.at } else { none }
+}
 
 // Whether the notice has taken this file into account.
 spec fn covers(notice: Notice, source: Source) -> Bool {
+  opaque
   notice.first_day <= source.day and not is_later(source, notice.stated_in)
 }
 
@@ -255,22 +271,38 @@ spec fn covers(notice: Notice, source: Source) -> Bool {
 spec fn comes_from(readings: [Reading], id: Text, notice: Notice) -> Bool {
   (any first in readings {
     first.statement.id == id and first.source.day == notice.first_day
-  }) and was_stated(readings, id, notice, notice.stated_in.path)
+  })
+    and last_reading(readings, id, notice.stated_in) is some(last)
+    and last.statement.ends == notice.ends
+    and if notice.renamed_to is some(path) {
+      was_stated(readings, id, notice.ends, notice.stated_in, path)
+    }
 }
 
-// Whether the file at `path` gave the notice its end, and has the date and time of `stated_in`.
-spec fn was_stated(readings: [Reading], id: Text, notice: Notice, path: Text) -> Bool {
+// Whether a file at `path`, with the date and time of `like`, gave the notice this end.
+spec fn was_stated(readings: [Reading], id: Text, ends: Moment?, like: Source, path: Text) -> Bool {
   any reading in readings {
     reading.statement.id == id
-      and reading.statement.ends == notice.ends
-      and reading.source.day == notice.stated_in.day
-      and reading.source.modified == notice.stated_in.modified
+      and reading.statement.ends == ends
+      and reading.source.day == like.day
+      and reading.source.modified == like.modified
       and reading.source.path == path
   }
 }
 
 spec fn is_later(one: Source, other: Source) -> Bool {
-  one.day > other.day or (one.day == other.day and one.modified > other.modified)
+  (one.day, one.modified, one.path) > (other.day, other.modified, other.path)
+}
+
+// The last thing that this file said about the notice, since it may give it more than once.
+spec fn last_reading(readings: [Reading], id: Text, source: Source) -> Reading? {
+  claim if result is some(found) {
+    readings.has(found) and found.statement.id == id and found.source == source
+  }
+
+  last = try readings.last()
+  if last.statement.id == id and last.source == source { return last }
+  last_reading(readings[..readings.size - 1], id, source)
 }
 
 spec fn carries(reading: Reading, target: Text, action: Action) -> Bool {
@@ -286,9 +318,9 @@ spec fn was_closed(readings: [Reading], id: Text, action: Action) -> Bool {
   }
 }
 
-// Whether `last` gives the notice, and no later file mentions it in any way.
+// Whether `last` is its file's last word on the notice, and no later file mentions it in any way.
 spec fn is_last_word(readings: [Reading], id: Text, last: Reading) -> Bool {
-  last.statement.id == id and every other in readings {
+  last_reading(readings, id, last.source) == last and every other in readings {
     if other.statement.id == id or carries(other, id, :cancels) or carries(other, id, :replaces) {
       not is_later(other.source, last.source)
     }

@@ -77,6 +77,13 @@ test "a renamed file is shown under its new name, and keeps its place among file
   expect board.status("A", at(300)) == lapsed(100, "z")
 }
 
+test "of two things that one file says, the last counts" {
+  var board = Board.new()
+  (first, last) = each((100, 200), (200, 100))
+  for ends in [first, last] { board.hear_tied("a", ends) }
+  expect board.status("A", at(300)) == lapsed(last, "a")
+}
+
 test "a file that's gone isn't taken to be one with another end, date or time" {
   var board = Board.new()
   board.hear_tied("z", 100)
