@@ -32,14 +32,15 @@ pub type Board {
 }
   // Every replacement link points at a notice that has been read.
   claim @links.joins(@notices.by_id, @notices.by_id)
+  // There's a link for each replacement that closes a notice, and there are no others.
+  claim has_every_link(@links, @notices, @closings)
+  claim has_only_true_links(@links, @notices, @closings)
   // The notices and the closings hold all that was read, and nothing else.
   claim every reading in @readings {
     @notices.find(reading.statement.id) is some(known)
       and covers(@notices.at(known), reading.source)
   }
-  claim every id: Text {
-    if @notices.find(id) is some(known) { comes_from(@readings, id, @notices.at(known)) }
-  }
+  claim were_all_read(@notices, @readings)
   claim every reading in @readings {
     if reading.statement.note is some(note) {
       @closings.get(note.target) is some(closings) and closings.has(Closing {
@@ -51,11 +52,7 @@ pub type Board {
     }
   }
   claim every target, closings in @closings {
-    every closing in closings {
-      any reading in @readings {
-        carries(reading, target, closing.action) and reading.source.day == closing.day
-      }
-    }
+    every closing in closings { was_sent(@readings, target, closing) }
   }
 
 pub fn Board.new() -> Board {
@@ -76,27 +73,88 @@ pub fn Board.add(edit self, statement: Statement, source: Source, is_gone: fn(So
     }
   }
 
-  is_earliest =
-    @notices.find(statement.id).map(known => source.day < @notices.at(known).first_day) else true
-  if @notices.find(statement.id) is some(known) {
-    @notices.at(known).restate(statement.ends, source, is_gone)
-  } else {
-    notice = Notice { first_day: source.day, ends: statement.ends, stated_in: source }
-    _ = @notices.add(statement.id, notice)
-  }
+  spec before = @notices
+  is_earliest = record(edit @notices, statement, source, is_gone, @readings)
+  relink(edit @links, @notices, @closings, statement.id, is_earliest, proof_only(before))
 
   if statement.note is some(note) {
     closing = Closing { action: note.action, by: statement.id, day: source.day, path: source.path }
-    @closings.get_or_insert(note.target, Set()).add(closing)
-    link(edit @links, @notices, note.target, closing)
-  }
-
-  // Replacements that were read before may only now have an earlier notice to point at.
-  if is_earliest and @closings.get(statement.id) is some(closings) {
-    for closing in closings { link(edit @links, @notices, statement.id, closing) }
+    add_closing(edit @closings, edit @links, @notices, note.target, closing)
   }
 
   @readings = proof_only(@readings + [Reading { statement, source }])
+}
+
+// Returns true if no file of this day or before has given the notice.
+fn record(
+  edit notices: NamedIdMap<Text, Notice>,
+  statement: Statement,
+  source: Source,
+  is_gone: fn(Source) -> Bool,
+  readings: ProofOnly<List<Reading>>,
+) -> Bool {
+  proved require were_all_read(notices, readings)
+  claim were_all_read(notices, readings + [Reading { statement, source }])
+  claim notices.find(statement.id) is not none
+  claim keeps_first_days(old notices, notices, if result { statement.id } else { none })
+
+  known = notices.find(statement.id) else {
+    notice = Notice { first_day: source.day, ends: statement.ends, stated_in: source }
+    _ = notices.add(statement.id, notice)
+    return true
+  }
+
+  is_earliest = source.day < notices.at(known).first_day
+  notices.at(known).restate(statement.ends, source, is_gone)
+  is_earliest
+}
+
+// Replacements that were read before may only now have an earlier notice to point at.
+fn relink(
+  edit links: ManyToMany<Notice, Notice, ()>,
+  notices: NamedIdMap<Text, Notice>,
+  closings: Map<Text, Set<Closing>>,
+  id: Text,
+  is_earliest: Bool,
+  before: ProofOnly<NamedIdMap<Text, Notice>>,
+) {
+  proved require has_every_link(links, before, closings),
+    has_only_true_links(links, before, closings)
+  proved require keeps_first_days(before, notices, if is_earliest { id } else { none })
+  claim has_every_link(links, notices, closings)
+  claim has_only_true_links(links, notices, closings)
+
+  if not is_earliest { return }
+  against = closings.get(id) else return
+  for closing in against {
+    invariant every newer: Id<Notice> {
+      every older: Id<Notice> {
+        links.has(newer, older)
+          == ((old links).has(newer, older) or any done in against {
+            not _rest.has(done) and calls_for_link(notices, id, done, newer, older)
+          })
+      }
+    }
+
+    link(edit links, notices, id, closing)
+  }
+}
+
+fn add_closing(
+  edit closings: Map<Text, Set<Closing>>,
+  edit links: ManyToMany<Notice, Notice, ()>,
+  notices: NamedIdMap<Text, Notice>,
+  target: Text,
+  closing: Closing,
+) {
+  proved require has_every_link(links, notices, closings),
+    has_only_true_links(links, notices, closings)
+  proved require notices.find(closing.by) is not none
+  claim has_every_link(links, notices, closings)
+  claim has_only_true_links(links, notices, closings)
+
+  closings.get_or_insert(target, Set()).add(closing)
+  link(edit links, notices, target, closing)
 }
 
 // Adds a link if `closing` replaces `target`, and that notice has been read.
@@ -106,8 +164,11 @@ fn link(
   target: Text,
   closing: Closing,
 ) {
-  claim if (old links).joins(notices.by_id, notices.by_id) {
-    links.joins(notices.by_id, notices.by_id)
+  claim every newer: Id<Notice> {
+    every older: Id<Notice> {
+      links.has(newer, older)
+        == ((old links).has(newer, older) or calls_for_link(notices, target, closing, newer, older))
+    }
   }
 
   replaced = notices.find(target) else return
@@ -118,6 +179,7 @@ fn link(
 }
 
 fn Notice.restate(edit self, ends: Moment?, source: Source, is_gone: fn(Source) -> Bool) {
+  claim @first_day == min(old @first_day, source.day)
   claim covers(self, source)
   claim every earlier: Source {
     if covers(old self, earlier) { covers(self, earlier) }
@@ -161,6 +223,8 @@ pub fn Board.status(self, id: Text, now: Moment) -> Status? {
   claim (result is some(:closed(Closing { action: :cancels, .. })))
     == was_closed(@readings, id, :cancels)
 
+  claim if result is some(:closed(closing)) { was_sent(@readings, id, closing) }
+
   // Otherwise the latest file to mention the notice decides.
   claim if result is some(:overdue(lapse)) {
     now > lapse.at and any last in @readings {
@@ -183,6 +247,9 @@ pub fn Board.status(self, id: Text, now: Moment) -> Status? {
   }
 
   // Any file that tried to close the notice is older than it, so `stated_in` is the last mention.
+  prove comes_from(@readings, id, notice)
+  prove last_reading(@readings, id, notice.stated_in) is some(last)
+    and is_last_word(@readings, id, last)
   if notice.ends is some(end) and now > end {
     :overdue(Lapse { at: end, last_mentioned_in: notice.shown_path() })
   } else {
@@ -245,7 +312,29 @@ pub proof fn order_is_ignored(one: Board, other: Board, id: Text, now: Moment) {
   claim lapsed_at(one.status(id, now)) == lapsed_at(other.status(id, now))
 }
 
+// Two notices are linked exactly when the first replaces the second.
+pub proof fn links_are_right(board: Board, newer: Text, older: Text) {
+  claim board.is_linked(newer, older) == board.replaces(newer, older)
+}
+
 // The terms that the claims use.
+
+pub spec fn Board.is_linked(self, newer: Text, older: Text) -> Bool {
+  @notices.find(newer) is some(left)
+    and @notices.find(older) is some(right)
+    and @links.has(left, right)
+}
+
+// Whether a file has `newer` replace `older`, on or after the day of some file that gives `older`.
+pub spec fn Board.replaces(self, newer: Text, older: Text) -> Bool {
+  any issue in @readings {
+    issue.statement.id == older and any later in @readings {
+      later.statement.id == newer
+        and carries(later, older, :replaces)
+        and later.source.day >= issue.source.day
+    }
+  }
+}
 
 // Only the order within each file has to agree.
 pub spec fn Board.has_read_the_same_as(self, other: Board) -> Bool {
@@ -261,10 +350,92 @@ pub spec fn lapsed_at(status: Status?) -> Moment? {
   if status is some(:overdue(lapse)) { lapse.at } else { none }
 }
 
+spec fn calls_for_link(
+  notices: NamedIdMap<Text, Notice>,
+  target: Text,
+  closing: Closing,
+  newer: Id<Notice>,
+  older: Id<Notice>,
+) -> Bool {
+  closing.action == :replaces
+    and notices.find(closing.by) == newer
+    and notices.find(target) == older
+    and closing.day >= notices.at(older).first_day
+}
+
+// Whether every notice is still there, and only `moved` may be new or have an earlier first day.
+spec fn keeps_first_days(
+  before: NamedIdMap<Text, Notice>,
+  after: NamedIdMap<Text, Notice>,
+  moved: Text?,
+) -> Bool {
+  opaque
+  every id: Text {
+    if before.find(id) is some(known) {
+      after.find(id) == known
+        and after.at(known).first_day <= before.at(known).first_day
+        and (id == moved or after.at(known).first_day == before.at(known).first_day)
+    } else {
+      id == moved or after.find(id) is none
+    }
+  }
+}
+
+spec fn has_every_link(
+  links: ManyToMany<Notice, Notice, ()>,
+  notices: NamedIdMap<Text, Notice>,
+  closings: Map<Text, Set<Closing>>,
+) -> Bool {
+  opaque
+  every target, against in closings {
+    every closing in against {
+      notices.find(closing.by) is some(newer)
+        and if notices.find(target) is some(older)
+            and calls_for_link(notices, target, closing, newer, older) {
+              links.has(newer, older)
+            }
+    }
+  }
+}
+
+spec fn has_only_true_links(
+  links: ManyToMany<Notice, Notice, ()>,
+  notices: NamedIdMap<Text, Notice>,
+  closings: Map<Text, Set<Closing>>,
+) -> Bool {
+  opaque
+  every newer: Id<Notice> {
+    every older: Id<Notice> {
+      if links.has(newer, older) {
+        any target, against in closings {
+          any closing in against { calls_for_link(notices, target, closing, newer, older) }
+        }
+      }
+    }
+  }
+}
+
+// Whether a file really had this replacement or cancellation of `target`.
+spec fn was_sent(readings: [Reading], target: Text, closing: Closing) -> Bool {
+  any reading in readings {
+    carries(reading, target, closing.action)
+      and reading.statement.id == closing.by
+      and reading.source.day == closing.day
+      and reading.source.path == closing.path
+  }
+}
+
 // Whether the notice has taken this file into account.
 spec fn covers(notice: Notice, source: Source) -> Bool {
   opaque
   notice.first_day <= source.day and not is_later(source, notice.stated_in)
+}
+
+spec fn were_all_read(notices: NamedIdMap<Text, Notice>, readings: [Reading]) -> Bool {
+  opaque
+  every id: Text {
+    if notices.find(id) is some(known) { comes_from(readings, id, notices.at(known)) }
+  }
 }
 
 // Whether each of the notice's fields was really read.
