@@ -1,0 +1,181 @@
+// The terms that the board's claims use. None of this runs.
+part of board
+
+pub spec fn Board.is_linked(self, newer: Text, older: Text) -> Bool {
+  @notices.find(newer) is some(left)
+    and @notices.find(older) is some(right)
+    and @links.has(left, right)
+}
+
+// Whether a file has `newer` replace `older`, on or after the day of some file that gives `older`.
+pub spec fn Board.replaces(self, newer: Text, older: Text) -> Bool {
+  any issue in @readings {
+    issue.statement.id == older and any later in @readings {
+      later.statement.id == newer
+        and carries(later, older, :replaces)
+        and later.source.day >= issue.source.day
+    }
+  }
+}
+
+// Only the order within each file has to agree.
+pub spec fn Board.has_read_the_same_as(self, other: Board) -> Bool {
+  (every reading in @readings { other.readings.has(reading) })
+    and (every reading in other.readings { @readings.has(reading) })
+    and every reading in @readings {
+      last_reading(@readings, reading.statement.id, reading.source)
+        == last_reading(other.readings, reading.statement.id, reading.source)
+    }
+}
+
+pub spec fn lapsed_at(status: Status?) -> Moment? {
+  if status is some(:overdue(lapse)) { lapse.at } else { none }
+}
+
+spec fn calls_for_link(
+  notices: NamedIdMap<Text, Notice>,
+  target: Text,
+  closing: Closing,
+  newer: Id<Notice>,
+  older: Id<Notice>,
+) -> Bool {
+  closing.action == :replaces
+    and notices.find(closing.by) == newer
+    and notices.find(target) == older
+    and closing.day >= notices.at(older).first_day
+}
+
+// Whether every notice is still there, and only `moved` may be new or have an earlier first day.
+spec fn keeps_first_days(
+  before: NamedIdMap<Text, Notice>,
+  after: NamedIdMap<Text, Notice>,
+  moved: Text?,
+) -> Bool {
+  opaque
+  every id: Text {
+    if before.find(id) is some(known) {
+      after.find(id) == known
+        and after.at(known).first_day <= before.at(known).first_day
+        and (id == moved or after.at(known).first_day == before.at(known).first_day)
+    } else {
+      id == moved or after.find(id) is none
+    }
+  }
+}
+
+spec fn has_every_link(
+  links: ManyToMany<Notice, Notice, ()>,
+  notices: NamedIdMap<Text, Notice>,
+  closings: Map<Text, Set<Closing>>,
+) -> Bool {
+  opaque
+  every target, against in closings {
+    every closing in against {
+      notices.find(closing.by) is some(newer)
+        and if notices.find(target) is some(older)
+            and calls_for_link(notices, target, closing, newer, older) {
+              links.has(newer, older)
+            }
+    }
+  }
+}
+
+spec fn has_only_true_links(
+  links: ManyToMany<Notice, Notice, ()>,
+  notices: NamedIdMap<Text, Notice>,
+  closings: Map<Text, Set<Closing>>,
+) -> Bool {
+  opaque
+  every newer: Id<Notice> {
+    every older: Id<Notice> {
+      if links.has(newer, older) {
+        any target, against in closings {
+          any closing in against { calls_for_link(notices, target, closing, newer, older) }
+        }
+      }
+    }
+  }
+}
+
+// Whether a file really had this replacement or cancellation of `target`.
+spec fn was_sent(readings: [Reading], target: Text, closing: Closing) -> Bool {
+  any reading in readings {
+    carries(reading, target, closing.action)
+      and reading.statement.id == closing.by
+      and reading.source.day == closing.day
+      and reading.source.path == closing.path
+  }
+}
+
+// Whether the notice has taken this file into account.
+spec fn covers(notice: Notice, source: Source) -> Bool {
+  opaque
+  notice.first_day <= source.day and not is_later(source, notice.stated_in)
+}
+
+spec fn were_all_read(notices: NamedIdMap<Text, Notice>, readings: [Reading]) -> Bool {
+  opaque
+  every id: Text {
+    if notices.find(id) is some(known) { comes_from(readings, id, notices.at(known)) }
+  }
+}
+
+// Whether each of the notice's fields was really read.
+spec fn comes_from(readings: [Reading], id: Text, notice: Notice) -> Bool {
+  (any first in readings {
+    first.statement.id == id and first.source.day == notice.first_day
+  })
+    and last_reading(readings, id, notice.stated_in) is some(last)
+    and last.statement.ends == notice.ends
+    and if notice.renamed_to is some(path) {
+      was_stated(readings, id, notice.ends, notice.stated_in, path)
+    }
+}
+
+// Whether a file at `path`, with the date and time of `like`, gave the notice this end.
+spec fn was_stated(readings: [Reading], id: Text, ends: Moment?, like: Source, path: Text) -> Bool {
+  any reading in readings {
+    reading.statement.id == id
+      and reading.statement.ends == ends
+      and reading.source.day == like.day
+      and reading.source.modified == like.modified
+      and reading.source.path == path
+  }
+}
+
+spec fn is_later(one: Source, other: Source) -> Bool {
+  (one.day, one.modified, one.path) > (other.day, other.modified, other.path)
+}
+
+// The last thing that this file said about the notice, since it may give it more than once.
+spec fn last_reading(readings: [Reading], id: Text, source: Source) -> Reading? {
+  claim if result is some(found) {
+    readings.has(found) and found.statement.id == id and found.source == source
+  }
+
+  last = try readings.last()
+  if last.statement.id == id and last.source == source { return last }
+  last_reading(readings[..readings.size - 1], id, source)
+}
+
+spec fn carries(reading: Reading, target: Text, action: Action) -> Bool {
+  reading.statement.note is some(note) and note.target == target and note.action == action
+}
+
+// Whether a file replaces or cancels the notice, on or after the day of some file that gives it.
+spec fn was_closed(readings: [Reading], id: Text, action: Action) -> Bool {
+  any issue in readings {
+    issue.statement.id == id and any later in readings {
+      carries(later, id, action) and later.source.day >= issue.source.day
+    }
+  }
+}
+
+// Whether `last` is its file's last word on the notice, and no later file mentions it in any way.
+spec fn is_last_word(readings: [Reading], id: Text, last: Reading) -> Bool {
+  last_reading(readings, id, last.source) == last and every other in readings {
+    if other.statement.id == id or carries(other, id, :cancels) or carries(other, id, :replaces) {
+      not is_later(other.source, last.source)
+    }
+  }
+}
