@@ -200,6 +200,12 @@ test "chains match a plain model, in any order of arrival" (files: List<Sent>, a
   for name in Name.all {
     replaced = Name.all.filter(older => older != name and model_replaces(files, name, older))
     expect board.chain(name.name).sorted() == replaced.map(older => copy older.name)
+    distances = board.chain(name.name).map(
+      older => [1, 2, 3].find_where(
+        steps => Name.from_name(older) is some(found) and model_replaces(files, name, found, steps)
+      ) else 3
+    )
+    expect distances.is_sorted()
     expect board.replaced_in_a_circle().has(name.name)
       == not chain_ends.any(end => end == name or model_replaces(files, end, name))
   }

@@ -1,4 +1,4 @@
-// The terms that the board's claims use. None of this runs.
+// The terms that the board's claims use, and lemmas about them. None of this runs.
 part of board
 
 pub spec fn Board.is_linked(self, newer: Text, older: Text) -> Bool {
@@ -9,6 +9,7 @@ pub spec fn Board.is_linked(self, newer: Text, older: Text) -> Bool {
 
 // Whether a file has `newer` replace `older`, on or after the day of some file that gives `older`.
 pub spec fn Board.replaces(self, newer: Text, older: Text) -> Bool {
+  opaque
   any issue in @readings {
     issue.statement.id == older and any later in @readings {
       later.statement.id == newer
@@ -16,6 +17,20 @@ pub spec fn Board.replaces(self, newer: Text, older: Text) -> Bool {
         and later.source.day >= issue.source.day
     }
   }
+}
+
+// Whether these notices are closed by nothing but one another.
+pub spec fn Board.is_a_circle(self, group: [Text]) -> Bool {
+  every id in group {
+    @is_only_replaced(id) and every newer: Text {
+      if @replaces(newer, id) { group.has(newer) }
+    }
+  }
+}
+
+spec fn Board.is_only_replaced(self, id: Text) -> Bool {
+  opaque
+  was_closed(@readings, id, :replaces) and not was_closed(@readings, id, :cancels)
 }
 
 // Only the order within each file has to agree.
@@ -176,6 +191,61 @@ spec fn is_last_word(readings: [Reading], id: Text, last: Reading) -> Bool {
   last_reading(readings, id, last.source) == last and every other in readings {
     if other.statement.id == id or carries(other, id, :cancels) or carries(other, id, :replaces) {
       not is_later(other.source, last.source)
+    }
+  }
+}
+
+// Whether each notice in `found` is one of `starts`, or has a link from one that's before it.
+spec fn follows_links(
+  links: ManyToMany<Notice, Notice, ()>,
+  starts: [Id<Notice>],
+  found: [Id<Notice>],
+) -> Bool {
+  every at, older in found {
+    starts.has(older) or any before in 0..at { links.has(found[before], older) }
+  }
+}
+
+spec fn has_all_replaced_by(
+  links: ManyToMany<Notice, Notice, ()>,
+  newer: Id<Notice>,
+  found: Set<Id<Notice>>,
+) -> Bool {
+  every older: Id<Notice> {
+    if links.has(newer, older) { found.has(older) }
+  }
+}
+
+proof fn replaced_has_a_link(board: Board, notice: Id<Notice>) {
+  require board.notices.has(notice)
+  claim was_closed(board.readings, board.notices.name_of(notice), :replaces)
+    == any newer: Id<Notice> { board.links.has(newer, notice) }
+
+  prove was_closed(board.readings, board.notices.name_of(notice), :replaces)
+    == any newer: Text { board.replaces(newer, board.notices.name_of(notice)) }
+}
+
+// Links that start outside a circle never lead into it.
+proof fn chains_miss_circles(
+  board: Board,
+  starts: [Id<Notice>],
+  found: [Id<Notice>],
+  group: [Text],
+) {
+  require board.is_a_circle(group), follows_links(board.links, starts, found)
+  require every each in found { board.notices.has(each) }
+  require every each in starts {
+    board.notices.has(each) and not board.is_only_replaced(board.notices.name_of(each))
+  }
+
+  claim every each in found { not group.has(board.notices.name_of(each)) }
+
+  if found.last() is some(last) {
+    chains_miss_circles(board, starts, found[..found.size - 1], group)
+    prove every newer in found {
+      if board.links.has(newer, last) {
+        board.replaces(board.notices.name_of(newer), board.notices.name_of(last))
+      }
     }
   }
 }
