@@ -211,6 +211,7 @@ fn Notice.is_closed_by(self, closing: Closing) -> Bool { closing.day >= @first_d
 // Returns the identifier of every notice, in the order they were first read.
 pub fn Board.ids(self) -> List<Text> {
   claim every id: Text { result.has(id) == (@notices.find(id) is not none) }
+  claim result.all_distinct(id => id)
 
   @notices.by_id.ids().map(each => copy @notices.name_of(each))
 }

@@ -10,16 +10,44 @@ data Entry { id: Text, lapse: Lapse, replaces: List<Text> }
 pub type Listing { overdue: List<Entry>, in_a_circle: List<Text>, problems: List<Problem> }
 
 pub fn Listing.new(notices: Board, problems: [Problem], now: Moment) -> Listing {
-  // It lists the overdue notices, and no others.
-  claim every entry in result.overdue { notices.status(entry.id, now) == :overdue(entry.lapse) }
+  // It lists the overdue notices, each with its own chain, and no others.
+  claim every entry in result.overdue {
+    notices.status(entry.id, now) == :overdue(entry.lapse)
+      and entry.replaces == notices.chain(entry.id)
+  }
+
   claim every id: Text {
     if notices.status(id, now) is some(:overdue(_)) {
       any entry in result.overdue { entry.id == id }
     }
   }
 
+  // It leaves out no problem.
+  claim result.in_a_circle == notices.replaced_in_a_circle()
+  claim is_permutation(result.problems, problems)
+
+  // No notice is listed twice, and the one that lapsed first comes first.
+  claim result.overdue.all_distinct(entry => entry.id)
+  claim every at in 1..result.overdue.size {
+    comes_before(result.overdue[at - 1], result.overdue[at])
+  }
+
   var overdue = List<Entry>()
-  for id in notices.ids() {
+  ids = notices.ids()
+  for at, id in ids {
+    invariant overdue.all_distinct(entry => entry.id)
+    invariant every entry in overdue { ids[..at].has(entry.id) }
+    invariant every entry in overdue {
+      notices.status(entry.id, now) == :overdue(entry.lapse)
+        and entry.replaces == notices.chain(entry.id)
+    }
+
+    invariant every done in ids[..at] {
+      if notices.status(done, now) is some(:overdue(_)) {
+        any entry in overdue { entry.id == done }
+      }
+    }
+
     if notices.status(id, now) is some(:overdue(lapse)) {
       overdue.push(Entry { id, lapse, replaces: notices.chain(id) })
     }
@@ -31,6 +59,10 @@ pub fn Listing.new(notices: Board, problems: [Problem], now: Moment) -> Listing 
     in_a_circle: notices.replaced_in_a_circle(),
     problems: problems.sorted_by(problem => problem.path[..]),
   }
+}
+
+spec fn comes_before(one: Entry, other: Entry) -> Bool {
+  one.lapse.at < other.lapse.at or (one.lapse.at == other.lapse.at and one.id < other.id)
 }
 
 pub fn Listing.has_problems(self) -> Bool {
