@@ -33,6 +33,8 @@ pub fn watch(top: Path) {
   var tree = file_watch.watch_tree(top, [])
   var desk = Desk.new(top)
   while not tasks.is_canceled() {
+    invariant desk.is_current()
+
     desk.refresh()
     tasks.limit_waits(round, () => {
       while tree.next() is some(changes) {
@@ -43,6 +45,20 @@ pub fn watch(top: Path) {
 }
 
 fn Desk.refresh(edit self) {
+  proved require @is_current()
+
+  // The desk is never left with a list that's out of date, though most rounds don't make a new one.
+  claim if succeeds {
+    @shown is not none
+      and @is_current()
+      and last Clock.now returned reading
+      and reading == @checked_at
+  }
+
+  claim if succeeds and @shown != old @shown {
+    @shown is some(list) and io.printed() == list.text(@checked_at).bytes
+  }
+
   // The clock is read first, since a replacement that lands during the reading may not be seen yet.
   now = Clock.now()
   has_news = @inbox.catch_up()
@@ -59,4 +75,8 @@ fn Desk.refresh(edit self) {
     io.write_stdout(list.text(now))
     @shown = list
   }
+}
+
+spec fn Desk.is_current(self) -> Bool {
+  if @shown is some(list) { list.is_current(@inbox.board, @checked_at) }
 }

@@ -63,6 +63,8 @@ pub fn Inbox.note(edit self, change: unix.Change) {
 // Reads what has changed. Returns false if the board and the problems are sure to be as they were.
 // Fails only if the top folder is gone or can't be read.
 pub fn Inbox.catch_up(edit self) -> Bool {
+  claim if succeeds and not result { identical(@board, old @board) and @problems == old @problems }
+
   // It's opened each time, since Linux doesn't report the removal of a folder that's held open.
   folder = io.Folder.open_to_read(@top)
   is_same_top =
@@ -115,6 +117,8 @@ fn Inbox.files_at(edit self, folder: io.Folder, path: Str) -> List<Text> {
 
 // Returns false if the file was passed over.
 fn Inbox.read_file(edit self, folder: io.Folder, path: Str) -> Bool {
+  claim if fails or not result { identical(@board, old @board) }
+
   day = sources.day_of(path) else {
     @report(path, "it isn't in a dated folder")
     return false

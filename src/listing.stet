@@ -61,6 +61,16 @@ pub fn Listing.new(notices: Board, problems: [Problem], now: Moment) -> Listing 
   }
 }
 
+// Whether it has the notices that are overdue at this time, and no others.
+pub spec fn Listing.is_current(self, notices: Board, now: Moment) -> Bool {
+  (every entry in @overdue { notices.status(entry.id, now) == :overdue(entry.lapse) })
+    and every id: Text {
+      if notices.status(id, now) is some(:overdue(_)) {
+        any entry in @overdue { entry.id == id }
+      }
+    }
+}
+
 spec fn comes_before(one: Entry, other: Entry) -> Bool {
   one.lapse.at < other.lapse.at or (one.lapse.at == other.lapse.at and one.id < other.id)
 }
