@@ -1,5 +1,6 @@
 // Reads the bulletins in the folder tree onto a board. Others fill the tree, so no link in it is
 // followed, and whatever can't be read becomes a problem for the desk to see.
+import file_details
 import io
 import system
 import unix
@@ -20,6 +21,8 @@ pub type Inbox {
   pub readonly problems: List<Problem> = [],
   // The files and folders that have changed, or that couldn't be read last time.
   unread: Set<Text> = Set.of([""]),
+  // Those of them that were changed in place, and so under any other names that they have.
+  edited: Set<Text> = Set(),
   // When the watch last saw a write to each file that it hasn't yet seen closed.
   unclosed: Map<Text, MonotonicTime> = Map(),
 }
@@ -57,6 +60,10 @@ pub fn Inbox.note(edit self, change: unix.Change) {
     :created | :metadata_changed | :unreadable => {}
   }
 
+  if change.kind is :closed_after_write | :metadata_changed and not change.was_listed {
+    @edited.add(path)
+  }
+
   @unread.add(if change.kind is :events_lost { "" } else { path })
 }
 
@@ -72,12 +79,13 @@ pub fn Inbox.catch_up(edit self) -> Bool {
   if not is_same_top { fail FolderGone {} }
   if @unread.is_empty() { return false }
 
+  @unread.extend(linked_names(folder, replace(edit @edited, Set())))
   paths = replace(edit @unread, Set())
   old_problems = copy @problems
   @problems.retain(problem => not paths.has(problem.path) and not is_below_any(problem.path, paths))
 
   var has_read_any = false
-  for path in paths {
+  for path in paths.keys().sorted() {
     if is_below_any(path, paths) { continue }
     files = @files_at(folder, path) catch e {
       if path.is_empty() { fail e }
@@ -96,6 +104,22 @@ pub fn Inbox.catch_up(edit self) -> Bool {
   }
 
   has_read_any or @problems != old_problems
+}
+
+// Returns every name of those files that have several, since Linux reports a change under only one.
+// A path that can't be looked at is passed over here, and reported when it's read.
+fn linked_names(folder: io.Folder, paths: Set<Text>) -> List<Text> {
+  var inodes = Set<Int>()
+  for path in paths {
+    details = file_details.metadata_in(folder, path) catch _ { continue }
+    if details is some(file) and file.kind is :file and file.links > 1 { inodes.add(file.inode) }
+  }
+
+  if inodes.is_empty() { return [] }
+  folder
+    .walk(enter: below => not is_temporary(below), on_failure: (_, _) => {})
+    .filter(entry => inodes.has(entry.stat.inode) and not is_temporary(entry.name))
+    .map(entry => entry.name)
 }
 
 // Returns everything at or below `path` that isn't a folder.

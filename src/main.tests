@@ -225,6 +225,23 @@ test "files that tie give one list in any order, even if two are hard links" wit
   })
 }
 
+test "a file that's rewritten through one name is read again under all of them" with scenarios {
+  while_watching(watcher => {
+    as_sender(() => {
+      io.make_folders(in_tree("2000-01-03"))
+      file_details.make_hard_link(in_tree("2000-01-02/a.txt"), in_tree("2000-01-03/a.txt"))
+    })
+
+    expect next_list(watcher) == [a1_entry.replace("02/", "03/")]
+    as_sender(() => {
+      file = io.open_to_write(in_tree(each("2000-01-02/a.txt", "2000-01-03/a.txt")))
+      file.write_at(0, "Notice: A1\n{far_ahead}")
+    })
+
+    expect next_list(watcher).is_empty()
+  })
+}
+
 test "a file that's renamed to make way for a new one is listed under its new name" with scenarios {
   while_watching(watcher => {
     as_sender(() => io.rename(in_tree("2000-01-02/a.txt"), in_tree("2000-01-02/a.1.txt")))

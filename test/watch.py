@@ -9,6 +9,7 @@ import time
 
 PROGRAM = os.environ["PROGRAM"]
 LONG_AGO = "Ends: 2001-01-01T00:00:00Z\n"
+FAR_AHEAD = "Ends: 9999-01-01T00:00:00Z\n"
 SENDERS = 20
 DAYS = 1000
 
@@ -72,6 +73,18 @@ def check(watcher):
     # A file that's linked in is never written or closed under its new name.
     drop("staging/c", "Notice: Y\nCancels: A\n")
     os.link("staging/c", "in/1980-01-01/c")
+    wait_for([])
+
+    # Linux reports a write to a hard-linked file under one name, and here the other is the later.
+    drop("in/1980-01-01/d", f"Notice: D\n{LONG_AGO}")
+    wait_for(["D"])
+    os.mkdir("in/1980-01-03")
+    os.link("in/1980-01-01/d", "in/1980-01-03/d")
+    drop("in/1980-01-03/e", f"Notice: E\n{LONG_AGO}")
+    wait_for(["D", "E"])
+    drop("in/1980-01-01/d", f"Notice: D\n{FAR_AHEAD}")
+    wait_for(["E"])
+    drop("in/1980-01-03/e", f"Notice: E\n{FAR_AHEAD}")
     wait_for([])
 
     senders = [threading.Thread(target=send_chain, args=[n]) for n in range(SENDERS)]
