@@ -18,7 +18,7 @@ Whatever can't be read is shown below the notices as a `problem:`. Each flag rai
 
 With `--once` it prints the list and exits, with 1 if the list has problems. Exit code 2 means that it couldn't carry on, as when the folder is missing or is taken away.
 
-Run it on the machine that holds the tree, since Linux doesn't report what other machines write to a network share. Nor does it report a write through a hard link that's outside the tree.
+Run it on the machine that holds the tree, since Linux doesn't report what other machines write to a network share. Nor does it report a write through a hard link that's outside the tree, and one through a link that's renamed or removed in the same second is missed under the file's other names.
 
 ## Bulletins
 A bulletin is a text file anywhere below a folder that's named for its date, as YYYY-MM-DD. It has one or more notices.

@@ -1,8 +1,10 @@
 // These tests run the real main on a simulated machine.
 import file_details
 import io
+import sim
 import system
 import server/scenarios { HostProcess, main_host, run_command, start_command, wait, write_file }
+import ./model { Draft, File, Folder, Hour, Place, Run, Tree }
 
 const long_ago = "Ends: 2001-01-01T00:00:00Z\n"
 const far_ahead = "Ends: 9999-12-31T23:59:59Z\n"
@@ -293,5 +295,186 @@ test "a read that failed is tried again, though nothing in the tree changes" wit
     expect next_list(watcher) == [a1_entry, "problem: 2000-01-03: access is denied"]
     main_host().edit_disk(disk => disk.denied.clear())
     expect next_list(watcher).is_empty()
+  })
+}
+
+// A u8 chooses one of the files that are in the tree.
+type Step =
+  | drop(Place, File)
+  | rewrite(u8, File)
+  | rename(u8, Place)
+  | link(u8, Place)
+  | remove(u8)
+  | move_folder(u8, Folder)
+  | remove_folder(u8)
+  | set_clock(Hour)
+  | restart
+
+// If a step's Bool is true, the next step comes before the watcher has looked.
+type Steps = List<(Step, Bool)> where it.size <= 24
+
+fn write_in_place(path: Path, file: File) {
+  opened = io.open_to_write(path)
+  opened.resize(0)
+  opened.add(file.text())
+  file_details.set_metadata(opened, modified: system.FileTime.from_seconds(Int(file.is_newer)))
+}
+
+// Changes the machine's tree and the model's alike, and returns the places that changed.
+fn change_tree(edit tree: Tree, step: Step) -> List<Place> {
+  if step is :drop(place, file) {
+    write_in_place("upload", file)
+    io.make_folders(in_tree(place.folder.path))
+    io.rename("upload", in_tree(place.path()))
+    tree.places[place] = tree.files.size
+    tree.files.push(file)
+    return [place]
+  }
+
+  places = tree.sorted_places()
+  if places.is_empty() { return [] }
+  :rewrite(n, _)
+    | :rename(n, _)
+    | :link(n, _)
+    | :remove(n)
+    | :move_folder(n, _)
+    | :remove_folder(n) = step else return []
+  from = places[Int(n) % places.size]
+  position = tree.places.get(from) else panic("it was just listed")
+  neighbors = places.filter(place => place.folder == from.folder)
+  match step {
+    :rewrite(_, file) => {
+      write_in_place(in_tree(from.path()), file)
+      tree.files[position] = file
+      places.filter(place => tree.places.get(place) == position)
+    }
+    // Renaming one link over another to the same file does nothing.
+    :rename(_, to) if tree.places.get(to) != position => {
+      io.make_folders(in_tree(to.folder.path))
+      io.rename(in_tree(from.path()), in_tree(to.path()))
+      tree.places.swap_remove(from)
+      tree.places[to] = position
+      [from, to]
+    }
+    :link(_, to) if not places.has(to) => {
+      io.make_folders(in_tree(to.folder.path))
+      file_details.make_hard_link(in_tree(from.path()), in_tree(to.path()))
+      tree.places[to] = position
+      [to]
+    }
+    :remove(_) => {
+      io.remove(in_tree(from.path()))
+      tree.places.swap_remove(from)
+      [from]
+    }
+    :move_folder(_, folder) if not places.any(place => place.folder == folder) => {
+      io.make_folders(in_tree(folder.path))
+      io.rename(in_tree(from.folder.path), in_tree(folder.path))
+      for place in neighbors {
+        moved = tree.places.swap_remove(place) else panic("it was just listed")
+        tree.places[Place { ..place, folder }] = moved
+      }
+
+      neighbors + neighbors.map(place => Place { ..place, folder })
+    }
+    :remove_folder(_) => {
+      io.remove_tree(in_tree(from.folder.path))
+      tree.places.retain((place, _) => place.folder != from.folder)
+      neighbors
+    }
+    else => []
+  }
+}
+
+// Returns every list that was printed, without the time in its heading.
+fn all_lists(output: Str) -> List<List<Text>> {
+  var lists = List<List<Text>>()
+  for line in output.lines() {
+    if line.starts_with("  ") {
+      lists[lists.size - 1].push(line)
+    } else {
+      lists.push([line.cut_text(" at 2027-03-01T").0])
+    }
+  }
+
+  lists
+}
+
+// Takes the steps, and calls `compare` whenever the watcher has had time to notice them.
+fn follow_with_model(steps: [(Step, Bool)], compare: fn(HostProcess, Run)) {
+  scenarios.run(main, autostart: false, () => {
+    as_sender(() => io.make_folders("in"))
+    scenarios.move_clock(3h)
+    var tree = Tree {}, hour: Hour = 12, watcher = start_command("in"), run = Run.start(tree, hour)
+    var changed = List<Place>()
+    wait(1.5s)
+    for (step, is_hurried) in steps {
+      match step {
+        :set_clock(to) => {
+          scenarios.move_clock(1h * (to - hour))
+          hour = to
+        }
+        :restart => {
+          watcher.signal(:kill)
+          watcher = start_command("in")
+          run = Run.start(tree, hour)
+          changed.clear()
+          wait(1.5s)
+        }
+        else => as_sender(() => changed.extend(change_tree(edit tree, step)))
+      }
+
+      // A file's other names are found from the rewritten one, so that has to stay for the round.
+      if is_hurried and step is not :rewrite(_, _) { continue }
+      wait(2s)
+      run.catch_up(tree, replace(edit changed, []), hour)
+      compare(watcher, run)
+
+      // A new run knows only what's in the tree now.
+      once = run_command("--once in")
+      fresh = Run.start(tree, hour)
+      expect all_lists(once.stdout) == fresh.lists and once.stderr == fresh.log
+      expect once.exit_code == Int(fresh.lists[0].any(line => line.starts_with("  problem: ")))
+    }
+  })
+}
+
+// Drawn steps seldom build these from an empty tree.
+type Opening = empty | chain | circle | tie
+
+fn Opening.steps(self) -> List<(Step, Bool)> {
+  a = Draft { id: :a, ends: 10, note: none }
+  b = Draft { id: :b, ends: 11, note: (:replaces, :a) }
+  c = Draft { id: :c, ends: 10, note: (:replaces, :b) }
+  drafts: List<Draft> = match self {
+    :empty => []
+    :chain => [c, b, a]
+    :circle => [Draft { ..a, note: (:replaces, :b) }, b]
+    :tie => [Draft { ..a, ends: 11 }, a]
+  }
+
+  List.filled_by(drafts.size, at => {
+    place = Place { folder: :second, name: model.FileName.all[2 - at] }
+    (Step.drop(place, File { drafts: [drafts[at]], is_newer: false }), false)
+  })
+}
+
+test "all that's printed and logged matches a plain model" (opening: Opening, steps: Steps)
+    with scenarios {
+  set_time_limit(120s)
+
+  // A round that ended partway through a step would rightly print one more list. So here the steps
+  // take no time, and come in the middle of a round.
+  sim.set_max_delay(0ms)
+  follow_with_model(opening.steps() + steps, (watcher, run) => {
+    expect all_lists(watcher.stdout()) == run.lists
+    expect watcher.stderr() == run.log
+  })
+}
+
+test "the list settles on the model's when the disk takes time" (steps: Steps) with scenarios {
+  set_time_limit(120s)
+  follow_with_model(steps.map(((step, _)) => (step, false)), (watcher, run) => {
+    expect all_lists(watcher.stdout()).last() == run.lists.last()
   })
 }

@@ -1,0 +1,214 @@
+// A slow, plain model of what the watcher prints and logs. It's written from README.md and
+// NOTES.md, and shares no code with the program. With so few names and times, files often overlap
+// or tie.
+pub table Id | text: Str {
+  a          | "A"
+  b          | "B"
+  c          | "C"
+}
+
+pub type Verb = replaces | cancels
+
+// The clock is always just past one of these hours, and a notice ends at half past.
+pub type Hour = Int where 10 <= it <= 12
+
+pub data Draft { id: Id, ends: Hour?, note: (Verb, Id)? }
+pub type Drafts = List<Draft> where it.size <= 3
+pub data File { drafts: Drafts, is_newer: Bool }
+
+pub table Folder | path: Str           | day: Int? {
+  first          | "2000-01-01"        | 1
+  second         | "2000-01-02"        | 2
+  harbor         | "harbor/2000-01-02" | 2
+  undated        | "misc"              | none
+}
+
+pub type FileName = x | y | z
+pub data Place { folder: Folder, name: FileName }
+
+pub fn Place.path(self) -> Text { "{@folder.path}/{@name.name}" }
+
+// Each notice takes three lines.
+pub fn File.text(self) -> Text {
+  var text = ""
+  for draft in @drafts {
+    text.add("Notice: {draft.id.text}\n")
+    text.add(draft.ends.map(hour => "Ends: 2027-03-01T{hour}:30:00Z\n") else "\n")
+    text.add(draft.note.map(((verb, target)) => "{verb.name}: {target.text}\n") else "\n")
+  }
+
+  text
+}
+
+fn Draft.mistake(self, first_line: Int) -> Text? {
+  if @note?.1 == @id {
+    return "line {first_line + 2}: a notice can't replace or cancel itself"
+  }
+
+  if @ends is none and @note?.0 != :cancels {
+    return "line {first_line}: the notice has no Ends line"
+  }
+
+  none
+}
+
+// Hard links have the same position in `files`.
+pub data Tree { files: List<File> = [], places: Map<Place, Size> = Map() }
+
+pub fn Tree.sorted_places(self) -> List<Place> { @places.keys().sorted_by(place => place.path()) }
+
+fn Tree.file_at(self, place: Place) -> File? { @places.get(place).map(at => @files[at]) }
+
+data Reading { draft: Draft, place: Place, day: Int, is_newer: Bool }
+type Stage = open | flagged | replaced | canceled
+
+// One run of the program. `lists` has each list that it printed, without the heading's time.
+pub data Run {
+  lists: List<List<Text>> = [],
+  log: Text = "",
+  readings: List<Reading> = [],
+  shown_in: Map<Id, Place> = Map(),
+  stages: Map<Id, Stage> = Map(),
+  problems: List<(Place, Text)> = [],
+}
+
+pub fn Run.start(tree: Tree, hour: Hour) -> Run {
+  var run = Run {}
+  run.catch_up(tree, tree.sorted_places(), hour)
+  run
+}
+
+// Takes in the places that have changed, and the time.
+pub fn Run.catch_up(edit self, tree: Tree, changed: [Place], hour: Hour) {
+  old_problems = copy @problems
+  @problems.retain(((place, _)) => not changed.has(place))
+  for place in tree.sorted_places() {
+    if changed.has(place) { @read_file(tree, place) }
+  }
+
+  for id in @ids() { @log_stage(id, hour) }
+  for problem in @problems {
+    if not old_problems.has(problem) {
+      @log.add("warn: not read file=\"{problem.0.path()}\" reason=\"{problem.1}\"\n")
+    }
+  }
+
+  list = @list(hour)
+  if @lists.last() != list { @lists.push(list) }
+}
+
+fn Run.read_file(edit self, tree: Tree, place: Place) {
+  file = tree.file_at(place) else return
+  day = place.folder.day else {
+    @problems.push((place, "it isn't in a dated folder"))
+    return
+  }
+
+  if file.drafts.is_empty() { @problems.push((place, "it has no notices")) }
+  for at, draft in file.drafts {
+    if draft.mistake(3 * at + 1) is some(message) {
+      @problems.push((place, message))
+      continue
+    }
+
+    @readings.push(Reading { draft, place, day, is_newer: file.is_newer })
+    latest = @latest(draft.id)
+    is_alike = (latest.day, latest.is_newer, latest.draft.ends) == (day, file.is_newer, draft.ends)
+    is_still_there =
+      @shown_in.get(draft.id) is some(shown) and tree.file_at(shown)?.is_newer == file.is_newer
+    if is_alike and (latest.place == place or not is_still_there) { @shown_in[draft.id] = place }
+  }
+}
+
+// Returns the notices in the order they were first read.
+fn Run.ids(self) -> List<Id> { Set.of(@readings.map(each => each.draft.id)).keys() }
+
+fn Run.latest(self, id: Id) -> Reading {
+  in_order = @readings
+    .filter(each => each.draft.id == id)
+    .sorted_by(each => (each.day, each.is_newer, each.place.path()))
+  in_order[in_order.size - 1]
+}
+
+fn Run.closers(self, id: Id, verb: Verb) -> List<Reading> {
+  @readings.filter(
+    later => later.draft.note == (verb, id)
+      and @readings.any(issue => issue.draft.id == id and issue.day <= later.day)
+  )
+}
+
+fn Run.stage(self, id: Id, hour: Hour) -> Stage {
+  if not @closers(id, :cancels).is_empty() { return :canceled }
+  if not @closers(id, :replaces).is_empty() { return :replaced }
+  if @latest(id).draft.ends is some(end) and end < hour { :flagged } else { :open }
+}
+
+// Returns the end of a flagged notice, to the second, and the file that it's listed under.
+fn Run.lapse(self, id: Id) -> (Text, Text) {
+  end = @latest(id).draft.ends else panic("a flagged notice has an end")
+  place = @shown_in.get(id) else panic("a flagged notice was read")
+  ("2027-03-01T{end}:30:00", place.path())
+}
+
+fn Run.log_stage(edit self, id: Id, hour: Hour) {
+  stage = @stage(id, hour)
+  if stage == (@stages.get(id) else :open) { return }
+  @stages[id] = stage
+  notice = "notice=\"{id.text}\""
+  line = match stage {
+    :open => "info: flag lowered {notice}"
+    :flagged => {
+      (end, path) = @lapse(id)
+      "warn: flag raised {notice} lapsed={end}.000Z file=\"{path}\""
+    }
+    :replaced => "info: notice closed {notice} replaced_by={@closer_text(id, :replaces)}"
+    :canceled => "info: notice closed {notice} cancelled_by={@closer_text(id, :cancels)}"
+  }
+
+  @log.add("{line}\n")
+}
+
+fn Run.closer_text(self, id: Id, verb: Verb) -> Text {
+  closers = @closers(id, verb)
+  "\"{closers[0].draft.id.text}\" file=\"{closers[0].place.path()}\""
+}
+
+// Returns the notice, and then all that it has replaced, nearest first.
+fn Run.with_replaced(self, id: Id) -> List<Id> {
+  var found: List<Id> = [id], at = 0
+  while at < found.size {
+    newer = found[at]
+    for older in Id.all {
+      if @closers(older, :replaces).any(each => each.draft.id == newer) { found.push_unique(older) }
+    }
+
+    at += 1
+  }
+
+  found
+}
+
+fn Run.list(self, hour: Hour) -> List<Text> {
+  ids = Id.all.filter(id => @ids().has(id))
+  overdue = ids.filter(id => @stage(id, hour) == :flagged).sorted_by(id => @lapse(id).0)
+  var lines: List<Text> = ["{overdue.size} overdue"]
+  for id in overdue {
+    (end, path) = @lapse(id)
+    chain = @with_replaced(id)[1..].map(older => older.text).join(", ")
+    tail = if chain.is_empty() { "" } else { "  replaces {chain}" }
+    lines.push("  {id.text}  lapsed {end}Z  last mentioned in {path}{tail}")
+  }
+
+  for (place, message) in @problems.sorted_by(((each, _)) => each.path()) {
+    lines.push("  problem: {place.path()}: {message}")
+  }
+
+  chain_ends = ids.filter(id => @stage(id, hour) != :replaced)
+  circle = ids.filter(id => not chain_ends.any(end => @with_replaced(end).has(id)))
+  if not circle.is_empty() {
+    names = circle.map(id => id.text).join(", ")
+    lines.push("  problem: replaced only by one another, so not flagged: {names}")
+  }
+
+  lines
+}
