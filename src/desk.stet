@@ -36,12 +36,20 @@ pub fn watch(top: Path) {
     invariant desk.is_current()
 
     desk.refresh()
-    tasks.limit_waits(round, () => {
-      while tree.next() is some(changes) {
-        for change in changes { desk.inbox.note(change) }
-      }
-    })
+
+    // If the program was held up, as by Ctrl-Z, the round can end with a cancellation still queued.
+    began = Clock.monotonic()
+    gather_changes(edit tree, edit desk.inbox)
+    if Clock.monotonic() - began > round + round / 10 { gather_changes(edit tree, edit desk.inbox) }
   }
+}
+
+fn gather_changes(edit tree: file_watch.TreeWatch, edit changed: Inbox) {
+  tasks.limit_waits(round, () => {
+    while tree.next() is some(changes) {
+      for change in changes { changed.note(change) }
+    }
+  })
 }
 
 fn Desk.refresh(edit self) {

@@ -146,6 +146,20 @@ test "the list follows the clock, even when it's set back" with scenarios {
   })
 }
 
+test "a notice that's cancelled while the watcher is held up is never flagged" with scenarios {
+  while_watching(watcher => {
+    end = main_host().run_function(() => Clock.now()) + 10s
+    write_file("in/2000-01-02/b", "Notice: B\nEnds: {end}\n")
+    wait(3s)
+    main_host().pause(1m)
+    for n in 0..each(0, 1000) { write_file("in/2000-01-02/.junk{n}", "") }
+    write_file("in/2000-01-03/c", "Notice: X\nCancels: B\n")
+    wait(1m)
+    expect next_list(watcher) == [a1_entry] and count_lists(watcher) == 1
+    expect watcher.stderr().contains(`notice closed notice="B"`)
+  })
+}
+
 test "a problem goes away when its file is mended, opened up or removed" with scenarios {
   while_watching(watcher => {
     for path in ["03/b", "03/c", "04/d"] { write_file("in/2000-01-{path}", "Notice: B\n") }

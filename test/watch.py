@@ -95,18 +95,25 @@ def check(watcher):
     latest = [f"S{sender}-{DAYS - 1}" for sender in range(SENDERS)]
     wait_for(latest)
 
-    # The kernel's queue overflows while the watcher is stopped, so Z's own events are lost.
+    # The kernel's queue overflows while the watcher is stopped, so Z's own events are lost. So are
+    # those of a cancellation, whose notice passes its end before the watcher goes on.
+    end = datetime.datetime.now(datetime.timezone.utc) + datetime.timedelta(seconds=8)
+    drop("in/1980-01-01/p", f"Notice: P\nEnds: {end.isoformat()}\nNotice: Q\n{LONG_AGO}")
+    latest.append("Q")
+    wait_for(latest)
     watcher.send_signal(signal.SIGSTOP)
     for n in range(int(read("/proc/sys/fs/inotify/max_queued_events")) + 100):
         os.utime(f"{folder(0)}/{n % 2}.txt")
-    drop("in/1980-01-02/z", f"Notice: Z\n{LONG_AGO}")
+    drop("in/1980-01-02/z", f"Notice: Z\n{LONG_AGO}Notice: W\nCancels: P\n")
+    time.sleep(max(2, end.timestamp() - time.time() + 1))
     watcher.send_signal(signal.SIGCONT)
     wait_for(latest + ["Z"])
+    assert 'flag raised notice="P"' not in read("log")
 
     # A new run reads the tree in another order, and has to print the same list.
     once = subprocess.run([PROGRAM, "--once", "in"], capture_output=True, text=True, check=True)
     assert last_list(once.stdout) == last_list(read("out"))
-    assert read("log").count("notice closed") == SENDERS * (DAYS - 1) + 1
+    assert read("log").count("notice closed") == SENDERS * (DAYS - 1) + 2
 
     os.rename("in", "gone")
     assert watcher.wait(60) == 2
