@@ -7,6 +7,7 @@ SPEC.md leaves these open. Each has the answer that the program gives today.
 2. **Which file is "later"?** The one in the later dated folder, whenever it arrived. Nothing reliably orders several senders' files within a day, so a replacement or a cancellation also counts against a notice of the same day.
 3. **Does "for good" have to outlast the cancellation's file?** Nothing is saved: the tree is the record. Deleting or rewriting a file takes nothing back while the program runs, but a new run knows only what is then in the tree. So archive the oldest folders first.
 4. **Can two senders use the same identifier?** We assume not, and that none is used again. One identifier is one notice.
+5. **How large can a bulletin be?** We allow 100 MB, which is room for a million notices. A larger file is shown as a problem and isn't read, so that it can't use up the memory and stop the rest.
 
 ## Rules that must always hold
 1. I'm never told to chase a notice until the clock is strictly past its estimated end.

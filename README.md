@@ -21,7 +21,7 @@ With `--once` it prints the list and exits, with 1 if the list has problems. Exi
 Run it on the machine that holds the tree, since Linux doesn't report what other machines write to a network share. Nor does it report a write through a hard link that's outside the tree, and one through a link that's renamed or removed in the same second is missed under the file's other names.
 
 ## Bulletins
-A bulletin is a text file anywhere below a folder that's named for its date, as YYYY-MM-DD. It has one or more notices.
+A bulletin is a text file of up to 100 MB, anywhere below a folder that's named for its date, as YYYY-MM-DD. It has one or more notices.
 
     Notice: A2
     Ends: 2026-03-03T13:00:00+01:00

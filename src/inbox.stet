@@ -8,6 +8,9 @@ import ./board { Board }
 import ./bulletin
 import ./sources { Source }
 
+// A file is read whole, so without a limit one stray disk image could use up the memory.
+const max_file_bytes = 100_000_000
+
 // Paths here are relative to the top of the tree, which is itself "".
 pub data Problem { path: Text, message: Text }
 
@@ -156,7 +159,12 @@ fn Inbox.read_file(edit self, folder: io.Folder, path: Str) -> Bool {
   }
 
   file = folder.open(path)
-  contents = bulletin.parse(file.read_all())
+  if file.size() > max_file_bytes {
+    @report(path, "it has more than {max_file_bytes.with_commas()} bytes")
+    return false
+  }
+
+  contents = bulletin.parse(file.read_all(max_file_bytes))
   source = Source { day, modified: file.stat().modified.moment(), path }
 
   // Every notice in a renamed file asks about the same old path.
