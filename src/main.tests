@@ -100,6 +100,34 @@ test "a missing folder is an error, and not an empty list" with scenarios {
   })
 }
 
+test "a folder that can't be listed is an error, and not an empty list" with scenarios {
+  with_tree(() => {
+    main_host().edit_disk(disk => disk.denied.push("in/2000-01-02"))
+    listed = run_command("--once in")
+    expect listed.exit_code == 2 and listed.stdout.is_empty()
+  })
+}
+
+test "a list isn't passed off as complete, whichever call to the disk fails" with scenarios {
+  with_tree(() => {
+    write_file("in/2000-01-03/b", "Notice: A2\n{long_ago}Replaces: A1\n")
+    calls_before = each(0..=60)
+    main_host().edit_disk(disk => { disk.failing_calls = [calls_before] })
+    listed = run_command("--once in")
+    a2_entry = "A2  lapsed 2001-01-01T00:00:00Z  last mentioned in 2000-01-03/b  replaces A1"
+    match listed.exit_code {
+      0 => expect last_list(listed.stdout) == [a2_entry]
+      1 => expect last_list(listed.stdout).count(line => line.starts_with("problem: ")) == 1
+      else => expect listed.exit_code == 2 and listed.stdout.is_empty()
+    }
+
+    // The last case has more calls than the program makes, so every one of them has been tried.
+    if calls_before == 60 {
+      expect not main_host().edit_disk(disk => disk.failing_calls.is_empty())
+    }
+  })
+}
+
 // Runs a test while the tool watches the tree.
 fn while_watching(scene: fn(HostProcess)) {
   with_tree(() => {
@@ -269,6 +297,25 @@ test "a file that's renamed to make way for a new one is listed under its new na
 test "the watcher stops if its folder is taken away" with scenarios {
   while_watching(watcher => {
     as_sender(() => io.rename("in", "elsewhere"))
+    expect watcher.wait_for_exit(3s) == 2
+    expect watcher.stderr().ends_with("end-watcher: the folder was moved, removed or replaced\n")
+  })
+}
+
+test "the watcher stops if its path comes to lead to another folder" with scenarios {
+  with_tree(() => {
+    write_file("desk/in/2000-01-02/a.txt", "Notice: A1\n{long_ago}")
+    watcher = start_command("desk/in")
+    expect next_list(watcher) == [a1_entry]
+
+    // Linux tells the watch nothing about a folder above its own. The swap comes in the middle of a
+    // round, so that the folder is never seen to be missing.
+    wait(500ms)
+    as_sender(() => {
+      io.rename("desk", "old")
+      io.make_folders("desk/in")
+    })
+
     expect watcher.wait_for_exit(3s) == 2
     expect watcher.stderr().ends_with("end-watcher: the folder was moved, removed or replaced\n")
   })
