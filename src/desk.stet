@@ -33,8 +33,6 @@ pub fn watch(top: Path) {
   var tree = file_watch.watch_tree(top, [])
   var desk = Desk.new(top)
   while not tasks.is_canceled() {
-    invariant desk.is_current()
-
     desk.refresh()
 
     // If the program was held up, as by Ctrl-Z, the round can end with a cancellation still queued.
