@@ -4,7 +4,7 @@
 SPEC.md leaves these open. Each has the answer that the program gives today.
 
 1. **What does a bulletin look like?** No sample was given, so the format in README.md is our own.
-2. **Which file is "later"?** The one in the later dated folder, whenever it arrived. Nothing reliably orders several senders' files within a day, so a replacement or a cancellation also counts against a notice of the same day.
+2. **Which file is "later"?** The one in the later dated folder, whenever it arrived. Nothing reliably orders several senders' files within a day, so a replacement or a cancellation also counts against a notice of the same day. If two files of one day give a notice different ends, the modification time decides. So rule 6 takes that time to be part of the file, though a sender who doesn't preserve it stamps the file as it arrives.
 3. **Does "for good" have to outlast the cancellation's file?** Nothing is saved: the tree is the record. Deleting or rewriting a file takes nothing back while the program runs, but a new run knows only what is then in the tree. So archive the oldest folders first.
 4. **Can two senders use the same identifier?** We assume not, and that none is used again. One identifier is one notice.
 5. **How large can a bulletin be?** We allow 100 MB, which is room for a million notices. A larger file is shown as a problem and isn't read, so that it can't use up the memory and stop the rest.

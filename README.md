@@ -18,7 +18,7 @@ Whatever can't be read is shown below the notices as a `problem:`. Each flag rai
 
 With `--once` it prints the list and exits, with 1 if the list has problems. Exit code 2 means that it couldn't carry on, as when the folder is missing or is taken away.
 
-Run it on the machine that holds the tree, since Linux doesn't report what other machines write to a network share. Nor does it report a write through a hard link that's outside the tree, and one through a link that's renamed or removed in the same second is missed under the file's other names.
+Run it on the machine that holds the tree, since Linux doesn't report what other machines write to a network share. Nor does it report a write through a hard link that's outside the tree. If a file with several names is rewritten through one that's renamed or removed in the same second, the others aren't read again until the next run.
 
 ## Bulletins
 A bulletin is a text file of up to 100 MB, anywhere below a folder that's named for its date, as YYYY-MM-DD. It has one or more notices.
@@ -39,10 +39,21 @@ A bulletin is a text file of up to 100 MB, anywhere below a folder that's named 
 Files and folders are ignored if their names begin with a dot, or end in `~`, `.tmp`, `.part` or `.filepart`. NOTES.md has the finer rules.
 
 ## What's proved
-For any notices that have been read, in any order:
+The proofs start from the notices that have been read, each with its file's date, modification time and path. For any of those:
 - A notice is listed as overdue exactly when the clock is strictly past its end, as the latest file gives it, and no file of the notice's first day or later replaces or cancels it.
-- Its entry has that end, and the last file to mention it. Of files with the same date and modification time, which counts as the latest is only tested.
+- Its entry has that end, and names a file that gave it. No file with a later date or modification time mentions the notice. If several files have the same date, time and end, as when one is renamed, which is named is only tested.
+- Two runs that have read the same files find the same notices overdue, with the same ends, whatever order the files came in and however often each was read.
 - Nothing that the same run reads afterwards reopens a cancelled or replaced notice.
-- Every replacement link joins two notices that have been read. That they're the right two, and the chains that are shown, are only tested, against a plain model.
+- Every replacement link joins two notices that have been read, and two are linked exactly when a file of the older one's first day or later has the newer one replace it.
+- An entry's chain has every notice that it replaces, directly or through others, once each, and no others. That the nearest come first is only tested.
+- The notices reported as a circle are exactly those that are closed by nothing but one another.
+- The list has no notice twice. It's in order of lapse time and then identifier, and has every problem that was found.
+- Each time the watcher looks, the last list that it printed has exactly the notices that are then overdue, with their ends and files. That it also prints again when only a chain or a problem changes is only tested.
 
-Parsing bulletins, finding and watching the files, printing the list when it changes and logging are only tested. Those tests use a simulated machine, and a real one on which 20 senders drop 20,000 files at once.
+## What's only tested
+Parsing bulletins, finding and watching the files, reading their dates, noticing what can't be read, the wording of the list, the exit codes and the log. So it isn't proved that every file in the tree gets read, or how soon.
+
+- On a simulated machine, drawn sequences of drops, rewrites, renames, hard links, removals, clock moves and restarts are compared with the plain model in src/model.tests. That covers every list and log line, and a fresh `--once` after each round. Other tests there pause the watcher, and fail each call to the disk in turn.
+- On a real one, 20 senders drop 20,000 files at once, the kernel's queue of changes overflows, and a file of the largest size is read.
+
+The program isn't proved never to panic. That it only reads, and only inside the tree, is checked when it's built and as it runs, by the limits in package.stet.
