@@ -61,3 +61,13 @@ test "damage to one notice never loses the next" (position: u8, byte: u8) {
   bulletin = parse(concat([first, "\nNotice: Z\n", ends_at_noon]))
   expect bulletin.statements.last() == Statement { id: "Z", ends: noon }
 }
+
+test "a notice isn't lost when its bulletin is joined to another, byte order mark and all" {
+  bulletin = parse("\u{feff}Notice: X\nCancels: A\n\u{feff}Notice: B\n{ends_at_noon}")
+  expect bulletin == Bulletin {
+    statements: [
+      Statement { id: "X", ends: none, note: Note { action: :cancels, target: "A" } },
+      Statement { id: "B", ends: noon },
+    ],
+  }
+}
