@@ -71,3 +71,33 @@ test "a notice isn't lost when its bulletin is joined to another, byte order mar
     ],
   }
 }
+
+// What editors, printers and teletypes put before a message, and a reader doesn't see.
+table Mark   | text: Str {
+  byte_order | "\u{feff}"
+  page_break | "\u{c}"
+  line_start | "\r"
+  text_start | "\u{2}"
+  file_end   | "\u{1a}"
+}
+
+type Message { marks: List<Mark>, has_end: Bool, action: Action?, has_free_text: Bool }
+
+test "joined bulletins say just what each of them says" (messages: List<Message>) {
+  var joined = "", expected = Bulletin {}
+  for n, message in messages {
+    note = message.action.map(action => Note { action, target: "old{n}" })
+    has_end = message.has_end or message.action != :cancels
+    joined.add(message.marks.map(mark => mark.text).join("") + "Notice: new{n}\n")
+    if has_end { joined.add(ends_at_noon) }
+    if note is some(given) { joined.add("{given.action.name}: {given.target}\n") }
+    if message.has_free_text { joined.add("\tNotice: an indented line is free text\n") }
+    expected.statements.push(Statement {
+      id: "new{n}",
+      ends: if has_end { noon } else { none },
+      note,
+    })
+  }
+
+  expect parse(joined) == expected
+}
