@@ -26,6 +26,7 @@ SPEC.md leaves these open. Each has the answer that the program gives today.
 - One that names a notice that hasn't been read waits for it, and isn't shown meanwhile.
 - A cancellation that gives an end of its own can become overdue like any other notice.
 - Notices that only replace one another, in a circle, aren't flagged, but are shown as a problem.
+- A label still starts its line if it follows a byte order mark, or a control character such as a page break. A space or a tab makes the line free text.
 - Identifiers are compared exactly, so `a1` isn't `A1`.
 - A notice with a mistake is left out whole, along with its replacement or cancellation. The rest of its file is read.
 - If dated folders are nested, the one nearest the file counts. A date in the future is taken as it stands.

@@ -43,13 +43,13 @@ pub fn parse(contents: [u8]) -> Bulletin {
 // Returns the labeled lines, in groups that aren't empty. Each Notice line starts a new group.
 fn fields_by_notice(contents: [u8]) -> List<List<Field>> {
   var groups = List<List<Field>>(), line_number = 0
-  var rest: [u8]? = contents.strip_prefix("\u{feff}") else contents
+  var rest: [u8]? = contents
   while rest is some(unread) {
     (line, after) = unread.cut('\n')
     rest = after
     line_number += 1
 
-    (name, some(value)) = line.cut(':') else continue
+    (name, some(value)) = without_unseen_marks(line).cut(':') else continue
     label = Label.all.first_where(each => name.equals_no_case_ascii(each.name)) else continue
     if label is :notice or groups.is_empty() { groups.push([]) }
     groups[groups.size - 1].push(Field {
@@ -61,6 +61,21 @@ fn fields_by_notice(contents: [u8]) -> List<List<Field>> {
   }
 
   groups
+}
+
+// A byte order mark or a page break can begin any line, since senders join their bulletins. If it
+// hid a Notice line, the lines after that would be taken for the previous notice's.
+fn without_unseen_marks(line: [u8]) -> [u8] {
+  var rest = line
+  loop {
+    if rest.strip_prefix("\u{feff}") is some(after) {
+      rest = after
+    } else if rest.first() is some(byte) and byte < ' ' and byte != '\t' {
+      rest = rest[1..]
+    } else {
+      return rest
+    }
+  }
 }
 
 fn parse_notice(fields: [Field]) -> Statement {
