@@ -70,6 +70,20 @@ test "what can't be read is listed, and doesn't hide the rest" with scenarios {
   })
 }
 
+test "a stray file that's full of mistakes doesn't swamp the list" with scenarios {
+  with_tree(() => {
+    (count, last) = each(
+      (100, "line 100: an identifier has to be one word"),
+      (101, "it has 101 mistakes, and only the first 100 are shown"),
+      (5000, "it has 5,000 mistakes, and only the first 100 are shown"),
+    )
+    stray = "Notice: Applied catalog in 0.52 seconds\n".repeat(count)
+    write_file("in/2000-01-03/log", "{stray}Notice: X\nCancels: A1\n")
+    list = last_list(run_command("--once in").stdout)
+    expect list.size == min(count, 101) and list.last() == "problem: 2000-01-03/log: {last}"
+  })
+}
+
 test "notices that replace each other are shown as a problem" with scenarios {
   with_tree(() => {
     write_file("in/2000-01-03/b", "Notice: A2\n{long_ago}Replaces: A1\n")
