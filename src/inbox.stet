@@ -146,6 +146,9 @@ fn Inbox.files_at(edit self, folder: io.Folder, path: Str) -> List<Text> {
 fn Inbox.read_file(edit self, folder: io.Folder, path: Str) -> Bool {
   claim if fails or not result { identical(@board, old @board) }
 
+  // No file can swamp the list, whatever is in it.
+  claim @problems.size <= old @problems.size + 101
+
   day = sources.day_of(path) else {
     @report(path, "it isn't in a dated folder")
     return false
