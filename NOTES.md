@@ -28,7 +28,7 @@ SPEC.md leaves these open. Each has the answer that the program gives today.
 - Notices that only replace one another, in a circle, aren't flagged, but are shown as a problem.
 - A label still starts its line if it follows a byte order mark, or a control character such as a page break. A space or a tab makes the line free text.
 - Identifiers are compared exactly, so `a1` isn't `A1`.
-- A notice with a mistake is left out whole, along with its replacement or cancellation. The rest of its file is read.
+- A notice with a mistake is left out whole, along with its replacement or cancellation. The rest of its file is read. A file's first 100 mistakes are shown, and then how many it has.
 - If dated folders are nested, the one nearest the file counts. A date in the future is taken as it stands.
 - A file with no notices, one outside any dated folder, a symbolic link, a pipe and a device are each shown as a problem.
 - A file that's open for writing is shown as a problem, and read once it's closed. Linux won't say whether another user's file is open, so that is read at its close, after a minute with no writes, or at once if no write was seen.

@@ -28,21 +28,21 @@ type Field { line_number: Int, label: Label, value: Text, has_line_break: Bool }
 
 pub fn parse(contents: [u8]) -> Bulletin {
   var bulletin = Bulletin {}
-  for fields in fields_by_notice(contents) {
+  for_each_notice(contents, fields => {
     statement = parse_notice(fields) catch mistake {
       bulletin.mistakes.push(mistake)
-      continue
+      return
     }
 
     bulletin.statements.push(statement)
-  }
+  })
 
   bulletin
 }
 
-// Returns the labeled lines, in groups that aren't empty. Each Notice line starts a new group.
-fn fields_by_notice(contents: [u8]) -> List<List<Field>> {
-  var groups = List<List<Field>>(), line_number = 0
+// Passes on the labeled lines, in groups that aren't empty. Each Notice line starts a new group.
+fn for_each_notice(contents: [u8], handle: fn([Field])) {
+  var group = List<Field>(), line_number = 0
   var rest: [u8]? = contents
   while rest is some(unread) {
     (line, after) = unread.cut('\n')
@@ -51,8 +51,12 @@ fn fields_by_notice(contents: [u8]) -> List<List<Field>> {
 
     (name, some(value)) = without_unseen_marks(line).cut(':') else continue
     label = Label.all.first_where(each => name.equals_no_case_ascii(each.name)) else continue
-    if label is :notice or groups.is_empty() { groups.push([]) }
-    groups[groups.size - 1].push(Field {
+    if label is :notice and not group.is_empty() {
+      handle(group)
+      group.clear()
+    }
+
+    group.push(Field {
       line_number,
       label,
       value: value.trim().utf8_lossy(),
@@ -60,7 +64,7 @@ fn fields_by_notice(contents: [u8]) -> List<List<Field>> {
     })
   }
 
-  groups
+  if not group.is_empty() { handle(group) }
 }
 
 // A byte order mark or a page break can begin any line, since senders join their bulletins. If it

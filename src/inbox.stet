@@ -11,6 +11,9 @@ import ./sources { Source }
 // A file is read whole, so without a limit one stray disk image could use up the memory.
 const max_file_bytes = 100_000_000
 
+// A stray log can have millions of lines that look like notices.
+const max_mistakes_shown = 100
+
 // Paths here are relative to the top of the tree, which is itself "".
 pub data Problem { path: Text, message: Text }
 
@@ -180,8 +183,13 @@ fn Inbox.read_file(edit self, folder: io.Folder, path: Str) -> Bool {
     )
   }
 
-  for mistake in contents.mistakes {
+  for mistake in contents.mistakes.first_items(max_mistakes_shown) {
     @report(path, "line {mistake.line_number}: {mistake.reason.message}")
+  }
+
+  if contents.mistakes.size > max_mistakes_shown {
+    count = contents.mistakes.size.with_commas()
+    @report(path, "it has {count} mistakes, and only the first {max_mistakes_shown} are shown")
   }
 
   if contents == bulletin.Bulletin {} { @report(path, "it has no notices") }

@@ -29,3 +29,12 @@ diff - list <<'END'
   problem: 2000-01-02/pipe: it's a pipe, a socket or a device that can't be used here
   problem: 2000-01-03: it isn't in a dated folder
 END
+
+# The most mistakes that a file can have.
+mkdir -p stray/2000-01-02
+yes Notice: | head -c 100000000 > stray/2000-01-02/log
+code=0
+timeout 60 "$PROGRAM" --once stray > out 2> log || code=$?
+[ "$code" = 1 ]
+[ "$(wc -l < out)" = 102 ]
+tail -n 1 out | grep -q 'it has 12,500,000 mistakes'
