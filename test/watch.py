@@ -29,9 +29,9 @@ def last_list(output):
     return output.rpartition(" overdue at ")[2].splitlines()[1:]
 
 
-def wait_for(names):
+def wait_for(names, seconds=60):
     """Waits until the list's lines begin with exactly these words."""
-    deadline = time.monotonic() + 60
+    deadline = time.monotonic() + seconds
     while True:
         output = read("out")
         if output.endswith("\n"):
@@ -86,6 +86,13 @@ def check(watcher):
     wait_for(["E"])
     drop("in/1980-01-03/e", f"Notice: E\n{FAR_AHEAD}")
     wait_for([])
+
+    # The simulated disk reports a write under every name, so only a real one can show this.
+    drop("in/.staging/f", f"Notice: F\n{LONG_AGO}")
+    os.link("in/.staging/f", "in/1980-01-03/f")
+    wait_for(["F"])
+    drop("in/.staging/f", f"Notice: F\n{FAR_AHEAD}")
+    wait_for([], seconds=20)
 
     senders = [threading.Thread(target=send_chain, args=[n]) for n in range(SENDERS)]
     for sender in senders:
