@@ -87,11 +87,17 @@ def check(watcher):
     drop("in/1980-01-03/e", f"Notice: E\n{FAR_AHEAD}")
     wait_for([])
 
-    # The simulated disk reports a write under every name, so only a real one can show this.
-    drop("in/.staging/f", f"Notice: F\n{LONG_AGO}")
-    os.link("in/.staging/f", "in/1980-01-03/f")
-    wait_for(["F"])
-    drop("in/.staging/f", f"Notice: F\n{FAR_AHEAD}")
+    # It's the same through any kind of name in the tree. The simulated disk reports a write under
+    # every name, so only a real one can show this.
+    names = ["in/.staging/f", "in/1980-01-04/f", "in/1980-01-04/x.tmp/f", "in/1980-01-04/.f"]
+    names += [f"in/1980-01-04/f{suffix}" for suffix in ["~", ".tmp", ".part", ".filepart"]]
+    os.mkdir("in/1980-01-05")
+    for n, name in enumerate(names):
+        drop(name, f"Notice: F{n}\n{LONG_AGO}")
+        os.link(name, f"in/1980-01-05/f{n}")
+    wait_for([f"F{n}" for n in range(len(names))])
+    for n, name in enumerate(names):
+        drop(name, f"Notice: F{n}\n{FAR_AHEAD}")
     wait_for([], seconds=20)
 
     senders = [threading.Thread(target=send_chain, args=[n]) for n in range(SENDERS)]
