@@ -27,7 +27,8 @@ pub type Inbox {
   pub readonly problems: List<Problem> = [],
   // The files and folders that have changed, or that couldn't be read last time.
   unread: Set<Text> = Set.of([""]),
-  // Those of them that were changed in place, and so under any other names that they have.
+  // The files that were changed in place, and so under any other names that they have. The name
+  // that was used may be a temporary one.
   edited: Set<Text> = Set(),
   // When the watch last saw a write to each file that it hasn't yet seen closed.
   unclosed: Map<Text, MonotonicTime> = Map(),
@@ -57,6 +58,10 @@ fn is_below_any(path: Str, folders: Set<Text>) -> Bool {
 // Notes a change that the watch reported, for the next `catch_up` to read.
 pub fn Inbox.note(edit self, change: unix.Change) {
   path = system.decode_file_name(change.name)
+  if change.kind is :closed_after_write | :metadata_changed and not change.was_listed {
+    @edited.add(path)
+  }
+
   if is_temporary(path) { return }
   match change.kind {
     :watch_ended => fail FolderGone {}
@@ -64,10 +69,6 @@ pub fn Inbox.note(edit self, change: unix.Change) {
     :written => @unclosed[path] = Clock.monotonic()
     :closed_after_write | :removed | :moved_away | :moved_here => @unclosed.swap_remove(path)
     :created | :metadata_changed | :unreadable => {}
-  }
-
-  if change.kind is :closed_after_write | :metadata_changed and not change.was_listed {
-    @edited.add(path)
   }
 
   @unread.add(if change.kind is :events_lost { "" } else { path })
@@ -83,9 +84,10 @@ pub fn Inbox.catch_up(edit self) -> Bool {
   is_same_top =
     folder.stat() is some(now) and @top_at_start is some(then) and now.is_same_file(then)
   if not is_same_top { fail FolderGone {} }
-  if @unread.is_empty() { return false }
 
   @unread.extend(linked_names(folder, replace(edit @edited, Set())))
+  if @unread.is_empty() { return false }
+
   paths = replace(edit @unread, Set())
   old_problems = copy @problems
   @problems.retain(problem => not paths.has(problem.path) and not is_below_any(problem.path, paths))
