@@ -300,6 +300,20 @@ test "a file that's rewritten through one name is read again under all of them" 
   })
 }
 
+test "a file whose time is set after its upload takes its place by that time" with scenarios {
+  while_watching(watcher => {
+    write_file("in/2000-01-03/first", "Notice: A1\n{long_ago}")
+    stage("second", "Notice: A1\n{far_ahead}")
+    as_sender(() => io.rename("staged/second", in_tree("2000-01-03/second")))
+    expect next_list(watcher) == [a1_entry.replace("02/a.txt", "03/first")]
+
+    earlier = system.FileTime.from_seconds(999)
+    as_sender(() => file_details.set_times(in_tree("2000-01-03/first"), earlier, earlier))
+    expect last_list(run_command("--once in").stdout).is_empty()
+    expect next_list(watcher).is_empty()
+  })
+}
+
 test "a file that's renamed to make way for a new one is listed under its new name" with scenarios {
   while_watching(watcher => {
     as_sender(() => io.rename(in_tree("2000-01-02/a.txt"), in_tree("2000-01-02/a.1.txt")))
