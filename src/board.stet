@@ -251,7 +251,7 @@ pub fn Board.status(self, id: Text, now: Moment) -> Status? {
 
   // Any file that tried to close the notice is older than it, so `stated_in` is the last mention.
   prove comes_from(@readings, id, notice)
-  prove last_reading(@readings, id, notice.stated_in) is some(last)
+  prove last_reading(@readings, id, notice.stated_in.day, notice.stated_in.path) is some(last)
     and is_last_word(@readings, id, last)
   if notice.ends is some(end) and now > end {
     :overdue(Lapse { at: end, last_mentioned_in: notice.shown_path() })

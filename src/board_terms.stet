@@ -38,8 +38,10 @@ pub spec fn Board.has_read_the_same_as(self, other: Board) -> Bool {
   (every reading in @readings { other.readings.has(reading) })
     and (every reading in other.readings { @readings.has(reading) })
     and every reading in @readings {
-      last_reading(@readings, reading.statement.id, reading.source)
-        == last_reading(other.readings, reading.statement.id, reading.source)
+      last_reading(@readings, reading.statement.id, reading.source.day, reading.source.path)
+        == last_reading(
+          other.readings, reading.statement.id, reading.source.day, reading.source.path,
+        )
     }
 }
 
@@ -140,7 +142,8 @@ spec fn comes_from(readings: [Reading], id: Text, notice: Notice) -> Bool {
   (any first in readings {
     first.statement.id == id and first.source.day == notice.first_day
   })
-    and last_reading(readings, id, notice.stated_in) is some(last)
+    and last_reading(readings, id, notice.stated_in.day, notice.stated_in.path) is some(last)
+    and last.source == notice.stated_in
     and last.statement.ends == notice.ends
     and if notice.renamed_to is some(path) {
       was_stated(readings, id, notice.ends, notice.stated_in, path)
@@ -162,15 +165,19 @@ spec fn is_later(one: Source, other: Source) -> Bool {
   (one.day, one.modified, one.path) > (other.day, other.modified, other.path)
 }
 
-// The last thing that this file said about the notice, since it may give it more than once.
-spec fn last_reading(readings: [Reading], id: Text, source: Source) -> Reading? {
+// The last thing that this file said about the notice. It may give it more than once, or be read
+// again with any other time.
+spec fn last_reading(readings: [Reading], id: Text, day: time.DayNumber, path: Text) -> Reading? {
   claim if result is some(found) {
-    readings.has(found) and found.statement.id == id and found.source == source
+    readings.has(found)
+      and found.statement.id == id
+      and found.source.day == day
+      and found.source.path == path
   }
 
   last = try readings.last()
-  if last.statement.id == id and last.source == source { return last }
-  last_reading(readings[..readings.size - 1], id, source)
+  if last.statement.id == id and last.source.day == day and last.source.path == path { return last }
+  last_reading(readings[..readings.size - 1], id, day, path)
 }
 
 spec fn carries(reading: Reading, target: Text, action: Action) -> Bool {
@@ -187,12 +194,16 @@ spec fn was_closed(readings: [Reading], id: Text, action: Action) -> Bool {
 }
 
 // Whether `last` is its file's last word on the notice, and no later file mentions it in any way.
+// A file that gives the notice goes by the time that it had when it last did so.
 spec fn is_last_word(readings: [Reading], id: Text, last: Reading) -> Bool {
-  last_reading(readings, id, last.source) == last and every other in readings {
-    if other.statement.id == id or carries(other, id, :cancels) or carries(other, id, :replaces) {
-      not is_later(other.source, last.source)
+  last_reading(readings, id, last.source.day, last.source.path) == last
+    and every other in readings {
+      if last_reading(readings, id, other.source.day, other.source.path) == other
+          or carries(other, id, :cancels)
+          or carries(other, id, :replaces) {
+        not is_later(other.source, last.source)
+      }
     }
-  }
 }
 
 // Whether each notice in `found` is one of `starts`, or has a link from one that's before it.

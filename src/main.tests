@@ -391,6 +391,7 @@ test "a read that failed is tried again, though nothing in the tree changes" wit
 type Step =
   | drop(Place, File)
   | rewrite(u8, File)
+  | set_time(u8, Bool)
   | rename(u8, Place)
   | link(u8, Place)
   | remove(u8)
@@ -423,6 +424,7 @@ fn change_tree(edit tree: Tree, step: Step) -> List<Place> {
   places = tree.sorted_places()
   if places.is_empty() { return [] }
   :rewrite(n, _)
+    | :set_time(n, _)
     | :rename(n, _)
     | :link(n, _)
     | :remove(n)
@@ -435,6 +437,12 @@ fn change_tree(edit tree: Tree, step: Step) -> List<Place> {
     :rewrite(_, file) => {
       write_in_place(in_tree(from.path()), file)
       tree.files[position] = file
+      places.filter(place => tree.places.get(place) == position)
+    }
+    :set_time(_, is_newer) => {
+      modified = system.FileTime.from_seconds(Int(is_newer))
+      file_details.set_times(in_tree(from.path()), modified, modified)
+      tree.files[position].is_newer = is_newer
       places.filter(place => tree.places.get(place) == position)
     }
     // Renaming one link over another to the same file does nothing.
@@ -514,7 +522,7 @@ fn follow_with_model(steps: [(Step, Bool)], compare: fn(HostProcess, Run)) {
       }
 
       // A file's other names are found from the rewritten one, so that has to stay for the round.
-      if is_hurried and step is not :rewrite(_, _) { continue }
+      if is_hurried and step is not :rewrite(_, _) | :set_time(_, _) { continue }
       wait(2s)
       run.catch_up(tree, replace(edit changed, []), hour)
       compare(watcher, run)
@@ -529,7 +537,7 @@ fn follow_with_model(steps: [(Step, Bool)], compare: fn(HostProcess, Run)) {
 }
 
 // Drawn steps seldom build these from an empty tree.
-type Opening = empty | chain | circle | tie
+type Opening = empty | chain | circle | tie | outranked
 
 fn Opening.steps(self) -> List<(Step, Bool)> {
   a = Draft { id: :a, ends: 10, note: none }
@@ -539,12 +547,15 @@ fn Opening.steps(self) -> List<(Step, Bool)> {
     :empty => []
     :chain => [c, b, a]
     :circle => [Draft { ..a, note: (:replaces, :b) }, b]
-    :tie => [Draft { ..a, ends: 11 }, a]
+    :tie | :outranked => [Draft { ..a, ends: 11 }, a]
   }
 
   List.filled_by(drafts.size, at => {
     place = Place { folder: :second, name: model.FileName.all[2 - at] }
-    (Step.drop(place, File { drafts: [drafts[at]], is_newer: false }), false)
+    (
+      Step.drop(place, File { drafts: [drafts[at]], is_newer: self is :outranked and at == 1 }),
+      false,
+    )
   })
 }
 

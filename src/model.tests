@@ -111,8 +111,10 @@ fn Run.read_file(edit self, tree: Tree, place: Place) {
       continue
     }
 
+    previous = if @ids().has(draft.id) { @latest(draft.id).place } else { place }
     @readings.push(Reading { draft, place, day, is_newer: file.is_newer })
     latest = @latest(draft.id)
+    if latest.place != previous { @shown_in[draft.id] = latest.place }
     is_alike = (latest.day, latest.is_newer, latest.draft.ends) == (day, file.is_newer, draft.ends)
     is_still_there =
       @shown_in.get(draft.id) is some(shown) and tree.file_at(shown)?.is_newer == file.is_newer
@@ -123,10 +125,10 @@ fn Run.read_file(edit self, tree: Tree, place: Place) {
 // Returns the notices in the order they were first read.
 fn Run.ids(self) -> List<Id> { Set.of(@readings.map(each => each.draft.id)).keys() }
 
+// Only what was last read at each place counts.
 fn Run.latest(self, id: Id) -> Reading {
-  in_order = @readings
-    .filter(each => each.draft.id == id)
-    .sorted_by(each => (each.day, each.is_newer, each.place.path()))
+  by_place = Map.of(@readings.filter(each => each.draft.id == id), each => (each.place, each))
+  in_order = by_place.values().sorted_by(each => (each.day, each.is_newer, each.place.path()))
   in_order[in_order.size - 1]
 }
 
