@@ -19,7 +19,7 @@ SPEC.md leaves these open. Each has the answer that the program gives today.
 7. A bulletin that can't be read is shown to me, and doesn't stop the others from being read.
 
 ## Other rules
-- A notice that's sent again takes its end from the latest file: by the folder's date, then the file's modification time, then its path. A later end lowers its flag. Each name of a hard-linked file counts as a file, and all are read again when it's rewritten. If one file gives a notice twice, or is rewritten with the same modification time, what was read last counts.
+- A notice that's sent again takes its end from the latest file: by the folder's date, then the file's modification time, then its path. A later end lowers its flag. Each name of a hard-linked file counts as a file, and all are read again when it's rewritten. If one file gives a notice twice, is rewritten, or has its time changed, what was read last counts, even with an earlier time.
 - A file that's renamed within its date is listed under its new name, and keeps its place in that order. It's recognized by its modification time and the notice's end, once its old name is gone.
 - Sending a notice again doesn't undo a replacement or a cancellation, and cancelling a replacement doesn't bring back what it replaced.
 - A replacement or a cancellation that's dated before the notice's first day doesn't close it.

@@ -13,7 +13,11 @@ type Notice {
   ends: Moment?,
   stated_in: Source,
   renamed_to: Text? = none,
+  // The other files of that day, by path. One takes over if `stated_in` turns out to be older.
+  outranked: Map<Text, Version> = Map(),
 }
+
+data Version { modified: Moment, ends: Moment? }
 
 // A replacement or a cancellation. `by` is the notice that carries it.
 pub data Closing { action: Action, by: Text, day: time.DayNumber, path: Text }
@@ -181,26 +185,79 @@ fn link(
 }
 
 fn Notice.restate(edit self, ends: Moment?, source: Source, is_gone: fn(Source) -> Bool) {
+  proved require @is_ranked()
+  claim @is_ranked()
   claim @first_day == min(old @first_day, source.day)
-  claim covers(self, source)
-  claim every earlier: Source {
-    if covers(old self, earlier) { covers(self, earlier) }
+  claim @stated_in.day == max(old @stated_in.day, source.day)
+  claim every path: Text {
+    @version_at(path)
+      == if source.day == @stated_in.day and path == source.path {
+        some(Version { modified: source.modified, ends })
+      } else if @stated_in.day == old @stated_in.day {
+        (old self).version_at(path)
+      } else {
+        none
+      }
   }
 
   @first_day = min(@first_day, source.day)
+  if source.day < @stated_in.day { return }
   if source.supersedes(@stated_in) {
-    @ends = ends
-    @stated_in = source
-    @renamed_to = none
+    @put_first(ends, source)
     return
   }
 
+  if source.path != @stated_in.path {
+    @outranked[source.path] = Version { modified: source.modified, ends }
+  } else {
+    // The latest file has been given an earlier time, as some senders do once it's uploaded.
+    @put_first(ends, source)
+    (path, version) = latest_of(@outranked) else return
+    next = Source { day: source.day, modified: version.modified, path }
+    if source.supersedes(next) { return }
+    @put_first(version.ends, next)
+  }
+
   // A file that has the date, the time and the end of one that's gone is that file, renamed.
-  is_alike =
-    source.day == @stated_in.day and source.modified == @stated_in.modified and ends == @ends
+  is_alike = source.modified == @stated_in.modified and ends == @ends
   if is_alike and is_gone(Source { ..@stated_in, path: @shown_path() }) {
     @renamed_to = source.path
   }
+}
+
+// Takes the notice's end from this file.
+fn Notice.put_first(edit self, ends: Moment?, source: Source) {
+  if source.day == @stated_in.day {
+    @outranked[@stated_in.path] = Version { modified: @stated_in.modified, ends: @ends }
+    @outranked.swap_remove(source.path)
+  } else {
+    @outranked = Map()
+  }
+
+  @ends = ends
+  @stated_in = source
+  @renamed_to = none
+}
+
+fn latest_of(versions: Map<Text, Version>) -> (Text, Version)? {
+  claim (result is none) == versions.is_empty()
+  claim if result is some((path, version)) {
+    versions.get(path) == version and every other_path, other in versions {
+      (other.modified, other_path) <= (version.modified, path)
+    }
+  }
+
+  var latest: (Text, Version)? = none
+  for path, version in versions {
+    if latest is some((best_path, best))
+        and (best.modified, best_path[..]) > (version.modified, path[..]) {
+      continue
+    }
+
+    latest = (path, version)
+  }
+
+  latest
 }
 
 fn Notice.shown_path(self) -> Str { @renamed_to else @stated_in.path }

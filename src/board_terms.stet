@@ -127,7 +127,24 @@ spec fn was_sent(readings: [Reading], target: Text, closing: Closing) -> Bool {
 // Whether the notice has taken this file into account.
 spec fn covers(notice: Notice, source: Source) -> Bool {
   opaque
-  notice.first_day <= source.day and not is_later(source, notice.stated_in)
+  notice.first_day <= source.day <= notice.stated_in.day
+    and if source.day == notice.stated_in.day { notice.version_at(source.path) is not none }
+}
+
+// What the notice has kept from the file of its latest day that's at this path.
+spec fn Notice.version_at(self, path: Text) -> Version? {
+  if path == @stated_in.path {
+    Version { modified: @stated_in.modified, ends: @ends }
+  } else {
+    @outranked.get(path)
+  }
+}
+
+// Whether `stated_in` is the latest of that day's files.
+spec fn Notice.is_ranked(self) -> Bool {
+  every path, version in @outranked {
+    path != @stated_in.path and (version.modified, path) < (@stated_in.modified, @stated_in.path)
+  }
 }
 
 spec fn were_all_read(notices: NamedIdMap<Text, Notice>, readings: [Reading]) -> Bool {
@@ -142,9 +159,13 @@ spec fn comes_from(readings: [Reading], id: Text, notice: Notice) -> Bool {
   (any first in readings {
     first.statement.id == id and first.source.day == notice.first_day
   })
-    and last_reading(readings, id, notice.stated_in.day, notice.stated_in.path) is some(last)
-    and last.source == notice.stated_in
-    and last.statement.ends == notice.ends
+    and notice.is_ranked()
+    and (every path: Text {
+      if notice.version_at(path) is some(version) {
+        last_reading(readings, id, notice.stated_in.day, path) is some(last)
+          and version == Version { modified: last.source.modified, ends: last.statement.ends }
+      }
+    })
     and if notice.renamed_to is some(path) {
       was_stated(readings, id, notice.ends, notice.stated_in, path)
     }
