@@ -142,6 +142,22 @@ test "a list isn't passed off as complete, whichever call to the disk fails" wit
   })
 }
 
+test "a cancellation that's renamed while the tree is being read still counts" with scenarios {
+  with_tree(() => {
+    write_file("in/2000-01-03/c", "Notice: X\nCancels: A1\n")
+    operation = each(1..=60)
+    (listed, renamed) = sim.pause_at_file_operation(
+      operation,
+      1m,
+      () => run_command("--once in"),
+      _ => as_sender(() => io.rename(in_tree("2000-01-03/c"), in_tree("2000-01-03/d"))),
+    )
+
+    if operation == 60 { expect renamed is none }  // So no operation was left out.
+    expect listed.exit_code == 0 and last_list(listed.stdout).is_empty()
+  })
+}
+
 // Runs a test while the tool watches the tree.
 fn while_watching(scene: fn(HostProcess)) {
   with_tree(() => {
