@@ -142,19 +142,35 @@ test "a list isn't passed off as complete, whichever call to the disk fails" wit
   })
 }
 
-test "a cancellation that's renamed while the tree is being read still counts" with scenarios {
+test "the first list is right, whatever is moved while the tree is being read" with scenarios {
+  set_time_limit(120s)
   with_tree(() => {
     write_file("in/2000-01-03/c", "Notice: X\nCancels: A1\n")
-    operation = each(1..=60)
-    (listed, renamed) = sim.pause_at_file_operation(
+    write_file("in/2000-01-03/x/b", "Notice: B\n{long_ago}")
+    as_sender(() => io.make_folders(in_tree("1/2000-01-03")))
+    (from, to) = each(
+      ("2000-01-03/c", "2000-01-03/d"),
+      ("2000-01-03/c", "1/2000-01-03/c"),
+      ("2000-01-03/x/b", "2000-01-03/b"),
+      ("2000-01-03/x", "2000-01-03/y"),
+      ("2000-01-03", "1/2000-01-03/x"),
+    )
+    is_once = each(true, false)
+    operation = each(1..=80)
+    (process, moved) = sim.pause_at_file_operation(
       operation,
       1m,
-      () => run_command("--once in"),
-      _ => as_sender(() => io.rename(in_tree("2000-01-03/c"), in_tree("2000-01-03/d"))),
+      () => {
+        started = start_command(if is_once { "--once in" } else { "in" })
+        wait(500ms)
+        started
+      },
+      _ => as_sender(() => io.rename(in_tree(from), in_tree(to))),
     )
 
-    if operation == 60 { expect renamed is none }  // So no operation was left out.
-    expect listed.exit_code == 0 and last_list(listed.stdout).is_empty()
+    if operation == 80 { expect moved is none }  // So no operation was left out.
+    expect count_lists(process) == 1 and (process.exit_code() == 0) == is_once
+    expect last_list(process.stdout()) is [entry] and entry.starts_with("B  lapsed ")
   })
 }
 
