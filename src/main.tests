@@ -234,6 +234,21 @@ test "a notice that's cancelled while the watcher is held up is never flagged" w
   })
 }
 
+test "nor is it flagged if the watcher is held up again as it catches up" with scenarios {
+  while_watching(watcher => {
+    end = main_host().run_function(() => Clock.now()) + 30s
+    write_file("in/2000-01-02/b", "Notice: B\nEnds: {end}\n")
+    wait(3s)
+    main_host().pause(5s)
+    wait(5.5s)
+    main_host().pause(1m)
+    for n in 0..1000 { write_file("in/2000-01-02/.junk{n}", "") }
+    write_file("in/2000-01-03/c", "Notice: X\nCancels: B\n")
+    wait(1m)
+    expect next_list(watcher) == [a1_entry] and count_lists(watcher) == 1
+  })
+}
+
 test "a problem goes away when its file is mended, opened up or removed" with scenarios {
   while_watching(watcher => {
     for path in ["03/b", "03/c", "04/d"] { write_file("in/2000-01-{path}", "Notice: B\n") }
