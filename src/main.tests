@@ -234,19 +234,35 @@ test "a notice that's cancelled while the watcher is held up is never flagged" w
   })
 }
 
-test "nor is it flagged if the watcher is held up again as it catches up" with scenarios {
+// How long the watcher is held up, and how long it then runs, in hundredths of a second.
+type Pauses = List<(u8, u8)> where it.size <= 4
+
+fn cancel_after(pauses: [(u8, u8)]) {
   while_watching(watcher => {
-    end = main_host().run_function(() => Clock.now()) + 30s
+    end = main_host().run_function(() => Clock.now()) + 1m
     write_file("in/2000-01-02/b", "Notice: B\nEnds: {end}\n")
     wait(3s)
-    main_host().pause(5s)
-    wait(5.5s)
-    main_host().pause(1m)
+    for (held, running) in pauses {
+      main_host().pause(10ms * Int(held))
+      wait(10ms * (Int(held) + Int(running)))
+    }
+
+    main_host().pause(2m)
     for n in 0..1000 { write_file("in/2000-01-02/.junk{n}", "") }
     write_file("in/2000-01-03/c", "Notice: X\nCancels: B\n")
-    wait(1m)
+    wait(2m)
     expect next_list(watcher) == [a1_entry] and count_lists(watcher) == 1
+    expect not watcher.stderr().contains(`flag raised notice="B"`)
   })
+}
+
+test "nor is it flagged if the watcher is held up again as it catches up" with scenarios {
+  cancel_after([(250, 50)])
+}
+
+test "nor is it flagged after any other pauses" (pauses: Pauses) with scenarios {
+  set_time_limit(120s)
+  cancel_after(pauses)
 }
 
 test "a problem goes away when its file is mended, opened up or removed" with scenarios {
