@@ -34,11 +34,7 @@ pub fn watch(top: Path) {
   var desk = Desk.new(top)
   while not tasks.is_canceled() {
     desk.refresh()
-
-    // If the program was held up, as by Ctrl-Z, the round can end with a cancellation still queued.
-    began = Clock.monotonic()
     gather_changes(edit tree, edit desk.inbox)
-    if Clock.monotonic() - began > round + round / 10 { gather_changes(edit tree, edit desk.inbox) }
   }
 }
 
@@ -73,10 +69,16 @@ fn Desk.refresh(edit self) {
     return
   }
 
+  // The watch can be far behind, as after Ctrl-Z, and a file that's moved can slip past a reading.
+  // So the tree itself is checked before the first list, and before any flag is raised.
+  var list = Listing.new(@inbox.board, @inbox.problems, now)
+  if not (@shown is some(shown) and shown.has_every_flag_of(list)) {
+    @inbox.look_over()
+    if @inbox.catch_up() { list = Listing.new(@inbox.board, @inbox.problems, now) }
+  }
+
   @journal.log_notices(@inbox.board, now)
   @journal.log_problems(@inbox.problems)
-
-  list = Listing.new(@inbox.board, @inbox.problems, now)
   if @shown != list {
     io.write_stdout(list.text(now))
     @shown = list

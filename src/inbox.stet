@@ -32,6 +32,8 @@ pub type Inbox {
   edited: Set<Text> = Set(),
   // When the watch last saw a write to each file that it hasn't yet seen closed.
   unclosed: Map<Text, MonotonicTime> = Map(),
+  // How each file looked when it was last listed for reading.
+  listed: Map<Text, io.Stat> = Map(),
 }
 
 pub fn Inbox.new(top: Path) -> Inbox { Inbox { top, top_at_start: io.stat(top) } }
@@ -74,17 +76,36 @@ pub fn Inbox.note(edit self, change: unix.Change) {
   @unread.add(if change.kind is :events_lost { "" } else { path })
 }
 
+// Notes what has changed by looking at the whole tree, for the next `catch_up` to read. This finds
+// what the watch has yet to report, and a file that was moved while the tree was being read.
+pub fn Inbox.look_over(edit self) {
+  var before = replace(edit @listed, Map())
+  for file in files_at(@open_top(), "", (path, _) => { @unread.add(path) }) {
+    if before.swap_remove(file.name) == file.stat {
+      @listed[file.name] = file.stat
+    } else {
+      @unread.add(file.name)
+    }
+  }
+
+  @unread.extend(before.keys())
+}
+
+// It's opened each time, since Linux doesn't report the removal of a folder that's held open.
+fn Inbox.open_top(self) -> io.Folder {
+  folder = io.Folder.open_to_read(@top)
+  is_same_top =
+    folder.stat() is some(now) and @top_at_start is some(then) and now.is_same_file(then)
+  if not is_same_top { fail FolderGone {} }
+  folder
+}
+
 // Reads what has changed. Returns false if the board and the problems are sure to be as they were.
 // Fails only if the top folder is gone or can't be read.
 pub fn Inbox.catch_up(edit self) -> Bool {
   claim if succeeds and not result { identical(@board, old @board) and @problems == old @problems }
 
-  // It's opened each time, since Linux doesn't report the removal of a folder that's held open.
-  folder = io.Folder.open_to_read(@top)
-  is_same_top =
-    folder.stat() is some(now) and @top_at_start is some(then) and now.is_same_file(then)
-  if not is_same_top { fail FolderGone {} }
-
+  folder = @open_top()
   @unread.extend(linked_names(folder, replace(edit @edited, Set())))
   if @unread.is_empty() { return false }
 
@@ -95,15 +116,16 @@ pub fn Inbox.catch_up(edit self) -> Bool {
   var has_read_any = false
   for path in paths.keys().sorted() {
     if is_below_any(path, paths) { continue }
-    files = @files_at(folder, path) catch e {
+    files = files_at(folder, path, (below, failure) => @report_failure(below, failure)) catch e {
       if path.is_empty() { fail e }
       @report_failure(path, e)
       continue
     }
 
     for file in files {
-      was_read = @read_file(folder, file) catch e {
-        @report_failure(file, e)
+      @listed[file.name] = file.stat
+      was_read = @read_file(folder, file.name) catch e {
+        @report_failure(file.name, e)
         continue
       }
 
@@ -124,27 +146,26 @@ fn linked_names(folder: io.Folder, paths: Set<Text>) -> List<Text> {
   }
 
   if inodes.is_empty() { return [] }
-  folder
-    .walk(enter: below => not is_temporary(below), on_failure: (_, _) => {})
-    .filter(entry => inodes.has(entry.stat.inode) and not is_temporary(entry.name))
+  files_at(folder, "", (_, _) => {})
+    .filter(entry => inodes.has(entry.stat.inode))
     .map(entry => entry.name)
 }
 
 // Returns everything at or below `path` that isn't a folder.
-fn Inbox.files_at(edit self, folder: io.Folder, path: Str) -> List<Text> {
+fn files_at(folder: io.Folder, path: Str, on_failure: fn(Str, io.Error)) -> List<io.Entry> {
   stat = folder.stat(path) else return []
-  if stat.kind is not :folder { return [path] }
+  if stat.kind is not :folder { return [io.Entry { name: path, stat }] }
 
   prefix = if path.is_empty() { "" } else { "{path}/" }
   entries = folder.walk(
     path,
     enter: below => not is_temporary(below),
-    on_failure: (below, e) => @report_failure("{prefix}{below}", e),
+    on_failure: (below, e) => on_failure("{prefix}{below}", e),
   )
 
   entries
     .filter(entry => entry.stat.kind is not :folder and not is_temporary(entry.name))
-    .map(entry => "{prefix}{entry.name}")
+    .map(entry => io.Entry { name: "{prefix}{entry.name}", stat: entry.stat })
 }
 
 // Returns false if the file was passed over.
@@ -212,7 +233,6 @@ fn Inbox.seems_open(self, path: Str) -> Bool {
 
 // A failure may clear up with no change for the watch to report, so the path is tried again.
 fn Inbox.report_failure(edit self, path: Str, failure: io.Error) {
-  if failure.reason is :missing { return }
   @report(path, "{failure.reason}")
   @unread.add(path)
 }

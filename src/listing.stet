@@ -75,6 +75,11 @@ spec fn comes_before(one: Entry, other: Entry) -> Bool {
   one.lapse.at < other.lapse.at or (one.lapse.at == other.lapse.at and one.id < other.id)
 }
 
+pub fn Listing.has_every_flag_of(self, other: Listing) -> Bool {
+  flagged = Set.of(@overdue.map(entry => entry.id[..]))
+  other.overdue.all(entry => flagged.has(entry.id))
+}
+
 pub fn Listing.has_problems(self) -> Bool {
   not @problems.is_empty() or not @in_a_circle.is_empty()
 }

@@ -126,7 +126,15 @@ test "a list isn't passed off as complete, whichever call to the disk fails" wit
   with_tree(() => {
     write_file("in/2000-01-03/b", "Notice: A2\n{long_ago}Replaces: A1\n")
     calls_before = each(0..=60)
-    main_host().edit_disk(disk => { disk.failing_calls = [calls_before] })
+
+    // What fails is tried again before the first list, so only a second failure leaves a problem.
+    failing: List<Int> = if each(true, false) {
+      [calls_before]
+    } else {
+      [calls_before, calls_before + each(1..=20)]
+    }
+
+    main_host().edit_disk(disk => { disk.failing_calls = failing })
     listed = run_command("--once in")
     a2_entry = "A2  lapsed 2001-01-01T00:00:00Z  last mentioned in 2000-01-03/b  replaces A1"
     match listed.exit_code {
