@@ -371,6 +371,16 @@ test "a file that's rewritten through one name is read again under all of them" 
   })
 }
 
+test "a change that the watch never reports is read within a minute" with scenarios {
+  while_watching(watcher => {
+    contents = "Notice: A1\n{long_ago}Notice: B\n{long_ago}"
+    main_host().edit_disk(disk => { disk.files["in/2000-01-02/a.txt"] = copy contents.bytes })
+    expect next_list(watcher) == [a1_entry]
+    wait(1m)
+    expect next_list(watcher) == [a1_entry, a1_entry.replace("A1", "B")]
+  })
+}
+
 test "a file whose time is set after its upload takes its place by that time" with scenarios {
   while_watching(watcher => {
     write_file("in/2000-01-03/first", "Notice: A1\n{long_ago}")
