@@ -373,11 +373,19 @@ test "a file that's rewritten through one name is read again under all of them" 
 
 test "a change that the watch never reports is read within a minute" with scenarios {
   while_watching(watcher => {
-    contents = "Notice: A1\n{long_ago}Notice: B\n{long_ago}"
-    main_host().edit_disk(disk => { disk.files["in/2000-01-02/a.txt"] = copy contents.bytes })
-    expect next_list(watcher) == [a1_entry]
-    wait(1m)
-    expect next_list(watcher) == [a1_entry, a1_entry.replace("A1", "B")]
+    write_file("in/2000-01-02/empty", "")
+    wait(each(0s, 30s, 3m))
+    before = next_list(watcher)
+    path = "in/2000-01-{each("02/a.txt", "02/empty", "02/new", "03/night/new")}"
+    contents = each("Notice: B\n{long_ago}", "Notice: X\nCancels: A1\n", "Notice: B\n")
+    main_host().edit_disk(disk => {
+      disk.files[path] = copy "Notice: A1\n{long_ago}{contents}".bytes
+    })
+
+    expect next_list(watcher) == before
+    wait(55s)
+    expect next_list(watcher) != before
+    expect last_list(watcher.stdout()) == last_list(run_command("--once in").stdout)
   })
 }
 
