@@ -18,7 +18,7 @@ Whatever can't be read is shown below the notices as a `problem:`. Each flag rai
 
 With `--once` it prints the list and exits, with 1 if the list has problems. Exit code 2 means that it couldn't carry on, as when the folder is missing or is taken away.
 
-Run it on the machine that holds the tree, since Linux doesn't report what other machines write to a network share. Nor does it report a write through a hard link that's outside the tree. If a file with several names is rewritten through one that's renamed or removed in the same second, the others aren't read again until the next run.
+Run it on the machine that holds the tree, since Linux doesn't report what other machines write to a network share. Nor does it report a write through a hard link that's outside the tree, or that's renamed or removed in the same second. The watcher finds such changes by looking the tree over once a minute, unless they leave a file's size and modification time as they were.
 
 ## Bulletins
 A bulletin is a text file of up to 100 MB, anywhere below a folder that's named for its date, as YYYY-MM-DD. It has one or more notices.

@@ -10,6 +10,9 @@ import ./listing { Listing }
 // read as often, which also copes with its being set, and with a machine that has been asleep.
 const round = 1s
 
+// Linux doesn't report every write, so the whole tree is looked over this often.
+const look_over_every = 1m
+
 // `shown` is the list that was last printed, and it was still right at `checked_at`.
 type Desk {
   inbox: Inbox,
@@ -31,10 +34,14 @@ pub fn list_once(top: Path) -> Bool {
 pub fn watch(top: Path) {
   // The watch begins before the first reading, so that no file can land unseen between the two.
   var tree = file_watch.watch_tree(top, [])
-  var desk = Desk.new(top)
+  var desk = Desk.new(top), looked_over_at = Clock.monotonic()
   while not tasks.is_canceled() {
     desk.refresh()
     gather_changes(edit tree, edit desk.inbox)
+    if Clock.monotonic() - looked_over_at >= look_over_every {
+      desk.inbox.look_over()
+      looked_over_at = Clock.monotonic()
+    }
   }
 }
 

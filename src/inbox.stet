@@ -77,7 +77,7 @@ pub fn Inbox.note(edit self, change: unix.Change) {
 }
 
 // Notes what has changed by looking at the whole tree, for the next `catch_up` to read. This finds
-// what the watch has yet to report, and a file that was moved while the tree was being read.
+// what the watch hasn't reported, and a file that was moved while the tree was being read.
 pub fn Inbox.look_over(edit self) {
   var before = replace(edit @listed, Map())
   for file in files_at(@open_top(), "", (path, _) => { @unread.add(path) }) {
