@@ -33,5 +33,5 @@ SPEC.md leaves these open. Each has the answer that the program gives today.
 - A file with no notices, one outside any dated folder, a symbolic link, a pipe and a device are each shown as a problem.
 - A file that's open for writing is shown as a problem, and read once it's closed. Linux won't say whether another user's file is open, so that is read at its close, after a minute with no writes, or at once if no write was seen.
 - A file or a folder that couldn't be read is tried again every second. One that's moved or removed just as it's about to be read is a problem until then.
-- Before the first list, before any flag is raised, and once a minute, the whole tree is looked over for files that haven't been read as they stand. So in a very large tree a flag comes later.
+- Before the first list, before any flag is raised, and once a minute, the whole tree is looked over for files that haven't been read as they stand. So in a very large tree a flag comes later. If the top folder can't be listed then, that's logged, and the watcher goes on with what it has.
 - A new run logs the flags and the closings again for all that's in the tree.

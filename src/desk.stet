@@ -1,6 +1,7 @@
 // The loop that keeps the desk's list up to date.
 import file_watch
 import io
+import logging
 import tasks
 import ./inbox { Inbox }
 import ./journal { Journal }
@@ -39,7 +40,7 @@ pub fn watch(top: Path) {
     desk.refresh()
     gather_changes(edit tree, edit desk.inbox)
     if Clock.monotonic() - looked_over_at >= look_over_every {
-      desk.inbox.look_over()
+      look_over(edit desk.inbox)
       looked_over_at = Clock.monotonic()
     }
   }
@@ -51,6 +52,13 @@ fn gather_changes(edit tree: file_watch.TreeWatch, edit changed: Inbox) {
       for change in changes { changed.note(change) }
     }
   })
+}
+
+// One broken entry can fail a listing of the top folder, and the watch still works without that.
+fn look_over(edit tree: Inbox) {
+  tree.look_over() catch io.Error(failure) {
+    logging.warn("tree not looked over", [("reason", "{failure.reason}")])
+  }
 }
 
 fn Desk.refresh(edit self) {
@@ -80,7 +88,7 @@ fn Desk.refresh(edit self) {
   // So the tree itself is checked before the first list, and before any flag is raised.
   var list = Listing.new(@inbox.board, @inbox.problems, now)
   if not (@shown is some(shown) and shown.has_every_flag_of(list)) {
-    @inbox.look_over()
+    look_over(edit @inbox)
     if @inbox.catch_up() { list = Listing.new(@inbox.board, @inbox.problems, now) }
   }
 

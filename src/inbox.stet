@@ -79,8 +79,9 @@ pub fn Inbox.note(edit self, change: unix.Change) {
 // Notes what has changed by looking at the whole tree, for the next `catch_up` to read. This finds
 // what the watch hasn't reported, and a file that was moved while the tree was being read.
 pub fn Inbox.look_over(edit self) {
+  files = files_at(@open_top(), "", (path, _) => { @unread.add(path) })
   var before = replace(edit @listed, Map())
-  for file in files_at(@open_top(), "", (path, _) => { @unread.add(path) }) {
+  for file in files {
     if before.swap_remove(file.name) == file.stat {
       @listed[file.name] = file.stat
     } else {

@@ -476,6 +476,22 @@ test "a read that failed is tried again, though nothing in the tree changes" wit
   })
 }
 
+test "the watcher carries on if the tree can't be looked over, and logs that" with scenarios {
+  while_watching(watcher => {
+    write_file("in/2000-01-03/b", "Notice: B\n{far_ahead}")
+    wait(3s)
+
+    // An entry that can't be looked at, such as a broken mount, fails any listing of the top.
+    main_host().edit_disk(disk => disk.denied.push("in/2000-01-02"))
+    write_file("in/2000-01-03/b", "Notice: B\n{long_ago}")
+    wait(2m)
+    expect watcher.exit_code() is none
+    expect next_list(watcher)
+      == [a1_entry, "B  lapsed 2001-01-01T00:00:00Z  last mentioned in 2000-01-03/b"]
+    expect watcher.stderr().contains("warn: tree not looked over")
+  })
+}
+
 // A u8 chooses one of the files that are in the tree.
 type Step =
   | drop(Place, File)
