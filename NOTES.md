@@ -5,9 +5,13 @@ SPEC.md leaves these open. Each has the answer that the program gives today.
 
 1. **What does a bulletin look like?** No sample was given, so the format in README.md is our own.
 2. **Which file is "later"?** The one in the later dated folder, whenever it arrived. Nothing reliably orders several senders' files within a day, so a replacement or a cancellation also counts against a notice of the same day. If two files of one day give a notice different ends, the modification time decides. So rule 6 takes that time to be part of the file, though a sender who doesn't preserve it stamps the file as it arrives.
-3. **Does "for good" have to outlast the cancellation's file?** Nothing is saved: the tree is the record. Deleting or rewriting a file takes nothing back while the program runs, but a new run knows only what is then in the tree. So archive the oldest folders first.
+3. **Does "for good" have to outlast the cancellation's file?** Nothing is saved: the tree is the record. Deleting a file, or taking a notice out of one, takes nothing back while the program runs, but a new run knows only what is then in the tree. So archive the oldest folders first. Even then, a notice that was sent again after its cancellation reopens in a new run, once its first file has been archived.
 4. **Can two senders use the same identifier?** We assume not, and that none is used again. One identifier is one notice.
 5. **How large can a bulletin be?** We allow 100 MB, which is room for a million notices. A larger file is shown as a problem and isn't read, so that it can't use up the memory and stop the rest.
+6. **Should moving a misfiled bulletin correct its date?** It counts under both dates until a restart, since nothing is taken back. So one that was filed under 2072 keeps its end, even after it's moved to 2027 and a later file extends the notice. The alternative is to drop the end from any file that has gone, but then deleting an extension would raise the flag again.
+7. **Does a file stay for at least a second?** We assume so. If a sender overwrites or removes it sooner, it may never be read, and nothing says so. A cancellation can be lost that way, if each bulletin has the same name.
+8. **Should a cancellation or a replacement of an unknown notice be shown?** It isn't, since that notice may be on its way, or archived. So after a slip such as `Cancels: A1.` or `Cancels: A1,A2`, the desk is told to chase A1 with no hint of why.
+9. **Should a bulletin have a last line that marks its end?** It has none, so one that's cut short outside a labeled line looks complete. And if a `Notice:` line is indented, or is joined on to free text with no line break, the labels after it go to the notice before. That's shown as a problem only if that notice then has two ends, or two notes.
 
 ## Rules that must always hold
 1. I'm never told to chase a notice until the clock is strictly past its estimated end.

@@ -39,21 +39,21 @@ A bulletin is a text file of up to 100 MB, anywhere below a folder that's named 
 Files and folders are ignored if their names begin with a dot, or end in `~`, `.tmp`, `.part` or `.filepart`. NOTES.md has the finer rules.
 
 ## What's proved
-The proofs start from the notices that have been read, each with its file's date, modification time and path. For any of those:
+The proofs start from the notices that have been read, each with its file's date, modification time and path. If one path gives a notice more than once, the end and the time that were read last count. For any such notices:
 - A notice is listed as overdue exactly when the clock is strictly past its end, as the latest file gives it, and no file of the notice's first day or later replaces or cancels it.
 - Its entry has that end, and names a file that gave it. No file with a later date or modification time mentions the notice. If several files have the same date, time and end, as when one is renamed, which is named is only tested.
-- Two runs that have read the same files find the same notices overdue, with the same ends, whatever order the files came in and however often each was read.
+- Two runs that have read the same files find the same notices overdue, with the same ends, whatever order the files came in and however often each was read. For a file that changed, both have to have read the same version last.
 - Nothing that the same run reads afterwards reopens a cancelled or replaced notice.
 - Every replacement link joins two notices that have been read, and two are linked exactly when a file of the older one's first day or later has the newer one replace it.
 - An entry's chain has every notice that it replaces, directly or through others, once each, and no others. That the nearest come first is only tested.
 - The notices reported as a circle are exactly those that are closed by nothing but one another.
-- The list has no notice twice. It's in order of lapse time and then identifier, and has every problem that was found.
+- The list has no notice twice. It's in order of lapse time and then identifier, and has every problem that was found. Reading a file adds at most 101 of those.
 - Each time the watcher looks, the last list that it printed has exactly the notices that are then overdue, with their ends and files. That it also prints again when only a chain or a problem changes is only tested.
 
 ## What's only tested
-Parsing bulletins, finding and watching the files, reading their dates, noticing what can't be read, the wording of the list, the exit codes and the log. So it isn't proved that every file in the tree gets read, or how soon.
+Parsing bulletins, finding and watching the files, reading their dates, noticing what can't be read, the wording of the list, the exit codes and the log. So it isn't proved that every file in the tree gets read, or how soon, or that a cancellation which has landed is read before a flag is raised.
 
-- On a simulated machine, drawn sequences of drops, rewrites, renames, hard links, removals, clock moves and restarts are compared with the plain model in src/model.tests. That covers every list and log line, and a fresh `--once` after each round. Other tests there pause the watcher, and fail each call to the disk in turn.
-- On a real one, 20 senders drop 20,000 files at once, the kernel's queue of changes overflows, and a file of the largest size is read.
+- On a simulated machine, drawn sequences of drops, rewrites, changes of time, renames, hard links, removals, clock moves and restarts are compared with the plain model in src/model.tests. That covers every list and log line, and a fresh `--once` after each round. Other tests there pause the watcher, change files without its being told, and fail each call to the disk in turn, or move a file just before it.
+- On a real one, 20 senders drop 20,000 files at once, the kernel's queue of changes overflows, and a file of the largest size is read. Only there is a write to a hard-linked file reported under just one name. slow/unreported.sh, which is run by hand, tries the links that aren't reported at all.
 
 The program isn't proved never to panic. That it only reads, and only inside the tree, is checked when it's built and as it runs, by the limits in package.stet.
