@@ -16,7 +16,7 @@ It prints the list, longest lapsed first, and prints it again within about a sec
 
 Whatever can't be read is shown below the notices as a `problem:`. Each flag raised or lowered, each notice closed and each thing not read is logged on standard error.
 
-With `--once` it prints the list and exits, with 1 if the list has problems. Exit code 2 means that it couldn't carry on, as when the folder is missing or is taken away.
+With `--once` it prints the list and exits, with 1 if the list has problems. To reproduce a list, add `--at TIME`, which uses TIME, written as for `Ends:`, as the clock. Every file still counts, whatever its date. Exit code 2 means that the command line is wrong, or that it couldn't carry on, as when the folder is missing or is taken away.
 
 Run it on the machine that holds the tree, since Linux doesn't report what other machines write to a network share. Nor does it report a write through a hard link that's outside the tree, or that's renamed or removed in the same second. The watcher finds such changes by looking the tree over once a minute, unless they leave a file's size and modification time as they were.
 

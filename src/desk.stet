@@ -20,13 +20,17 @@ type Desk {
   journal: Journal = Journal.new(),
   shown: Listing? = none,
   checked_at: Moment,
+  // If there's one, it's used in place of the clock.
+  fixed_time: Moment?,
 }
 
-fn Desk.new(top: Path) -> Desk { Desk { inbox: Inbox.new(top), checked_at: Clock.now() } }
+fn Desk.new(top: Path, fixed_time: Moment? = none) -> Desk {
+  Desk { inbox: Inbox.new(top), checked_at: Clock.now(), fixed_time }
+}
 
 // Prints the list. Returns false if it has problems, and so may be incomplete.
-pub fn list_once(top: Path) -> Bool {
-  var desk = Desk.new(top)
+pub fn list_once(top: Path, fixed_time: Moment?) -> Bool {
+  var desk = Desk.new(top, fixed_time)
   desk.refresh()
   desk.shown is some(list) and not list.has_problems()
 }
@@ -65,11 +69,13 @@ fn Desk.refresh(edit self) {
   proved require @is_current()
 
   // The desk is never left with a list that's out of date, though most rounds don't make a new one.
+  claim if succeeds { @shown is not none and @is_current() }
   claim if succeeds {
-    @shown is not none
-      and @is_current()
-      and last Clock.now returned reading
-      and reading == @checked_at
+    if old @fixed_time is some(fixed) {
+      @checked_at == fixed
+    } else {
+      last Clock.now returned reading and reading == @checked_at
+    }
   }
 
   claim if succeeds and @shown != old @shown {
@@ -77,7 +83,7 @@ fn Desk.refresh(edit self) {
   }
 
   // The clock is read first, since a replacement that lands during the reading may not be seen yet.
-  now = Clock.now()
+  now = @fixed_time else Clock.now()
   has_news = @inbox.catch_up()
   before = replace(edit @checked_at, now)
   if @shown is not none and not has_news and not @inbox.board.has_end_between(before, now) {

@@ -1,4 +1,4 @@
-// end-watcher [--once] FOLDER
+// end-watcher [--once [--at TIME]] FOLDER
 import cli
 import io
 import ./desk
@@ -8,14 +8,15 @@ import ./inbox
 data Options {
   folder: cli.File,  // the folder that holds the dated subfolders
   once: Bool,        // print the list once, and exit
-}
+  at: Moment?,       // with --once, use TIME as the clock, as in 2027-01-07T18:00:00Z
+} where once or at is none, "--at needs --once"
 
-Options is cli.Cli { folder as "FOLDER" }
+Options is cli.Cli { folder as "FOLDER", at as "--at TIME" }
 
 fn run(options: Options) -> u8 {
   top = options.folder.path()
   if options.once {
-    return if desk.list_once(top) { 0 } else { 1 }
+    return if desk.list_once(top, options.at) { 0 } else { 1 }
   }
 
   desk.watch(top)

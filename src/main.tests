@@ -105,6 +105,60 @@ test "files with temporary names are left alone" with scenarios {
   })
 }
 
+// Returns what a new run makes of these files, with its clock at `time`.
+fn list_at(time: Str, files: [(Str, Str)]) -> scenarios.CommandResult {
+  for (path, contents) in files { write_file("at/{path}", contents) }
+  run_command("--once --at {time} at")
+}
+
+const a1_until_noon = "Notice: A1\nEnds: 2026-03-02T12:00:00Z\n"
+
+test "--at sets the clock, and a file of a later date still counts" with scenarios {
+  with_tree(() => {
+    others = "Notice: B1\nEnds: 2026-03-02T11:59:59Z\nNotice: D1\nEnds: 2026-03-01T18:00:00Z\n"
+    listed = list_at("2026-03-02T13:00:00+01:00", [
+      ("2026-03-01/h.txt", a1_until_noon + others),
+      ("2026-03-05/h.txt", "Notice: C1\nCancels: D1\n"),
+    ])
+    expect listed.exit_code == 0
+    expect listed.stdout.lines() == [
+      "1 overdue at 2026-03-02T12:00:00.000Z",
+      "  B1  lapsed 2026-03-02T11:59:59Z  last mentioned in 2026-03-01/h.txt",
+    ]
+  })
+}
+
+test "--at takes just the times that an Ends line does" with scenarios {
+  with_tree(() => {
+    (time, is_good) = each(
+      ("2026-03-05 00:00:00.5-03:30", true),
+      ("2026-03-05t00:00:00z", true),
+      ("0000-01-01T00:00:00Z", true),
+      ("9999-12-31T23:59:59Z", true),
+      ("2026-03-05T00:00:00", false),
+      ("2026-03-05T00:00Z", false),
+      ("2026-02-30T00:00:00Z", false),
+      ("2026-03-05", false),
+      ("1772668800", false),
+      ("", false),
+    )
+    listed = run_command("--once --at '{time}' in")
+    expect listed.exit_code == if is_good { 0 } else { 2 }
+    expect listed.stdout.is_empty() != is_good
+
+    write_file("in/2000-01-03/b", "Notice: B\nEnds: {time}\n")
+    expect run_command("--once in").exit_code == if is_good { 0 } else { 1 }
+  })
+}
+
+test "--at is refused without --once" with scenarios {
+  with_tree(() => {
+    refused = run_command("--at 2026-03-05T00:00:00Z in")
+    expect refused.exit_code == 2 and refused.stdout.is_empty()
+    expect refused.stderr.contains("--at needs --once")
+  })
+}
+
 test "a missing folder is an error, and not an empty list" with scenarios {
   with_tree(() => {
     expect run_command(each("x", "--once x")) == scenarios.CommandResult {
