@@ -159,6 +159,38 @@ test "--at is refused without --once" with scenarios {
   })
 }
 
+const stray_space =
+  "  problem: 2026-03-02/h.txt: line 3: a label can't have a space before it or its colon"
+
+test "an indented Notice line is a problem, and the notice before it is unharmed" with scenarios {
+  with_tree(() => {
+    listed = list_at("2026-03-05T00:00:00Z", [
+      ("2026-03-01/h.txt", a1_until_noon),
+      ("2026-03-02/h.txt", "Notice: C1\nCancels: A1\n Notice: A2\nEnds: 2026-03-03T12:00:00Z\n"),
+    ])
+    expect listed.exit_code == 1
+    expect listed.stdout.lines() == ["0 overdue at 2026-03-05T00:00:00.000Z", stray_space]
+  })
+}
+
+test "a space before a label's colon is a problem, and other lines are free text" with scenarios {
+  with_tree(() => {
+    a2 = "Notice: A2\nEnds: 2026-04-01T12:00:00Z\nReplaces : A1\n"
+    b2 = "Notice: B2\nEnds: 2026-03-03T12:00:00Z\nReplaces: B1\n"
+    listed = list_at("2026-03-05T00:00:00Z", [
+      ("2026-03-01/h.txt", a1_until_noon),
+      ("2026-03-02/h.txt", "{a2}{b2}> Cancels: A1\n  Notice to mariners: keep clear.\n"),
+    ])
+    expect listed.exit_code == 1
+    expect listed.stdout.lines() == [
+      "2 overdue at 2026-03-05T00:00:00.000Z",
+      "  A1  lapsed 2026-03-02T12:00:00Z  last mentioned in 2026-03-01/h.txt",
+      "  B2  lapsed 2026-03-03T12:00:00Z  last mentioned in 2026-03-02/h.txt",
+      stray_space,
+    ]
+  })
+}
+
 test "a missing folder is an error, and not an empty list" with scenarios {
   with_tree(() => {
     expect run_command(each("x", "--once x")) == scenarios.CommandResult {
