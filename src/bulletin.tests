@@ -101,3 +101,48 @@ test "joined bulletins say just what each of them says" (messages: List<Message>
 
   expect parse(joined) == expected
 }
+
+// What may come before a label, and between it and its colon.
+type Blank = space | tab
+type Lead = blank(Blank) | mark(Mark)
+type Padding { before: List<Lead>, after: List<Blank> }
+
+fn Blank.text(self) -> Str {
+  if self is :space { " " } else { "\t" }
+}
+
+fn Padding.has_blank(self) -> Bool { @before.any(lead => lead is :blank(_)) or @after.size > 0 }
+
+fn Padding.around(self, line: Str) -> Text {
+  (label, some(value)) = line.cut(':') else panic("each line has a colon")
+  before = @before.map(lead => match lead {
+    :blank(blank) => blank.text()
+    :mark(mark) => mark.text
+  })
+
+  "{before.join("")}{label}{@after.map(blank => blank.text()).join("")}:{value}"
+}
+
+// A notice's three lines, of which any may be padded. Its free text always is.
+type Padded { action: Action, lines: [Padding?; 3], free_text: Padding }
+
+test "each notice is read as it was meant, or shown as a mistake" (notices: List<Padded>) {
+  var text = "", statements = List<Statement>(), mistakes = List<(Int, Text)>()
+  for n, notice in notices {
+    for at, line in ["Notice: new{n}\n", ends_at_noon, "{notice.action.name}: old{n}\n"] {
+      text.add(notice.lines[at].map(padding => padding.around(line)) else line)
+    }
+
+    text.add(notice.free_text.around("Ends of the pier: closed\n"))
+    if notice.lines.find_where(line => line is some(padding) and padding.has_blank()) is some(at) {
+      mistakes.push((4 * n + at + 1, "a label can't have a space before it or its colon"))
+    } else {
+      note = Note { action: notice.action, target: "old{n}" }
+      statements.push(Statement { id: "new{n}", ends: noon, note })
+    }
+  }
+
+  bulletin = parse(text)
+  expect bulletin.statements == statements
+  expect bulletin.mistakes.map(each => (each.line_number, copy each.reason.message)) == mistakes
+}
