@@ -29,7 +29,7 @@ None.
 - `--once --at TIME` uses TIME as the clock, and every file still counts, whatever its date.
 - A cancellation that gives an end of its own can become overdue like any other notice.
 - Notices that only replace one another, in a circle, aren't flagged, but are shown as a problem.
-- A label still starts its line if it follows a byte order mark, or a control character such as a page break. A space or a tab makes the line free text.
+- A label still starts its line if it follows a byte order mark, or a control character such as a page break. A line that would be labeled, but for spaces or tabs before its label or its colon, is a mistake. Such a `Notice:` line still starts its notice, so the one before is unharmed.
 - Identifiers are compared exactly, so `a1` isn't `A1`.
 - A notice with a mistake is left out whole, along with its replacement or cancellation. The rest of its file is read. A file's first 100 mistakes are shown, and then how many it has.
 - If dated folders are nested, the one nearest the file counts. A date in the future is taken as it stands.

@@ -34,7 +34,7 @@ A bulletin is a text file of up to 100 MB, anywhere below a folder that's named 
 - `Notice:` starts a notice, and gives its identifier, which is one word.
 - `Ends:` is its estimated end, in RFC 3339, with seconds and a time zone. Only a cancellation may leave it out.
 - `Replaces:` or `Cancels:` names one earlier notice, of the same day or before.
-- These labels start their lines, in upper or lower case, and those lines have to end with a line break. All other lines are free text.
+- These labels start their lines, in upper or lower case, and those lines have to end with a line break. A space or a tab before a label or its colon is a mistake. All other lines are free text.
 
 Files and folders are ignored if their names begin with a dot, or end in `~`, `.tmp`, `.part` or `.filepart`. NOTES.md has the finer rules.
 

@@ -21,10 +21,20 @@ pub table Reason | message: Str {
   second_note    | "the notice already has a Replaces or Cancels line"
   names_itself   | "a notice can't replace or cancel itself"
   cut_short      | "the line has no line break, so it may have been cut short"
+  stray_space    | "a label can't have a space before it or its colon"
 }
 
 type Label = notice | ends | replaces | cancels
-type Field { line_number: Int, label: Label, value: Text, has_line_break: Bool }
+
+type Field {
+  line_number: Int,
+  label: Label,
+  value: Text,
+  has_line_break: Bool,
+  has_stray_space: Bool,
+}
+
+const blanks = ascii_set(" \t")
 
 pub fn parse(contents: [u8]) -> Bulletin {
   var bulletin = Bulletin {}
@@ -49,7 +59,8 @@ fn for_each_notice(contents: [u8], handle: fn([Field])) {
     rest = after
     line_number += 1
 
-    (name, some(value)) = without_unseen_marks(line).cut(':') else continue
+    (start, some(value)) = line.cut(':') else continue
+    name = without_margin(start).trim_chars(blanks)
     label = Label.all.first_where(each => name.equals_no_case_ascii(each.name)) else continue
     if label is :notice and not group.is_empty() {
       handle(group)
@@ -61,20 +72,21 @@ fn for_each_notice(contents: [u8], handle: fn([Field])) {
       label,
       value: value.trim().utf8_lossy(),
       has_line_break: after is not none,
+      has_stray_space: start.find_in(blanks) is not none,
     })
   }
 
   if not group.is_empty() { handle(group) }
 }
 
-// A byte order mark or a page break can begin any line, since senders join their bulletins. If it
-// hid a Notice line, the lines after that would be taken for the previous notice's.
-fn without_unseen_marks(line: [u8]) -> [u8] {
+// A byte order mark or a page break can begin any line, since senders join their bulletins. If that
+// or a space hid a Notice line, the lines after it would be taken for the previous notice's.
+fn without_margin(line: [u8]) -> [u8] {
   var rest = line
   loop {
     if rest.strip_prefix("\u{feff}") is some(after) {
       rest = after
-    } else if rest.first() is some(byte) and byte < ' ' and byte != '\t' {
+    } else if rest.first() is some(byte) and byte <= ' ' {
       rest = rest[1..]
     } else {
       return rest
@@ -84,15 +96,18 @@ fn without_unseen_marks(line: [u8]) -> [u8] {
 
 fn parse_notice(fields: [Field]) -> Statement {
   // "Cancels: A12" that's cut short would close A1 for good.
-  if fields.first_where(field => not field.has_line_break) is some(last) {
+  if fields.first_where(field => not field.has_line_break and not field.has_stray_space)
+      is some(last) {
     fail last.mistake(:cut_short)
   }
 
   heading = fields[0]
+  if heading.has_stray_space { fail heading.mistake(:stray_space) }
   if heading.label is not :notice { fail heading.mistake(:no_notice) }
 
   var statement = Statement { id: heading.identifier(), ends: none }
   for field in fields[1..] {
+    if field.has_stray_space { fail field.mistake(:stray_space) }
     match field.label {
       :notice => panic("a Notice line starts a new group")
       :ends => statement.set_end(field)

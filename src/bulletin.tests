@@ -4,7 +4,7 @@ const ends_at_noon = "Ends: 2027-01-07T12:00:00Z\n"
 test "a bulletin has notices, replacements and cancellations among its free text" {
   bulletin = parse(
     "From: Harbor office\n\nNotice: A1\n{ends_at_noon}The lock is closed.\n"
-      + "Notice: A2\nReplaces: A1\n{ends_at_noon}  Cancels: an indented line is free text\n"
+      + "Notice: A2\nReplaces: A1\n{ends_at_noon}> Cancels: a quoted line is free text\n"
       + "Notice: A3\nCancels: A2\nThe last line needs no line break."
   )
   expect bulletin == Bulletin {
@@ -40,6 +40,9 @@ expect parse("Notice: A\n{ends_at_noon}{ends_at_noon}") == refused(3, :second_en
 expect parse("Notice: A\nCancels: B\nReplaces: C\n") == refused(3, :second_note)
 expect parse("Notice: A\nCancels: A\n") == refused(2, :names_itself)
 expect parse("Notice: A\nCancels: B") == refused(2, :cut_short)
+expect parse("Notice: A\n Cancels: B") == refused(2, :stray_space)
+expect parse("\tCancels: A\n") == refused(1, :stray_space)
+expect parse("Notice: A\nEnds: soon\n Cancels: B\n") == refused(2, :bad_time)
 
 test "a mistake costs only its own notice" {
   bulletin = parse("Notice: A\n{ends_at_noon}Notice: B\nEnds: soon\nNotice: C\n{ends_at_noon}")
@@ -91,7 +94,7 @@ test "joined bulletins say just what each of them says" (messages: List<Message>
     joined.add(message.marks.map(mark => mark.text).join("") + "Notice: new{n}\n")
     if has_end { joined.add(ends_at_noon) }
     if note is some(given) { joined.add("{given.action.name}: {given.target}\n") }
-    if message.has_free_text { joined.add("\tNotice: an indented line is free text\n") }
+    if message.has_free_text { joined.add("\tNotice to mariners: this is free text\n") }
     expected.statements.push(Statement {
       id: "new{n}",
       ends: if has_end { noon } else { none },
