@@ -497,6 +497,47 @@ test "a file that's renamed to make way for a new one is listed under its new na
   })
 }
 
+fn move(from: Str, to: Str) { as_sender(() => io.rename(in_tree(from), in_tree(to))) }
+
+test "a misfiled bulletin loses its wrong date when it's moved" with scenarios {
+  while_watching(watcher => {
+    write_file("in/2062-03-01/h.txt", "Notice: A1\n{far_ahead}")
+    as_sender(() => io.make_folders(in_tree("2026-03-01")))
+    expect next_list(watcher).is_empty()
+
+    (from, to) = each(("2062-03-01/h.txt", "2026-03-01/h.txt"), ("2062-03-01", "2026-03-01"))
+    move(from, to)
+    expect next_list(watcher).is_empty()
+    write_file("in/2026-03-02/h.txt", "Notice: A1\n{long_ago}")
+    expect next_list(watcher) == [a1_entry.replace("2000-01-02/a", "2026-03-02/h")]
+  })
+}
+
+test "an extension that's taken out of the tree raises the flag again" with scenarios {
+  while_watching(watcher => {
+    write_file("in/2000-01-03/x/b", "Notice: A1\n{far_ahead}")
+    expect next_list(watcher).is_empty()
+
+    match each(0..=5) {
+      0 => write_file("in/2000-01-03/x/b", "Notice: A7\n{far_ahead}")
+      1 => as_sender(() => io.remove(in_tree("2000-01-03/x/b")))
+      2 => move("2000-01-03/x/b", "2000-01-03/x/b.tmp")
+      3 => as_sender(() => io.rename(in_tree("2000-01-03"), "archive"))
+      4 => as_sender(() => {
+        io.remove(in_tree("2000-01-03/x/b"))
+        io.make_folders(in_tree("2000-01-03/x/b"))
+      })
+      else => {
+        // The watch isn't told of this.
+        _ = main_host().edit_disk(disk => disk.files.swap_remove("in/2000-01-03/x/b"))
+        wait(1m)
+      }
+    }
+
+    expect next_list(watcher) == [a1_entry]
+  })
+}
+
 test "the watcher stops if its folder is taken away" with scenarios {
   while_watching(watcher => {
     as_sender(() => io.rename("in", "elsewhere"))
