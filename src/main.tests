@@ -729,6 +729,12 @@ fn all_lists(output: Str) -> List<List<Text>> {
   lists
 }
 
+// Returns the notice's entry in the last list, without its chain.
+fn end_and_file(output: Str, id: model.Id) -> Text? {
+  entry = try last_list(output).first_where(line => line.starts_with("{id.text}  lapsed "))
+  copy entry.cut_text("  replaces ").0
+}
+
 // Takes the steps, and calls `compare` whenever the watcher has had time to notice them.
 fn follow_with_model(steps: [(Step, Bool)], compare: fn(HostProcess, Run)) {
   scenarios.run(main, autostart: false, () => {
@@ -764,6 +770,11 @@ fn follow_with_model(steps: [(Step, Bool)], compare: fn(HostProcess, Run)) {
       fresh = Run.start(tree, hour)
       expect all_lists(once.stdout) == fresh.lists and once.stderr == fresh.log
       expect once.exit_code == Int(fresh.lists[0].any(line => line.starts_with("  problem: ")))
+
+      // But it agrees with the watcher on each notice there that isn't closed.
+      for id in run.unclosed_in_tree() {
+        expect end_and_file(watcher.stdout(), id) == end_and_file(once.stdout, id)
+      }
     }
   })
 }

@@ -59,6 +59,11 @@ pub fn Tree.sorted_places(self) -> List<Place> { @places.keys().sorted_by(place 
 
 fn Tree.file_at(self, place: Place) -> File? { @places.get(place).map(at => @files[at]) }
 
+fn Tree.gives(self, place: Place, id: Id) -> Bool {
+  @file_at(place) is some(file)
+    and file.drafts.any(draft => draft.id == id and draft.mistake(1) is none)
+}
+
 data Reading { draft: Draft, place: Place, day: Int, is_newer: Bool }
 type Stage = open | flagged | replaced | canceled
 
@@ -67,7 +72,7 @@ pub data Run {
   lists: List<List<Text>> = [],
   log: Text = "",
   readings: List<Reading> = [],
-  shown_in: Map<Id, Place> = Map(),
+  tree: Tree = Tree {},
   stages: Map<Id, Stage> = Map(),
   problems: List<(Place, Text)> = [],
 }
@@ -80,10 +85,11 @@ pub fn Run.start(tree: Tree, hour: Hour) -> Run {
 
 // Takes in the places that have changed, and the time.
 pub fn Run.catch_up(edit self, tree: Tree, changed: [Place], hour: Hour) {
+  @tree = tree
   old_problems = copy @problems
   @problems.retain(((place, _)) => not changed.has(place))
   for place in tree.sorted_places() {
-    if changed.has(place) { @read_file(tree, place) }
+    if changed.has(place) { @read_file(place) }
   }
 
   for id in @ids() { @log_stage(id, hour) }
@@ -97,8 +103,8 @@ pub fn Run.catch_up(edit self, tree: Tree, changed: [Place], hour: Hour) {
   if @lists.last() != list { @lists.push(list) }
 }
 
-fn Run.read_file(edit self, tree: Tree, place: Place) {
-  file = tree.file_at(place) else return
+fn Run.read_file(edit self, place: Place) {
+  file = @tree.file_at(place) else return
   day = place.folder.day else {
     @problems.push((place, "it isn't in a dated folder"))
     return
@@ -111,25 +117,28 @@ fn Run.read_file(edit self, tree: Tree, place: Place) {
       continue
     }
 
-    previous = if @ids().has(draft.id) { @latest(draft.id).place } else { place }
     @readings.push(Reading { draft, place, day, is_newer: file.is_newer })
-    latest = @latest(draft.id)
-    if latest.place != previous { @shown_in[draft.id] = latest.place }
-    is_alike = (latest.day, latest.is_newer, latest.draft.ends) == (day, file.is_newer, draft.ends)
-    is_still_there =
-      @shown_in.get(draft.id) is some(shown) and tree.file_at(shown)?.is_newer == file.is_newer
-    if is_alike and (latest.place == place or not is_still_there) { @shown_in[draft.id] = place }
   }
 }
 
 // Returns the notices in the order they were first read.
 fn Run.ids(self) -> List<Id> { Set.of(@readings.map(each => each.draft.id)).keys() }
 
-// Only what was last read at each place counts.
+// Only what was last read at each place counts, and a place that no longer gives the notice counts
+// only if none does.
 fn Run.latest(self, id: Id) -> Reading {
   by_place = Map.of(@readings.filter(each => each.draft.id == id), each => (each.place, each))
-  in_order = by_place.values().sorted_by(each => (each.day, each.is_newer, each.place.path()))
+  in_tree = by_place.values().filter(each => @tree.gives(each.place, id))
+  counted = if in_tree.is_empty() { by_place.values() } else { in_tree }
+  in_order = counted.sorted_by(each => (each.day, each.is_newer, each.place.path()))
   in_order[in_order.size - 1]
+}
+
+// Returns the notices that are in the tree, and that this run hasn't closed.
+pub fn Run.unclosed_in_tree(self) -> List<Id> {
+  @ids().filter(
+    id => @tree.gives(@latest(id).place, id) and @stages.get(id) is not some(:replaced | :canceled)
+  )
 }
 
 fn Run.closers(self, id: Id, verb: Verb) -> List<Reading> {
@@ -148,8 +157,7 @@ fn Run.stage(self, id: Id, hour: Hour) -> Stage {
 // Returns the end of a flagged notice, to the second, and the file that it's listed under.
 fn Run.lapse(self, id: Id) -> (Text, Text) {
   end = @latest(id).draft.ends else panic("a flagged notice has an end")
-  place = @shown_in.get(id) else panic("a flagged notice was read")
-  ("2027-03-01T{end}:30:00", place.path())
+  ("2027-03-01T{end}:30:00", @latest(id).place.path())
 }
 
 fn Run.log_stage(edit self, id: Id, hour: Hour) {
