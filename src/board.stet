@@ -290,7 +290,7 @@ pub fn Board.status(self, id: Text, now: Moment) -> Status? {
     now > lapse.at and any last in @readings {
       is_last_word(@readings, id, last)
         and last.statement.ends == lapse.at
-        and was_stated(@readings, id, lapse.at, last.source, lapse.last_mentioned_in)
+        and last.source.path == lapse.last_mentioned_in
     }
   }
 

@@ -159,6 +159,23 @@ test "--at is refused without --once" with scenarios {
   })
 }
 
+test "of two files with the same date, time and end, the later path is named" with scenarios {
+  with_tree(() => {
+    as_sender(() => io.make_folders("at/2026-03-01"))
+    for name in each("a.txt b.txt", "b.txt a.txt").words() {
+      stage(name, a1_until_noon)
+      as_sender(() => io.rename("staged/{name}", "at/2026-03-01/{name}"))
+    }
+
+    listed = list_at("2026-03-05T00:00:00Z", [])
+    expect listed.exit_code == 0
+    expect listed.stdout.lines() == [
+      "1 overdue at 2026-03-05T00:00:00.000Z",
+      "  A1  lapsed 2026-03-02T12:00:00Z  last mentioned in 2026-03-01/b.txt",
+    ]
+  })
+}
+
 const stray_space =
   "  problem: 2026-03-02/h.txt: line 3: a label can't have a space before it or its colon"
 
