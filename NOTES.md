@@ -20,9 +20,10 @@ None.
 - One identifier is one notice, whoever sends it, and none is used again.
 - A file of over 100 MB, which is room for a million notices, is shown as a problem and isn't read.
 - A `Notice:` that's joined on to free text, with no line break, is free text. The labels after it go to the notice before.
-- A notice that's sent again takes its end from the latest file: by the folder's date, then the file's modification time, then its path. A later end lowers its flag. Each name of a hard-linked file counts as a file, and all are read again when it's rewritten. If one file gives a notice twice, is rewritten, or has its time changed, what was read last counts, even with an earlier time.
-- A file that's renamed within its date is listed under its new name, and keeps its place in that order. It's recognized by its modification time and the notice's end, once its old name is gone.
-- Sending a notice again doesn't undo a replacement or a cancellation, and cancelling a replacement doesn't bring back what it replaced.
+- A notice takes its end and its file from the latest file that gives it now: by the folder's date, then the file's modification time, then its path. A later end lowers its flag, and deleting that extension raises it again. Each name of a hard-linked file counts as a file, and all are read again when it's rewritten. If one file gives a notice twice, is rewritten, or has its time changed, what was read last counts, even with an earlier time.
+- A file that was moved, renamed, deleted or rewritten without the notice counts only when no file in the tree gives it. Then the latest such file counts, under the path and the time that it had when it gave the notice. So a renamed file ranks by its new path, but its old one can count again once every file with the notice has gone.
+- A file that can't be read just now counts as last read: one that's open for writing, denied, too large, or in a folder that can't be listed. A notice that now has a mistake is one that its file no longer gives, and a file that has given way to a link or a pipe has gone.
+- Neither sending a notice again, nor changing or removing a file, undoes a replacement or a cancellation, and cancelling a replacement doesn't bring back what it replaced.
 - A replacement or a cancellation that's dated before the notice's first day doesn't close it.
 - One is unmatched if no file read, of its day or before, gives the notice that it names. It waits for such a file, and meanwhile is shown at the very end of the list, for as long as its own file says it. Once its folder's date is more than 7 days before the clock's date in UTC, it's shown only while the notice that it names is overdue.
 - Unmatched lines are shown once for each file, sorted by path and then by the rest of the line. They aren't problems, aren't logged and don't change the exit code.

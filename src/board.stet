@@ -6,18 +6,17 @@ import time
 import ./bulletin { Action, Statement }
 import ./sources { Source }
 
-// `ends` comes from `stated_in`, the latest file to give the notice. `first_day` is the day of the
-// earliest. `renamed_to` is the new path of `stated_in`, which is only shown, and decides nothing.
+// `first_day` is the day of the earliest file that has given the notice, even if that has gone.
 type Notice {
   first_day: time.DayNumber,
-  ends: Moment?,
-  stated_in: Source,
-  renamed_to: Text? = none,
-  // The other files of that day, by path. One takes over if `stated_in` turns out to be older.
+  // The one that counts.
+  latest: Version,
+  // The others, by path. One takes over if the latest goes, or turns out to be older.
   outranked: Map<Text, Version> = Map(),
 }
 
-data Version { modified: Moment, ends: Moment? }
+// What one file last said about a notice. `is_gone` is true if its path no longer gives the notice.
+data Version { source: Source, ends: Moment?, is_gone: Bool = false }
 
 // A replacement or a cancellation. `by` is the notice that carries it.
 pub data Closing { action: Action, by: Text, day: time.DayNumber, path: Text }
@@ -34,7 +33,11 @@ pub type Board {
   closings: Map<Text, Set<Closing>> = Map(),
   // Each link goes from a replacement to the notice that it replaces.
   links: ManyToMany<Notice, Notice, ()> = ManyToMany.new(),
+  // The notices that each path gives now.
+  given_in: Map<Text, List<Id<Notice>>> = Map(),
   readings: ProofOnly<List<Reading>> = proof_only([]),
+  // The readings that haven't been withdrawn, and so what the tree says now.
+  standing: ProofOnly<List<Reading>> = proof_only([]),
 }
   // Every replacement link points at a notice that has been read.
   claim @links.joins(@notices.by_id, @notices.by_id)
@@ -46,7 +49,8 @@ pub type Board {
     @notices.find(reading.statement.id) is some(known)
       and covers(@notices.at(known), reading.source)
   }
-  claim were_all_read(@notices, @readings)
+  claim were_all_read(@notices, @readings, @standing)
+  claim lists_all_given(@given_in, @notices, @standing)
   claim every reading in @readings {
     if reading.statement.note is some(note) {
       @closings.get(note.target) is some(closings) and closings.has(Closing {
@@ -62,15 +66,15 @@ pub type Board {
   }
 
 pub fn Board.new() -> Board {
-  claim result.readings.is_empty()
+  claim result.readings.is_empty() and result.standing.is_empty()
 
   Board {}
 }
 
 // Takes in what a file says about one notice. Files may come in any order, and more than once.
-// `is_gone` says whether a file that was read before has since left its path.
-pub fn Board.add(edit self, statement: Statement, source: Source, is_gone: fn(Source) -> Bool) {
+pub fn Board.add(edit self, statement: Statement, source: Source) {
   claim @readings == old @readings + [Reading { statement, source }]
+  claim @standing == old @standing + [Reading { statement, source }]
 
   // Nothing that arrives can reopen a notice.
   claim every id: Text {
@@ -80,7 +84,7 @@ pub fn Board.add(edit self, statement: Statement, source: Source, is_gone: fn(So
   }
 
   spec before = @notices
-  is_earliest = record(edit @notices, statement, source, is_gone, @readings)
+  is_earliest = record(edit @notices, edit @given_in, statement, source, @readings, @standing)
   relink(edit @links, @notices, @closings, statement.id, is_earliest, proof_only(before))
 
   if statement.note is some(note) {
@@ -89,29 +93,77 @@ pub fn Board.add(edit self, statement: Statement, source: Source, is_gone: fn(So
   }
 
   @readings = proof_only(@readings + [Reading { statement, source }])
+  @standing = proof_only(@standing + [Reading { statement, source }])
+}
+
+// Takes it that the file at this path has gone, or is about to be read again. The ends that it gave
+// then count only as a last resort, but its replacements and cancellations hold. Returns false if
+// it gave no notice.
+pub fn Board.withdraw(edit self, path: Text) -> Bool {
+  claim @readings == old @readings
+  claim @standing == without_file(old @standing, path)
+  claim result or identical(self, old self)
+
+  // Nothing that goes can reopen a notice.
+  claim every id: Text {
+    every now: Moment {
+      if (old self).status(id, now) is some(:closed(_)) { @status(id, now) is some(:closed(_)) }
+    }
+  }
+
+  if not @given_in.has(path) { return false }
+  mark_gone(edit @notices, edit @given_in, path, @readings, @standing)
+  @standing = proof_only(without_file(@standing, path))
+  true
+}
+
+fn mark_gone(
+  edit notices: NamedIdMap<Text, Notice>,
+  edit given_in: Map<Text, List<Id<Notice>>>,
+  path: Text,
+  readings: ProofOnly<List<Reading>>,
+  standing: ProofOnly<List<Reading>>,
+) {
+  proved require were_all_read(notices, readings, standing),
+    lists_all_given(given_in, notices, standing)
+  claim were_all_read(notices, readings, without_file(standing, path))
+  claim lists_all_given(given_in, notices, without_file(standing, path))
+  claim keeps_first_days(old notices, notices, none)
+
+  given = given_in.swap_remove(path) else return
+  for id in given { notices.at(id).mark_gone(path) }
 }
 
 // Returns true if no file of this day or before has given the notice.
 fn record(
   edit notices: NamedIdMap<Text, Notice>,
+  edit given_in: Map<Text, List<Id<Notice>>>,
   statement: Statement,
   source: Source,
-  is_gone: fn(Source) -> Bool,
   readings: ProofOnly<List<Reading>>,
+  standing: ProofOnly<List<Reading>>,
 ) -> Bool {
-  proved require were_all_read(notices, readings)
-  claim were_all_read(notices, readings + [Reading { statement, source }])
+  proved require were_all_read(notices, readings, standing),
+    lists_all_given(given_in, notices, standing)
+  claim were_all_read(
+    notices,
+    readings + [Reading { statement, source }],
+    standing + [Reading { statement, source }],
+  )
+  claim lists_all_given(given_in, notices, standing + [Reading { statement, source }])
   claim notices.find(statement.id) is not none
   claim keeps_first_days(old notices, notices, if result { statement.id } else { none })
 
+  version = Version { source, ends: statement.ends }
   known = notices.find(statement.id) else {
-    notice = Notice { first_day: source.day, ends: statement.ends, stated_in: source }
-    _ = notices.add(statement.id, notice)
+    added = notices.add(statement.id, Notice { first_day: source.day, latest: version })
+    given_in.get_or_insert(source.path, []).push(added else panic("the identifier was free"))
     return true
   }
 
   is_earliest = source.day < notices.at(known).first_day
-  notices.at(known).restate(statement.ends, source, is_gone)
+  notices.at(known).restate(version)
+  given_in.get_or_insert(source.path, []).push(known)
   is_earliest
 }
 
@@ -184,83 +236,65 @@ fn link(
   }
 }
 
-fn Notice.restate(edit self, ends: Moment?, source: Source, is_gone: fn(Source) -> Bool) {
+// Puts `version` in place of whatever its path said before.
+fn Notice.restate(edit self, take version: Version) {
   proved require @is_ranked()
   claim @is_ranked()
-  claim @first_day == min(old @first_day, source.day)
-  claim @stated_in.day == max(old @stated_in.day, source.day)
+  claim @first_day == min(old @first_day, version.source.day)
   claim every path: Text {
     @version_at(path)
-      == if source.day == @stated_in.day and path == source.path {
-        some(Version { modified: source.modified, ends })
-      } else if @stated_in.day == old @stated_in.day {
-        (old self).version_at(path)
-      } else {
-        none
-      }
+      == if path == version.source.path { some(version) } else { (old self).version_at(path) }
   }
 
-  @first_day = min(@first_day, source.day)
-  if source.day < @stated_in.day { return }
-  if source.supersedes(@stated_in) {
-    @put_first(ends, source)
-    return
-  }
-
-  if source.path != @stated_in.path {
-    @outranked[source.path] = Version { modified: source.modified, ends }
+  @first_day = min(@first_day, version.source.day)
+  if version.supersedes(@latest) {
+    @put_first(version)
+  } else if version.source.path != @latest.source.path {
+    @outranked[version.source.path] = version
   } else {
-    // The latest file has been given an earlier time, as some senders do once it's uploaded.
-    @put_first(ends, source)
-    (path, version) = latest_of(@outranked) else return
-    next = Source { day: source.day, modified: version.modified, path }
-    if source.supersedes(next) { return }
-    @put_first(version.ends, next)
-  }
-
-  // A file that has the date, the time and the end of one that's gone is that file, renamed.
-  is_alike = source.modified == @stated_in.modified and ends == @ends
-  if is_alike and is_gone(Source { ..@stated_in, path: @shown_path() }) {
-    @renamed_to = source.path
+    // The latest file has gone, or has been given an earlier time, as some senders do after upload.
+    @latest = version
+    if latest_of(@outranked) is some(next) and next.supersedes(@latest) { @put_first(next) }
   }
 }
 
-// Takes the notice's end from this file.
-fn Notice.put_first(edit self, ends: Moment?, source: Source) {
-  if source.day == @stated_in.day {
-    @outranked[@stated_in.path] = Version { modified: @stated_in.modified, ends: @ends }
-    @outranked.swap_remove(source.path)
-  } else {
-    @outranked = Map()
-  }
-
-  @ends = ends
-  @stated_in = source
-  @renamed_to = none
+fn Notice.mark_gone(edit self, path: Text) {
+  version = @version_at(path) else panic("a notice has a version from each file that gives it")
+  @restate(Version { ..version, is_gone: true })
 }
 
-fn latest_of(versions: Map<Text, Version>) -> (Text, Version)? {
+fn Notice.put_first(edit self, take version: Version) {
+  if version.source.path != @latest.source.path {
+    @outranked.swap_remove(version.source.path)
+    @outranked[@latest.source.path] = @latest
+  }
+
+  @latest = version
+}
+
+fn Notice.version_at(self, path: Text) -> Version? {
+  if path == @latest.source.path { @latest } else { @outranked.get(path) }
+}
+
+fn Version.supersedes(self, other: Version) -> Bool {
+  if @is_gone != other.is_gone { other.is_gone } else { @source.supersedes(other.source) }
+}
+
+fn latest_of(versions: Map<Text, Version>) -> Version? {
   claim (result is none) == versions.is_empty()
-  claim if result is some((path, version)) {
-    versions.get(path) == version and every other_path, other in versions {
-      (other.modified, other_path) <= (version.modified, path)
-    }
+  claim if result is some(version) {
+    (any _, each in versions { each == version })
+      and every _, other in versions { not ranks_above(other, version) }
   }
 
-  var latest: (Text, Version)? = none
-  for path, version in versions {
-    if latest is some((best_path, best))
-        and (best.modified, best_path[..]) > (version.modified, path[..]) {
-      continue
-    }
-
-    latest = (path, version)
+  var latest: Version? = none
+  for _, version in versions {
+    if latest is some(best) and best.supersedes(version) { continue }
+    latest = version
   }
 
   latest
 }
-
-fn Notice.shown_path(self) -> Str { @renamed_to else @stated_in.path }
 
 // It's measured from the first day, so that sending a notice again can't reopen it.
 fn Notice.is_closed_by(self, closing: Closing) -> Bool { closing.day >= @first_day }
@@ -285,10 +319,10 @@ pub fn Board.status(self, id: Text, now: Moment) -> Status? {
 
   claim if result is some(:closed(closing)) { was_sent(@readings, id, closing) }
 
-  // Otherwise the latest file to mention the notice decides.
+  // Otherwise the latest file that gives the notice now decides, or else the latest that once did.
   claim if result is some(:overdue(lapse)) {
     now > lapse.at and any last in @readings {
-      is_last_word(@readings, id, last)
+      is_last_word(@readings, @standing, id, last)
         and last.statement.ends == lapse.at
         and last.source.path == lapse.last_mentioned_in
     }
@@ -296,7 +330,8 @@ pub fn Board.status(self, id: Text, now: Moment) -> Status? {
 
   claim if result is some(:open) {
     any last in @readings {
-      is_last_word(@readings, id, last) and not (last.statement.ends is some(end) and now > end)
+      is_last_word(@readings, @standing, id, last)
+        and not (last.statement.ends is some(end) and now > end)
     }
   }
 
@@ -306,12 +341,12 @@ pub fn Board.status(self, id: Text, now: Moment) -> Status? {
     if closing_of(notice, closings, :replaces) is some(closing) { return :closed(closing) }
   }
 
-  // Any file that tried to close the notice is older than it, so `stated_in` is the last mention.
-  prove comes_from(@readings, id, notice)
-  prove last_reading(@readings, id, notice.stated_in.day, notice.stated_in.path) is some(last)
-    and is_last_word(@readings, id, last)
-  if notice.ends is some(end) and now > end {
-    :overdue(Lapse { at: end, last_mentioned_in: notice.shown_path() })
+  // Any file that tried to close the notice is older than it, so `latest` is the last mention.
+  prove comes_from(@readings, @standing, id, notice)
+  prove last_reading(@readings, id, notice.latest.source.path) is some(last)
+    and is_last_word(@readings, @standing, id, last)
+  if notice.latest.ends is some(end) and now > end {
+    :overdue(Lapse { at: end, last_mentioned_in: notice.latest.source.path })
   } else {
     :open
   }
@@ -321,7 +356,9 @@ pub fn Board.status(self, id: Text, now: Moment) -> Status? {
 pub fn Board.has_end_between(self, one: Moment, other: Moment) -> Bool {
   claim result or every id: Text { @status(id, one) == @status(id, other) }
 
-  @notices.by_id.values.any(notice => notice.ends is some(end) and (one > end) != (other > end))
+  @notices.by_id.values.any(
+    notice => notice.latest.ends is some(end) and (one > end) != (other > end)
+  )
 }
 
 fn closing_of(notice: Notice, closings: Set<Closing>, action: Action) -> Closing? {
@@ -475,7 +512,15 @@ fn Board.with_all_replaced(self, starts: [Id<Notice>]) -> Set<Id<Notice>> {
 pub proof fn order_is_ignored(one: Board, other: Board, id: Text, now: Moment) {
   require one.has_read_the_same_as(other)
 
-  claim lapsed_at(one.status(id, now)) == lapsed_at(other.status(id, now))
+  claim lapse_of(one.status(id, now)) == lapse_of(other.status(id, now))
+}
+
+// A notice in the tree that isn't closed has the end and the file that a new run would give it.
+pub proof fn agrees_with_a_new_run(board: Board, new_run: Board, id: Text, now: Moment) {
+  require new_run.has_read_only_the_tree_of(board), board.has_in_tree(id)
+  require board.status(id, now) is not some(:closed(_))
+
+  claim board.status(id, now) == new_run.status(id, now)
 }
 
 // Two notices are linked exactly when the first replaces the second.

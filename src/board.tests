@@ -5,7 +5,7 @@ fn at(seconds: Int) -> Moment { Moment.from_seconds(seconds) }
 // Adds a notice from a file that's named after its day and the notice.
 fn Board.hear(edit self, day: time.DayNumber, id: Str, ends: Int?, note: Note? = none) {
   source = Source { day, modified: at(0), path: "{day}/{id}" }
-  @add(Statement { id, ends: ends.map(seconds => at(seconds)), note }, source, _ => false)
+  @add(Statement { id, ends: ends.map(seconds => at(seconds)), note }, source)
 }
 
 fn replacing(target: Str) -> Note { Note { action: :replaces, target } }
@@ -58,23 +58,20 @@ test "the latest file sets the end, whenever it arrives" {
 }
 
 // Adds notice A from a file that has the same date and time as any other that this adds.
-fn Board.hear_tied(edit self, path: Str, ends: Int, gone: [Str] = []) {
-  source = Source { day: 1, modified: at(0), path }
-  @add(Statement { id: "A", ends: at(ends) }, source, other => gone.has(other.path))
+fn Board.hear_tied(edit self, path: Str, ends: Int) {
+  @add(Statement { id: "A", ends: at(ends) }, Source { day: 1, modified: at(0), path })
 }
 
-test "a renamed file is shown under its new name, and keeps its place among files that tie" {
+test "a renamed file ranks by its new path among files that tie" {
   var board = Board.new()
   board.hear_tied("z", 100)
-  board.hear_tied("a", 100, gone: ["z"])
-  board.hear_tied("m", 400, gone: ["z"])
-  expect board.status("A", at(300)) == lapsed(100, "a")
-  board.hear_tied("b", 100, gone: ["z"])
-  expect board.status("A", at(300)) == lapsed(100, "a")
-  board.hear_tied("b", 100, gone: ["z", "a"])
-  expect board.status("A", at(300)) == lapsed(100, "b")
-  board.hear_tied("z", 100, gone: ["a", "b"])
+  board.hear_tied("a", 100)
   expect board.status("A", at(300)) == lapsed(100, "z")
+  expect board.withdraw("z") and board.status("A", at(300)) == lapsed(100, "a")
+  board.hear_tied("m", 400)
+  expect board.status("A", at(300)) == :open
+  board.hear_tied("z", 100)
+  expect board.withdraw("a") and board.status("A", at(300)) == lapsed(100, "z")
 }
 
 test "of two things that one file says, the last counts" {
@@ -84,13 +81,25 @@ test "of two things that one file says, the last counts" {
   expect board.status("A", at(300)) == lapsed(last, "a")
 }
 
-test "a file that's gone isn't taken to be one with another end, date or time" {
+test "a file that has gone counts only when none gives the notice, and then the latest does" {
   var board = Board.new()
-  board.hear_tied("z", 100)
-  (ends, day, modified) = each((200, 1, 0), (100, 0, 0), (100, 1, -1))
-  source = Source { day, modified: at(modified), path: "a" }
-  board.add(Statement { id: "A", ends: at(ends) }, source, _ => true)
-  expect board.status("A", at(300)) == lapsed(100, "z")
+  for day in [1, 3, 2] { board.hear(day, "A", 100 + day) }
+  for (gone, day) in [("3/A", 2), ("2/A", 1), ("1/A", 3)] {
+    expect board.withdraw(gone) and not board.withdraw(gone)
+    expect board.status("A", at(300)) == lapsed(100 + day, "{day}/A")
+  }
+
+  board.hear(1, "A", 50)
+  expect board.status("A", at(300)) == lapsed(50, "1/A")
+}
+
+test "a notice stays closed when its first file and its cancellation have gone" {
+  var board = Board.new()
+  board.hear(1, "A", 100)
+  board.hear(2, "B", 400, each(canceling("A"), replacing("A")))
+  board.hear(3, "A", 100)
+  expect board.withdraw("1/A") and board.withdraw("2/B")
+  expect board.status("A", at(300)) is some(:closed(_))
 }
 
 test "a chain is joined up as its notices arrive, and has only those that were read" {
@@ -130,7 +139,7 @@ fn board_of(files: [Sent], arrivals: [u8]) -> Board {
     }
 
     modified = at(sent.minute * 60)
-    board.add(statement, Source { day: sent.day, modified, path: n.zero_pad(4) }, _ => false)
+    board.add(statement, Source { day: sent.day, modified, path: n.zero_pad(4) })
   }
 
   board

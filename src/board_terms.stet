@@ -33,20 +33,34 @@ spec fn Board.is_only_replaced(self, id: Text) -> Bool {
   was_closed(@readings, id, :replaces) and not was_closed(@readings, id, :cancels)
 }
 
-// Only the order within each file has to agree.
+// Only the order within each file has to agree, and which files have since gone.
 pub spec fn Board.has_read_the_same_as(self, other: Board) -> Bool {
   (every reading in @readings { other.readings.has(reading) })
     and (every reading in other.readings { @readings.has(reading) })
     and every reading in @readings {
-      last_reading(@readings, reading.statement.id, reading.source.day, reading.source.path)
-        == last_reading(
-          other.readings, reading.statement.id, reading.source.day, reading.source.path,
-        )
+      last_reading(@readings, reading.statement.id, reading.source.path)
+          == last_reading(other.readings, reading.statement.id, reading.source.path)
+        and gives(@standing, reading.statement.id, reading.source.path)
+          == gives(other.standing, reading.statement.id, reading.source.path)
     }
 }
 
-pub spec fn lapsed_at(status: Status?) -> Moment? {
-  if status is some(:overdue(lapse)) { lapse.at } else { none }
+// Whether it has read the files that stand on `other`, in any order, and nothing else.
+pub spec fn Board.has_read_only_the_tree_of(self, other: Board) -> Bool {
+  @readings == @standing
+    and (every reading in @readings { other.standing.has(reading) })
+    and every reading in other.standing {
+      last_reading(@readings, reading.statement.id, reading.source.path)
+        == last_reading(other.standing, reading.statement.id, reading.source.path)
+    }
+}
+
+pub spec fn Board.has_in_tree(self, id: Text) -> Bool {
+  any reading in @standing { reading.statement.id == id }
+}
+
+pub spec fn lapse_of(status: Status?) -> Lapse? {
+  if status is some(:overdue(lapse)) { lapse } else { none }
 }
 
 spec fn calls_for_link(
@@ -127,59 +141,72 @@ spec fn was_sent(readings: [Reading], target: Text, closing: Closing) -> Bool {
 // Whether the notice has taken this file into account.
 spec fn covers(notice: Notice, source: Source) -> Bool {
   opaque
-  notice.first_day <= source.day <= notice.stated_in.day
-    and if source.day == notice.stated_in.day { notice.version_at(source.path) is not none }
+  notice.first_day <= source.day and notice.version_at(source.path) is not none
 }
 
-// What the notice has kept from the file of its latest day that's at this path.
-spec fn Notice.version_at(self, path: Text) -> Version? {
-  if path == @stated_in.path {
-    Version { modified: @stated_in.modified, ends: @ends }
-  } else {
-    @outranked.get(path)
-  }
-}
-
-// Whether `stated_in` is the latest of that day's files.
+// Whether `latest` ranks above all the others.
 spec fn Notice.is_ranked(self) -> Bool {
   every path, version in @outranked {
-    path != @stated_in.path and (version.modified, path) < (@stated_in.modified, @stated_in.path)
+    version.source.path == path and path != @latest.source.path and ranks_above(@latest, version)
   }
 }
 
-spec fn were_all_read(notices: NamedIdMap<Text, Notice>, readings: [Reading]) -> Bool {
+spec fn ranks_above(one: Version, other: Version) -> Bool {
+  if one.is_gone == other.is_gone { is_later(one.source, other.source) } else { other.is_gone }
+}
+
+spec fn were_all_read(
+  notices: NamedIdMap<Text, Notice>,
+  readings: [Reading],
+  standing: [Reading],
+) -> Bool {
   opaque
   every id: Text {
-    if notices.find(id) is some(known) { comes_from(readings, id, notices.at(known)) }
+    if notices.find(id) is some(known) { comes_from(readings, standing, id, notices.at(known)) }
   }
 }
 
 // Whether each of the notice's fields was really read.
-spec fn comes_from(readings: [Reading], id: Text, notice: Notice) -> Bool {
+spec fn comes_from(readings: [Reading], standing: [Reading], id: Text, notice: Notice) -> Bool {
   (any first in readings {
     first.statement.id == id and first.source.day == notice.first_day
   })
     and notice.is_ranked()
-    and (every path: Text {
+    and every path: Text {
       if notice.version_at(path) is some(version) {
-        last_reading(readings, id, notice.stated_in.day, path) is some(last)
-          and version == Version { modified: last.source.modified, ends: last.statement.ends }
+        last_reading(readings, id, path) is some(last)
+          and version.source == last.source
+          and version.ends == last.statement.ends
+          and version.is_gone == not gives(standing, id, path)
       }
-    })
-    and if notice.renamed_to is some(path) {
-      was_stated(readings, id, notice.ends, notice.stated_in, path)
     }
 }
 
-// Whether a file at `path`, with the date and time of `like`, gave the notice this end.
-spec fn was_stated(readings: [Reading], id: Text, ends: Moment?, like: Source, path: Text) -> Bool {
-  any reading in readings {
-    reading.statement.id == id
-      and reading.statement.ends == ends
-      and reading.source.day == like.day
-      and reading.source.modified == like.modified
-      and reading.source.path == path
-  }
+spec fn lists_all_given(
+  given_in: Map<Text, List<Id<Notice>>>,
+  notices: NamedIdMap<Text, Notice>,
+  standing: [Reading],
+) -> Bool {
+  opaque
+  (every reading in standing {
+    given_in.get(reading.source.path) is some(given)
+      and notices.find(reading.statement.id) is some(known)
+      and given.has(known)
+  })
+    and every path, given in given_in {
+      every known in given {
+        notices.has(known) and gives(standing, notices.name_of(known), path)
+      }
+    }
+}
+
+// Whether one of these readings has the notice, and is from this path.
+spec fn gives(readings: [Reading], id: Text, path: Text) -> Bool {
+  any reading in readings { reading.statement.id == id and reading.source.path == path }
+}
+
+spec fn without_file(readings: [Reading], path: Text) -> [Reading] {
+  readings.filter(reading => reading.source.path != path)
 }
 
 spec fn is_later(one: Source, other: Source) -> Bool {
@@ -188,17 +215,14 @@ spec fn is_later(one: Source, other: Source) -> Bool {
 
 // The last thing that this file said about the notice. It may give it more than once, or be read
 // again with any other time.
-spec fn last_reading(readings: [Reading], id: Text, day: time.DayNumber, path: Text) -> Reading? {
+spec fn last_reading(readings: [Reading], id: Text, path: Text) -> Reading? {
   claim if result is some(found) {
-    readings.has(found)
-      and found.statement.id == id
-      and found.source.day == day
-      and found.source.path == path
+    readings.has(found) and found.statement.id == id and found.source.path == path
   }
 
   last = try readings.last()
-  if last.statement.id == id and last.source.day == day and last.source.path == path { return last }
-  last_reading(readings[..readings.size - 1], id, day, path)
+  if last.statement.id == id and last.source.path == path { return last }
+  last_reading(readings[..readings.size - 1], id, path)
 }
 
 spec fn carries(reading: Reading, target: Text, action: Action) -> Bool {
@@ -214,12 +238,16 @@ spec fn was_closed(readings: [Reading], id: Text, action: Action) -> Bool {
   }
 }
 
-// Whether `last` is its file's last word on the notice, and no later file mentions it in any way.
-// A file that gives the notice goes by the time that it had when it last did so.
-spec fn is_last_word(readings: [Reading], id: Text, last: Reading) -> Bool {
-  last_reading(readings, id, last.source.day, last.source.path) == last
+// Whether `last` is the last word on the notice from the latest file that gives it now, or if none
+// does, from the latest that once did. A file goes by the time that it had when it last gave the
+// notice. No file that replaces or cancels the notice may be later.
+spec fn is_last_word(readings: [Reading], standing: [Reading], id: Text, last: Reading) -> Bool {
+  last_reading(readings, id, last.source.path) == last
+    and (gives(standing, id, last.source.path)
+      or every other in standing { other.statement.id != id })
     and every other in readings {
-      if last_reading(readings, id, other.source.day, other.source.path) == other
+      if (last_reading(readings, id, other.source.path) == other
+            and gives(standing, id, other.source.path) == gives(standing, id, last.source.path))
           or carries(other, id, :cancels)
           or carries(other, id, :replaces) {
         not is_later(other.source, last.source)

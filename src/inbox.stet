@@ -2,6 +2,7 @@
 // followed, and whatever can't be read becomes a problem for the desk to see.
 import file_details
 import io
+import sorted { SortedMap }
 import system
 import unix
 import ./board { Board }
@@ -32,8 +33,8 @@ pub type Inbox {
   edited: Set<Text> = Set(),
   // When the watch last saw a write to each file that it hasn't yet seen closed.
   unclosed: Map<Text, MonotonicTime> = Map(),
-  // How each file looked when it was last listed for reading.
-  listed: Map<Text, io.Stat> = Map(),
+  // How each file looked when it was last listed for reading, until it's known to have gone.
+  listed: SortedMap<Text, io.Stat> = SortedMap.new(),
 }
 
 pub fn Inbox.new(top: Path) -> Inbox { Inbox { top, top_at_start: io.stat(top) } }
@@ -80,16 +81,23 @@ pub fn Inbox.note(edit self, change: unix.Change) {
 // what the watch hasn't reported, and a file that was moved while the tree was being read.
 pub fn Inbox.look_over(edit self) {
   files = files_at(@open_top(), "", (path, _) => { @unread.add(path) })
-  var before = replace(edit @listed, Map())
   for file in files {
-    if before.swap_remove(file.name) == file.stat {
-      @listed[file.name] = file.stat
-    } else {
-      @unread.add(file.name)
-    }
+    if @listed.get(file.name) != file.stat { @unread.add(file.name) }
   }
 
-  @unread.extend(before.keys())
+  @unread.extend(@missing_from(files, ""))
+}
+
+// Returns the files that were once listed at or below `path`, and that aren't among `files`.
+fn Inbox.missing_from(self, files: [io.Entry], path: Text) -> List<Text> {
+  var below = @listed.iter()
+
+  // The character after "/" is "0".
+  if not path.is_empty() { below = below.at_least("{path}/").less_than("{path}0") }
+  found = Set.of(files.map(file => file.name[..]))
+  var missing = below.filter_map((name, _) => if found.has(name) { none } else { copy name })
+  if @listed.has(path) and not found.has(path) { missing.push(path) }
+  missing
 }
 
 // It's opened each time, since Linux doesn't report the removal of a folder that's held open.
@@ -114,27 +122,42 @@ pub fn Inbox.catch_up(edit self) -> Bool {
   old_problems = copy @problems
   @problems.retain(problem => not paths.has(problem.path) and not is_below_any(problem.path, paths))
 
-  var has_read_any = false
+  var has_news = false, gone = List<Text>()
   for path in paths.keys().sorted() {
     if is_below_any(path, paths) { continue }
-    files = files_at(folder, path, (below, failure) => @report_failure(below, failure)) catch e {
+
+    // What's in a folder that can't be listed counts as it was last read.
+    var unlisted = Set<Text>()
+    files = files_at(folder, path, (below, failure) => {
+      @report_failure(below, failure)
+      unlisted.add(below)
+    }) catch e {
       if path.is_empty() { fail e }
       @report_failure(path, e)
       continue
     }
 
+    gone.extend(@missing_from(files, path).filter(name => not is_below_any(name, unlisted)))
     for file in files {
-      @listed[file.name] = file.stat
+      _ = @listed.put(file.name, file.stat)
+
+      // A link or a pipe can't be read, but any file that had its name has gone.
+      if file.stat.kind is not :file and @board.withdraw(file.name) { has_news = true }
       was_read = @read_file(folder, file.name) catch e {
         @report_failure(file.name, e)
         continue
       }
 
-      if was_read { has_read_any = true }
+      if was_read { has_news = true }
     }
   }
 
-  has_read_any or @problems != old_problems
+  for path in gone {
+    _ = @listed.remove(path)
+    if @board.withdraw(path) { has_news = true }
+  }
+
+  has_news or @problems != old_problems
 }
 
 // Returns every name of those files that have several, since Linux reports a change under only one.
@@ -196,16 +219,8 @@ fn Inbox.read_file(edit self, folder: io.Folder, path: Str) -> Bool {
 
   contents = bulletin.parse(file.read_all(max_file_bytes))
   source = Source { day, modified: file.stat().modified.moment(), path }
-
-  // Every notice in a renamed file asks about the same old path.
-  var answers = Map<Source, Bool>()
-  for statement in contents.statements {
-    @board.add(
-      statement,
-      source,
-      other => answers.get_or_insert_by(other, () => is_gone(folder, other)),
-    )
-  }
+  _ = @board.withdraw(path)
+  for statement in contents.statements { @board.add(statement, source) }
 
   for mistake in contents.mistakes.first_items(max_mistakes_shown) {
     @report(path, "line {mistake.line_number}: {mistake.reason.message}")
@@ -218,12 +233,6 @@ fn Inbox.read_file(edit self, folder: io.Folder, path: Str) -> Bool {
 
   if contents == bulletin.Bulletin {} { @report(path, "it has no notices") }
   true
-}
-
-// A path that can't be looked at may still have its file.
-fn is_gone(folder: io.Folder, source: Source) -> Bool {
-  stat = folder.stat(source.path) catch _ { return false }
-  stat.map(found => found.modified.moment()) != source.modified
 }
 
 // Setting a file's time can be reported as a write, and no close follows that. So the wait has to

@@ -535,7 +535,7 @@ test "an extension that's taken out of the tree raises the flag again" with scen
     write_file("in/2000-01-03/x/b", "Notice: A1\n{far_ahead}")
     expect next_list(watcher).is_empty()
 
-    match each(0..=5) {
+    match each(0..=6) {
       0 => write_file("in/2000-01-03/x/b", "Notice: A7\n{far_ahead}")
       1 => as_sender(() => io.remove(in_tree("2000-01-03/x/b")))
       2 => move("2000-01-03/x/b", "2000-01-03/x/b.tmp")
@@ -544,6 +544,10 @@ test "an extension that's taken out of the tree raises the flag again" with scen
         io.remove(in_tree("2000-01-03/x/b"))
         io.make_folders(in_tree("2000-01-03/x/b"))
       })
+      5 => as_sender(() => {
+        io.rename(in_tree("2000-01-03/x"), in_tree("2000-01-03/.x"))
+        io.make_folders(in_tree("2000-01-03/x"))
+      })
       else => {
         // The watch isn't told of this.
         _ = main_host().edit_disk(disk => disk.files.swap_remove("in/2000-01-03/x/b"))
@@ -551,6 +555,45 @@ test "an extension that's taken out of the tree raises the flag again" with scen
       }
     }
 
+    expect next_list(watcher) == [a1_entry]
+  })
+}
+
+test "so does one that gives way to a symbolic link, or to a mistake" with scenarios {
+  while_watching(watcher => {
+    write_file("in/2000-01-03/x/b", "Notice: A1\n{far_ahead}")
+    expect next_list(watcher).is_empty()
+
+    if each("2000-01-03/x/b", "2000-01-03/x", "2000-01-03", none) is some(path) {
+      as_sender(() => {
+        io.rename(in_tree(path), "archive")
+        file_details.make_symlink("elsewhere", in_tree(path))
+      })
+    } else {
+      write_file("in/2000-01-03/x/b", "Notice: A1\n {far_ahead}")
+    }
+
+    expect next_list(watcher) is [entry, problem]
+      and entry == a1_entry
+      and problem.starts_with("problem: 2000-01-03")
+  })
+}
+
+test "an extension that can't be read just now counts as it was last read" with scenarios {
+  while_watching(watcher => {
+    write_file("in/2000-01-03/x/b", "Notice: A1\n{far_ahead}")
+    expect next_list(watcher).is_empty()
+
+    path = each("2000-01-03/x/b", "2000-01-03/x", "2000-01-03")
+    set_mode(path, 0)
+
+    // This has the folder above read again too.
+    if path != "2000-01-03" and each(true, false) { set_mode("2000-01-03", 0x1c0) }
+    wait(2m)
+    expect next_list(watcher) == ["problem: {path}: access is denied"]
+
+    set_mode(path, 0x1c0)
+    as_sender(() => io.rename(in_tree("2000-01-03"), "archive"))
     expect next_list(watcher) == [a1_entry]
   })
 }
