@@ -22,7 +22,7 @@ None.
 - A `Notice:` that's joined on to free text, with no line break, is free text. The labels after it go to the notice before.
 - A notice takes its end and its file from the latest file that gives it now: by the folder's date, then the file's modification time, then its path. A later end lowers its flag, and deleting that extension raises it again. Each name of a hard-linked file counts as a file, and all are read again when it's rewritten. If one file gives a notice twice, is rewritten, or has its time changed, what was read last counts, even with an earlier time.
 - A file that was moved, renamed, deleted or rewritten without the notice counts only when no file in the tree gives it. Then the latest such file counts, under the path and the time that it had when it gave the notice. So a renamed file ranks by its new path, but its old one can count again once every file with the notice has gone.
-- A file that can't be read just now counts as last read: one that's open for writing, denied, too large, or in a folder that can't be listed. A notice that now has a mistake is one that its file no longer gives, and a file that has given way to a link or a pipe has gone.
+- A file that can't be read just now counts as last read: one that's open for writing, denied, too large, or in a folder that can't be listed. If it's moved while it's open or denied, it counts under its old path until it's read. A notice that now has a mistake is one that its file no longer gives, and a file that has given way to a link or a pipe has gone.
 - Neither sending a notice again, nor changing or removing a file, undoes a replacement or a cancellation, and cancelling a replacement doesn't bring back what it replaced.
 - A replacement or a cancellation that's dated before the notice's first day doesn't close it.
 - One is unmatched if no file read, of its day or before, gives the notice that it names. It waits for such a file, and meanwhile is shown at the very end of the list, for as long as its own file says it. Once its folder's date is more than 7 days before the clock's date in UTC, it's shown only while the notice that it names is overdue.
@@ -37,5 +37,5 @@ None.
 - A file with no notices, one outside any dated folder, a symbolic link, a pipe and a device are each shown as a problem.
 - A file that's open for writing is shown as a problem, and read once it's closed. Linux won't say whether another user's file is open, so that is read at its close, after a minute with no writes, or at once if no write was seen.
 - A file or a folder that couldn't be read is tried again every second. One that's moved or removed just as it's about to be read is a problem until then.
-- Before the first list, before any flag is raised, and once a minute, the whole tree is looked over for files that haven't been read as they stand. So in a very large tree a flag comes later. If the top folder can't be listed then, that's logged, and the watcher goes on with what it has.
+- Before the first list, before any flag is raised, before a file that has gone or been rewritten changes the list, and once a minute, the whole tree is looked over for files that haven't been read as they stand. So a move between dated folders raises no flag in passing, and in a very large tree those changes come later. If the top folder can't be listed then, that's logged, and the watcher goes on with what it has.
 - A new run logs the flags and the closings again for all that's in the tree.

@@ -111,11 +111,14 @@ pub fn Board.withdraw(edit self, path: Text) -> Bool {
     }
   }
 
-  if not @given_in.has(path) { return false }
+  if not @has_file(path) { return false }
   mark_gone(edit @notices, edit @given_in, path, @readings, @standing)
   @standing = proof_only(without_file(@standing, path))
   true
 }
+
+// Whether the file at this path gives any notice, as it was last read.
+pub fn Board.has_file(self, path: Text) -> Bool { @given_in.has(path) }
 
 fn mark_gone(
   edit notices: NamedIdMap<Text, Notice>,

@@ -84,18 +84,25 @@ fn Desk.refresh(edit self) {
 
   // The clock is read first, since a replacement that lands during the reading may not be seen yet.
   now = @fixed_time else Clock.now()
-  has_news = @inbox.catch_up()
+  news = @inbox.catch_up()
   before = replace(edit @checked_at, now)
-  if @shown is not none and not has_news and not @inbox.board.has_end_between(before, now) {
+  if @shown is not none and news is :nothing and not @inbox.board.has_end_between(before, now) {
     return
   }
 
   // The watch can be far behind, as after Ctrl-Z, and a file that's moved can slip past a reading.
-  // So the tree itself is checked before the first list, and before any flag is raised.
+  // So the tree itself is checked before the first list, before any flag is raised, and before a
+  // withdrawal changes the list. A file that's moved during that check can seem to have gone too.
   var list = Listing.new(@inbox.board, @inbox.problems, now)
-  if not (@shown is some(shown) and shown.has_every_flag_of(list)) {
+  var needs_check = not (@shown is some(shown) and shown.has_every_flag_of(list))
+    or (news is :withdrawals and @shown != list)
+  while needs_check {
     look_over(edit @inbox)
-    if @inbox.catch_up() { list = Listing.new(@inbox.board, @inbox.problems, now) }
+    found = @inbox.catch_up()
+    if found is :nothing { break }
+    checked = Listing.new(@inbox.board, @inbox.problems, now)
+    needs_check = found is :withdrawals and checked != list
+    list = checked
   }
 
   @journal.log_notices(@inbox.board, now)

@@ -21,6 +21,9 @@ pub data Problem { path: Text, message: Text }
 // The top's path no longer leads to the folder that's being watched.
 pub data FolderGone {}
 
+// What a reading of the tree brought. With `withdrawals`, some file has gone or was read again.
+pub type News = nothing | additions | withdrawals
+
 pub type Inbox {
   top: Path,
   top_at_start: io.Stat?,
@@ -31,6 +34,8 @@ pub type Inbox {
   // The files that were changed in place, and so under any other names that they have. The name
   // that was used may be a temporary one.
   edited: Set<Text> = Set(),
+  // The files that the watch saw deleted, and not moved. A new file may have taken such an inode.
+  deleted: Set<Text> = Set(),
   // When the watch last saw a write to each file that it hasn't yet seen closed.
   unclosed: Map<Text, MonotonicTime> = Map(),
   // How each file looked when it was last listed for reading, until it's known to have gone.
@@ -66,6 +71,7 @@ pub fn Inbox.note(edit self, change: unix.Change) {
   }
 
   if is_temporary(path) { return }
+  if change.kind is :removed { @deleted.add(path) }
   match change.kind {
     :watch_ended => fail FolderGone {}
     :events_lost => @unclosed.clear()
@@ -109,20 +115,22 @@ fn Inbox.open_top(self) -> io.Folder {
   folder
 }
 
-// Reads what has changed. Returns false if the board and the problems are sure to be as they were.
-// Fails only if the top folder is gone or can't be read.
-pub fn Inbox.catch_up(edit self) -> Bool {
-  claim if succeeds and not result { identical(@board, old @board) and @problems == old @problems }
+// Reads what has changed. Fails only if the top folder is gone or can't be read.
+pub fn Inbox.catch_up(edit self) -> News {
+  claim if succeeds and result is :nothing {
+    identical(@board, old @board) and @problems == old @problems
+  }
 
   folder = @open_top()
   @unread.extend(linked_names(folder, replace(edit @edited, Set())))
-  if @unread.is_empty() { return false }
+  if @unread.is_empty() { return :nothing }
 
   paths = replace(edit @unread, Set())
   old_problems = copy @problems
   @problems.retain(problem => not paths.has(problem.path) and not is_below_any(problem.path, paths))
 
-  var has_news = false, gone = List<Text>()
+  var has_read_any = false, has_withdrawn = false
+  var gone = List<Text>(), to_retry = Set<(Int, Int)>()
   for path in paths.keys().sorted() {
     if is_below_any(path, paths) { continue }
 
@@ -140,24 +148,44 @@ pub fn Inbox.catch_up(edit self) -> Bool {
     gone.extend(@missing_from(files, path).filter(name => not is_below_any(name, unlisted)))
     for file in files {
       _ = @listed.put(file.name, file.stat)
-
-      // A link or a pipe can't be read, but any file that had its name has gone.
-      if file.stat.kind is not :file and @board.withdraw(file.name) { has_news = true }
+      was_given = @board.has_file(file.name)
       was_read = @read_file(folder, file.name) catch e {
         @report_failure(file.name, e)
-        continue
+        false
       }
 
-      if was_read { has_news = true }
+      if was_read { has_read_any = true }
+      if was_read and was_given { has_withdrawn = true }
+      if @unread.has(file.name) { to_retry.add((file.stat.device, file.stat.inode)) }
+
+      // A link or a pipe can't be read, but any file that had its name has gone.
+      if file.stat.kind is not :file and @board.withdraw(file.name) { has_withdrawn = true }
     }
   }
 
+  if @withdraw_gone(gone, to_retry) or has_withdrawn { return :withdrawals }
+  if has_read_any or @problems != old_problems { :additions } else { :nothing }
+}
+
+// Returns false if none of these files had a notice to withdraw. One that was moved to where it
+// can't yet be read counts as it was last read, so it's known by its device and inode.
+fn Inbox.withdraw_gone(edit self, gone: [Text], to_retry: Set<(Int, Int)>) -> Bool {
+  claim result or identical(@board, old @board)
+
+  deleted = replace(edit @deleted, Set())
+  var has_withdrawn = false
   for path in gone {
+    stat = @listed.get(path) else panic("only a file that was listed can be missed")
+    if to_retry.has((stat.device, stat.inode)) and not deleted.has(path) {
+      @unread.add(path)
+      continue
+    }
+
     _ = @listed.remove(path)
-    if @board.withdraw(path) { has_news = true }
+    if @board.withdraw(path) { has_withdrawn = true }
   }
 
-  has_news or @problems != old_problems
+  has_withdrawn
 }
 
 // Returns every name of those files that have several, since Linux reports a change under only one.
@@ -204,13 +232,7 @@ fn Inbox.read_file(edit self, folder: io.Folder, path: Str) -> Bool {
     return false
   }
 
-  // Linux won't say whether another user's file is open, and then the watch is all there is.
-  if folder.is_open_for_writing(path) else @seems_open(path) {
-    @report(path, "it's still being written")
-    @unread.add(path)
-    return false
-  }
-
+  if @put_off_if_open(folder, path) { return false }
   file = folder.open(path)
   if file.size() > max_file_bytes {
     @report(path, "it has more than {max_file_bytes.with_commas()} bytes")
@@ -219,6 +241,9 @@ fn Inbox.read_file(edit self, folder: io.Folder, path: Str) -> Bool {
 
   contents = bulletin.parse(file.read_all(max_file_bytes))
   source = Source { day, modified: file.stat().modified.moment(), path }
+
+  // A rewrite that has only just begun would seem to have taken the file's notices out.
+  if @board.has_file(path) and @put_off_if_open(folder, path) { return false }
   _ = @board.withdraw(path)
   for statement in contents.statements { @board.add(statement, source) }
 
@@ -233,6 +258,18 @@ fn Inbox.read_file(edit self, folder: io.Folder, path: Str) -> Bool {
 
   if contents == bulletin.Bulletin {} { @report(path, "it has no notices") }
   true
+}
+
+// Returns true if the file is open for writing, and so has to be read later.
+fn Inbox.put_off_if_open(edit self, folder: io.Folder, path: Str) -> Bool {
+  // Linux won't say whether another user's file is open, and then the watch is all there is.
+  is_open = folder.is_open_for_writing(path) else @seems_open(path)
+  if is_open {
+    @report(path, "it's still being written")
+    @unread.add(path)
+  }
+
+  is_open
 }
 
 // Setting a file's time can be reported as a write, and no close follows that. So the wait has to

@@ -598,6 +598,85 @@ test "an extension that can't be read just now counts as it was last read" with 
   })
 }
 
+// Has the watcher read 2000-01-05/x/b, which says the opposite of A1's other files, and then makes
+// a change just before each call to the disk in turn. A1's flag has to stay as it is.
+fn check_flag_holds_through(change: concurrent fn()) {
+  while_watching(watcher => {
+    (earlier, latest) = each((long_ago, far_ahead), (far_ahead, long_ago))
+    write_file("in/2000-01-03/a", "Notice: A1\n{earlier}")
+    write_file("in/2000-01-05/x/b", "Notice: A1\n{latest}")
+    as_sender(() => {
+      for day in ["04", "06"] { io.make_folders(in_tree("2000-01-{day}")) }
+    })
+
+    wait(3.5s)
+    changes_before = watcher.stderr().count(`notice="A1"`)
+
+    // The file is read again, and B's flag has the tree looked over.
+    write_file("in/2000-01-05/x/b", "Notice: A1\n{latest}Notice: B\n{long_ago}")
+    operation = each(1..=70)
+    (_, changed) = sim.pause_at_file_operation(operation, 1m, () => wait(900ms), _ => change())
+    if operation == 70 { expect changed is none }  // So no operation was left out.
+    expect next_list(watcher) == last_list(run_command("--once in").stdout)
+    expect watcher.stderr().count(`notice="A1"`) == changes_before
+  })
+}
+
+test "a move between dated folders raises no flag in passing, whenever it comes" with scenarios {
+  set_time_limit(120s)
+  (from, to) = each(("05/x/b", "04/b"), ("05/x/b", "06/b"), ("05/x", "04/x"))
+  check_flag_holds_through(() => move("2000-01-{from}", "2000-01-{to}"))
+}
+
+test "nor does the move of a file that's open for writing" with scenarios {
+  while_watching(watcher => {
+    write_file("in/2000-01-03/b", "Notice: A1\n{far_ahead}")
+    as_sender(() => io.make_folders(in_tree("2000-01-04")))
+    expect next_list(watcher).is_empty()
+
+    as_sender(() => {
+      file = io.open_to_write(in_tree("2000-01-03/b"))
+      file.add("More to follow.\n")
+      wait(each(0s, 3s))
+      io.rename(in_tree("2000-01-03/b"), in_tree("2000-01-04/b"))
+      wait(each(0s, 2m))
+      expect next_list(watcher) == ["problem: 2000-01-04/b: it's still being written"]
+      file.resize(0)
+      file.write_at(0, "Notice: A7\n{far_ahead}")
+    })
+
+    expect next_list(watcher) == [a1_entry]
+  })
+}
+
+test "nor does a rewrite that begins just as the file is read" with scenarios {
+  set_time_limit(120s)
+  while_watching(watcher => {
+    write_file("in/2000-01-03/b", "Notice: A1\n{far_ahead}")
+    wait(3.5s)
+    write_file("in/2000-01-03/b", "Notice: A1\n{far_ahead}More to follow.\n")
+    operation = each(1..=30)
+    as_sender(() => {
+      (_, opened) = sim.pause_at_file_operation(
+        operation,
+        1m,
+        () => wait(900ms),
+        _ => {
+          file = io.open_to_write(in_tree("2000-01-03/b")) catch e { panic("{e}") }
+          file.resize(0) catch e { panic("{e}") }
+          file
+        },
+      )
+
+      if operation == 30 { expect opened is none }  // So no operation was left out.
+      wait(3s)
+      if opened is some(file) { file.add("Notice: A1\n{far_ahead}") }
+    })
+
+    expect next_list(watcher).is_empty() and watcher.stderr().count("flag raised") == 1
+  })
+}
+
 test "the watcher stops if its folder is taken away" with scenarios {
   while_watching(watcher => {
     as_sender(() => io.rename("in", "elsewhere"))

@@ -100,6 +100,26 @@ def check(watcher):
         drop(name, f"Notice: F{n}\n{FAR_AHEAD}")
     wait_for([], seconds=20)
 
+    # An extension holds as it's moved about, open or not, and only its deletion raises the flag. The
+    # file that's opened just then is likely to be given its inode.
+    drop("in/1980-01-01/g", f"Notice: G\n{LONG_AGO}")
+    wait_for(["G"])
+    drop("in/1981-01-01/g", f"Notice: G\n{FAR_AHEAD}")
+    wait_for([])
+    for year in range(1982, 1988):
+        os.renames(f"in/{year - 1}-01-01/g", f"in/{year}-01-01/g")
+        time.sleep(0.4)
+    with open("in/1987-01-01/g", "a"):
+        os.renames("in/1987-01-01/g", "in/1988-01-01/g")
+        wait_for(["problem:"])
+    wait_for([])
+    assert read("log").count('flag raised notice="G"') == 1
+    os.remove("in/1988-01-01/g")
+    with open("in/1988-01-01/h", "w") as slow:
+        wait_for(["G", "problem:"])
+        slow.write(f"Notice: G\n{FAR_AHEAD}")
+    wait_for([])
+
     senders = [threading.Thread(target=send_chain, args=[n]) for n in range(SENDERS)]
     for sender in senders:
         sender.start()
