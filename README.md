@@ -16,6 +16,10 @@ It prints the list, longest lapsed first, and prints it again within about a sec
 
 Whatever can't be read is shown below the notices as a `problem:`. Each flag raised or lowered, each notice closed and each thing not read is logged on standard error.
 
+At the very end come the replacements and cancellations that name a notice which no file of their day or before gives, as after a slip in an identifier. They aren't problems, and aren't logged. Once its folder's date is more than 7 days past, in UTC, such a line is shown only while the notice that it names is overdue.
+
+      unmatched: 2026-03-02/harbor.txt: C1 cancels a1
+
 With `--once` it prints the list and exits, with 1 if the list has problems. To reproduce a list, add `--at TIME`, which uses TIME, written as for `Ends:`, as the clock. Every file still counts, whatever its date. Exit code 2 means that the command line is wrong, or that it couldn't carry on, as when the folder is missing or is taken away.
 
 Run it on the machine that holds the tree, since Linux doesn't report what other machines write to a network share. Nor does it report a write through a hard link that's outside the tree, or that's renamed or removed in the same second. The watcher finds such changes by looking the tree over once a minute, unless they leave a file's size and modification time as they were.

@@ -3,8 +3,11 @@ part board_terms
 
 import idmap { Id, ManyToMany, NamedIdMap }
 import time
-import ./bulletin { Action, Statement }
+import ./bulletin { Action, Note, Statement }
 import ./sources { Source }
+
+// Archiving leaves many unmatched notes, so an older one is shown only if its notice is overdue.
+const days_to_show_unmatched = 7
 
 // `first_day` is the day of the earliest file that has given the notice, even if that has gone.
 type Notice {
@@ -21,6 +24,12 @@ data Version { source: Source, ends: Moment?, is_gone: Bool = false }
 // A replacement or a cancellation. `by` is the notice that carries it.
 pub data Closing { action: Action, by: Text, day: time.DayNumber, path: Text }
 
+// A replacement or a cancellation whose notice no file of its day or before has given.
+pub data Unmatched { path: Text, by: Text, action: Action, target: Text }
+
+// A notice as a file gives it now, with the file's day.
+data Given { notice: Id<Notice>, note: Note?, day: time.DayNumber }
+
 pub type Status = open | overdue(Lapse) | closed(Closing)
 pub data Lapse { at: Moment, last_mentioned_in: Text }
 
@@ -34,7 +43,7 @@ pub type Board {
   // Each link goes from a replacement to the notice that it replaces.
   links: ManyToMany<Notice, Notice, ()> = ManyToMany.new(),
   // The notices that each path gives now.
-  given_in: Map<Text, List<Id<Notice>>> = Map(),
+  given_in: Map<Text, List<Given>> = Map(),
   readings: ProofOnly<List<Reading>> = proof_only([]),
   // The readings that haven't been withdrawn, and so what the tree says now.
   standing: ProofOnly<List<Reading>> = proof_only([]),
@@ -122,7 +131,7 @@ pub fn Board.has_file(self, path: Text) -> Bool { @given_in.has(path) }
 
 fn mark_gone(
   edit notices: NamedIdMap<Text, Notice>,
-  edit given_in: Map<Text, List<Id<Notice>>>,
+  edit given_in: Map<Text, List<Given>>,
   path: Text,
   readings: ProofOnly<List<Reading>>,
   standing: ProofOnly<List<Reading>>,
@@ -134,13 +143,13 @@ fn mark_gone(
   claim keeps_first_days(old notices, notices, none)
 
   given = given_in.swap_remove(path) else return
-  for id in given { notices.at(id).mark_gone(path) }
+  for each in given { notices.at(each.notice).mark_gone(path) }
 }
 
 // Returns true if no file of this day or before has given the notice.
 fn record(
   edit notices: NamedIdMap<Text, Notice>,
-  edit given_in: Map<Text, List<Id<Notice>>>,
+  edit given_in: Map<Text, List<Given>>,
   statement: Statement,
   source: Source,
   readings: ProofOnly<List<Reading>>,
@@ -158,15 +167,18 @@ fn record(
   claim keeps_first_days(old notices, notices, if result { statement.id } else { none })
 
   version = Version { source, ends: statement.ends }
-  known = notices.find(statement.id) else {
-    added = notices.add(statement.id, Notice { first_day: source.day, latest: version })
-    given_in.get_or_insert(source.path, []).push(added else panic("the identifier was free"))
-    return true
+  var is_earliest = true
+  notice = if notices.find(statement.id) is some(known) {
+    is_earliest = source.day < notices.at(known).first_day
+    notices.at(known).restate(version)
+    known
+  } else {
+    notices.add(statement.id, Notice { first_day: source.day, latest: version })
+      else panic("the identifier was free")
   }
 
-  is_earliest = source.day < notices.at(known).first_day
-  notices.at(known).restate(version)
-  given_in.get_or_insert(source.path, []).push(known)
+  given = Given { notice, note: statement.note, day: source.day }
+  given_in.get_or_insert(source.path, []).push(given)
   is_earliest
 }
 
@@ -353,6 +365,30 @@ pub fn Board.status(self, id: Text, now: Moment) -> Status? {
   } else {
     :open
   }
+}
+
+// Returns the unmatched notes that are to be shown, in no order, and as often as a file has them.
+pub fn Board.unmatched(self, now: Moment) -> List<Unmatched> {
+  claim every line: Unmatched { result.has(line) == @shows_unmatched(line, now) }
+
+  today = time.date(now).day_number()
+  var lines = List<Unmatched>()
+  for path, all_given in @given_in {
+    for given in all_given {
+      note = given.note else continue
+      if @notices.find(note.target) is some(known) and @notices.at(known).first_day <= given.day {
+        continue
+      }
+
+      if today - given.day <= days_to_show_unmatched
+          or @status(note.target, now) is some(:overdue(_)) {
+        by = @notices.name_of(given.notice)
+        lines.push(Unmatched { path, by, action: note.action, target: note.target })
+      }
+    }
+  }
+
+  lines
 }
 
 // Whether any notice's end is passed as the clock moves between these times, in either direction.

@@ -59,6 +59,21 @@ pub spec fn Board.has_in_tree(self, id: Text) -> Bool {
   any reading in @standing { reading.statement.id == id }
 }
 
+// Whether a file still has this note, no file read of its day or before gives the notice that it
+// names, and either it's at most 7 days old or that notice is overdue.
+pub spec fn Board.shows_unmatched(self, line: Unmatched, now: Moment) -> Bool {
+  any sent in @standing {
+    sent.source.path == line.path
+      and sent.statement.id == line.by
+      and carries(sent, line.target, line.action)
+      and (every issue in @readings {
+        issue.statement.id != line.target or issue.source.day > sent.source.day
+      })
+      and (sent.source.day >= time.date(now).day_number() - 7
+        or @status(line.target, now) is some(:overdue(_)))
+  }
+}
+
 pub spec fn lapse_of(status: Status?) -> Lapse? {
   if status is some(:overdue(lapse)) { lapse } else { none }
 }
@@ -183,21 +198,28 @@ spec fn comes_from(readings: [Reading], standing: [Reading], id: Text, notice: N
 }
 
 spec fn lists_all_given(
-  given_in: Map<Text, List<Id<Notice>>>,
+  given_in: Map<Text, List<Given>>,
   notices: NamedIdMap<Text, Notice>,
   standing: [Reading],
 ) -> Bool {
   opaque
   (every reading in standing {
-    given_in.get(reading.source.path) is some(given)
-      and notices.find(reading.statement.id) is some(known)
-      and given.has(known)
+    given_in.get(reading.source.path) is some(all_given)
+      and any given in all_given { stands_for(notices, given, reading) }
   })
-    and every path, given in given_in {
-      every known in given {
-        notices.has(known) and gives(standing, notices.name_of(known), path)
+    and every path, all_given in given_in {
+      every given in all_given {
+        any reading in standing {
+          reading.source.path == path and stands_for(notices, given, reading)
+        }
       }
     }
+}
+
+spec fn stands_for(notices: NamedIdMap<Text, Notice>, given: Given, reading: Reading) -> Bool {
+  notices.find(reading.statement.id) == given.notice
+    and given.note == reading.statement.note
+    and given.day == reading.source.day
 }
 
 // Whether one of these readings has the notice, and is from this path.

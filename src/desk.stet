@@ -3,6 +3,7 @@ import file_watch
 import io
 import logging
 import tasks
+import time
 import ./inbox { Inbox }
 import ./journal { Journal }
 import ./listing { Listing }
@@ -86,7 +87,12 @@ fn Desk.refresh(edit self) {
   now = @fixed_time else Clock.now()
   news = @inbox.catch_up()
   before = replace(edit @checked_at, now)
-  if @shown is not none and news is :nothing and not @inbox.board.has_end_between(before, now) {
+
+  // An unmatched note can become too old to show when the date changes.
+  if @shown is not none
+      and news is :nothing
+      and time.date(before) == time.date(now)
+      and not @inbox.board.has_end_between(before, now) {
     return
   }
 

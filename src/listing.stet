@@ -1,13 +1,18 @@
 // The list that the desk sees.
 import printf
 import time
-import ./board { Board, Lapse }
+import ./board { Board, Lapse, Unmatched }
 import ./inbox { Problem }
 
 data Entry { id: Text, lapse: Lapse, replaces: List<Text> }
 
 // It leaves out the time that it was made, so two are equal if the desk has nothing new to see.
-pub type Listing { overdue: List<Entry>, in_a_circle: List<Text>, problems: List<Problem> }
+pub type Listing {
+  overdue: List<Entry>,
+  in_a_circle: List<Text>,
+  problems: List<Problem>,
+  unmatched: List<Unmatched>,
+}
 
 pub fn Listing.new(notices: Board, problems: [Problem], now: Moment) -> Listing {
   // It lists the overdue notices, each with its own chain, and no others.
@@ -31,6 +36,13 @@ pub fn Listing.new(notices: Board, problems: [Problem], now: Moment) -> Listing 
   claim every at in 1..result.overdue.size {
     comes_before(result.overdue[at - 1], result.overdue[at])
   }
+
+  // It has each unmatched note that's to be shown, once, and no others.
+  claim every line: Unmatched {
+    result.unmatched.has(line) == notices.shows_unmatched(line, now)
+  }
+
+  claim result.unmatched.all_distinct(line => line)
 
   var overdue = List<Entry>()
   ids = notices.ids()
@@ -58,12 +70,24 @@ pub fn Listing.new(notices: Board, problems: [Problem], now: Moment) -> Listing 
     overdue,
     in_a_circle: notices.replaced_in_a_circle(),
     problems: problems.sorted_by(problem => problem.path[..]),
+    unmatched: in_order(notices.unmatched(now)),
   }
 }
 
-// Whether it has the notices that are overdue at this time, and no others.
+// An identifier has no space or control character, so this sorts them as their text would.
+fn in_order(take lines: List<Unmatched>) -> List<Unmatched> {
+  claim every line: Unmatched { result.has(line) == (old lines).has(line) }
+  claim result.all_distinct(line => line)
+
+  lines.sort_by(line => (line.path[..], line.by[..], line.action.name, line.target[..]))
+  lines.dedup()
+  lines
+}
+
+// Whether it has the notices that are overdue at this time and the unmatched notes, and no others.
 pub spec fn Listing.is_current(self, notices: Board, now: Moment) -> Bool {
   (every entry in @overdue { notices.status(entry.id, now) == :overdue(entry.lapse) })
+    and (every line: Unmatched { @unmatched.has(line) == notices.shows_unmatched(line, now) })
     and every id: Text {
       if notices.status(id, now) is some(:overdue(_)) {
         any entry in @overdue { entry.id == id }
@@ -90,6 +114,10 @@ pub fn Listing.text(self, now: Moment) -> Text {
   for problem in @problems { lines.push("  problem: {problem.path}: {problem.message}") }
   if not @in_a_circle.is_empty() {
     lines.push("  problem: replaced only by one another, so not flagged: {@in_a_circle.join(", ")}")
+  }
+
+  for line in @unmatched {
+    lines.push("  unmatched: {line.path}: {line.by} {line.action.name} {line.target}")
   }
 
   // Senders choose the files' names, which could otherwise forge a line or clear the screen.

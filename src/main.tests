@@ -204,6 +204,42 @@ test "a space before a label's colon is a problem, and other lines are free text
       "  A1  lapsed 2026-03-02T12:00:00Z  last mentioned in 2026-03-01/h.txt",
       "  B2  lapsed 2026-03-03T12:00:00Z  last mentioned in 2026-03-02/h.txt",
       stray_space,
+      "  unmatched: 2026-03-02/h.txt: B2 replaces B1",
+    ]
+  })
+}
+
+test "unmatched notes are shown once each, in order, for 7 days by the date in UTC" with scenarios {
+  with_tree(() => {
+    slips = "Notice: C2\nCancels: A1,A2\nNotice: C1\nCancels: a1\nNotice: C1\nCancels: a1\n"
+    listed = list_at("2026-03-10T00:59:59+01:00", [
+      ("2026-03-01/h.txt", "{a1_until_noon}Notice: C0\nCancels: Z9\n"),
+      ("2026-03-02/h.txt", slips),
+      ("2026-03-09/p.txt", "Notice: B2\nEnds: 2026-04-01T12:00:00Z\nReplaces: B1\n"),
+    ])
+    expect listed.exit_code == 0 and listed.stderr.lines().size == 1  // Only A1's flag is logged.
+    expect listed.stdout.lines() == [
+      "1 overdue at 2026-03-09T23:59:59.000Z",
+      "  A1  lapsed 2026-03-02T12:00:00Z  last mentioned in 2026-03-01/h.txt",
+      "  unmatched: 2026-03-02/h.txt: C1 cancels a1",
+      "  unmatched: 2026-03-02/h.txt: C2 cancels A1,A2",
+      "  unmatched: 2026-03-09/p.txt: B2 replaces B1",
+    ]
+  })
+}
+
+test "an older unmatched note is shown only if the notice that it names is overdue" with scenarios {
+  with_tree(() => {
+    later = "Notice: A1\nEnds: 2026-03-04T12:00:00Z\nNotice: B1\nEnds: 2026-12-01T12:00:00Z\n"
+    listed = list_at("2026-06-01T00:00:00Z", [
+      ("2026-03-02/h.txt", "Notice: C1\nCancels: A1\nNotice: C2\nCancels: B1\n"),
+      ("2026-03-03/h.txt", later),
+    ])
+    expect listed.exit_code == 0
+    expect listed.stdout.lines() == [
+      "1 overdue at 2026-06-01T00:00:00.000Z",
+      "  A1  lapsed 2026-03-04T12:00:00Z  last mentioned in 2026-03-03/h.txt",
+      "  unmatched: 2026-03-02/h.txt: C1 cancels A1",
     ]
   })
 }
@@ -328,6 +364,25 @@ test "the list follows the clock, even when it's set back" with scenarios {
     expect next_list(watcher) == [a1_entry]
     scenarios.move_clock(1h)
     expect next_list(watcher).size == 2
+  })
+}
+
+test "an unmatched line goes when it's matched, no longer said, or too old" with scenarios {
+  while_watching(watcher => {
+    // It's now just after 09:00 on 2027-03-01.
+    write_file("in/2027-02-22/c", "Notice: X\nCancels: B\n")
+    expect next_list(watcher) == [a1_entry, "unmatched: 2027-02-22/c: X cancels B"]
+    scenarios.move_clock(14h + 58m)
+    expect next_list(watcher).size == 2 and count_lists(watcher) == 2
+
+    match each(0..=3) {
+      0 => write_file("in/2027-02-22/b", "Notice: B\n{long_ago}")
+      1 => write_file("in/2027-02-22/c", "Notice: X\n{far_ahead}")
+      2 => as_sender(() => io.remove(in_tree("2027-02-22/c")))
+      else => wait(2m)
+    }
+
+    expect next_list(watcher) == [a1_entry] and count_lists(watcher) == 3
   })
 }
 

@@ -16,10 +16,11 @@ pub data Draft { id: Id, ends: Hour?, note: (Verb, Id)? }
 pub type Drafts = List<Draft> where it.size <= 3
 pub data File { drafts: Drafts, is_newer: Bool }
 
+// The clock's date is 2027-03-01, so the first day is 8 days before it, and the second is 7.
 pub table Folder | path: Str           | day: Int? {
-  first          | "2000-01-01"        | 1
-  second         | "2000-01-02"        | 2
-  harbor         | "harbor/2000-01-02" | 2
+  first          | "2027-02-21"        | 1
+  second         | "2027-02-22"        | 2
+  harbor         | "harbor/2027-02-22" | 2
   undated        | "misc"              | none
 }
 
@@ -220,5 +221,25 @@ fn Run.list(self, hour: Hour) -> List<Text> {
     lines.push("  problem: replaced only by one another, so not flagged: {names}")
   }
 
+  for place in @tree.sorted_places() {
+    for note in @unmatched_in(place, hour) { lines.push("  unmatched: {place.path()}: {note}") }
+  }
+
   lines
+}
+
+fn Run.unmatched_in(self, place: Place, hour: Hour) -> List<Text> {
+  day = place.folder.day else return []
+  file = @tree.file_at(place) else return []
+  var notes = Set<Text>()
+  for draft in file.drafts {
+    (verb, target) = draft.note else continue
+    is_matched = @readings.any(issue => issue.draft.id == target and issue.day <= day)
+    is_overdue = @ids().has(target) and @stage(target, hour) == :flagged
+    if draft.mistake(1) is none and not is_matched and (day > 1 or is_overdue) {
+      notes.add("{draft.id.text} {verb.name} {target.text}")
+    }
+  }
+
+  notes.keys().sorted()
 }
