@@ -59,6 +59,9 @@ pub type Board {
       and covers(@notices.at(known), reading.source)
   }
   claim were_all_read(@notices, @readings, @standing)
+  // What stands was read, and each file's last word is the same there.
+  claim every reading in @standing { @readings.has(reading) }
+  claim has_last_words(@standing, @readings)
   claim lists_all_given(@given_in, @notices, @standing)
   claim every reading in @readings {
     if reading.statement.note is some(note) {
@@ -122,6 +125,7 @@ pub fn Board.withdraw(edit self, path: Text) -> Bool {
 
   if not @has_file(path) { return false }
   mark_gone(edit @notices, edit @given_in, path, @readings, @standing)
+  proof others_keep_last_words(@standing, @readings, path)
   @standing = proof_only(without_file(@standing, path))
   true
 }
@@ -143,7 +147,21 @@ fn mark_gone(
   claim keeps_first_days(old notices, notices, none)
 
   given = given_in.swap_remove(path) else return
-  for each in given { notices.at(each.notice).mark_gone(path) }
+  for at, each in given {
+    invariant keeps_first_days(old notices, notices, none)
+    invariant every id: Text { notices.find(id) == (old notices).find(id) }
+    invariant every id: Text {
+      if notices.find(id) is some(known) {
+        is_marked(
+          (old notices).at(known),
+          notices.at(known),
+          if given[..at].any(done => done.notice == known) { path } else { none },
+        )
+      }
+    }
+
+    notices.at(each.notice).mark_gone(path)
+  }
 }
 
 // Returns true if no file of this day or before has given the notice.
@@ -170,6 +188,7 @@ fn record(
   var is_earliest = true
   notice = if notices.find(statement.id) is some(known) {
     is_earliest = source.day < notices.at(known).first_day
+    if is_earliest { notices.at(known).first_day = source.day }
     notices.at(known).restate(version)
     known
   } else {
@@ -255,13 +274,12 @@ fn link(
 fn Notice.restate(edit self, take version: Version) {
   proved require @is_ranked()
   claim @is_ranked()
-  claim @first_day == min(old @first_day, version.source.day)
+  claim @first_day == old @first_day
   claim every path: Text {
     @version_at(path)
       == if path == version.source.path { some(version) } else { (old self).version_at(path) }
   }
 
-  @first_day = min(@first_day, version.source.day)
   if version.supersedes(@latest) {
     @put_first(version)
   } else if version.source.path != @latest.source.path {
@@ -274,6 +292,9 @@ fn Notice.restate(edit self, take version: Version) {
 }
 
 fn Notice.mark_gone(edit self, path: Text) {
+  proved require @is_ranked()
+  claim is_marked(old self, self, path)
+
   version = @version_at(path) else panic("a notice has a version from each file that gives it")
   @restate(Version { ..version, is_gone: true })
 }
@@ -351,15 +372,15 @@ pub fn Board.status(self, id: Text, now: Moment) -> Status? {
   }
 
   notice = @notices.at(try @notices.find(id))
+  proof closed_by_a_closing(self, id, notice, :cancels)
+  proof closed_by_a_closing(self, id, notice, :replaces)
   if @closings.get(id) is some(closings) {
     if closing_of(notice, closings, :cancels) is some(closing) { return :closed(closing) }
     if closing_of(notice, closings, :replaces) is some(closing) { return :closed(closing) }
   }
 
   // Any file that tried to close the notice is older than it, so `latest` is the last mention.
-  prove comes_from(@readings, @standing, id, notice)
-  prove last_reading(@readings, id, notice.latest.source.path) is some(last)
-    and is_last_word(@readings, @standing, id, last)
+  proof latest_has_the_last_word(self, id, notice)
   if notice.latest.ends is some(end) and now > end {
     :overdue(Lapse { at: end, last_mentioned_in: notice.latest.source.path })
   } else {
@@ -371,24 +392,44 @@ pub fn Board.status(self, id: Text, now: Moment) -> Status? {
 pub fn Board.unmatched(self, now: Moment) -> List<Unmatched> {
   claim every line: Unmatched { result.has(line) == @shows_unmatched(line, now) }
 
-  today = time.date(now).day_number()
   var lines = List<Unmatched>()
   for path, all_given in @given_in {
-    for given in all_given {
-      note = given.note else continue
-      if @notices.find(note.target) is some(known) and @notices.at(known).first_day <= given.day {
-        continue
-      }
+    invariant every line in lines { @shows_unmatched(line, now) }
+    invariant every done, each_given in @given_in {
+      _rest.has(done) or every given in each_given { @has_line_for(lines, done, given, now) }
+    }
 
-      if today - given.day <= days_to_show_unmatched
-          or @status(note.target, now) is some(:overdue(_)) {
+    spec before = lines
+    for at, given in all_given {
+      invariant every line in lines { @shows_unmatched(line, now) }
+      invariant every line in before { lines.has(line) }
+      invariant every done in all_given[..at] { @has_line_for(lines, path, done, now) }
+
+      if given.note is some(note) and @should_show(note.target, given.day, now) {
         by = @notices.name_of(given.notice)
-        lines.push(Unmatched { path, by, action: note.action, target: note.target })
+        line = Unmatched { path, by, action: note.action, target: note.target }
+        prove @shows_unmatched(line, now) by { given_was_sent(self, path, given) }
+        lines.push(line)
       }
     }
   }
 
+  prove every sent in @standing {
+    @given_in.get(sent.source.path) is some(all_given) and any given in all_given {
+      stands_for(@notices, given, sent) and @has_line_for(lines, sent.source.path, given, now)
+    }
+  }
+
   lines
+}
+
+// Whether a note of this day that names `target` is unmatched, and is still of interest.
+fn Board.should_show(self, target: Text, day: time.DayNumber, now: Moment) -> Bool {
+  claim result == @is_to_show(target, day, now)
+
+  if @notices.find(target) is some(known) and @notices.at(known).first_day <= day { return false }
+  time.date(now).day_number() - day <= days_to_show_unmatched
+    or @status(target, now) is some(:overdue(_))
 }
 
 // Whether any notice's end is passed as the clock moves between these times, in either direction.

@@ -66,11 +66,30 @@ pub spec fn Board.shows_unmatched(self, line: Unmatched, now: Moment) -> Bool {
     sent.source.path == line.path
       and sent.statement.id == line.by
       and carries(sent, line.target, line.action)
-      and (every issue in @readings {
-        issue.statement.id != line.target or issue.source.day > sent.source.day
-      })
-      and (sent.source.day >= time.date(now).day_number() - 7
-        or @status(line.target, now) is some(:overdue(_)))
+      and @is_to_show(line.target, sent.source.day, now)
+  }
+}
+
+spec fn Board.is_to_show(self, target: Text, day: time.DayNumber, now: Moment) -> Bool {
+  opaque
+  not (any issue in @readings { issue.statement.id == target and issue.source.day <= day })
+    and (day >= time.date(now).day_number() - 7 or @status(target, now) is some(:overdue(_)))
+}
+
+spec fn Board.has_line_for(
+  self,
+  lines: [Unmatched],
+  path: Text,
+  given: Given,
+  now: Moment,
+) -> Bool {
+  if given.note is some(note) and @is_to_show(note.target, given.day, now) {
+    any line in lines {
+      line.path == path
+        and @notices.find(line.by) == given.notice
+        and line.action == note.action
+        and line.target == note.target
+    }
   }
 }
 
@@ -166,6 +185,17 @@ spec fn Notice.is_ranked(self) -> Bool {
   }
 }
 
+// Whether `after` is `before`, but for the version from `gone` having been marked as gone.
+spec fn is_marked(before: Notice, after: Notice, gone: Text?) -> Bool {
+  after.is_ranked() and after.first_day == before.first_day and every path: Text {
+    if before.version_at(path) is some(version) {
+      after.version_at(path) == Version { ..version, is_gone: version.is_gone or path == gone }
+    } else {
+      after.version_at(path) is none
+    }
+  }
+}
+
 spec fn ranks_above(one: Version, other: Version) -> Bool {
   if one.is_gone == other.is_gone { is_later(one.source, other.source) } else { other.is_gone }
 }
@@ -227,6 +257,17 @@ spec fn gives(readings: [Reading], id: Text, path: Text) -> Bool {
   any reading in readings { reading.statement.id == id and reading.source.path == path }
 }
 
+spec fn has_last_words(standing: [Reading], readings: [Reading]) -> Bool {
+  opaque
+  every id: Text {
+    every path: Text {
+      if gives(standing, id, path) {
+        last_reading(standing, id, path) == last_reading(readings, id, path)
+      }
+    }
+  }
+}
+
 spec fn without_file(readings: [Reading], path: Text) -> [Reading] {
   readings.filter(reading => reading.source.path != path)
 }
@@ -241,6 +282,8 @@ spec fn last_reading(readings: [Reading], id: Text, path: Text) -> Reading? {
   claim if result is some(found) {
     readings.has(found) and found.statement.id == id and found.source.path == path
   }
+
+  claim (result is not none) == gives(readings, id, path)
 
   last = try readings.last()
   if last.statement.id == id and last.source.path == path { return last }
@@ -295,6 +338,88 @@ spec fn has_all_replaced_by(
 ) -> Bool {
   every older: Id<Notice> {
     if links.has(newer, older) { found.has(older) }
+  }
+}
+
+proof fn closed_by_a_closing(board: Board, id: Text, notice: Notice, action: Action) {
+  require board.notices.find(id) is some(known) and identical(board.notices.at(known), notice)
+  claim was_closed(board.readings, id, action)
+    == (board.closings.get(id) is some(closings)
+      and any closing in closings { closing.action == action and closing.day >= notice.first_day })
+
+  prove any issue in board.readings {
+    issue.statement.id == id and issue.source.day == notice.first_day
+  }
+
+  prove every issue in board.readings {
+    if issue.statement.id == id { notice.first_day <= issue.source.day }
+  }
+}
+
+proof fn given_was_sent(board: Board, path: Text, given: Given) {
+  require board.given_in.get(path) is some(all_given) and all_given.has(given)
+  claim any sent in board.standing {
+    sent.source.path == path and stands_for(board.notices, given, sent)
+  }
+}
+
+proof fn latest_has_the_last_word(board: Board, id: Text, notice: Notice) {
+  require board.notices.find(id) is some(known) and identical(board.notices.at(known), notice)
+  require not was_closed(board.readings, id, :cancels),
+    not was_closed(board.readings, id, :replaces)
+
+  claim last_reading(board.readings, id, notice.latest.source.path) is some(last)
+    and last.source == notice.latest.source
+    and last.statement.ends == notice.latest.ends
+    and is_last_word(board.readings, board.standing, id, last)
+
+  prove comes_from(board.readings, board.standing, id, notice)
+  prove notice.version_at(notice.latest.source.path) == notice.latest
+  prove notice.latest.is_gone == not gives(board.standing, id, notice.latest.source.path)
+  prove notice.first_day <= notice.latest.source.day
+  prove every other in board.readings {
+    if other.statement.id == id {
+      notice.version_at(other.source.path) is some(version)
+        and not ranks_above(version, notice.latest)
+    }
+  }
+
+  prove every other in board.standing {
+    if other.statement.id == id { not notice.latest.is_gone }
+  } by {
+    prove board.readings.has(other) and gives(board.standing, id, other.source.path)
+  }
+
+  prove every other in board.readings {
+    if last_reading(board.readings, id, other.source.path) == other
+        and gives(board.standing, id, other.source.path) != notice.latest.is_gone {
+      not is_later(other.source, notice.latest.source)
+    }
+  }
+}
+
+proof fn others_keep_last_words(standing: [Reading], readings: [Reading], gone: Text) {
+  require has_last_words(standing, readings)
+  claim has_last_words(without_file(standing, gone), readings)
+
+  prove every id: Text {
+    every path: Text {
+      if path != gone {
+        last_reading(without_file(standing, gone), id, path) == last_reading(standing, id, path)
+      }
+    }
+  } by {
+    other_keeps_last_word(standing, gone, id, path)
+  }
+}
+
+proof fn other_keeps_last_word(readings: [Reading], gone: Text, id: Text, path: Text) {
+  claim if path != gone {
+    last_reading(without_file(readings, gone), id, path) == last_reading(readings, id, path)
+  }
+
+  if not readings.is_empty() {
+    other_keeps_last_word(readings[..readings.size - 1], gone, id, path)
   }
 }
 
