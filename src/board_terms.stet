@@ -55,6 +55,9 @@ pub spec fn Board.has_read_only_the_tree_of(self, other: Board) -> Bool {
     }
 }
 
+// Whether the file at `path` counts as giving the notice now.
+pub spec fn Board.gives_now(self, path: Text, id: Text) -> Bool { gives(@standing, id, path) }
+
 pub spec fn Board.has_in_tree(self, id: Text) -> Bool {
   any reading in @standing { reading.statement.id == id }
 }

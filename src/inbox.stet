@@ -172,9 +172,30 @@ pub fn Inbox.catch_up(edit self) -> News {
 fn Inbox.withdraw_gone(edit self, gone: [Text], to_retry: Set<(Int, Int)>) -> Bool {
   claim result or identical(@board, old @board)
 
+  // Each of them is withdrawn, or else is to be tried again, and no other file is touched.
+  claim every path: Text {
+    every id: Text {
+      if gone.has(path) {
+        @unread.has(path) or not @board.gives_now(path, id)
+      } else {
+        @board.gives_now(path, id) == (old @board).gives_now(path, id)
+      }
+    }
+  }
+
   deleted = replace(edit @deleted, Set())
   var has_withdrawn = false
-  for path in gone {
+  for at, path in gone {
+    invariant every done in gone[..at] {
+      @unread.has(done) or every id: Text { not @board.gives_now(done, id) }
+    }
+
+    invariant every other: Text {
+      every id: Text {
+        gone.has(other) or @board.gives_now(other, id) == (old @board).gives_now(other, id)
+      }
+    }
+
     stat = @listed.get(path) else panic("only a file that was listed can be missed")
     if to_retry.has((stat.device, stat.inode)) and not deleted.has(path) {
       @unread.add(path)
@@ -224,6 +245,19 @@ fn files_at(folder: io.Folder, path: Str, on_failure: fn(Str, io.Error)) -> List
 fn Inbox.read_file(edit self, folder: io.Folder, path: Str) -> Bool {
   claim if fails or not result { identical(@board, old @board) }
 
+  // The file then gives just the notices that are in it, and no other file is touched.
+  claim if succeeds and result {
+    last bulletin.parse returned contents and every id: Text {
+      @board.gives_now(path, id) == contents.statements.any(statement => statement.id == id)
+    }
+  }
+
+  claim every other: Text {
+    every id: Text {
+      other == path or @board.gives_now(other, id) == (old @board).gives_now(other, id)
+    }
+  }
+
   // No file can swamp the list, whatever is in it.
   claim @problems.size <= old @problems.size + 101
 
@@ -245,7 +279,19 @@ fn Inbox.read_file(edit self, folder: io.Folder, path: Str) -> Bool {
   // A rewrite that has only just begun would seem to have taken the file's notices out.
   if @board.has_file(path) and @put_off_if_open(folder, path) { return false }
   _ = @board.withdraw(path)
-  for statement in contents.statements { @board.add(statement, source) }
+  for at, statement in contents.statements {
+    invariant every id: Text {
+      @board.gives_now(path, id) == contents.statements[..at].any(done => done.id == id)
+    }
+
+    invariant every other: Text {
+      every id: Text {
+        other == path or @board.gives_now(other, id) == (old @board).gives_now(other, id)
+      }
+    }
+
+    @board.add(statement, source)
+  }
 
   for mistake in contents.mistakes.first_items(max_mistakes_shown) {
     @report(path, "line {mistake.line_number}: {mistake.reason.message}")
