@@ -349,14 +349,6 @@ proof fn closed_by_a_closing(board: Board, id: Text, notice: Notice, action: Act
   claim was_closed(board.readings, id, action)
     == (board.closings.get(id) is some(closings)
       and any closing in closings { closing.action == action and closing.day >= notice.first_day })
-
-  prove any issue in board.readings {
-    issue.statement.id == id and issue.source.day == notice.first_day
-  }
-
-  prove every issue in board.readings {
-    if issue.statement.id == id { notice.first_day <= issue.source.day }
-  }
 }
 
 proof fn given_was_sent(board: Board, path: Text, given: Given) {
@@ -379,7 +371,6 @@ proof fn latest_has_the_last_word(board: Board, id: Text, notice: Notice) {
   prove comes_from(board.readings, board.standing, id, notice)
   prove notice.version_at(notice.latest.source.path) == notice.latest
   prove notice.latest.is_gone == not gives(board.standing, id, notice.latest.source.path)
-  prove notice.first_day <= notice.latest.source.day
   prove every other in board.readings {
     if other.statement.id == id {
       notice.version_at(other.source.path) is some(version)

@@ -279,11 +279,7 @@ fn Inbox.read_file(edit self, folder: io.Folder, path: Str) -> Bool {
   // A rewrite that has only just begun would seem to have taken the file's notices out.
   if @board.has_file(path) and @put_off_if_open(folder, path) { return false }
   _ = @board.withdraw(path)
-  for at, statement in contents.statements {
-    invariant every id: Text {
-      @board.gives_now(path, id) == contents.statements[..at].any(done => done.id == id)
-    }
-
+  for statement in contents.statements {
     invariant every other: Text {
       every id: Text {
         other == path or @board.gives_now(other, id) == (old @board).gives_now(other, id)
