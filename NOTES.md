@@ -16,18 +16,16 @@ None.
 
 ## Other rules
 - The later file is the one in the later dated folder, whenever it arrived. Nothing reliably orders several senders' files within a day, so a replacement or a cancellation also counts against a notice of the same day. Rule 6 takes the modification time to be part of the file, though a sender who doesn't preserve it stamps the file as it arrives.
-- Nothing is saved: the tree is the record, and a new run knows only what is then in it.
 - One identifier is one notice, whoever sends it, and none is used again.
 - A file of over 100 MB, which is room for a million notices, is shown as a problem and isn't read.
 - A `Notice:` that's joined on to free text, with no line break, is free text. The labels after it go to the notice before.
 - A notice takes its end and its file from the latest file that gives it now: by the folder's date, then the file's modification time, then its path. A later end lowers its flag, and deleting that extension raises it again. Each name of a hard-linked file counts as a file, and all are read again when it's rewritten. If one file gives a notice twice, is rewritten, or has its time changed, what was read last counts, even with an earlier time.
 - A file that was moved, renamed, deleted or rewritten without the notice counts only when no file in the tree gives it. Then the latest such file counts, under the path and the time that it had when it gave the notice. So a renamed file ranks by its new path, but its old one can count again once every file with the notice has gone.
-- A file that can't be read just now counts as last read: one that's open for writing, denied, too large, or in a folder that can't be listed. If it's moved while it's open or denied, it counts under its old path until it's read. A notice that now has a mistake is one that its file no longer gives, and a file that has given way to a link or a pipe has gone.
+- A file that can't be read just now counts as last read: one that's open for writing, denied, too large, or in a folder that can't be listed. If it's moved while it's open or denied, it counts under its old path until it's read, so long as its new folder can be listed. A notice that now has a mistake is one that its file no longer gives, and a file that has given way to a link or a pipe has gone.
 - Neither sending a notice again, nor changing or removing a file, undoes a replacement or a cancellation, and cancelling a replacement doesn't bring back what it replaced.
 - A replacement or a cancellation that's dated before the notice's first day doesn't close it.
 - One is unmatched if no file read, of its day or before, gives the notice that it names. It waits for such a file, and meanwhile is shown at the very end of the list, for as long as its own file says it. Once its folder's date is more than 7 days before the clock's date in UTC, it's shown only while the notice that it names is overdue.
 - Unmatched lines are shown once for each file, sorted by path and then by the rest of the line. They aren't problems, aren't logged and don't change the exit code.
-- `--once --at TIME` uses TIME as the clock, and every file still counts, whatever its date.
 - A cancellation that gives an end of its own can become overdue like any other notice.
 - Notices that only replace one another, in a circle, aren't flagged, but are shown as a problem.
 - A label still starts its line if it follows a byte order mark, or a control character such as a page break. A line that would be labeled, but for spaces or tabs before its label or its colon, is a mistake. Such a `Notice:` line still starts its notice, so the one before is unharmed.

@@ -42,22 +42,33 @@ A bulletin is a text file of up to 100 MB, anywhere below a folder that's named 
 
 Files and folders are ignored if their names begin with a dot, or end in `~`, `.tmp`, `.part` or `.filepart`. NOTES.md has the finer rules.
 
+## Corrections
+A notice takes its end and its file from the latest file that gives it now, by the folder's date, then the modification time, then the path. So to correct an end, move, rewrite or delete the file that's wrong. Such a file still counts if no other gives the notice, and a file that can't be read just now counts as it was last read. A replacement or a cancellation is never taken back while the program runs.
+
+## What to watch out for
+- **Archiving can reopen a notice that was sent again.** Nothing is saved, so a new run knows only what's in the tree. Archive the oldest folders first. Even then, a notice that was sent again after its cancellation reopens in a new run, once its first file has gone.
+- **A file that stays for under a second may be missed,** and nothing says so. A cancellation can be lost that way, if each bulletin overwrites the last.
+- **A bulletin that's cut short in its free text looks complete,** since no line marks its end.
+
 ## What's proved
-The proofs start from the notices that have been read, each with its file's date, modification time and path. If one path gives a notice more than once, the end and the time that were read last count. For any such notices:
-- A notice is listed as overdue exactly when the clock is strictly past its end, as the latest file gives it, and no file of the notice's first day or later replaces or cancels it.
-- Its entry has that end, and names a file that gave it. No file with a later date or modification time mentions the notice. If several files have the same date, time and end, as when one is renamed, which is named is only tested.
-- Two runs that have read the same files find the same notices overdue, with the same ends, whatever order the files came in and however often each was read. For a file that changed, both have to have read the same version last.
-- Nothing that the same run reads afterwards reopens a cancelled or replaced notice.
+The proofs start from the notices that have been read, each with its file's date, modification time and path, and from which of those files have since gone or been read again. If one path gives a notice more than once, the end and the time that were read last count. For any such notices:
+- The file that counts for a notice is the latest that gives it now, or if none does, the latest that once did. Reading a file again leaves it giving just the notices that were parsed from it.
+- A notice is listed as overdue exactly when the clock is strictly past its end, as that file gives it, and no file of the notice's first day or later has replaced or cancelled it.
+- Its entry has that end, and names that very file, even if another has the same date, time and end.
+- A notice in the tree that isn't closed is overdue just when it would be in a new run that read only the files that are there now, and with the same end and file.
+- Two runs that have read the same files, and seen the same ones go, find the same notices overdue, with the same ends and files, whatever order the files came in and however often each was read. For a file that changed, both have to have read the same version last.
+- Nothing that the same run reads afterwards, and no file that goes, reopens a cancelled or replaced notice.
 - Every replacement link joins two notices that have been read, and two are linked exactly when a file of the older one's first day or later has the newer one replace it.
 - An entry's chain has every notice that it replaces, directly or through others, once each, and no others. That the nearest come first is only tested.
 - The notices reported as a circle are exactly those that are closed by nothing but one another.
 - The list has no notice twice. It's in order of lapse time and then identifier, and has every problem that was found. Reading a file adds at most 101 of those.
-- Each time the watcher looks, the last list that it printed has exactly the notices that are then overdue, with their ends and files. That it also prints again when only a chain or a problem changes is only tested.
+- It has an unmatched line, once for each file, exactly when that file still has the replacement or cancellation, no file read of its day or before gives the notice that it names, and either its date is at most 7 days past or that notice is overdue. The order of those lines is only tested.
+- Each time the watcher looks, the last list that it printed has exactly the notices that are then overdue, with their ends and files, and exactly those unmatched lines. That it also prints again when only a chain or a problem changes is only tested.
 
 ## What's only tested
-Parsing bulletins, finding and watching the files, reading their dates, noticing what can't be read, the wording of the list, the exit codes and the log. So it isn't proved that every file in the tree gets read, or how soon, or that a cancellation which has landed is read before a flag is raised.
+Parsing bulletins, finding and watching the files, reading their dates, noticing what has gone or can't be read, the wording of the list, the exit codes and the log. So it isn't proved that every file in the tree gets read, or how soon, that a cancellation which has landed is read before a flag is raised, or that a move raises no flag in passing. A file that's moved twice, so as to slip past two readings in a row, still can.
 
-- On a simulated machine, drawn sequences of drops, rewrites, changes of time, renames, hard links, removals, clock moves and restarts are compared with the plain model in src/model.tests. That covers every list and log line, and a fresh `--once` after each round. Other tests there pause the watcher, change files without its being told, and fail each call to the disk in turn, or move a file just before it.
+- On a simulated machine, drawn sequences of drops, rewrites, changes of time, renames, hard links, removals, clock moves and restarts are compared with the plain model in src/model.tests. That covers every list and log line, and a fresh `--once` after each round, which has to agree with the watcher. Other tests there pause the watcher, change files without its being told, and fail each call to the disk in turn, or move or rewrite a file just before it.
 - On a real one, 20 senders drop 20,000 files at once, the kernel's queue of changes overflows, and a file of the largest size is read. Only there is a write to a hard-linked file reported under just one name. slow/unreported.sh, which is run by hand, tries the links that aren't reported at all.
 
 The program isn't proved never to panic. That it only reads, and only inside the tree, is checked when it's built and as it runs, by the limits in package.stet.

@@ -59,10 +59,6 @@ pub type Board {
       and covers(@notices.at(known), reading.source)
   }
   claim were_all_read(@notices, @readings, @standing)
-  // What stands was read, and each file's last word is the same there.
-  claim every reading in @standing { @readings.has(reading) }
-  claim has_last_words(@standing, @readings)
-  claim lists_all_given(@given_in, @notices, @standing)
   claim every reading in @readings {
     if reading.statement.note is some(note) {
       @closings.get(note.target) is some(closings) and closings.has(Closing {
@@ -76,6 +72,10 @@ pub type Board {
   claim every target, closings in @closings {
     every closing in closings { was_sent(@readings, target, closing) }
   }
+  // What stands was read, and each file's last word is the same there.
+  claim every reading in @standing { @readings.has(reading) }
+  claim has_last_words(@standing, @readings)
+  claim lists_all_given(@given_in, @notices, @standing)
 
 pub fn Board.new() -> Board {
   claim result.readings.is_empty() and result.standing.is_empty()
