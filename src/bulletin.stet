@@ -1,4 +1,4 @@
-// Reads the notices in one bulletin. README.md describes the format.
+// Reads the notices in one bulletin, and who sent it. README.md describes the format.
 import time
 
 // What a bulletin says about one notice. Only a notice that cancels another may have no end.
@@ -23,6 +23,13 @@ pub table Reason | message: Str {
   cut_short      | "the line has no line break, so it may have been cut short"
   stray_space    | "a label can't have a space before it or its colon"
 }
+
+// A sender's name, which needn't be UTF-8. All of a file's notices share it, however long it is.
+pub type Sender = Frozen<List<u8>>
+pub data UnclearSender { line_number: Int }
+
+// `start` is all that comes before the first colon, and `name` is the label that it may be.
+type Line { number: Int, start: [u8], name: [u8], value: [u8], has_line_break: Bool }
 
 type Label = notice | ends | replaces | cancels
 
@@ -52,32 +59,57 @@ pub fn parse(contents: [u8]) -> Bulletin {
 
 // Passes on the labeled lines, in groups that aren't empty. Each Notice line starts a new group.
 fn for_each_notice(contents: [u8], handle: fn([Field])) {
-  var group = List<Field>(), line_number = 0
-  var rest: [u8]? = contents
-  while rest is some(unread) {
-    (line, after) = unread.cut('\n')
-    rest = after
-    line_number += 1
-
-    (start, some(value)) = line.cut(':') else continue
-    name = without_margin(start).trim_chars(blanks)
-    label = Label.all.first_where(each => name.equals_no_case_ascii(each.name)) else continue
+  var group = List<Field>()
+  for_each_line_with_colon(contents, line => {
+    label = Label.all.first_where(each => line.name.equals_no_case_ascii(each.name)) else return
     if label is :notice and not group.is_empty() {
       handle(group)
       group.clear()
     }
 
     group.push(Field {
-      line_number,
+      line_number: line.number,
       label,
-      value: value.trim().utf8_lossy(),
-      has_line_break: after is not none,
-      has_stray_space: start.find_in(blanks) is not none,
+      value: line.value.trim().utf8_lossy(),
+      has_line_break: line.has_line_break,
+      has_stray_space: line.has_stray_space(),
     })
-  }
+  })
 
   if not group.is_empty() { handle(group) }
 }
+
+// Returns none if the bulletin has no Sender line. To `parse`, those lines are free text.
+pub fn parse_sender(contents: [u8]) -> Sender? fails UnclearSender {
+  var sender: Sender? = none
+  for_each_line_with_colon(contents, line => {
+    if not line.name.equals_no_case_ascii("sender") { return }
+    name = line.value.trim()
+    differs = sender is some(earlier) and earlier.value != name
+    if name.is_empty() or line.has_stray_space() or not line.has_line_break or differs {
+      fail UnclearSender { line_number: line.number }
+    }
+
+    if sender is none { sender = Frozen.of(copy name) }
+  })
+
+  sender
+}
+
+fn for_each_line_with_colon<E>(contents: [u8], handle: fn(Line) fails E) {
+  var rest: [u8]? = contents, number = 0
+  while rest is some(unread) {
+    (line, after) = unread.cut('\n')
+    rest = after
+    number += 1
+
+    (start, some(value)) = line.cut(':') else continue
+    name = without_margin(start).trim_chars(blanks)
+    handle(Line { number, start, name, value, has_line_break: after is not none })
+  }
+}
+
+fn Line.has_stray_space(self) -> Bool { @start.find_in(blanks) is not none }
 
 // A byte order mark or a page break can begin any line, since senders join their bulletins. If that
 // or a space hid a Notice line, the lines after it would be taken for the previous notice's.

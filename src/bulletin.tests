@@ -149,3 +149,33 @@ test "each notice is read as it was meant, or shown as a mistake" (notices: List
   expect bulletin.statements == statements
   expect bulletin.mistakes.map(each => (each.line_number, copy each.reason.message)) == mistakes
 }
+
+fn sender_in(contents: Str) -> Text? { parse_sender(contents).map(name => name.value.utf8_lossy()) }
+
+expect sender_in("From: Harbor Office\n> Sender: quoted\nSenders: many\nSender\n") is none
+
+expect sender_in("Notice: A\n\u{feff}SENDER:\t Harbor  Office: night \r\n")
+  == "Harbor  Office: night"
+
+expect sender_in("Sender: Rail\nNotice: A\nsender:Rail \nThe end") == "Rail"
+expect sender_in("Notice: A\nSender: \r\n") fails UnclearSender { line_number: 2 }
+expect sender_in("Sender: Rail\nSender: Rail") fails UnclearSender { line_number: 2 }
+expect sender_in("Sender: Rail\n\nSender: rail\nSender:\n") fails UnclearSender { line_number: 3 }
+
+expect parse_sender(concat([
+  "Sender: M",
+  [0xfc],
+  "ller\nSender: M",
+  [0xf6],
+  "ller\n",
+])) fails UnclearSender { line_number: 2 }
+
+test "a Sender line is labeled like the others, and harms no notice" (padding: Padding) {
+  text = "Notice: A\n{padding.around("Sender: Rail\n")}{ends_at_noon}"
+  expect parse(text) == Bulletin { statements: [Statement { id: "A", ends: noon }] }
+  if padding.has_blank() {
+    expect sender_in(text) fails UnclearSender { line_number: 2 }
+  } else {
+    expect sender_in(text) == "Rail"
+  }
+}
