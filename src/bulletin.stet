@@ -165,11 +165,14 @@ fn Statement.set_note(edit self, action: Action, field: Field) {
 }
 
 fn Field.identifier(self) -> Text {
-  // U+FFFD stands for any bytes that aren't UTF-8, so it could make two identifiers the same.
-  is_one_word = not @value.is_empty()
-    and @value.chars.all(c => not c.is_space() and not c.is_unsafe_to_print() and c != '\u{fffd}')
-  if not is_one_word { fail @mistake(:bad_id) }
+  if not is_identifier(@value) { fail @mistake(:bad_id) }
   @value
+}
+
+pub fn is_identifier(word: Str) -> Bool {
+  // U+FFFD stands for any bytes that aren't UTF-8, so it could make two identifiers the same.
+  not word.is_empty()
+    and word.chars.all(c => not c.is_space() and not c.is_unsafe_to_print() and c != '\u{fffd}')
 }
 
 fn Field.mistake(self, reason: Reason) -> Mistake { Mistake { line_number: @line_number, reason } }

@@ -1,0 +1,51 @@
+// The desk's record of chases, and the rule for when an overdue notice is waiting.
+import time
+import ./bulletin
+
+pub type Book {
+  // When each notice was chased.
+  times: Map<Text, Set<Moment>> = Map(),
+  pub readonly problems: List<Text> = [],
+  // How long a notice waits after a chase.
+  pub readonly wait: Duration,
+}
+
+// The chases of a notice that count.
+pub data Chases { count: Int, last: Moment, is_waiting: Bool }
+
+pub fn Book.unreadable(reason: Text, wait: Duration) -> Book { Book { problems: [reason], wait } }
+
+// README.md describes the format.
+pub fn Book.parse(contents: [u8], wait: Duration) -> Book {
+  var book = Book { wait }, line_number = 0
+  var rest: [u8]? = contents.strip_prefix("\u{feff}") else contents
+  while rest is some(unread) {
+    (line, after) = unread.cut('\n')
+    rest = after
+    line_number += 1
+    if line.trim().is_empty() { continue }
+
+    // A chase of A12 that's cut short would have A1 waiting.
+    if after is not none and parse_chase(line.strip_suffix("\r") else line) is some((at, id)) {
+      book.times.get_or_insert(id, Set()).add(at)
+    } else {
+      book.problems.push("line {line_number}: expected a time and an identifier")
+    }
+  }
+
+  book
+}
+
+fn parse_chase(line: [u8]) -> (Moment, Str)? {
+  // The time may have a space in place of its T.
+  (start, some(id)) = (try line.utf8()).cut_last(' ') else return none
+  if not bulletin.is_identifier(id) { return none }
+  (try time.parse(start), id)
+}
+
+// Returns none if no chase counts for the notice, whose present end is `end`.
+pub fn Book.chases(self, id: Text, end: Moment, now: Moment) -> Chases? {
+  counted = (try @times.get(id)).keys().filter(at => end < at and at <= now)
+  last = try counted.max()
+  Chases { count: counted.size, last, is_waiting: now - last <= @wait }
+}
