@@ -3,7 +3,7 @@ part board_terms
 
 import idmap { Id, ManyToMany, NamedIdMap }
 import time
-import ./bulletin { Action, Note, Statement }
+import ./bulletin { Action, Note, Sender, Statement }
 import ./sources { Source }
 
 // Archiving leaves many unmatched notes, so an older one is shown only if its notice is overdue.
@@ -31,7 +31,7 @@ pub data Unmatched { path: Text, by: Text, action: Action, target: Text }
 data Given { notice: Id<Notice>, note: Note?, day: time.DayNumber }
 
 pub type Status = open | overdue(Lapse) | closed(Closing)
-pub data Lapse { at: Moment, last_mentioned_in: Text }
+pub data Lapse { at: Moment, last_mentioned_in: Text, sender: Sender? = none }
 
 // One call of `Board.add`. The claims state the rules in terms of these alone.
 data Reading { statement: Statement, source: Source }
@@ -382,7 +382,8 @@ pub fn Board.status(self, id: Text, now: Moment) -> Status? {
   // Any file that tried to close the notice is older than it, so `latest` is the last mention.
   proof latest_has_the_last_word(self, id, notice)
   if notice.latest.ends is some(end) and now > end {
-    :overdue(Lapse { at: end, last_mentioned_in: notice.latest.source.path })
+    source = notice.latest.source
+    :overdue(Lapse { at: end, last_mentioned_in: source.path, sender: source.sender })
   } else {
     :open
   }

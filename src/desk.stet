@@ -4,6 +4,7 @@ import io
 import logging
 import tasks
 import time
+import ./book_file { BookFile }
 import ./inbox { Inbox }
 import ./journal { Journal }
 import ./listing { Listing }
@@ -18,6 +19,7 @@ const look_over_every = 1m
 // `shown` is the list that was last printed, and it was still right at `checked_at`.
 type Desk {
   inbox: Inbox,
+  book_file: BookFile?,
   journal: Journal = Journal.new(),
   shown: Listing? = none,
   checked_at: Moment,
@@ -25,22 +27,23 @@ type Desk {
   fixed_time: Moment?,
 }
 
-fn Desk.new(top: Path, fixed_time: Moment? = none) -> Desk {
-  Desk { inbox: Inbox.new(top), checked_at: Clock.now(), fixed_time }
+fn Desk.new(top: Path, book_file: BookFile?, fixed_time: Moment? = none) -> Desk {
+  tree = Inbox.new(top, reads_senders: book_file is not none)
+  Desk { inbox: tree, book_file, checked_at: Clock.now(), fixed_time }
 }
 
 // Prints the list. Returns false if it has problems, and so may be incomplete.
-pub fn list_once(top: Path, fixed_time: Moment?) -> Bool {
-  var desk = Desk.new(top, fixed_time)
+pub fn list_once(top: Path, book_file: BookFile?, fixed_time: Moment?) -> Bool {
+  var desk = Desk.new(top, book_file, fixed_time)
   desk.refresh()
   desk.shown is some(list) and not list.has_problems()
 }
 
 // Prints the list, and prints it again whenever it changes.
-pub fn watch(top: Path) {
+pub fn watch(top: Path, book_file: BookFile?) {
   // The watch begins before the first reading, so that no file can land unseen between the two.
   var tree = file_watch.watch_tree(top, [])
-  var desk = Desk.new(top), looked_over_at = Clock.monotonic()
+  var desk = Desk.new(top, book_file), looked_over_at = Clock.monotonic()
   while not tasks.is_canceled() {
     desk.refresh()
     gather_changes(edit tree, edit desk.inbox)
@@ -86,11 +89,13 @@ fn Desk.refresh(edit self) {
   // The clock is read first, since a replacement that lands during the reading may not be seen yet.
   now = @fixed_time else Clock.now()
   news = @inbox.catch_up()
+  has_book_changed = edit @book_file is some(file) and file.catch_up()
   before = replace(edit @checked_at, now)
 
   // An unmatched note can become too old to show when the date changes.
   if @shown is not none
       and news is :nothing
+      and not has_book_changed
       and time.date(before) == time.date(now)
       and not @inbox.board.has_end_between(before, now) {
     return
@@ -99,24 +104,28 @@ fn Desk.refresh(edit self) {
   // The watch can be far behind, as after Ctrl-Z, and a file that's moved can slip past a reading.
   // So the tree itself is checked before the first list, before any flag is raised, and before a
   // withdrawal changes the list. A file that's moved during that check can seem to have gone too.
-  var list = Listing.new(@inbox.board, @inbox.problems, now)
+  var list = @list(now)
   var needs_check = not (@shown is some(shown) and shown.has_every_flag_of(list))
     or (news is :withdrawals and @shown != list)
   while needs_check {
     look_over(edit @inbox)
     found = @inbox.catch_up()
     if found is :nothing { break }
-    checked = Listing.new(@inbox.board, @inbox.problems, now)
+    checked = @list(now)
     needs_check = found is :withdrawals and checked != list
     list = checked
   }
 
   @journal.log_notices(@inbox.board, now)
-  @journal.log_problems(@inbox.problems)
+  @journal.log_problems(@inbox.problems + list.book_problems)
   if @shown != list {
     io.write_stdout(list.text(now))
     @shown = list
   }
+}
+
+fn Desk.list(self, now: Moment) -> Listing {
+  Listing.new(@inbox.board, @inbox.problems, @book_file?.book, now)
 }
 
 spec fn Desk.is_current(self) -> Bool {

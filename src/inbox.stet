@@ -6,7 +6,7 @@ import sorted { SortedMap }
 import system
 import unix
 import ./board { Board }
-import ./bulletin
+import ./bulletin { Bulletin, Sender, UnclearSender }
 import ./sources { Source }
 
 // A file is read whole, so without a limit one stray disk image could use up the memory.
@@ -27,6 +27,8 @@ pub type News = nothing | additions | withdrawals
 pub type Inbox {
   top: Path,
   top_at_start: io.Stat?,
+  // If not, a Sender line is free text.
+  reads_senders: Bool,
   pub readonly board: Board = Board.new(),
   pub readonly problems: List<Problem> = [],
   // The files and folders that have changed, or that couldn't be read last time.
@@ -42,7 +44,9 @@ pub type Inbox {
   listed: SortedMap<Text, io.Stat> = SortedMap.new(),
 }
 
-pub fn Inbox.new(top: Path) -> Inbox { Inbox { top, top_at_start: io.stat(top) } }
+pub fn Inbox.new(top: Path, reads_senders: Bool) -> Inbox {
+  Inbox { top, top_at_start: io.stat(top), reads_senders }
+}
 
 // Senders give a file such a name until it's complete.
 fn is_temporary(path: Str) -> Bool {
@@ -259,7 +263,7 @@ fn Inbox.read_file(edit self, folder: io.Folder, path: Str) -> Bool {
   }
 
   // No file can swamp the list, whatever is in it.
-  claim @problems.size <= old @problems.size + 101
+  claim @problems.size <= old @problems.size + if @reads_senders { 102 } else { 101 }
 
   day = sources.day_of(path) else {
     @report(path, "it isn't in a dated folder")
@@ -273,8 +277,8 @@ fn Inbox.read_file(edit self, folder: io.Folder, path: Str) -> Bool {
     return false
   }
 
-  contents = bulletin.parse(file.read_all(max_file_bytes))
-  source = Source { day, modified: file.stat().modified.moment(), path }
+  (contents, sender, unclear) = @parse(file.read_all(max_file_bytes))
+  source = Source { day, modified: file.stat().modified.moment(), path, sender }
 
   // A rewrite that has only just begun would seem to have taken the file's notices out.
   if @board.has_file(path) and @put_off_if_open(folder, path) { return false }
@@ -298,8 +302,19 @@ fn Inbox.read_file(edit self, folder: io.Folder, path: Str) -> Bool {
     @report(path, "it has {count} mistakes, and only the first {max_mistakes_shown} are shown")
   }
 
-  if contents == bulletin.Bulletin {} { @report(path, "it has no notices") }
+  if contents == Bulletin {} { @report(path, "it has no notices") }
+  if unclear is some(line) {
+    @report(path, "line {line.line_number}: it's unclear who the sender is")
+  }
+
   true
+}
+
+fn Inbox.parse(self, bytes: [u8]) -> (Bulletin, Sender?, UnclearSender?) {
+  contents = bulletin.parse(bytes)
+  if not @reads_senders { return (contents, none, none) }
+  sender = bulletin.parse_sender(bytes) catch unclear { return (contents, none, unclear) }
+  (contents, sender, none)
 }
 
 // Returns true if the file is open for writing, and so has to be read later.

@@ -2,19 +2,27 @@
 import printf
 import time
 import ./board { Board, Lapse, Unmatched }
+import ./book { Book, Chases }
+import ./bulletin { Sender }
 import ./inbox { Problem }
 
-data Entry { id: Text, lapse: Lapse, replaces: List<Text> }
+data Entry { id: Text, lapse: Lapse, replaces: List<Text>, chases: Chases? }
+
+// What the entries of one group have in common.
+data Heading { is_waiting: Bool, sender: Sender? }
+data Group { heading: Heading, entries: List<Entry> }
 
 // It leaves out the time that it was made, so two are equal if the desk has nothing new to see.
 pub type Listing {
   overdue: List<Entry>,
+  is_grouped: Bool,
   in_a_circle: List<Text>,
   problems: List<Problem>,
+  pub readonly book_problems: List<Problem>,
   unmatched: List<Unmatched>,
 }
 
-pub fn Listing.new(notices: Board, problems: [Problem], now: Moment) -> Listing {
+pub fn Listing.new(notices: Board, problems: [Problem], book: Book?, now: Moment) -> Listing {
   // It lists the overdue notices, each with its own chain, and no others.
   claim every entry in result.overdue {
     notices.status(entry.id, now) == :overdue(entry.lapse)
@@ -61,17 +69,25 @@ pub fn Listing.new(notices: Board, problems: [Problem], now: Moment) -> Listing 
     }
 
     if notices.status(id, now) is some(:overdue(lapse)) {
-      overdue.push(Entry { id, lapse, replaces: notices.chain(id) })
+      chases = if book is some(kept) { kept.chases(id, lapse.at, now) } else { none }
+      overdue.push(Entry { id, lapse, replaces: notices.chain(id), chases })
     }
   }
 
   overdue.sort_by(entry => (entry.lapse.at, entry.id[..]))
   Listing {
     overdue,
+    is_grouped: book is not none,
     in_a_circle: notices.replaced_in_a_circle(),
     problems: problems.sorted_by(problem => problem.path[..]),
+    book_problems: problems_in(book),
     unmatched: in_order(notices.unmatched(now)),
   }
+}
+
+fn problems_in(book: Book?) -> List<Problem> {
+  kept = book else return []
+  kept.problems.map(message => Problem { path: "book", message })
 }
 
 // An identifier has no space or control character, so this sorts them as their text would.
@@ -105,28 +121,63 @@ pub fn Listing.has_every_flag_of(self, other: Listing) -> Bool {
 }
 
 pub fn Listing.has_problems(self) -> Bool {
-  not @problems.is_empty() or not @in_a_circle.is_empty()
+  not @problems.is_empty() or not @in_a_circle.is_empty() or not @book_problems.is_empty()
+}
+
+fn Entry.is_waiting(self) -> Bool { @chases is some(chases) and chases.is_waiting }
+
+fn Entry.heading(self) -> Heading { Heading { is_waiting: @is_waiting(), sender: @lapse.sender } }
+
+// The groups to chase come first, and each kind is in the order of its groups' first entries.
+fn grouped(entries: [Entry]) -> List<Group> {
+  entries
+    .group_by(entry => entry.heading())
+    .map((heading, members) => Group { heading, entries: members })
+    .sorted_by(group => group.heading.is_waiting)
 }
 
 pub fn Listing.text(self, now: Moment) -> Text {
   var lines: List<Text> = ["{@overdue.size} overdue at {time.format_ms(now)}"]
-  for entry in @overdue { lines.push("  {entry.text()}") }
-  for problem in @problems { lines.push("  problem: {problem.path}: {problem.message}") }
+  if @is_grouped {
+    lines[0].add(", {@overdue.count(entry => not entry.is_waiting())} to chase")
+    for group in grouped(@overdue) {
+      lines.push("  {group.heading.text()}:")
+      for entry in group.entries { lines.push("    {entry.text()}") }
+    }
+  } else {
+    for entry in @overdue { lines.push("  {entry.text()}") }
+  }
+
+  for problem in @problems { lines.push(problem_line(problem)) }
   if not @in_a_circle.is_empty() {
     lines.push("  problem: replaced only by one another, so not flagged: {@in_a_circle.join(", ")}")
   }
 
+  for problem in @book_problems { lines.push(problem_line(problem)) }
   for line in @unmatched {
     lines.push("  unmatched: {line.path}: {line.by} {line.action.name} {line.target}")
   }
 
-  // Senders choose the files' names, which could otherwise forge a line or clear the screen.
+  // Senders choose their own names and the files', which could otherwise forge a line or clear the
+  // screen.
   lines.map(line => printf.replace_control_chars(line) + "\n").join("")
 }
 
+fn problem_line(problem: Problem) -> Text { "  problem: {problem.path}: {problem.message}" }
+
+fn Heading.text(self) -> Text {
+  name = @sender.map(sender => sender.value.utf8_lossy()) else "(no sender)"
+  if @is_waiting { "waiting for {name}" } else { "chase {name}" }
+}
+
 fn Entry.text(self) -> Text {
-  line = "{@id}  lapsed {timestamp(@lapse.at)}  last mentioned in {@lapse.last_mentioned_in}"
-  if @replaces.is_empty() { line } else { "{line}  replaces {@replaces.join(", ")}" }
+  var line = "{@id}  lapsed {timestamp(@lapse.at)}  last mentioned in {@lapse.last_mentioned_in}"
+  if not @replaces.is_empty() { line.add("  replaces {@replaces.join(", ")}") }
+  if @chases is some(chases) {
+    line.add("  chases {chases.count}, last {timestamp(chases.last)}")
+  }
+
+  line
 }
 
 // Unlike a Moment's own text, this has no fraction for a whole second.

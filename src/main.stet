@@ -1,25 +1,38 @@
-// end-watcher [--once [--at TIME]] FOLDER
+// end-watcher [--once [--at TIME]] [--book FILE [--wait HOURS]] FOLDER
 import cli
 import io
+import ./book_file { BookFile }
 import ./desk
 import ./inbox
+
+const default_wait_hours = 24
+
+type Hours = Int where 1 <= it <= 1000
 
 // Watches for notices that have passed their estimated end with nothing to take their place.
 data Options {
   folder: cli.File,  // the folder that holds the dated subfolders
   once: Bool,        // print the list once, and exit
   at: Moment?,       // with --once, use TIME as the clock, as in 2027-01-07T18:00:00Z
-} where once or at is none, "--at needs --once"
+  book: cli.File?,   // the record of chases, which has the list grouped by sender
+  wait: Hours?,      // with --book, how long a notice waits after a chase, in place of 24 hours
+}
+  where once or at is none, "--at needs --once",
+    book is not none or wait is none, "--wait needs --book"
 
-Options is cli.Cli { folder as "FOLDER", at as "--at TIME" }
+Options is cli.Cli {
+  folder as "FOLDER", at as "--at TIME", book as "--book FILE", wait as "--wait HOURS"
+}
 
 fn run(options: Options) -> u8 {
   top = options.folder.path()
+  wait = 1h * (options.wait else default_wait_hours)
+  book = options.book.map(file => BookFile.new(file.path(), wait))
   if options.once {
-    return if desk.list_once(top, options.at) { 0 } else { 1 }
+    return if desk.list_once(top, book, options.at) { 0 } else { 1 }
   }
 
-  desk.watch(top)
+  desk.watch(top, book)
   0
 }
 

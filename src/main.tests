@@ -813,6 +813,153 @@ test "the watcher carries on if the tree can't be looked over, and logs that" wi
   })
 }
 
+// Returns the exit code and the lines of a new run with a book, at noon on 2026-03-05.
+fn list_with_book(files: [(Str, Str)], options: Str = "") -> (Int, List<Text>) {
+  for (path, contents) in files { write_file("at/{path}", contents) }
+  listed = run_command("--once --at 2026-03-05T12:00:00Z --book book.txt {options} at")
+  (listed.exit_code, listed.stdout.lines().map(line => copy line))
+}
+
+// Returns a notice that ends on this day and hour of March 2026, such as "02T12".
+fn notice(id: Str, end: Str) -> Text { "Notice: {id}\nEnds: 2026-03-{end}:00:00Z\n" }
+
+// Returns such a notice's line in a group. `file` is its path, after the year and the month.
+fn entry(id: Str, end: Str, file: Str, rest: Str = "") -> Text {
+  "    {id}  lapsed 2026-03-{end}:00:00Z  last mentioned in 2026-03-{file}{rest}"
+}
+
+const harbor = "Sender: Harbor Office\n"
+
+test "with a book, a notice is listed under the sender of the file that it names" with scenarios {
+  with_tree(() => {
+    first = harbor + notice("A1", "01T18") + notice("A5", "04T06") + notice("A7", "02T06")
+    rail = notice("R1", "02T12") + "SENDER:  Rail Control \r\n" + notice("R2", "04T12")
+    (exit_code, lines) = list_with_book([
+      ("2026-03-01/h.txt", first),
+      ("2026-03-01/r.txt", "{rail}Sender: Rail Control\n"),
+      ("2026-03-02/h.txt", "{notice("A2", "03T12")}Replaces: A1\n{harbor}"),
+      ("2026-03-02/n.txt", "From: Harbor Office\n{notice("A7", "03T06")}"),
+    ])
+    expect exit_code == 0 and scenarios.read_file("book.txt") is none
+    expect lines == [
+      "5 overdue at 2026-03-05T12:00:00.000Z, 5 to chase",
+      "  chase Rail Control:",
+      entry("R1", "02T12", "01/r.txt"),
+      entry("R2", "04T12", "01/r.txt"),
+      "  chase (no sender):",
+      entry("A7", "03T06", "02/n.txt"),
+      "  chase Harbor Office:",
+      entry("A2", "03T12", "02/h.txt", "  replaces A1"),
+      entry("A5", "04T06", "01/h.txt"),
+    ]
+  })
+}
+
+test "a notice waits only if it was chased since its present end, within 24 hours" with scenarios {
+  with_tree(() => {
+    chases = [
+      "2026-03-04T12:00:00Z A1\n2026-03-03T09:00:00Z A1\n2026-03-04T13:00:00+01:00 A1\n\n",
+      "2026-03-04T11:59:59Z B1\n2026-03-05T07:00:00Z C1\n2026-03-05T09:00:00Z C1\n",
+      "2026-03-05T10:00:00Z D1\n2026-03-05T12:00:01Z E1\n2026-03-05T13:00:00+01:00 R1\n",
+      "2026-03-05T10:00:00Z Z9\n",
+    ]
+    write_file("book.txt", chases.join(""))
+    first = notice("A1", "02T12") + notice("B1", "02T13") + notice("C1", "02T14")
+    (exit_code, lines) = list_with_book([
+      ("2026-03-01/h.txt", harbor + first + notice("D1", "02T15") + notice("E1", "02T16")),
+      ("2026-03-01/r.txt", "Sender: Rail Control\n{notice("R1", "01T12")}"),
+      ("2026-03-05/h.txt", "{harbor}{notice("C1", "05T09")}{notice("D2", "05T08")}Replaces: D1\n"),
+    ])
+    expect exit_code == 0
+    expect lines == [
+      "6 overdue at 2026-03-05T12:00:00.000Z, 4 to chase",
+      "  chase Harbor Office:",
+      entry("B1", "02T13", "01/h.txt", "  chases 1, last 2026-03-04T11:59:59Z"),
+      entry("E1", "02T16", "01/h.txt"),
+      entry("D2", "05T08", "05/h.txt", "  replaces D1"),
+      entry("C1", "05T09", "05/h.txt"),
+      "  waiting for Rail Control:",
+      entry("R1", "01T12", "01/r.txt", "  chases 1, last 2026-03-05T12:00:00Z"),
+      "  waiting for Harbor Office:",
+      entry("A1", "02T12", "01/h.txt", "  chases 2, last 2026-03-04T12:00:00Z"),
+    ]
+  })
+}
+
+const unclear_senders: [(Str, Str)] = [
+  ("2026-03-01/a.txt", harbor + a1_until_noon + "Sender: harbor office\nSender:\n"),
+  ("2026-03-01/b.txt", "Notice: B1\nSender : Rail Control\nEnds: 2026-03-03T12:00:00Z\n"),
+  ("2026-03-02/c.txt", "Notice: C1\nCancels: a1\nSender: Har"),
+]
+
+const damaged_book = "rang about A1\n2026-03-05T09:00:00Z B1\n2026-03-05T10:00:00Z A1"
+
+test "unclear senders and bad lines are problems, but only with --book" with scenarios {
+  with_tree(() => {
+    write_file("book.txt", damaged_book)
+    (exit_code, lines) = list_with_book(unclear_senders)
+    expect exit_code == 1
+    expect lines == [
+      "2 overdue at 2026-03-05T12:00:00.000Z, 1 to chase",
+      "  chase (no sender):",
+      entry("A1", "02T12", "01/a.txt"),
+      "  waiting for (no sender):",
+      entry("B1", "03T12", "01/b.txt", "  chases 1, last 2026-03-05T09:00:00Z"),
+      "  problem: 2026-03-01/a.txt: line 4: it's unclear who the sender is",
+      "  problem: 2026-03-01/b.txt: line 2: it's unclear who the sender is",
+      "  problem: 2026-03-02/c.txt: line 3: it's unclear who the sender is",
+      "  problem: book: line 1: expected a time and an identifier",
+      "  problem: book: line 3: expected a time and an identifier",
+      "  unmatched: 2026-03-02/c.txt: C1 cancels a1",
+    ]
+
+    plain = list_at("2026-03-05T12:00:00Z", [])
+    expect plain.exit_code == 0 and scenarios.read_file("book.txt") == damaged_book
+    expect plain.stdout.lines() == [
+      "2 overdue at 2026-03-05T12:00:00.000Z",
+      "  A1  lapsed 2026-03-02T12:00:00Z  last mentioned in 2026-03-01/a.txt",
+      "  B1  lapsed 2026-03-03T12:00:00Z  last mentioned in 2026-03-01/b.txt",
+      "  unmatched: 2026-03-02/c.txt: C1 cancels a1",
+    ]
+  })
+}
+
+test "an unclear sender is its file's last problem, and the book's come last of all"
+    with scenarios {
+  with_tree(() => {
+    write_file("book.txt", "?\n")
+    circle = "{notice("A", "02T12")}Replaces: B\n{notice("B", "02T12")}Replaces: A\n"
+    (_, lines) = list_with_book([
+      ("2026-03-01/a", "Sender:\n{circle}{"Notice:\n".repeat(101)}"),
+      ("2026-03-01/b", "Sender:\n"),
+    ])
+    expect lines[0] == "0 overdue at 2026-03-05T12:00:00.000Z, 0 to chase"
+    expect lines[101..] == [
+      "  problem: 2026-03-01/a: it has 101 mistakes, and only the first 100 are shown",
+      "  problem: 2026-03-01/a: line 1: it's unclear who the sender is",
+      "  problem: 2026-03-01/b: it has no notices",
+      "  problem: 2026-03-01/b: line 1: it's unclear who the sender is",
+      "  problem: replaced only by one another, so not flagged: A, B",
+      "  problem: book: line 1: expected a time and an identifier",
+    ]
+  })
+}
+
+test "--wait takes a whole number from 1 to 1000, and needs --book" with scenarios {
+  with_tree(() => {
+    for hours in ["0", "1001", "1.5", "-1", "2h", "''"] {
+      expect run_command("--once --book book.txt --wait {hours} in").exit_code == 2
+    }
+
+    for hours in [1, 1000] {
+      expect run_command("--once --book book.txt --wait {hours} in").exit_code == 0
+    }
+
+    refused = run_command(each("--wait 24 in", "--once --wait 24 in"))
+    expect refused.exit_code == 2 and refused.stderr.contains("--wait needs --book")
+  })
+}
+
 // A u8 chooses one of the files that are in the tree.
 type Step =
   | drop(Place, File)

@@ -1,8 +1,10 @@
 // Where a bulletin came from, and which of two files is the later one.
 import time
+import ./bulletin { Sender }
 
-// `day` is the date of the file's folder, and `path` is relative to the top of the tree.
-pub data Source { day: time.DayNumber, modified: Moment, path: Text }
+// `day` is the date of the file's folder, and `path` is relative to the top of the tree. `sender`
+// is the one that the file named at the time.
+pub data Source { day: time.DayNumber, modified: Moment, path: Text, sender: Sender? = none }
 
 // Returns the date of the nearest folder above the file whose name is a date, such as 2027-01-07.
 pub fn day_of(path: Str) -> time.DayNumber? {
