@@ -49,3 +49,12 @@ pub fn Book.chases(self, id: Text, end: Moment, now: Moment) -> Chases? {
   last = try counted.max()
   Chases { count: counted.size, last, is_waiting: now - last <= @wait }
 }
+
+// Whether any chase or the end of its wait is passed as the clock moves between these times.
+pub fn Book.has_change_between(self, one: Moment, other: Moment) -> Bool {
+  @times.any(
+    (_, times) => times.any(
+      at => (at <= one) != (at <= other) or (one - at <= @wait) != (other - at <= @wait)
+    )
+  )
+}

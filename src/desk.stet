@@ -97,13 +97,15 @@ fn Desk.refresh(edit self) {
       and news is :nothing
       and not has_book_changed
       and time.date(before) == time.date(now)
-      and not @inbox.board.has_end_between(before, now) {
+      and not @inbox.board.has_end_between(before, now)
+      and not (@book_file is some(file) and file.book.has_change_between(before, now)) {
     return
   }
 
   // The watch can be far behind, as after Ctrl-Z, and a file that's moved can slip past a reading.
-  // So the tree itself is checked before the first list, before any flag is raised, and before a
-  // withdrawal changes the list. A file that's moved during that check can seem to have gone too.
+  // So the tree itself is checked before the first list, before any flag is raised or wait ends,
+  // and before a withdrawal changes the list. A file that's moved during that check can seem to
+  // have gone too.
   var list = @list(now)
   var needs_check = not (@shown is some(shown) and shown.has_every_flag_of(list))
     or (news is :withdrawals and @shown != list)

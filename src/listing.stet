@@ -115,9 +115,12 @@ spec fn comes_before(one: Entry, other: Entry) -> Bool {
   one.lapse.at < other.lapse.at or (one.lapse.at == other.lapse.at and one.id < other.id)
 }
 
+// A notice that's waiting here doesn't stand for one that's to chase there.
 pub fn Listing.has_every_flag_of(self, other: Listing) -> Bool {
-  flagged = Set.of(@overdue.map(entry => entry.id[..]))
-  other.overdue.all(entry => flagged.has(entry.id))
+  waiting = Map.of(@overdue, entry => (entry.id[..], entry.is_waiting()))
+  other.overdue.all(
+    entry => waiting.get(entry.id) is some(was_waiting) and (entry.is_waiting() or not was_waiting)
+  )
 }
 
 pub fn Listing.has_problems(self) -> Bool {

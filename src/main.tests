@@ -960,6 +960,133 @@ test "--wait takes a whole number from 1 to 1000, and needs --book" with scenari
   })
 }
 
+const a1_to_chase: List<Text> = ["chase (no sender):", "  " + a1_entry]
+
+// The machine's clock starts at 09:00 on 2027-03-01.
+const a1_at_nine = "2027-03-01T09:00:00Z A1\n"
+
+fn a1_chased(heading: Str, at: Str = "09:00") -> List<Text> {
+  ["{heading} (no sender):", "  {a1_entry}  chases 1, last 2027-03-01T{at}:00Z"]
+}
+
+// Runs a test while the tool watches the tree with a book, which is missing at first.
+fn while_watching_with_book(scene: fn(HostProcess)) {
+  with_tree(() => {
+    watcher = start_command("--book book.txt --wait 1 in")
+    expect next_list(watcher) == a1_to_chase
+    scene(watcher)
+  })
+}
+
+test "the list follows the book, even if its size and time stay the same" with scenarios {
+  while_watching_with_book(watcher => {
+    stage("book.txt", a1_at_nine)
+    as_sender(() => io.rename("staged/book.txt", "book.txt"))
+    expect next_list(watcher) == a1_chased("waiting for")
+
+    // None of this is on the list.
+    stage("book.txt", "{a1_at_nine}\n{a1_at_nine}2027-03-01T09:00:00Z B\n")
+    as_sender(() => io.rename("staged/book.txt", "book.txt"))
+    expect next_list(watcher) == a1_chased("waiting for") and count_lists(watcher) == 2
+
+    if each(true, false) {
+      scenarios.remove_file("book.txt")
+    } else {
+      main_host().edit_disk(disk => {
+        edit contents = disk.files.get("book.txt") else panic("it was just written")
+        contents = contents.replace("A1", "A7")
+      })
+    }
+
+    expect next_list(watcher) == a1_to_chase
+  })
+}
+
+test "a chase starts and ends its wait by the clock, even when that's set back" with scenarios {
+  while_watching_with_book(watcher => {
+    write_file("book.txt", "2027-03-01T09:01:00Z A1\n")
+    wait(50s)
+    expect next_list(watcher) == a1_to_chase and count_lists(watcher) == 1
+    wait(3s)
+    expect next_list(watcher) == a1_chased("waiting for", "09:01")
+
+    scenarios.move_clock(59m + 50s)
+    expect next_list(watcher) == a1_chased("waiting for", "09:01") and count_lists(watcher) == 2
+    wait(4s)
+    expect next_list(watcher) == a1_chased("chase", "09:01")
+
+    scenarios.move_clock(-30m)
+    expect next_list(watcher) == a1_chased("waiting for", "09:01")
+    scenarios.move_clock(-1h)
+    expect next_list(watcher) == a1_to_chase and watcher.stderr().lines().size == 1
+  })
+}
+
+test "a book that can't be read gives no chases, and its problems are logged once" with scenarios {
+  while_watching_with_book(watcher => {
+    bad_line = "line 2: expected a time and an identifier"
+    write_file("book.txt", "{a1_at_nine}rang again\n")
+    expect next_list(watcher) == a1_chased("waiting for") + ["problem: book: {bad_line}"]
+
+    as_sender(() => file_details.chmod("book.txt", 0))
+    expect next_list(watcher) == a1_to_chase + ["problem: book: access is denied"]
+    expect run_command("--once --book book.txt in").exit_code == 1
+    expect watcher.stderr().lines()[1..] == [
+      "warn: not read file=\"book\" reason=\"{bad_line}\"",
+      `warn: not read file="book" reason="access is denied"`,
+    ]
+
+    as_sender(() => file_details.chmod("book.txt", 0x1a4))
+    expect next_list(watcher) == a1_chased("waiting for") + ["problem: book: {bad_line}"]
+  })
+}
+
+test "a notice that's cancelled while the watcher is held up isn't chased again" with scenarios {
+  while_watching_with_book(watcher => {
+    write_file("book.txt", a1_at_nine)
+    expect next_list(watcher) == a1_chased("waiting for")
+    main_host().pause(2h)
+    for n in 0..each(0, 1000) { write_file("in/2000-01-02/.junk{n}", "") }
+    write_file("in/2000-01-03/c", "Notice: X\nCancels: A1\n")
+    wait(2h)
+    expect next_list(watcher).is_empty() and count_lists(watcher) == 3
+  })
+}
+
+test "nor is one whose cancellation the watch hasn't reported" with scenarios {
+  while_watching_with_book(watcher => {
+    write_file("book.txt", a1_at_nine)
+    expect next_list(watcher) == a1_chased("waiting for")
+    main_host().edit_disk(disk => {
+      disk.files["in/2000-01-03/c"] = copy "Notice: X\nCancels: A1\n".bytes
+    })
+
+    if each(true, false) { scenarios.move_clock(2h) } else { write_file("book.txt", "") }
+    expect next_list(watcher).is_empty() and count_lists(watcher) == 3
+  })
+}
+
+test "a notice keeps the sender that was given with it" with scenarios {
+  while_watching_with_book(watcher => {
+    write_file("in/2000-01-02/a.txt", "{harbor}Notice: A1\n{long_ago}")
+    expect next_list(watcher) == ["chase Harbor Office:", "  {a1_entry}"]
+    write_file("in/2000-01-02/a.txt", "Sender: Rail\u{1b}\nNotice: B\n{long_ago}")
+    expect next_list(watcher) == [
+      "chase Harbor Office:",
+      "  {a1_entry}",
+      "chase Rail\u{fffd}:",
+      "  {a1_entry.replace("A1", "B")}",
+    ]
+  })
+}
+
+test "without a book, a change of sender changes nothing" with scenarios {
+  while_watching(watcher => {
+    write_file("in/2000-01-02/a.txt", "{each(harbor, "Sender:\n")}Notice: A1\n{long_ago}")
+    expect next_list(watcher) == [a1_entry] and count_lists(watcher) == 1
+  })
+}
+
 // A u8 chooses one of the files that are in the tree.
 type Step =
   | drop(Place, File)
