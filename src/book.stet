@@ -13,6 +13,8 @@ pub type Book {
 // The chases of a notice that count.
 pub data Chases { count: Int, last: Moment, is_waiting: Bool }
 
+pub data Damaged { message: Text }
+
 pub fn Book.unreadable(reason: Text, wait: Duration) -> Book { Book { problems: [reason], wait } }
 
 // README.md describes the format.
@@ -41,6 +43,17 @@ fn parse_chase(line: [u8]) -> (Moment, Str)? {
   (start, some(id)) = (try line.utf8()).cut_last(' ') else return none
   if not bulletin.is_identifier(id) { return none }
   (try time.parse(start), id)
+}
+
+// Returns a book's contents with a chase of each notice at the end. Fails with its first problem.
+pub fn with_chases(contents: [u8], ids: [Text], at: Moment) -> List<u8> {
+  if Book.parse(contents, 0s).problems.first() is some(message) { fail Damaged { message } }
+  var added = copy contents
+
+  // Only a blank line can be without its line break here.
+  if not contents.is_empty() and not contents.ends_with("\n") { added.push('\n') }
+  for id in ids { added.extend("{time.Timestamp.of(at)} {id}\n") }
+  added
 }
 
 // Returns none if no chase counts for the notice, whose present end is `end`.

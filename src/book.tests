@@ -56,3 +56,12 @@ test "a notice waits until the clock is strictly more than the wait past its las
       == Chases { count: 2, last: noon, is_waiting }
   }
 }
+
+test "chases that are added read back, along with all that were there" (micros: Int) {
+  first = Moment.from_seconds(-62_167_219_200)
+  at = first + 1us * micros.floor_mod(315_569_520_000_000_000)  // This is any time that --at takes.
+  before = each("", "\u{feff}", "2027-01-07T12:00:00Z B\r\n", "2027-01-07T12:00:00Z B\n \t")
+  after = with_chases(before, ["A1", "Å/27"], at)
+  expect after.starts_with(before) and Book.parse(after, 24h).problems.is_empty()
+  expect chases_in(after) == chases_in(before) + [("A1", at), ("Å/27", at)]
+}
