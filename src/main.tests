@@ -5,7 +5,7 @@ import sim
 import system
 import tasks
 import server/scenarios { HostProcess, main_host, run_command, start_command, wait, write_file }
-import ./model { Draft, File, Folder, Hour, Place, Run, Tree }
+import ./model { Chase, Draft, File, Folder, Hour, Place, Run, Tree }
 
 const long_ago = "Ends: 2001-01-01T00:00:00Z\n"
 const far_ahead = "Ends: 9999-12-31T23:59:59Z\n"
@@ -1270,6 +1270,11 @@ type Step =
   | remove_folder(u8)
   | set_clock(Hour)
   | restart
+  | write_book(BookLines)
+  | record(model.Id)
+
+// None stands for a bad line.
+type BookLines = List<(model.Id, Hour, Bool)?> where it.size <= 5
 
 // If a step's Bool is true, the next step comes before the watcher has looked.
 type Steps = List<(Step, Bool)> where it.size <= 24
@@ -1354,6 +1359,30 @@ fn change_tree(edit tree: Tree, step: Step) -> List<Place> {
   }
 }
 
+fn write_book(edit tree: Tree, lines: BookLines) {
+  tree.book = lines.map(line => if line is some((id, hour, is_late)) {
+    :chase(Chase { id, hour, is_late })
+  } else {
+    :bad
+  })
+
+  as_sender(() => io.save("book.txt", tree.book.map(line => line.text()).join("")))
+}
+
+// Records a chase a quarter of an hour ago, when the same notices were overdue as now.
+fn record_chase(edit tree: Tree, id: model.Id, hour: Hour) {
+  chase = Chase { id, hour: hour - 1, is_late: true }
+  run = run_command("--book book.txt --chased {id.text} --at {chase.time()} in")
+  if Run.start(tree, hour, true).is_flagged(id) and not tree.book.has(:bad) {
+    expect run == scenarios.CommandResult { stdout: "chased {id.text}\n" }
+    tree.book.push(:chase(chase))
+  } else {
+    expect run.exit_code == 2 and run.stdout.is_empty()
+  }
+
+  expect (scenarios.read_file("book.txt") else "") == tree.book.map(line => line.text()).join("")
+}
+
 // Returns every list that was printed, without the time in its heading.
 fn all_lists(output: Str) -> List<List<Text>> {
   var lists = List<List<Text>>()
@@ -1361,7 +1390,8 @@ fn all_lists(output: Str) -> List<List<Text>> {
     if line.starts_with("  ") {
       lists[lists.size - 1].push(line)
     } else {
-      lists.push([line.cut_text(" at 2027-03-01T").0])
+      (count, rest) = line.cut_text(" at 2027-03-01T")
+      lists.push([count + (rest?.cut('Z').1 else panic("a heading has the time"))])
     }
   }
 
@@ -1370,17 +1400,18 @@ fn all_lists(output: Str) -> List<List<Text>> {
 
 // Returns the notice's entry in the last list, without its chain.
 fn end_and_file(output: Str, id: model.Id) -> Text? {
-  entry = try last_list(output).first_where(line => line.starts_with("{id.text}  lapsed "))
+  entry = try last_list(output).first_where(line => line.trim().starts_with("{id.text}  lapsed "))
   copy entry.cut_text("  replaces ").0
 }
 
 // Takes the steps, and calls `compare` whenever the watcher has had time to notice them.
-fn follow_with_model(steps: [(Step, Bool)], compare: fn(HostProcess, Run)) {
+fn follow_with_model(steps: [(Step, Bool)], has_book: Bool, compare: fn(HostProcess, Run)) {
+  arguments = if has_book { "--book book.txt --wait 1 in" } else { "in" }
   scenarios.run(main, autostart: false, () => {
     as_sender(() => io.make_folders("in"))
     scenarios.move_clock(3h)
-    var tree = Tree {}, hour: Hour = 12, watcher = start_command("in"), run = Run.start(tree, hour)
-    var changed = List<Place>()
+    var tree = Tree {}, hour: Hour = 12, watcher = start_command(arguments)
+    var run = Run.start(tree, hour, has_book), changed = List<Place>()
     wait(1.5s)
     for (step, is_hurried) in steps {
       match step {
@@ -1390,11 +1421,13 @@ fn follow_with_model(steps: [(Step, Bool)], compare: fn(HostProcess, Run)) {
         }
         :restart => {
           watcher.signal(:kill)
-          watcher = start_command("in")
-          run = Run.start(tree, hour)
+          watcher = start_command(arguments)
+          run = Run.start(tree, hour, has_book)
           changed.clear()
           wait(1.5s)
         }
+        :write_book(lines) => write_book(edit tree, lines)
+        :record(id) => record_chase(edit tree, id, hour)
         else => as_sender(() => changed.extend(change_tree(edit tree, step)))
       }
 
@@ -1405,8 +1438,8 @@ fn follow_with_model(steps: [(Step, Bool)], compare: fn(HostProcess, Run)) {
       compare(watcher, run)
 
       // A new run knows only what's in the tree now.
-      once = run_command("--once in")
-      fresh = Run.start(tree, hour)
+      once = run_command("--once {arguments}")
+      fresh = Run.start(tree, hour, has_book)
       expect all_lists(once.stdout) == fresh.lists and once.stderr == fresh.log
       expect once.exit_code == Int(fresh.lists[0].any(line => line.starts_with("  problem: ")))
 
@@ -1448,7 +1481,28 @@ test "all that's printed and logged matches a plain model" (opening: Opening, st
   // A round that ended partway through a step would rightly print one more list. So here the steps
   // take no time, and come in the middle of a round.
   sim.set_max_delay(0ms)
-  follow_with_model(opening.steps() + steps, (watcher, run) => {
+  follow_with_model(opening.steps() + steps, false, (watcher, run) => {
+    expect all_lists(watcher.stdout()) == run.lists
+    expect watcher.stderr() == run.log
+  })
+}
+
+test "so does all that's printed, logged and recorded with a book" (
+  files: [File; 3],
+  lines: BookLines,
+  steps: Steps,
+) with scenarios {
+  set_time_limit(120s)
+  sim.set_max_delay(0ms)
+
+  // Each notice starts out overdue, so that there's something to group and to chase.
+  opening = List.filled_by(3, at => {
+    place = Place { folder: :first, name: model.FileName.all[at] }
+    draft = Draft { id: model.Id.all[at], ends: 10 + Int(files[at].is_newer), note: none }
+    (Step.drop(place, File { ..files[at], drafts: [draft] }), true)
+  })
+
+  follow_with_model(opening + [(:write_book(lines), false)] + steps, true, (watcher, run) => {
     expect all_lists(watcher.stdout()) == run.lists
     expect watcher.stderr() == run.log
   })
@@ -1456,7 +1510,7 @@ test "all that's printed and logged matches a plain model" (opening: Opening, st
 
 test "the list settles on the model's when the disk takes time" (steps: Steps) with scenarios {
   set_time_limit(120s)
-  follow_with_model(steps.map(((step, _)) => (step, false)), (watcher, run) => {
+  follow_with_model(steps.map(((step, _)) => (step, false)), false, (watcher, run) => {
     expect all_lists(watcher.stdout()).last() == run.lists.last()
   })
 }

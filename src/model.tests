@@ -14,7 +14,29 @@ pub type Hour = Int where 10 <= it <= 12
 
 pub data Draft { id: Id, ends: Hour?, note: (Verb, Id)? }
 pub type Drafts = List<Draft> where it.size <= 3
-pub data File { drafts: Drafts, is_newer: Bool }
+pub data File { drafts: Drafts, is_newer: Bool, senders: Senders = [] }
+
+// A file's Sender lines, which come after its notices.
+pub type Senders = List<Sender> where it.size <= 2
+
+pub table Sender | text: Str {
+  harbor         | "Harbor Office"
+  rail           | "Rail"
+  empty          | ""
+}
+
+// A chase is at half past its hour, like an end, or if it's late, at a quarter to the next. The
+// wait is an hour.
+pub data Chase { id: Id, hour: Int, is_late: Bool }
+pub type BookLine = chase(Chase) | bad
+
+pub fn Chase.time(self) -> Text {
+  "2027-03-01T{@hour.zero_pad(2)}:{if @is_late { 45 } else { 30 }}:00Z"
+}
+
+pub fn BookLine.text(self) -> Text {
+  if self is :chase(chase) { "{chase.time()} {chase.id.text}\n" } else { "rang them\n" }
+}
 
 // The clock's date is 2027-03-01, so the first day is 8 days before it, and the second is 7.
 pub table Folder | path: Str           | day: Int? {
@@ -38,7 +60,17 @@ pub fn File.text(self) -> Text {
     text.add(draft.note.map(((verb, target)) => "{verb.name}: {target.text}\n") else "\n")
   }
 
+  for sender in @senders { text.add("Sender: {sender.text}\n") }
   text
+}
+
+fn File.unclear_line(self) -> Int? {
+  at = try @senders.find_where(sender => sender is :empty or sender != @senders[0])
+  3 * @drafts.size + at + 1
+}
+
+fn File.sender(self) -> Text {
+  if @senders.is_empty() or @unclear_line() is not none { "(no sender)" } else { @senders[0].text }
 }
 
 fn Draft.mistake(self, first_line: Int) -> Text? {
@@ -53,8 +85,12 @@ fn Draft.mistake(self, first_line: Int) -> Text? {
   none
 }
 
-// Hard links have the same position in `files`.
-pub data Tree { files: List<File> = [], places: Map<Place, Size> = Map() }
+// Hard links have the same position in `files`. The book is kept beside the tree.
+pub data Tree {
+  files: List<File> = [],
+  places: Map<Place, Size> = Map(),
+  book: List<BookLine> = [],
+}
 
 pub fn Tree.sorted_places(self) -> List<Place> { @places.keys().sorted_by(place => place.path()) }
 
@@ -65,11 +101,12 @@ fn Tree.gives(self, place: Place, id: Id) -> Bool {
     and file.drafts.any(draft => draft.id == id and draft.mistake(1) is none)
 }
 
-data Reading { draft: Draft, place: Place, day: Int, is_newer: Bool }
+data Reading { draft: Draft, place: Place, day: Int, is_newer: Bool, sender: Text }
 type Stage = open | flagged | replaced | canceled
 
 // One run of the program. `lists` has each list that it printed, without the heading's time.
 pub data Run {
+  has_book: Bool,
   lists: List<List<Text>> = [],
   log: Text = "",
   readings: List<Reading> = [],
@@ -78,14 +115,15 @@ pub data Run {
   problems: List<(Place, Text)> = [],
 }
 
-pub fn Run.start(tree: Tree, hour: Hour) -> Run {
-  var run = Run {}
+pub fn Run.start(tree: Tree, hour: Hour, has_book: Bool) -> Run {
+  var run = Run { has_book }
   run.catch_up(tree, tree.sorted_places(), hour)
   run
 }
 
 // Takes in the places that have changed, and the time.
 pub fn Run.catch_up(edit self, tree: Tree, changed: [Place], hour: Hour) {
+  old_book_problems = @book_problems()
   @tree = tree
   old_problems = copy @problems
   @problems.retain(((place, _)) => not changed.has(place))
@@ -97,6 +135,12 @@ pub fn Run.catch_up(edit self, tree: Tree, changed: [Place], hour: Hour) {
   for problem in @problems {
     if not old_problems.has(problem) {
       @log.add("warn: not read file=\"{problem.0.path()}\" reason=\"{problem.1}\"\n")
+    }
+  }
+
+  for message in @book_problems() {
+    if not old_book_problems.has(message) {
+      @log.add("warn: not read file=\"book\" reason=\"{message}\"\n")
     }
   }
 
@@ -118,9 +162,45 @@ fn Run.read_file(edit self, place: Place) {
       continue
     }
 
-    @readings.push(Reading { draft, place, day, is_newer: file.is_newer })
+    @readings.push(Reading { draft, place, day, is_newer: file.is_newer, sender: file.sender() })
+  }
+
+  if @has_book and file.unclear_line() is some(line) {
+    @problems.push((place, "line {line}: it's unclear who the sender is"))
   }
 }
+
+fn Run.book_problems(self) -> List<Text> {
+  var messages = List<Text>()
+  for at, line in @tree.book {
+    if @has_book and line is :bad {
+      messages.push("line {at + 1}: expected a time and an identifier")
+    }
+  }
+
+  messages
+}
+
+// Returns the chases of a flagged notice that count, earliest first.
+fn Run.chases(self, id: Id, hour: Hour) -> List<Chase> {
+  end = @latest(id).draft.ends else panic("a flagged notice has an end")
+  var chases = List<Chase>()
+  for line in @tree.book {
+    :chase(chase) = line else continue
+    is_after_end = chase.hour > end or (chase.hour == end and chase.is_late)
+    if @has_book and chase.id == id and is_after_end and chase.hour < hour {
+      chases.push_unique(chase)
+    }
+  }
+
+  chases.sorted_by(chase => chase.time())
+}
+
+fn Run.is_waiting(self, id: Id, hour: Hour) -> Bool {
+  @chases(id, hour).any(chase => chase.hour == hour - 1)
+}
+
+pub fn Run.is_flagged(self, id: Id) -> Bool { @stages.get(id) == :flagged }
 
 // Returns the notices in the order they were first read.
 fn Run.ids(self) -> List<Id> { Set.of(@readings.map(each => each.draft.id)).keys() }
@@ -199,16 +279,41 @@ fn Run.with_replaced(self, id: Id) -> List<Id> {
   found
 }
 
+fn Run.entry(self, id: Id, hour: Hour) -> Text {
+  (end, path) = @lapse(id)
+  var line = "{id.text}  lapsed {end}Z  last mentioned in {path}"
+  chain = @with_replaced(id)[1..].map(older => older.text).join(", ")
+  if not chain.is_empty() { line.add("  replaces {chain}") }
+  chases = @chases(id, hour)
+  if chases.last() is some(last) { line.add("  chases {chases.size}, last {last.time()}") }
+  line
+}
+
+fn Run.groups(self, overdue: [Id], hour: Hour) -> List<Text> {
+  var lines: List<Text> = [
+    "{overdue.size} overdue, {overdue.count(id => not @is_waiting(id, hour))} to chase",
+  ]
+  for (is_waiting, words) in [(false, "chase"), (true, "waiting for")] {
+    ids = overdue.filter(id => @is_waiting(id, hour) == is_waiting)
+    for first in ids {
+      sender = @latest(first).sender
+      if lines.has("  {words} {sender}:") { continue }
+      lines.push("  {words} {sender}:")
+      for id in ids {
+        if @latest(id).sender == sender { lines.push("    {@entry(id, hour)}") }
+      }
+    }
+  }
+
+  lines
+}
+
 fn Run.list(self, hour: Hour) -> List<Text> {
   ids = Id.all.filter(id => @ids().has(id))
   overdue = ids.filter(id => @stage(id, hour) == :flagged).sorted_by(id => @lapse(id).0)
   var lines: List<Text> = ["{overdue.size} overdue"]
-  for id in overdue {
-    (end, path) = @lapse(id)
-    chain = @with_replaced(id)[1..].map(older => older.text).join(", ")
-    tail = if chain.is_empty() { "" } else { "  replaces {chain}" }
-    lines.push("  {id.text}  lapsed {end}Z  last mentioned in {path}{tail}")
-  }
+  for id in overdue { lines.push("  {@entry(id, hour)}") }
+  if @has_book { lines = @groups(overdue, hour) }
 
   for (place, message) in @problems.sorted_by(((each, _)) => each.path()) {
     lines.push("  problem: {place.path()}: {message}")
@@ -221,6 +326,7 @@ fn Run.list(self, hour: Hour) -> List<Text> {
     lines.push("  problem: replaced only by one another, so not flagged: {names}")
   }
 
+  for message in @book_problems() { lines.push("  problem: book: {message}") }
   for place in @tree.sorted_places() {
     for note in @unmatched_in(place, hour) { lines.push("  unmatched: {place.path()}: {note}") }
   }
