@@ -361,6 +361,7 @@ pub fn Board.status(self, id: Text, now: Moment) -> Status? {
       is_last_word(@readings, @standing, id, last)
         and last.statement.ends == lapse.at
         and last.source.path == lapse.last_mentioned_in
+        and last.source.sender == lapse.sender
     }
   }
 
@@ -602,6 +603,16 @@ pub proof fn agrees_with_a_new_run(board: Board, new_run: Board, id: Text, now: 
   require board.status(id, now) is not some(:closed(_))
 
   claim board.status(id, now) == new_run.status(id, now)
+
+  prove new_run.status(id, now) is some(status) and status is not :closed(_)
+  prove every one in board.readings {
+    every other in new_run.readings {
+      if is_last_word(board.readings, board.standing, id, one)
+          and is_last_word(new_run.readings, new_run.standing, id, other) {
+        one == other
+      }
+    }
+  }
 }
 
 // Two notices are linked exactly when the first replaces the second.

@@ -47,6 +47,9 @@ fn parse_chase(line: [u8]) -> (Moment, Str)? {
 
 // Returns a book's contents with a chase of each notice at the end. Fails with its first problem.
 pub fn with_chases(contents: [u8], ids: [Text], at: Moment) -> List<u8> {
+  // Nothing that's in the book is changed or lost.
+  claim if succeeds { result.starts_with(contents) }
+
   if Book.parse(contents, 0s).problems.first() is some(message) { fail Damaged { message } }
   var added = copy contents
 
@@ -58,6 +61,16 @@ pub fn with_chases(contents: [u8], ids: [Text], at: Moment) -> List<u8> {
 
 // Returns none if no chase counts for the notice, whose present end is `end`.
 pub fn Book.chases(self, id: Text, end: Moment, now: Moment) -> Chases? {
+  claim (result is not none) == any at in @times_of(id) { end < at <= now }
+  claim if result is some(chases) {
+    chases.count == @times_of(id).count(at => end < at <= now)
+      and @times_of(id).has(chases.last)
+      and end < chases.last <= now
+      and every at in @times_of(id) { at <= chases.last or at > now }
+  }
+
+  claim (result is some(chases) and chases.is_waiting) == @was_chased_lately(id, end, now)
+
   counted = (try @times.get(id)).keys().filter(at => end < at and at <= now)
   last = try counted.max()
   Chases { count: counted.size, last, is_waiting: now - last <= @wait }
@@ -65,9 +78,24 @@ pub fn Book.chases(self, id: Text, end: Moment, now: Moment) -> Chases? {
 
 // Whether any chase or the end of its wait is passed as the clock moves between these times.
 pub fn Book.has_change_between(self, one: Moment, other: Moment) -> Bool {
+  claim result or every id: Text {
+    every end: Moment { @chases(id, end, one) == @chases(id, end, other) }
+  }
+
   @times.any(
     (_, times) => times.any(
       at => (at <= one) != (at <= other) or (one - at <= @wait) != (other - at <= @wait)
     )
   )
+}
+
+// Whether the notice was chased since its end, and at most the wait ago.
+pub spec fn Book.was_chased_lately(self, id: Text, end: Moment, now: Moment) -> Bool {
+  any at in @times_of(id) {
+    end < at and 0 <= now.micros() - at.micros() <= @wait.micros()
+  }
+}
+
+spec fn Book.times_of(self, id: Text) -> [Moment] {
+  if @times.get(id) is some(times) { times.keys() } else { [] }
 }

@@ -17,10 +17,14 @@ pub fn BookFile.new(path: Path, wait: Duration) -> BookFile {
 // Reads the file again, and returns false if the book is as it was. The bytes are compared, since a
 // correction can leave the file's size and time the same.
 pub fn BookFile.catch_up(edit self) -> Bool {
+  claim result or identical(@book, old @book)
+
   contents = read(@path) catch failure {
     unreadable = Book.unreadable("{failure.reason}", @book.wait)
     @contents = none
-    return replace(edit @book, unreadable) != @book
+    if @book == unreadable { return false }
+    @book = unreadable
+    return true
   }
 
   if @contents == contents { return false }

@@ -118,12 +118,16 @@ fn Desk.refresh(edit self) {
     list = checked
   }
 
+  prove list.is_current(@inbox.board, now)
+  prove list.has_chases_of(@book_file?.book, now)
   @journal.log_notices(@inbox.board, now)
   @journal.log_problems(@inbox.problems + list.book_problems)
   if @shown != list {
     io.write_stdout(list.text(now))
     @shown = list
   }
+
+  prove @shown is some(shown) and shown.has_chases_of(@book_file?.book, now)
 }
 
 fn Desk.list(self, now: Moment) -> Listing {
@@ -131,5 +135,7 @@ fn Desk.list(self, now: Moment) -> Listing {
 }
 
 spec fn Desk.is_current(self) -> Bool {
-  if @shown is some(list) { list.is_current(@inbox.board, @checked_at) }
+  if @shown is some(list) {
+    list.is_current(@inbox.board, @checked_at) and list.has_chases_of(@book_file?.book, @checked_at)
+  }
 }

@@ -35,9 +35,19 @@ pub fn Listing.new(notices: Board, problems: [Problem], book: Book?, now: Moment
     }
   }
 
+  // Only a recent chase of the notice itself, since it lapsed, keeps the desk from chasing it.
+  claim result.has_chases_of(book, now)
+  claim every entry in result.overdue {
+    entry.is_waiting()
+      == (book is some(kept) and kept.was_chased_lately(entry.id, entry.lapse.at, now))
+  }
+
   // It leaves out no problem.
   claim result.in_a_circle == notices.replaced_in_a_circle()
   claim is_permutation(result.problems, problems)
+  claim if book is some(kept) {
+    result.book_problems.map(each => each.message) == kept.problems
+  }
 
   // No notice is listed twice, and the one that lapsed first comes first.
   claim result.overdue.all_distinct(entry => entry.id)
@@ -62,6 +72,7 @@ pub fn Listing.new(notices: Board, problems: [Problem], book: Book?, now: Moment
         and entry.replaces == notices.chain(entry.id)
     }
 
+    invariant every entry in overdue { entry.chases == chases_in(book, entry.id, entry.lapse, now) }
     invariant every done in ids[..at] {
       if notices.status(done, now) is some(:overdue(_)) {
         any entry in overdue { entry.id == done }
@@ -69,7 +80,7 @@ pub fn Listing.new(notices: Board, problems: [Problem], book: Book?, now: Moment
     }
 
     if notices.status(id, now) is some(:overdue(lapse)) {
-      chases = if book is some(kept) { kept.chases(id, lapse.at, now) } else { none }
+      chases = chases_in(book, id, lapse, now)
       overdue.push(Entry { id, lapse, replaces: notices.chain(id), chases })
     }
   }
@@ -83,6 +94,10 @@ pub fn Listing.new(notices: Board, problems: [Problem], book: Book?, now: Moment
     book_problems: problems_in(book),
     unmatched: in_order(notices.unmatched(now)),
   }
+}
+
+fn chases_in(book: Book?, id: Text, lapse: Lapse, now: Moment) -> Chases? {
+  (try book).chases(id, lapse.at, now)
 }
 
 fn problems_in(book: Book?) -> List<Problem> {
@@ -111,6 +126,16 @@ pub spec fn Listing.is_current(self, notices: Board, now: Moment) -> Bool {
     }
 }
 
+pub spec fn Listing.has_chases_of(self, book: Book?, now: Moment) -> Bool {
+  every entry in @overdue {
+    if book is some(kept) {
+      entry.chases == kept.chases(entry.id, entry.lapse.at, now)
+    } else {
+      entry.chases is none
+    }
+  }
+}
+
 spec fn comes_before(one: Entry, other: Entry) -> Bool {
   one.lapse.at < other.lapse.at or (one.lapse.at == other.lapse.at and one.id < other.id)
 }
@@ -133,6 +158,21 @@ fn Entry.heading(self) -> Heading { Heading { is_waiting: @is_waiting(), sender:
 
 // The groups to chase come first, and each kind is in the order of its groups' first entries.
 fn grouped(entries: [Entry]) -> List<Group> {
+  // Each entry has one group, and a group has just its own entries, in their order.
+  claim every entry in entries {
+    any group in result { group.heading == entry.heading() }
+  }
+
+  claim result.all_distinct(group => group.heading)
+  claim every group in result {
+    not group.entries.is_empty()
+      and group.entries == entries.filter(entry => entry.heading() == group.heading)
+  }
+
+  claim every at in 1..result.size {
+    result[at].heading.is_waiting or not result[at - 1].heading.is_waiting
+  }
+
   entries
     .group_by(entry => entry.heading())
     .map((heading, members) => Group { heading, entries: members })

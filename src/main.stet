@@ -34,6 +34,10 @@ Options is cli.Cli {
 }
 
 fn run(options: Options) -> u8 {
+  // Nothing is written without --book and --chased.
+  claim never uses files except [files.read, recording.record]
+  claim if options.book is none or options.chased.is_empty() { recording.record never called }
+
   top = options.folder.path()
   if options.book is some(file) and not options.chased.is_empty() {
     recording.record(top, file.path(), options.chased, options.at)

@@ -10,6 +10,10 @@ pub type Refusal = not_overdue(List<Text>) | bad_book(Text) | unwritable(io.Erro
 
 // Adds a chase of each notice, or else of none, and prints that it has.
 pub fn record(top: Path, book_path: Path, given: [Text], fixed_time: Moment?) {
+  // A chase is confirmed only once it's saved, and the book is written in no other way.
+  claim before Console.print(_) { io.update returned _ }
+  claim never uses files except [files.read, io.update]
+
   now = fixed_time else Clock.now()
   var tree = Inbox.new(top, reads_senders: false)
   _ = tree.catch_up()
