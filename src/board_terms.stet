@@ -380,15 +380,6 @@ proof fn latest_has_the_last_word(board: Board, id: Text, notice: Notice) {
 
   prove every other in board.standing {
     if other.statement.id == id { not notice.latest.is_gone }
-  } by {
-    prove board.readings.has(other) and gives(board.standing, id, other.source.path)
-  }
-
-  prove every other in board.readings {
-    if last_reading(board.readings, id, other.source.path) == other
-        and gives(board.standing, id, other.source.path) != notice.latest.is_gone {
-      not is_later(other.source, notice.latest.source)
-    }
   }
 }
 

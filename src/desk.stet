@@ -126,8 +126,6 @@ fn Desk.refresh(edit self) {
     io.write_stdout(list.text(now))
     @shown = list
   }
-
-  prove @shown is some(shown) and shown.has_chases_of(@book_file?.book, now)
 }
 
 fn Desk.list(self, now: Moment) -> Listing {

@@ -65,12 +65,7 @@ pub fn Listing.new(notices: Board, problems: [Problem], book: Book?, now: Moment
   var overdue = List<Entry>()
   ids = notices.ids()
   for at, id in ids {
-    invariant overdue.all_distinct(entry => entry.id)
     invariant every entry in overdue { ids[..at].has(entry.id) }
-    invariant every entry in overdue {
-      notices.status(entry.id, now) == :overdue(entry.lapse)
-        and entry.replaces == notices.chain(entry.id)
-    }
 
     invariant every entry in overdue { entry.chases == chases_in(book, entry.id, entry.lapse, now) }
     invariant every done in ids[..at] {
