@@ -1,5 +1,5 @@
 # Estimated End Watcher
-Watches a folder tree of notice bulletins, and lists the notices that have passed their estimated end with nothing to replace or cancel them. It runs on Linux, and only reads the tree.
+Watches a folder tree of notice bulletins, and lists the notices that have passed their estimated end with nothing to replace or cancel them. With a book of chases, it also shows whom to chase next. It runs on Linux, and writes nothing but that book.
 
 ## Running it
     stet build -o tmp/end-watcher
@@ -42,6 +42,29 @@ A bulletin is a text file of up to 100 MB, anywhere below a folder that's named 
 
 Files and folders are ignored if their names begin with a dot, or end in `~`, `.tmp`, `.part` or `.filepart`. NOTES.md has the finer rules.
 
+## Chasing
+`--book FILE` names the desk's record of chases. Keep it outside the tree. To record that you've chased some notices, name each with `--chased`:
+
+    tmp/end-watcher --book tmp/book.txt --chased A2 tmp/bulletins
+
+That adds a chase at the clock's time, or at the one that `--at` gives, and prints `chased A2`. It creates the book if need be. If any of the notices isn't overdue, or the book has a problem or can't be written, it records nothing, says why and exits with 2. Several people can record at once, if each may write to the book and to its folder.
+
+With `--book`, the list is grouped by sender, whether it's watching or `--once`. The groups to chase come first, and then the waiting ones.
+
+    2 overdue at 2026-03-05T12:00:00.000Z, 1 to chase
+      chase (no sender):
+        B1  lapsed 2026-03-04T12:00:00Z  last mentioned in 2026-03-01/b.txt
+      waiting for Harbor Office:
+        A1  lapsed 2026-03-02T12:00:00Z  last mentioned in 2026-03-01/h.txt  chases 1, last 2026-03-05T09:00:00Z
+
+A notice waits for 24 hours after its last chase, or for `--wait HOURS`, from 1 to 1000. Only chases since its present end count, so one that's extended and lapses again starts afresh, and a replacement inherits nothing.
+
+A bulletin names the sender of all its notices with a line such as `Sender: Harbor Office`, anywhere in it. Names are compared exactly. If such a line is empty, has a stray space, lacks its line break or differs from an earlier one, that's a problem, and the file's notices have no sender. Without `--book`, it's free text.
+
+You may correct the book by hand. Each line has a time, written as for `Ends:`, a space, an identifier and a line break. They may come in any order. Blank lines are skipped, and any other line is a problem.
+
+    2026-03-05T09:00:00Z A1
+
 ## Corrections
 A notice takes its end and its file from the latest file that gives it now, by the folder's date, then the modification time, then the path. So to correct an end, move, rewrite or delete the file that's wrong. Such a file still counts if no other gives the notice, and a file that can't be read just now counts as it was last read. A replacement or a cancellation is never taken back while the program runs.
 
@@ -49,26 +72,31 @@ A notice takes its end and its file from the latest file that gives it now, by t
 - **Archiving can reopen a notice that was sent again.** Nothing is saved, so a new run knows only what's in the tree. Archive the oldest folders first. Even then, a notice that was sent again after its cancellation reopens in a new run, once its first file has gone.
 - **A file that stays for under a second may be missed,** and nothing says so. A cancellation can be lost that way, if each bulletin overwrites the last.
 - **A bulletin that's cut short in its free text looks complete,** since no line marks its end.
+- **An editor can overwrite a chase** that was recorded after it opened the book. So correct the book while nobody is recording.
+- **A chase that wasn't confirmed may still be in the book,** if the run was killed or the disk failed at the very end. Look at the list before you record it again.
 
 ## What's proved
-The proofs start from the notices that have been read, each with its file's date, modification time and path, and from which of those files have since gone or been read again. If one path gives a notice more than once, the end and the time that were read last count. For any such notices:
+The proofs start from the notices that have been read, each with its file's date, modification time, path and sender, from which of those files have since gone or been read again, and from the chases that were parsed from the book. If one path gives a notice more than once, the end and the time that were read last count. For any such notices:
 - The file that counts for a notice is the latest that gives it now, or if none does, the latest that once did. Reading a file again leaves it giving just the notices that were parsed from it.
 - A notice is listed as overdue exactly when the clock is strictly past its end, as that file gives it, and no file of the notice's first day or later has replaced or cancelled it.
-- Its entry has that end, and names that very file, even if another has the same date, time and end.
-- A notice in the tree that isn't closed is overdue just when it would be in a new run that read only the files that are there now, and with the same end and file.
-- Two runs that have read the same files, and seen the same ones go, find the same notices overdue, with the same ends and files, whatever order the files came in and however often each was read. For a file that changed, both have to have read the same version last.
+- Its entry has that end and the sender that was given with it, and names that very file, even if another has the same date, time and end.
+- A notice in the tree that isn't closed is overdue just when it would be in a new run that read only the files that are there now, and with the same end, file and sender.
+- Two runs that have read the same files, and seen the same ones go, find the same notices overdue, with the same ends, files and senders, whatever order the files came in and however often each was read. For a file that changed, both have to have read the same version last.
 - Nothing that the same run reads afterwards, and no file that goes, reopens a cancelled or replaced notice.
 - Every replacement link joins two notices that have been read, and two are linked exactly when a file of the older one's first day or later has the newer one replace it.
 - An entry's chain has every notice that it replaces, directly or through others, once each, and no others. That the nearest come first is only tested.
 - The notices reported as a circle are exactly those that are closed by nothing but one another.
-- The list has no notice twice. It's in order of lapse time and then identifier, and has every problem that was found. Reading a file adds at most 101 of those.
+- Whatever the book says, the list has each overdue notice once. It's in order of lapse time and then identifier, and has every problem that was found. Reading a file adds at most 101 of those, or 102 with `--book`.
+- A notice is waiting exactly when the book has a chase of it that's after its present end, not after the clock and at most the wait ago. Its entry has the number of chases that count, and the last of them.
+- Grouping puts each entry in just one group, with the others that have its sender and are waiting or not as it is, and keeps their order. The groups to chase come first. The order of the groups of each kind is only tested.
 - It has an unmatched line, once for each file, exactly when that file still has the replacement or cancellation, no file read of its day or before gives the notice that it names, and either its date is at most 7 days past or that notice is overdue. The order of those lines is only tested.
-- Each time the watcher looks, the last list that it printed has exactly the notices that are then overdue, with their ends and files, and exactly those unmatched lines. That it also prints again when only a chain or a problem changes is only tested.
+- Each time the watcher looks, the last list that it printed has exactly the notices that are then overdue, with their ends, files, senders and chases, each waiting or not as it then is, and exactly those unmatched lines. That it also prints again when only a chain or a problem changes is only tested.
+- Nothing is written without `--book` and `--chased`. `chased` is printed only after the book has been saved, and adding chases to a book's contents leaves all that was there. That the new lines read back as those chases, that only overdue notices are recorded, and that none is lost to another run or a kill, are only tested.
 
 ## What's only tested
-Parsing bulletins, finding and watching the files, reading their dates, noticing what has gone or can't be read, the wording of the list, the exit codes and the log. So it isn't proved that every file in the tree gets read, or how soon, that a cancellation which has landed is read before a flag is raised, or that a move raises no flag in passing. A file that's moved twice, so as to slip past two readings in a row, still can.
+Parsing bulletins, their senders and the book, finding and watching the files, reading their dates, noticing what has gone or can't be read, the wording of the list, the exit codes and the log. So it isn't proved that every file in the tree gets read, or how soon, that a cancellation which has landed is read before a flag is raised, or that a move raises no flag in passing. A file that's moved twice, so as to slip past two readings in a row, still can.
 
-- On a simulated machine, drawn sequences of drops, rewrites, changes of time, renames, hard links, removals, clock moves and restarts are compared with the plain model in src/model.tests. That covers every list and log line, and a fresh `--once` after each round, which has to agree with the watcher. Other tests there pause the watcher, change files without its being told, and fail each call to the disk in turn, or move or rewrite a file just before it.
-- On a real one, 20 senders drop 20,000 files at once, the kernel's queue of changes overflows, and a file of the largest size is read. Only there is a write to a hard-linked file reported under just one name. slow/unreported.sh, which is run by hand, tries the links that aren't reported at all.
+- On a simulated machine, drawn sequences of drops, rewrites, changes of time, renames, hard links, removals, clock moves, restarts, corrections to the book and recorded chases are compared with the plain model in src/model.tests. That covers every list and log line, and a fresh `--once` after each round, which has to agree with the watcher. Other tests there pause the watcher, change files without its being told, and fail each call to the disk in turn, or move or rewrite a file just before it. Runs that record are paused, killed, and given a failing disk or a power cut, at each call to the disk, alone and beside others.
+- On a real one, 20 senders drop 20,000 files at once, the kernel's queue of changes overflows, and a file of the largest size is read. Chases are recorded by 400 runs, 20 at a time, and half of those are sent a kill at a random moment. Only there is a write to a hard-linked file reported under just one name. slow/unreported.sh, which is run by hand, tries the links that aren't reported at all.
 
-The program isn't proved never to panic. That it only reads, and only inside the tree, is checked when it's built and as it runs, by the limits in package.stet.
+The program isn't proved never to panic. That it reads only the tree and the book, and writes only the book and the hidden file beside it that takes its place, is checked when it's built and as it runs, by the limits in package.stet.
