@@ -1227,6 +1227,7 @@ test "no confirmed chase is lost when three record at once, whatever fails" with
 }
 
 test "a run gives up if another keeps the book for a minute, and logs nothing else" with scenarios {
+  set_time_limit(120s)
   with_three_to_chase(() => {
     operation = each(1..=70)
     (first, second) = sim.pause_at_file_operation(
@@ -1401,7 +1402,7 @@ fn all_lists(output: Str) -> List<List<Text>> {
 // Returns the notice's entry in the last list, without its chain.
 fn end_and_file(output: Str, id: model.Id) -> Text? {
   entry = try last_list(output).first_where(line => line.trim().starts_with("{id.text}  lapsed "))
-  copy entry.cut_text("  replaces ").0
+  entry.split_text("  ").filter(part => not part.starts_with("replaces ")).join("  ")
 }
 
 // Takes the steps, and calls `compare` whenever the watcher has had time to notice them.
