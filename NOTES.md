@@ -1,7 +1,7 @@
 # Notes
 
 ## Open questions
-None.
+- **Should `--attachment` ever hide a bulletin?** Skipping by name alone would lose a notice or a cancellation that's sent as `lock.pdf`, or all of them with `--attachment .txt`, against rules 2, 4 and 7. So those rules come first, and a file with such an ending is skipped only if it has no labeled line. The cost falls on rule 12, where a chart can't be told from a bulletin that can't be read. It still shows if it has a line such as `Notice: not for navigation`, if it can't be read, as when access is denied, or if it's a symbolic link.
 
 ## Rules that must always hold
 1. I'm never told to chase a notice until the clock is strictly past its estimated end.
@@ -15,6 +15,8 @@ None.
 9. While the program runs, nothing that's moved, deleted or rewritten reopens a closed notice.
 10. Whatever the book says, each overdue notice is listed exactly once, and it's waiting only if it was chased since its present end, within the wait.
 11. A chase that the program confirmed is never lost, even when several of us record at once, or a run is killed.
+12. A chart or a checksum with an `--attachment` ending never shows on my list or in the log, whether it was there at the start or lands later. Where it can't be told from a bulletin, rules 2, 4 and 7 come first.
+13. A file with any other ending is treated just as it is without the option.
 
 ## Other rules
 - The later file is the one in the later dated folder, whenever it arrived. Nothing reliably orders several senders' files within a day, so a replacement or a cancellation also counts against a notice of the same day. Rule 6 takes the modification time to be part of the file, though a sender who doesn't preserve it stamps the file as it arrives.
@@ -34,7 +36,8 @@ None.
 - Identifiers are compared exactly, so `a1` isn't `A1`.
 - A notice with a mistake is left out whole, along with its replacement or cancellation. The rest of its file is read. A file's first 100 mistakes are shown, and then how many it has.
 - If dated folders are nested, the one nearest the file counts. A date in the future is taken as it stands.
-- A file with no notices, one outside any dated folder, a symbolic link, a pipe and a device are each shown as a problem.
+- A file with no notices, one outside any dated folder, a symbolic link, a pipe and a device are each shown as a problem, unless it's an attachment.
+- An attachment is a plain file with an `--attachment` ending and no `Notice:`, `Ends:`, `Replaces:` or `Cancels:` line, even a mistaken one. It's never a problem, even if it's open for writing, too large, or gone just as it's about to be read. It's judged by what has been written so far, up to its first 100 MB. A bulletin that's being overwritten by one is still a bulletin until that's been read.
 - A file that's open for writing is shown as a problem, and read once it's closed. Linux won't say whether another user's file is open, so that is read at its close, after a minute with no writes, or at once if no write was seen.
 - A file or a folder that couldn't be read is tried again every second. One that's moved or removed just as it's about to be read is a problem until then.
 - Before the first list, before any flag is raised, before a waiting notice is to be chased again, before a file that has gone or been rewritten changes the list, and once a minute, the whole tree is looked over for files that haven't been read as they stand. So a move between dated folders raises no flag in passing, and in a very large tree those changes come later. If the top folder can't be listed then, that's logged, and the watcher goes on with what it has.
@@ -42,7 +45,7 @@ None.
 - A chase counts if it's strictly after the notice's present end, and not after the clock. A notice is waiting until the clock is strictly more than the wait past its last chase that counts. Two chases are equal if they have the same identifier and instant, however that's written.
 - A line of the book has exactly one space before its identifier, and none at either end. It may end in CR LF, and the book may begin with a byte order mark. A line of nothing but spaces is blank, even if it's the last and has no line break. Every bad line is shown.
 - A book that can't be read gives no chases, even if it was read before. Nor can a folder, a pipe or a device be read as one. A link to the book is followed.
-- A book that's kept inside the tree still works, but is also read as a bulletin, and shown as a problem.
+- A book that's kept inside the tree still works, but is also read as a bulletin, and shown as a problem, whatever its ending.
 - `--chased` keeps the clock's fraction of a second, and adds its lines at the end without changing the others. It doesn't create the book's folder. If another run holds the book for a whole minute, it can't be written. `--once` and `--wait` make no difference to it.
 - A notice keeps the sender that was given with it, even once that file has gone or been rewritten without it. Senders' names are compared byte for byte, so two that aren't UTF-8 can look alike and still have a group each.
 - A `Sender:` line neither starts nor ends a notice, and isn't one of the 100 mistakes that are shown for a file.
