@@ -4,6 +4,7 @@ import io
 import logging
 import tasks
 import time
+import ./attachments { Attachments }
 import ./book_file { BookFile }
 import ./inbox { Inbox }
 import ./journal { Journal }
@@ -27,23 +28,33 @@ type Desk {
   fixed_time: Moment?,
 }
 
-fn Desk.new(top: Path, book_file: BookFile?, fixed_time: Moment? = none) -> Desk {
-  tree = Inbox.new(top, reads_senders: book_file is not none)
+fn Desk.new(
+  top: Path,
+  book_file: BookFile?,
+  expected: Attachments,
+  fixed_time: Moment? = none,
+) -> Desk {
+  tree = Inbox.new(top, reads_senders: book_file is not none, expected: expected)
   Desk { inbox: tree, book_file, checked_at: Clock.now(), fixed_time }
 }
 
 // Prints the list. Returns false if it has problems, and so may be incomplete.
-pub fn list_once(top: Path, book_file: BookFile?, fixed_time: Moment?) -> Bool {
-  var desk = Desk.new(top, book_file, fixed_time)
+pub fn list_once(
+  top: Path,
+  book_file: BookFile?,
+  expected: Attachments,
+  fixed_time: Moment?,
+) -> Bool {
+  var desk = Desk.new(top, book_file, expected, fixed_time)
   desk.refresh()
   desk.shown is some(list) and not list.has_problems()
 }
 
 // Prints the list, and prints it again whenever it changes.
-pub fn watch(top: Path, book_file: BookFile?) {
+pub fn watch(top: Path, book_file: BookFile?, expected: Attachments) {
   // The watch begins before the first reading, so that no file can land unseen between the two.
   var tree = file_watch.watch_tree(top, [])
-  var desk = Desk.new(top, book_file), looked_over_at = Clock.monotonic()
+  var desk = Desk.new(top, book_file, expected), looked_over_at = Clock.monotonic()
   while not tasks.is_canceled() {
     desk.refresh()
     gather_changes(edit tree, edit desk.inbox)

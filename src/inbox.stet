@@ -5,6 +5,7 @@ import io
 import sorted { SortedMap }
 import system
 import unix
+import ./attachments { Attachments }
 import ./board { Board }
 import ./bulletin { Bulletin, Sender, UnclearSender }
 import ./sources { Source }
@@ -29,6 +30,7 @@ pub type Inbox {
   top_at_start: io.Stat?,
   // If not, a Sender line is free text.
   reads_senders: Bool,
+  expected: Attachments,
   pub readonly board: Board = Board.new(),
   pub readonly problems: List<Problem> = [],
   // The files and folders that have changed, or that couldn't be read last time.
@@ -44,8 +46,8 @@ pub type Inbox {
   listed: SortedMap<Text, io.Stat> = SortedMap.new(),
 }
 
-pub fn Inbox.new(top: Path, reads_senders: Bool) -> Inbox {
-  Inbox { top, top_at_start: io.stat(top), reads_senders }
+pub fn Inbox.new(top: Path, reads_senders: Bool, expected: Attachments = Attachments {}) -> Inbox {
+  Inbox { top, top_at_start: io.stat(top), reads_senders, expected }
 }
 
 // Senders give a file such a name until it's complete.
@@ -153,7 +155,8 @@ pub fn Inbox.catch_up(edit self) -> News {
     for file in files {
       _ = @listed.put(file.name, file.stat)
       was_given = @board.has_file(file.name)
-      was_read = @read_file(folder, file.name) catch e {
+      may_be_attachment = @expected.may_include(file.name)
+      was_read = @read_file(folder, file.name, may_be_attachment) catch e {
         @report_failure(file.name, e)
         false
       }
@@ -246,7 +249,7 @@ fn files_at(folder: io.Folder, path: Str, on_failure: fn(Str, io.Error)) -> List
 }
 
 // Returns false if the file was passed over.
-fn Inbox.read_file(edit self, folder: io.Folder, path: Str) -> Bool {
+fn Inbox.read_file(edit self, folder: io.Folder, path: Str, may_be_attachment: Bool) -> Bool {
   claim if fails or not result { identical(@board, old @board) }
 
   // The file then gives just the notices that are in it, and no other file is touched.
@@ -302,7 +305,11 @@ fn Inbox.read_file(edit self, folder: io.Folder, path: Str) -> Bool {
     @report(path, "it has {count} mistakes, and only the first {max_mistakes_shown} are shown")
   }
 
-  if contents == Bulletin {} { @report(path, "it has no notices") }
+  if contents == Bulletin {} {
+    if may_be_attachment { return true }
+    @report(path, "it has no notices")
+  }
+
   if unclear is some(line) {
     @report(path, "line {line.line_number}: it's unclear who the sender is")
   }

@@ -1,8 +1,9 @@
-// end-watcher [--once [--at TIME]] [--book FILE [--wait HOURS]] FOLDER
+// end-watcher [--once [--at TIME]] [--book FILE [--wait HOURS]] [--attachment ENDING]... FOLDER
 // end-watcher --book FILE --chased ID... [--at TIME] FOLDER
 import cli
 import io
 import system
+import ./attachments { Attachments, Ending }
 import ./book_file { BookFile }
 import ./desk
 import ./inbox
@@ -14,12 +15,13 @@ type Hours = Int where 1 <= it <= 1000
 
 // Watches for notices that have passed their estimated end with nothing to take their place.
 data Options {
-  folder: cli.File,    // the folder that holds the dated subfolders
-  once: Bool,          // print the list once, and exit
-  at: Moment?,         // with --once or --chased, the clock, as in 2027-01-07T18:00:00Z
-  book: cli.File?,     // the record of chases, which has the list grouped by sender
-  wait: Hours?,        // with --book, how long a notice waits after a chase, in place of 24 hours
+  folder: cli.File,  // the folder that holds the dated subfolders
+  once: Bool,  // print the list once, and exit
+  at: Moment?,  // with --once or --chased, the clock, as in 2027-01-07T18:00:00Z
+  book: cli.File?,  // the record of chases, which has the list grouped by sender
+  wait: Hours?,  // with --book, how long a notice waits after a chase, in place of 24 hours
   chased: List<Text>,  // with --book, record a chase of this overdue notice, and exit
+  attachment: List<Ending>,  // skip files with this ending, unless they have notices
 }
   where once or not chased.is_empty() or at is none, "--at needs --once or --chased",
     book is not none or chased.is_empty(), "--chased needs --book",
@@ -30,7 +32,8 @@ Options is cli.Cli {
   at as "--at TIME",
   book as "--book FILE",
   wait as "--wait HOURS",
-  chased as "--chased ID"
+  chased as "--chased ID",
+  attachment as "--attachment ENDING"
 }
 
 fn run(options: Options) -> u8 {
@@ -46,11 +49,12 @@ fn run(options: Options) -> u8 {
 
   wait = 1h * (options.wait else default_wait_hours)
   book = options.book.map(file => BookFile.new(file.path(), wait))
+  expected = Attachments { endings: options.attachment }
   if options.once {
-    return if desk.list_once(top, book, options.at) { 0 } else { 1 }
+    return if desk.list_once(top, book, expected, options.at) { 0 } else { 1 }
   }
 
-  desk.watch(top, book)
+  desk.watch(top, book, expected)
   0
 }
 

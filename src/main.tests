@@ -1259,6 +1259,106 @@ fn check_recorded_or_refused(run: scenarios.CommandResult, id: Str, book: Str, r
   }
 }
 
+const chart = "%PDF-1.7\nA chart of the north lock.\n"
+
+const lock_with_attachments: [(Str, Str)] = [
+  ("2026-03-01/lock.txt", harbor + a1_until_noon + "The north lock is closed.\n"),
+  ("2026-03-01/lock.pdf", chart),
+  ("2026-03-01/lock.txt.sha256", "9f86d081884c7d65  lock.txt\n"),
+]
+
+const one_overdue = "1 overdue at 2026-03-05T12:00:00.000Z"
+const lock_entry = "  A1  lapsed 2026-03-02T12:00:00Z  last mentioned in 2026-03-01/lock.txt"
+
+// Returns what a new run with these options makes of these files, at noon on 2026-03-05.
+fn list_with(options: Str, files: [(Str, Str)]) -> scenarios.CommandResult {
+  list_at("2026-03-05T12:00:00Z {options}", files)
+}
+
+test "attachments aren't listed or logged, but only with --attachment" with scenarios {
+  with_tree(() => {
+    options = "--attachment .pdf --attachment .sha256 --attachment .pdf"
+    listed = list_with(options, lock_with_attachments)
+    expect listed.exit_code == 0 and listed.stdout.lines() == [one_overdue, lock_entry]
+    expect listed.stderr.lines() is [line] and line.starts_with("warn: flag raised")
+
+    plain = list_with("", [])
+    expect plain.exit_code == 1
+    expect plain.stdout.lines() == [
+      one_overdue,
+      lock_entry,
+      "  problem: 2026-03-01/lock.pdf: it has no notices",
+      "  problem: 2026-03-01/lock.txt.sha256: it has no notices",
+    ]
+  })
+}
+
+test "a folder's name is never matched" with scenarios {
+  with_tree(() => {
+    listed = list_with("--attachment .pdf", [
+      ("2026-03-01/charts.pdf/b.txt", notice("B1", "03T12")),
+      ("2026-03-01/charts.pdf/north.pdf", chart),
+      ("2026-03-01/charts.pdf/key.txt", "Depths are in meters.\n"),
+    ])
+    expect listed.exit_code == 1
+    expect listed.stdout.lines() == [
+      one_overdue,
+      "  B1  lapsed 2026-03-03T12:00:00Z  last mentioned in 2026-03-01/charts.pdf/b.txt",
+      "  problem: 2026-03-01/charts.pdf/key.txt: it has no notices",
+    ]
+  })
+}
+
+test "an ending is a dot and at least one more character, with no slash" with scenarios {
+  with_tree(() => {
+    for ending in ["pdf", ".", "''", "./", ".pdf/", ".a/b", "*.pdf", "-x"] {
+      refused = list_with("--attachment .sha256 --attachment {ending}", lock_with_attachments)
+      expect refused.exit_code == 2 and refused.stdout.is_empty()
+      expect refused.stderr.contains("--attachment")
+    }
+
+    for ending in [".c", "..", ".tar.gz", "'. '", ".é"] {
+      expect run_command("--once --attachment {ending} in").exit_code == 0
+    }
+  })
+}
+
+test "a bulletin with an attachment's ending still counts, and so do its mistakes" with scenarios {
+  with_tree(() => {
+    listed = list_with("--attachment .pdf --attachment .txt", [
+      ("2026-03-01/lock.txt", a1_until_noon + notice("B1", "02T12")),
+      ("2026-03-02/cancel.pdf", "Notice: C1\nCancels: B1\n"),
+      ("2026-03-02/slip.pdf", "Notice: D1\nEnds: soon\n"),
+    ])
+    expect listed.exit_code == 1
+    expect listed.stdout.lines() == [
+      one_overdue,
+      lock_entry,
+      "  problem: 2026-03-02/slip.pdf: line 2: expected a time such as 2027-01-07T18:00:00Z",
+    ]
+    expect listed == list_with("", [])
+  })
+}
+
+test "--chased and --book accept --attachment, even for the book's own ending" with scenarios {
+  with_tree(() => {
+    for (path, contents) in lock_with_attachments[..2] { write_file("at/{path}", contents) }
+    write_file("at/2026-03-01/upload.log", "2 files sent\n")
+    write_file("at/2026-03-01/unsigned.pdf", "Sender:\n")
+    options = "--book book.log --attachment .pdf --attachment .log"
+    expect run_command("{options} --chased A1 --at 2026-03-05T09:00:00Z at")
+      == scenarios.CommandResult { stdout: "chased A1\n" }
+
+    listed = list_with(options, [])
+    expect listed.exit_code == 0
+    expect listed.stdout.lines() == [
+      "{one_overdue}, 0 to chase",
+      "  waiting for Harbor Office:",
+      "  {lock_entry}  chases 1, last 2026-03-05T09:00:00Z",
+    ]
+  })
+}
+
 // A u8 chooses one of the files that are in the tree.
 type Step =
   | drop(Place, File)
