@@ -156,6 +156,7 @@ pub fn Inbox.catch_up(edit self) -> News {
       _ = @listed.put(file.name, file.stat)
       was_given = @board.has_file(file.name)
       may_be_attachment = @expected.may_include(file.name)
+      problems_before = @problems.size
       was_read = @read_file(folder, file.name, may_be_attachment) catch e {
         @report_failure(file.name, e)
         false
@@ -164,6 +165,15 @@ pub fn Inbox.catch_up(edit self) -> News {
       if was_read { has_read_any = true }
       if was_read and was_given { has_withdrawn = true }
       if @unread.has(file.name) { to_retry.add((file.stat.device, file.stat.inode)) }
+
+      // An attachment is no problem even if it's outside the dated folders, open or too large. A
+      // file that gave notices is a bulletin until it has been read again.
+      if may_be_attachment
+          and not was_read
+          and not was_given
+          and @is_no_bulletin(folder, file.name) {
+        @problems.truncate(problems_before)
+      }
 
       // A link or a pipe can't be read, but any file that had its name has gone.
       if file.stat.kind is not :file and @board.withdraw(file.name) { has_withdrawn = true }
@@ -322,6 +332,26 @@ fn Inbox.parse(self, bytes: [u8]) -> (Bulletin, Sender?, UnclearSender?) {
   if not @reads_senders { return (contents, none, none) }
   sender = bulletin.parse_sender(bytes) catch unclear { return (contents, none, unclear) }
   (contents, sender, none)
+}
+
+// Whether a file that wasn't read has no labeled line so far, or has gone. One that can't be looked
+// into may be a bulletin, and is tried again.
+fn Inbox.is_no_bulletin(edit self, folder: io.Folder, path: Str) -> Bool {
+  start = start_of(folder, path) catch e {
+    @unread.add(path)
+    return e.reason is :missing
+  }
+
+  bulletin.parse(start) == Bulletin {}
+}
+
+// Unlike `read_all`, this doesn't fail if the file is too large or keeps changing.
+fn start_of(folder: io.Folder, path: Str) -> List<u8> {
+  file = folder.open(path)
+  var start = List.filled(min(file.size(), max_file_bytes), u8(0))
+  size = file.read_at(0, edit start)
+  start.truncate(size)
+  start
 }
 
 // Returns true if the file is open for writing, and so has to be read later.

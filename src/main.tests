@@ -1359,6 +1359,155 @@ test "--chased and --book accept --attachment, even for the book's own ending" w
   })
 }
 
+test "an ending is plain text in either case, and holds anywhere in the tree" with scenarios {
+  with_tree(() => {
+    listed = list_with("--attachment .pdf --attachment .TAR.gz --attachment '.*'", [
+      lock_with_attachments[0],
+      ("2026-03-01/LOCK.PDF", chart),
+      ("2026-03-01/empty.pdf", ""),
+      ("index.pdf", chart),
+      ("2026-03-01/maps.tar.gz", "maps\n"),
+      ("2026-03-01/maps.gz", "maps\n"),
+      ("2026-03-01/lock.pdf.txt", chart),
+      ("2026-03-01/lockpdf", chart),
+    ])
+    expect listed.exit_code == 1
+    expect listed.stdout.lines() == [
+      one_overdue,
+      lock_entry,
+      "  problem: 2026-03-01/lock.pdf.txt: it has no notices",
+      "  problem: 2026-03-01/lockpdf: it has no notices",
+      "  problem: 2026-03-01/maps.gz: it has no notices",
+    ]
+  })
+}
+
+// Runs a test while the tool watches the tree, and expects charts.
+fn while_expecting_charts(scene: fn(HostProcess)) {
+  with_tree(() => {
+    write_file("in/2000-01-02/first.pdf", chart)
+    watcher = start_command("--attachment .pdf in")
+    expect next_list(watcher) == [a1_entry]
+    scene(watcher)
+  })
+}
+
+// Only the first list was printed, and only A1's flag was logged.
+fn check_stayed_quiet(watcher: HostProcess) {
+  expect next_list(watcher) == [a1_entry] and count_lists(watcher) == 1
+  expect watcher.stderr().lines().size == 1
+}
+
+test "nothing is printed or logged as a chart is uploaded, moved and removed" with scenarios {
+  while_expecting_charts(watcher => {
+    path = each("2000-01-02/b.pdf", "2000-01-02/first.pdf", "b.pdf")
+    as_sender(() => {
+      file = io.open_to_write(in_tree(path))
+      file.resize(0)
+      wait(3s)
+      file.add(chart)
+      if each(true, false) {
+        main_host().edit_disk(disk => { disk.user = 1000 })
+      }
+
+      wait(each(3s, 2m))
+      expect run_command("--once --attachment .pdf in").exit_code == 0
+      file.add(chart)
+    })
+
+    wait(3s)
+    move(path, "2000-01-02/c.PDF")
+    wait(3s)
+    as_sender(() => io.remove(in_tree("2000-01-02/c.PDF")))
+    check_stayed_quiet(watcher)
+  })
+}
+
+test "nor if it's moved, removed or emptied just as it's read" with scenarios {
+  set_time_limit(120s)
+  while_expecting_charts(watcher => {
+    wait(500ms)
+    path = each("2000-01-02/b.pdf", "b.pdf", "2000-01-03/b.pdf")
+    write_file("in/{path}", chart)
+    change = each(0..=2)
+    operation = each(1..=40)
+    (_, changed) = sim.pause_at_file_operation(
+      operation,
+      1m,
+      () => wait(900ms),
+      _ => match change {
+        0 => move(path, "2000-01-02/c.pdf")
+        1 => as_sender(() => io.remove(in_tree(path)))
+        else => as_sender(() => io.open_to_write(in_tree(path)).resize(0))
+      },
+    )
+
+    if operation == 40 { expect changed is none }  // So no operation was left out.
+    check_stayed_quiet(watcher)
+  })
+}
+
+test "what may be a bulletin that can't be read is shown, whatever its ending" with scenarios {
+  while_expecting_charts(watcher => {
+    cancellation = "Notice: X\nCancels: A1\n"
+    for path in ["2000-01-02/denied.pdf", "misc/b.pdf"] { write_file("in/{path}", cancellation) }
+    set_mode("2000-01-02/denied.pdf", 0)
+    as_sender(() => {
+      file_details.make_symlink("elsewhere", in_tree("2000-01-02/link.pdf"))
+      file = io.open_to_write(in_tree("2000-01-02/slow.pdf"))
+      file.add(cancellation)
+      expect next_list(watcher) == [
+        a1_entry,
+        "problem: 2000-01-02/denied.pdf: access is denied",
+        "problem: 2000-01-02/link.pdf: it's a symbolic link, which isn't followed",
+        "problem: 2000-01-02/slow.pdf: it's still being written",
+        "problem: misc/b.pdf: it isn't in a dated folder",
+      ]
+      file.add("The lock is open.\n")
+    })
+
+    expect not next_list(watcher).has(a1_entry)
+  })
+}
+
+test "a bulletin that's overwritten by a chart counts until the chart is closed" with scenarios {
+  while_expecting_charts(watcher => {
+    write_file("in/2000-01-03/b.pdf", "Notice: A1\n{far_ahead}")
+    expect next_list(watcher).is_empty()
+    as_sender(() => {
+      file = io.open_to_write(in_tree("2000-01-03/b.pdf"))
+      file.resize(0)
+      expect next_list(watcher) == ["problem: 2000-01-03/b.pdf: it's still being written"]
+      file.add(chart)
+    })
+
+    expect next_list(watcher) == [a1_entry]
+  })
+}
+
+test "such a bulletin isn't passed off as a chart, whichever call to the disk fails"
+    with scenarios {
+  set_time_limit(120s)
+  with_tree(() => {
+    write_file("in/2000-01-02/b.pdf", "Notice: X\nCancels: A1\n")
+    write_file("in/index.pdf", chart)
+    calls_before = each(0..=80)
+    failing: List<Int> = [calls_before, calls_before + each(1..=3)]
+    main_host().edit_disk(disk => { disk.failing_calls = failing })
+    listed = run_command("--once --attachment .pdf in")
+    if calls_before == 80 {
+      // So no call was left out.
+      expect main_host().edit_disk(disk => disk.failing_calls.size) == 2
+    }
+
+    match listed.exit_code {
+      0 => expect last_list(listed.stdout).is_empty()
+      1 => expect last_list(listed.stdout).count(line => line.starts_with("problem: ")) == 1
+      else => expect listed.exit_code == 2 and listed.stdout.is_empty()
+    }
+  })
+}
+
 // A u8 chooses one of the files that are in the tree.
 type Step =
   | drop(Place, File)
