@@ -155,7 +155,7 @@ pub fn Inbox.catch_up(edit self) -> News {
     for file in files {
       _ = @listed.put(file.name, file.stat)
       was_given = @board.has_file(file.name)
-      may_be_attachment = @expected.may_include(file.name)
+      may_be_attachment = @expected.may_include(@top, file.name)
       problems_before = @problems.size
       was_read = @read_file(folder, file.name, may_be_attachment) catch e {
         @report_failure(file.name, e)

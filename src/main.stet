@@ -49,7 +49,7 @@ fn run(options: Options) -> u8 {
 
   wait = 1h * (options.wait else default_wait_hours)
   book = options.book.map(file => BookFile.new(file.path(), wait))
-  expected = Attachments { endings: options.attachment }
+  expected = Attachments { endings: options.attachment, book: options.book?.path() }
   if options.once {
     return if desk.list_once(top, book, expected, options.at) { 0 } else { 1 }
   }

@@ -1508,6 +1508,19 @@ test "such a bulletin isn't passed off as a chart, whichever call to the disk fa
   })
 }
 
+test "a book that's kept inside the tree isn't an attachment, even a new one" with scenarios {
+  with_tree(() => {
+    (path, reason) =
+      each(("book.log", "it isn't in a dated folder"), ("2000-01-02/book.log", "it has no notices"))
+    write_file("in/upload.log", "2 files sent\n")
+    options = "--book {each("in", "./in")}/{path} --attachment .log in"
+    watcher = start_command(options)
+    expect next_list(watcher) == a1_to_chase
+    expect run_command("--chased A1 --at 2027-03-01T09:00:00Z {options}").exit_code == 0
+    expect next_list(watcher) == a1_chased("waiting for") + ["problem: {path}: {reason}"]
+  })
+}
+
 // A u8 chooses one of the files that are in the tree.
 type Step =
   | drop(Place, File)
