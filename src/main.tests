@@ -1668,13 +1668,19 @@ fn end_and_file(output: Str, id: model.Id) -> Text? {
 }
 
 // Takes the steps, and calls `compare` whenever the watcher has had time to notice them.
-fn follow_with_model(steps: [(Step, Bool)], has_book: Bool, compare: fn(HostProcess, Run)) {
-  arguments = if has_book { "--book book.txt --wait 1 in" } else { "in" }
+fn follow_with_model(
+  steps: [(Step, Bool)],
+  has_book: Bool,
+  expects_charts: Bool = false,
+  compare: fn(HostProcess, Run),
+) {
+  var arguments: Text = if has_book { "--book book.txt --wait 1 in" } else { "in" }
+  if expects_charts { arguments.add(" --attachment .pdf") }
   scenarios.run(main, autostart: false, () => {
     as_sender(() => io.make_folders("in"))
     scenarios.move_clock(3h)
     var tree = Tree {}, hour: Hour = 12, watcher = start_command(arguments)
-    var run = Run.start(tree, hour, has_book), changed = List<Place>()
+    var run = Run.start(tree, hour, has_book, expects_charts), changed = List<Place>()
     wait(1.5s)
     for (step, is_hurried) in steps {
       match step {
@@ -1685,7 +1691,7 @@ fn follow_with_model(steps: [(Step, Bool)], has_book: Bool, compare: fn(HostProc
         :restart => {
           watcher.signal(:kill)
           watcher = start_command(arguments)
-          run = Run.start(tree, hour, has_book)
+          run = Run.start(tree, hour, has_book, expects_charts)
           changed.clear()
           wait(1.5s)
         }
@@ -1702,7 +1708,7 @@ fn follow_with_model(steps: [(Step, Bool)], has_book: Bool, compare: fn(HostProc
 
       // A new run knows only what's in the tree now.
       once = run_command("--once {arguments}")
-      fresh = Run.start(tree, hour, has_book)
+      fresh = Run.start(tree, hour, has_book, expects_charts)
       expect all_lists(once.stdout) == fresh.lists and once.stderr == fresh.log
       expect once.exit_code == Int(fresh.lists[0].any(line => line.starts_with("  problem: ")))
 
@@ -1776,4 +1782,25 @@ test "the list settles on the model's when the disk takes time" (steps: Steps) w
   follow_with_model(steps.map(((step, _)) => (step, false)), false, (watcher, run) => {
     expect all_lists(watcher.stdout()).last() == run.lists.last()
   })
+}
+
+test "all that's printed and logged with --attachment matches the model" (
+  has_book: Bool,
+  folder: Folder,
+  steps: Steps,
+) with scenarios {
+  set_time_limit(120s)
+  sim.set_max_delay(0ms)
+
+  // The steps then have a chart to rename, link and rewrite as a bulletin.
+  first = Step.drop(Place { folder, name: :z }, File { drafts: [], is_newer: false })
+  follow_with_model(
+    [(first, false)] + steps,
+    has_book,
+    expects_charts: true,
+    compare: (watcher, run) => {
+      expect all_lists(watcher.stdout()) == run.lists
+      expect watcher.stderr() == run.log
+    },
+  )
 }

@@ -46,10 +46,15 @@ pub table Folder | path: Str           | day: Int? {
   undated        | "misc"              | none
 }
 
-pub type FileName = x | y | z
+pub table FileName | text: Str {
+  x                | "x"
+  y                | "y"
+  z                | "z.PDF"
+}
+
 pub data Place { folder: Folder, name: FileName }
 
-pub fn Place.path(self) -> Text { "{@folder.path}/{@name.name}" }
+pub fn Place.path(self) -> Text { "{@folder.path}/{@name.text}" }
 
 // Each notice takes three lines.
 pub fn File.text(self) -> Text {
@@ -107,6 +112,8 @@ type Stage = open | flagged | replaced | canceled
 // One run of the program. `lists` has each list that it printed, without the heading's time.
 pub data Run {
   has_book: Bool,
+  // Whether it was given --attachment .pdf.
+  expects_charts: Bool,
   lists: List<List<Text>> = [],
   log: Text = "",
   readings: List<Reading> = [],
@@ -115,8 +122,8 @@ pub data Run {
   problems: List<(Place, Text)> = [],
 }
 
-pub fn Run.start(tree: Tree, hour: Hour, has_book: Bool) -> Run {
-  var run = Run { has_book }
+pub fn Run.start(tree: Tree, hour: Hour, has_book: Bool, expects_charts: Bool = false) -> Run {
+  var run = Run { has_book, expects_charts }
   run.catch_up(tree, tree.sorted_places(), hour)
   run
 }
@@ -150,6 +157,7 @@ pub fn Run.catch_up(edit self, tree: Tree, changed: [Place], hour: Hour) {
 
 fn Run.read_file(edit self, place: Place) {
   file = @tree.file_at(place) else return
+  if @expects_charts and place.name is :z and file.drafts.is_empty() { return }
   day = place.folder.day else {
     @problems.push((place, "it isn't in a dated folder"))
     return
