@@ -275,6 +275,17 @@ fn Inbox.read_file(edit self, folder: io.Folder, path: Str, may_be_attachment: B
     }
   }
 
+  // An attachment adds no problem. Any other file with no notices does, and so does a mistake,
+  // whatever its file is called.
+  claim if succeeds and result {
+    last bulletin.parse returned contents
+      and if contents == Bulletin {} and may_be_attachment {
+        @problems == old @problems
+      } else if contents.statements.is_empty() or not contents.mistakes.is_empty() {
+        @problems.size > old @problems.size
+      }
+  }
+
   // No file can swamp the list, whatever is in it.
   claim @problems.size <= old @problems.size + if @reads_senders { 102 } else { 101 }
 
