@@ -42,6 +42,17 @@ A bulletin is a text file of up to 100 MB, anywhere below a folder that's named 
 
 Files and folders are ignored if their names begin with a dot, or end in `~`, `.tmp`, `.part` or `.filepart`. NOTES.md has the finer rules.
 
+## Attachments
+A chart or a checksum that's dropped beside a bulletin is a problem, since it has no notices. To keep such files off the list, give each ending that you expect with `--attachment`:
+
+    tmp/end-watcher --attachment .pdf --attachment .sha256 tmp/bulletins
+
+They then aren't listed or logged, anywhere in the tree, and don't change the exit code or have the list printed again. It works when watching, with `--once` and with `--book`, and `--chased` accepts it. It never applies to the book.
+
+An ending is a dot and at least one more character, with no slash, such as `.tar.gz`. It's plain text, and is compared with the end of a file's name, never a folder's. A to Z match in either case, so `.pdf` covers `LOCK.PDF`, but not `lock.pdf.txt`.
+
+A name alone doesn't hide a file, or a notice could be lost. One that has a `Notice:`, `Ends:`, `Replaces:` or `Cancels:` line is a bulletin, whatever its ending, so its notices count and its mistakes are shown. A symbolic link, a pipe and a file that can't be read are still problems too.
+
 ## Chasing
 `--book FILE` names the desk's record of chases. Keep it outside the tree. To record that you've chased some notices, name each with `--chased`:
 
@@ -72,6 +83,7 @@ A notice takes its end and its file from the latest file that gives it now, by t
 - **Archiving can reopen a notice that was sent again.** Nothing is saved, so a new run knows only what's in the tree. Archive the oldest folders first. Even then, a notice that was sent again after its cancellation reopens in a new run, once its first file has gone.
 - **A file that stays for under a second may be missed,** and nothing says so. A cancellation can be lost that way, if each bulletin overwrites the last.
 - **A bulletin that's cut short in its free text looks complete,** since no line marks its end.
+- **A bulletin with an `--attachment` ending is skipped if none of its labels can be made out,** as when it's empty, is in UTF-16 or is really a PDF. So don't give an ending that your bulletins use.
 - **An editor can overwrite a chase** that was recorded after it opened the book. So correct the book while nobody is recording.
 - **A chase that wasn't confirmed may still be in the book,** if the run was killed or the disk failed at the very end. Look at the list before you record it again.
 
@@ -91,12 +103,13 @@ The proofs start from the notices that have been read, each with its file's date
 - Grouping puts each entry in just one group, with the others that have its sender and are waiting or not as it is, and keeps their order. The groups to chase come first. The order of the groups of each kind is only tested.
 - It has an unmatched line, once for each file, exactly when that file still has the replacement or cancellation, no file read of its day or before gives the notice that it names, and either its date is at most 7 days past or that notice is overdue. The order of those lines is only tested.
 - Each time the watcher looks, the last list that it printed has exactly the notices that are then overdue, with their ends, files, senders and chases, each waiting or not as it then is, and exactly those unmatched lines. That it also prints again when only a chain or a problem changes is only tested.
+- A file may be taken for an attachment only if its own name has one of the endings, with A to Z in either case, and without `--book` any such file may. Reading such a file adds no problem if it has no notices or mistakes. Whatever a file's ending, reading it gives the notices that were parsed from it, and adds a problem if it has a mistake. That the list then shows just those problems is only tested, as are telling the book from an attachment, and keeping one quiet when it's undated, open, too large or just gone.
 - Nothing is written without `--book` and `--chased`. `chased` is printed only after the book has been saved, and adding chases to a book's contents leaves all that was there. That the new lines read back as those chases, that only overdue notices are recorded, and that none is lost to another run or a kill, are only tested.
 
 ## What's only tested
 Parsing bulletins, their senders and the book, finding and watching the files, reading their dates, noticing what has gone or can't be read, the wording of the list, the exit codes and the log. So it isn't proved that every file in the tree gets read, or how soon, that a cancellation which has landed is read before a flag is raised, or that a move raises no flag in passing. A file that's moved twice, so as to slip past two readings in a row, still can.
 
-- On a simulated machine, drawn sequences of drops, rewrites, changes of time, renames, hard links, removals, clock moves, restarts, corrections to the book and recorded chases are compared with the plain model in src/model.tests. That covers every list and log line, and a fresh `--once` after each round, which has to agree with the watcher. Other tests there pause the watcher, change files without its being told, and fail each call to the disk in turn, or move or rewrite a file just before it. Runs that record are paused, killed, and given a failing disk or a power cut, at each call to the disk, alone and beside others.
-- On a real one, 20 senders drop 20,000 files at once, the kernel's queue of changes overflows, and a file of the largest size is read. Chases are recorded by 400 runs, 20 at a time, and half of those are sent a kill at a random moment. Only there is a write to a hard-linked file reported under just one name. slow/unreported.sh, which is run by hand, tries the links that aren't reported at all.
+- On a simulated machine, drawn sequences of drops, rewrites, changes of time, renames, hard links, removals, clock moves, restarts, corrections to the book and recorded chases are compared with the plain model in src/model.tests. That covers every list and log line, with and without `--attachment`, and a fresh `--once` after each round, which has to agree with the watcher. Other tests there pause the watcher, change files without its being told, and fail each call to the disk in turn, or move or rewrite a file just before it. Runs that record are paused, killed, and given a failing disk or a power cut, at each call to the disk, alone and beside others.
+- On a real one, 20 senders drop 20,000 files at once, the kernel's queue of changes overflows, and a file of the largest size is read. Chases are recorded by 400 runs, 20 at a time, and half of those are sent a kill at a random moment. Eight senders upload, rename and remove charts at once. Only there is a write to a hard-linked file reported under just one name. slow/unreported.sh, which is run by hand, tries the links that aren't reported at all.
 
 The program isn't proved never to panic. That it reads only the tree and the book, and writes only the book and the hidden file beside it that takes its place, is checked when it's built and as it runs, by the limits in package.stet.
