@@ -88,26 +88,43 @@ A notice takes its end and its file from the latest file that gives it now, by t
 - **A chase that wasn't confirmed may still be in the book,** if the run was killed or the disk failed at the very end. Look at the list before you record it again.
 
 ## What's proved
-The proofs start from the notices that have been read, each with its file's date, modification time, path and sender, from which of those files have since gone or been read again, and from the chases that were parsed from the book. If one path gives a notice more than once, the end and the time that were read last count. For any such notices:
-- The file that counts for a notice is the latest that gives it now, or if none does, the latest that once did. Reading a file again leaves it giving just the notices that were parsed from it.
-- A notice is listed as overdue exactly when the clock is strictly past its end, as that file gives it, and no file of the notice's first day or later has replaced or cancelled it.
-- Its entry has that end and the sender that was given with it, and names that very file, even if another has the same date, time and end.
-- A notice in the tree that isn't closed is overdue just when it would be in a new run that read only the files that are there now, and with the same end, file and sender.
-- Two runs that have read the same files, and seen the same ones go, find the same notices overdue, with the same ends, files and senders, whatever order the files came in and however often each was read. For a file that changed, both have to have read the same version last.
-- Nothing that the same run reads afterwards, and no file that goes, reopens a cancelled or replaced notice.
-- Every replacement link joins two notices that have been read, and two are linked exactly when a file of the older one's first day or later has the newer one replace it.
-- An entry's chain has every notice that it replaces, directly or through others, once each, and no others. That the nearest come first is only tested.
+The proofs are about what the program decides from the notices and chases that it has read. Getting those from the files, and turning the list into text, are only tested, as the next section says.
+
+Below, a notice is *closed* if it's replaced or cancelled by a file that's dated no earlier than the first to give it.
+
+**Overdue notices**
+- The file that counts for a notice is the latest that gives it now, or if none does, the latest that once did. If that file gives it more than once, what was read last counts.
+- A notice is listed as overdue exactly when it isn't closed, and the clock is strictly past the end in that file. Its entry names that file, and has the end and the sender that were given there.
+- Whatever the book says, each overdue notice is listed once. Before any grouping, they're in order of lapse time and then identifier.
+- While the program runs, nothing that lands, changes or goes reopens a closed notice.
+- A notice in the tree that isn't closed is overdue just when it would be in a new run, and with the same end, file and sender.
+- The order in which files are read, and how often, doesn't change what's overdue, or its ends, files and senders. That's so long as the same versions were read, the same version of each file was read last, and the same files have gone.
+
+**Replacements and cancellations**
+- Every replacement link joins two notices that have been read, and there's a link exactly when one closes the other by replacing it.
+- An entry's chain has every notice that it replaces, directly or through others, once each, and no others.
 - The notices reported as a circle are exactly those that are closed by nothing but one another.
-- Whatever the book says, the list has each overdue notice once. It's in order of lapse time and then identifier, and has every problem that was found. Reading a file adds at most 101 of those, or 102 with `--book`.
-- A notice is waiting exactly when the book has a chase of it that's after its present end, not after the clock and at most the wait ago. Its entry has the number of chases that count, and the last of them.
-- Grouping puts each entry in just one group, with the others that have its sender and are waiting or not as it is, and keeps their order. The groups to chase come first. The order of the groups of each kind is only tested.
-- It has an unmatched line, once for each file, exactly when that file still has the replacement or cancellation, no file read of its day or before gives the notice that it names, and either its date is at most 7 days past or that notice is overdue. The order of those lines is only tested.
-- Each time the watcher looks, the last list that it printed has exactly the notices that are then overdue, with their ends, files, senders and chases, each waiting or not as it then is, and exactly those unmatched lines. That it also prints again when only a chain or a problem changes is only tested.
-- A file may be taken for an attachment only if its own name has one of the endings, with A to Z in either case, and without `--book` any such file may. Reading such a file adds no problem if it has no notices or mistakes. Whatever a file's ending, reading it gives the notices that were parsed from it, and adds a problem if it has a mistake. That the list then shows just those problems is only tested, as are telling the book from an attachment, and keeping one quiet when it's undated, open, too large or just gone.
-- Nothing is written without `--book` and `--chased`. `chased` is printed only after the book has been saved, and adding chases to a book's contents leaves all that was there. That the new lines read back as those chases, that only overdue notices are recorded, and that none is lost to another run or a kill, are only tested.
+- A replacement or a cancellation is shown as unmatched, once for each file that still has it, exactly when no file read of its day or before gives the notice that it names. After 7 days, it's shown only while that notice is overdue.
+
+**Chases**
+- A notice is waiting exactly when the book has a chase of it that's after its present end, not after the clock and at most the wait ago. Its entry has the number of chases since that end, up to the clock, and the last of them.
+- Grouping puts each entry in just one group, and keeps their order within it. That it's under the right heading, with its own sender and as waiting or to chase, is only tested.
+- Nothing is written without `--book` and `--chased`, and `chased` is printed only after the book has been saved.
+- Adding chases to a book's text leaves all that was there. That the saved book has both the old chases and the new, that only overdue notices are recorded, and that no chase is lost to another run or a kill, are only tested.
+
+**Watching**
+- Each time the watcher looks, its last list is up to date with what it has read: the overdue notices, their ends, files, senders and chases, which are waiting, and the unmatched lines. That it also prints again when only a chain or a problem changes is only tested.
+
+**Problems and attachments**
+- Reading a file finds a problem if it has a mistake, whatever its ending, or if it has no notices and isn't an attachment. It finds at most 101, or 102 with `--book`. That each problem reaches the list is only tested.
+- An ending matches exactly the files whose own names end that way, with A to Z in either case, and reading an attachment finds no problem. That just those files are then skipped, but never the book, is only tested. So is keeping one quiet when it's undated, open, too large or just gone.
 
 ## What's only tested
-Parsing bulletins, their senders and the book, finding and watching the files, reading their dates, noticing what has gone or can't be read, the wording of the list, the exit codes and the log. So it isn't proved that every file in the tree gets read, or how soon, that a cancellation which has landed is read before a flag is raised, or that a move raises no flag in passing. A file that's moved twice, so as to slip past two readings in a row, still can.
+- **Getting the input:** reading the options, such as `--wait`, finding and watching the files, reading their dates, and noticing what has gone or can't be read. So it isn't proved that every file in the tree gets read, or how soon, that a cancellation which has landed is read before a flag is raised, or that a move raises no flag in passing. A file that's moved twice, so as to slip past two readings in a row, still can.
+- **Parsing** bulletins, their senders and the book, and passing each notice's end, replacement or cancellation on to the proved rules.
+- **Printing:** that the text has every line of the list, its wording, the order of the groups, of a chain and of the unmatched lines, the exit codes and the log.
+
+The tests are of two kinds.
 
 - On a simulated machine, drawn sequences of drops, rewrites, changes of time, renames, hard links, removals, clock moves, restarts, corrections to the book and recorded chases are compared with the plain model in src/model.tests. That covers every list and log line, with and without `--attachment`, and a fresh `--once` after each round, which has to agree with the watcher. Other tests there pause the watcher, change files without its being told, and fail each call to the disk in turn, or move or rewrite a file just before it. Runs that record are paused, killed, and given a failing disk or a power cut, at each call to the disk, alone and beside others.
 - On a real one, 20 senders drop 20,000 files at once, the kernel's queue of changes overflows, and a file of the largest size is read. Chases are recorded by 400 runs, 20 at a time, and half of those are sent a kill at a random moment. Eight senders upload, rename and remove charts at once. Only there is a write to a hard-linked file reported under just one name. slow/unreported.sh, which is run by hand, tries the links that aren't reported at all.
