@@ -1,5 +1,65 @@
 # Reviews
 
+## 2027-01-07, a second review, of 9c3a9ca
+**Six bugs found.** In the first five, the watcher's list is wrong or late.
+
+### What I tried
+I looked where the review below didn't, with the built program and real files.
+- Denied files and folders, and other users' files. I ran as root throughout, but without the capabilities that override a file's mode and owner, and gave files to other users by `chown`. To repeat bugs 1, 5 and 6, run the program so, or as an ordinary user.
+- 160 watchers with a book, each through up to 14 rounds of random notices, replacements, cancellations, moves, rewrites, chases and changes of mode, and compared with a new `--once` after each. Of 80 whose folders were made as they went, 9 differed, which led to bug 1. Of 80 whose folders were all there at the start, none did.
+- Trees of 2,000 to 200,000 files that keep changing, a link left in a folder's place, reused inodes, and files under a lease.
+- A book that's read-only, another user's, shared by an access list, a pipe or a dangling link.
+- A full disk and running out of watches, both by failing the system calls, and not for real. No chase was lost or wrongly confirmed.
+- Every byte in a name, folders 1,500 deep, extreme modification times, an identifier of 5 MB, and 100,000 log lines for a slow reader. None gave a wrong list.
+
+### Bugs
+The worst come first. Unless it says otherwise, `in/2026-03-01/a.txt` gives A1 with an end that has passed, `in/2026-03-02/x.txt` extends A1 to 2099, and the watcher has printed `0 overdue`.
+
+1. **Files in a folder that was made while its parent was denied are read up to a minute late from then on, and a cancellation can be lost.**
+   - **Input:** `in/s` is a sender's folder, and its only file gives A1, A2 and A3, all lapsed. While it's watched, the sender runs `chmod 700 in/s; mkdir in/s/2026-03-02; sleep 2; chmod 755 in/s`. The problem line comes and goes. Then a cancellation of A1 lands in the new folder, and after it one of A2. Last, `h.txt` there cancels A3, and is overwritten by another bulletin 30 s later.
+   - **Right:** each leaves the list within about a second, and stays closed. README.md warns only of a file that stays for under a second, and this isn't among the unreported changes that it names.
+   - **Seen:** A1 left after 55 s, and A2 after 60 s. A3 never did, and no problem was shown.
+2. **A deleted extension hides an overdue notice for good, if its folder was archived behind a link.**
+   - **Input:** these commands, with a few seconds between the lines. Without the first, the list is right.
+
+         exec 3>> in/2026-03-02/x.txt
+         mkdir in/archive; mv in/2026-03-02 in/archive/
+         ln -s archive/2026-03-02 in/2026-03-02
+         exec 3>&-
+         rm in/archive/2026-03-02/x.txt
+
+   - **Right:** A1 is overdue, from a.txt, as a new run says (rules 4 and 8 in NOTES.md).
+   - **Seen:** still `0 overdue` two minutes later. The list also keeps `problem: 2026-03-02/x.txt: it's a symbolic link, which isn't followed`, though that file never was one, and has gone.
+3. **So does an extension that's moved away and deleted, if a link or an open file takes its inode.**
+   - **Input:** `mv in/2026-03-02/x.txt .; rm x.txt; ln -s ../2026-03-01/a.txt in/2026-03-02/latest`. On ext4 the link got x.txt's inode in both tries. With a plain `rm` in place of the move, the list is right.
+   - **Right:** A1 is overdue within about a second, as a new run says (rules 4 and 8).
+   - **Seen:** still `0 overdue` over two minutes later, with only the link as a problem.
+   - **With no warning at all:** under `--attachment .pdf`, rename x.txt to `x.txt~`, remove that, and at once begin to upload `c.pdf` beside it. A1 stayed off the list for the whole 100 s that the chart was open.
+4. **While files keep moving in a large tree, nothing is flagged or printed, and `--once` doesn't finish.**
+   - **Input:** a tree of 200,000 bulletins of one notice each, in 365 folders, none overdue. Another 720, each with an overdue notice, are moved from `in/2025-01-01` to `in/archive/2025-01-01`, four a second. Z1 lands as that begins, and lapses 10 s later.
+   - **Right:** Z1 is listed within seconds (rule 4), as it is when one file moves each second. NOTES.md allows that changes "come later" in a very large tree, but this one is read whole in 7 s.
+   - **Seen:** no list was printed for the whole 180 s of the moves, and Z1 came at 183 s. A `--once` that began meanwhile took 176 s. With 20,000 files and 50 moves a second, Z1 likewise wasn't flagged until the moves stopped, after 45 s.
+5. **Moving another user's file while it's being rewritten raises a false flag.**
+   - **Input:** x.txt is another user's, who opens it for writing, which empties it. The watcher shows `it's still being written`. It's then renamed to y.txt, or its folder is moved to `in/s/2026-03-02`. Two seconds later, the same extension is written and the file is closed.
+   - **Right:** no flag. NOTES.md says that a file which is moved while it's open counts under its old path until it's read, and that another user's is read at once only if no write was seen.
+   - **Seen:** A1 was listed and logged as overdue, with `y.txt: it has no notices`, until the close.
+6. **Someone who may write to the book and to its folder can't always record.**
+   - **Input:** the book's folder is shared by a default access list that gives each person `rwx`. The book has its first user's own group, as it would after their first chase. A second person, who can append to the book and make files beside it, runs `--chased A1` for an overdue A1.
+   - **Right:** `chased A1`. README.md says "Several people can record at once, if each may write to the book and to its folder."
+   - **Seen:** `the book can't be written: "b/book": access is denied`, and exit code 2. So too for another user's book of mode 666 in their folder of mode 1777. Nothing is lost, and a book whose group is the recorder's works.
+
+### For the owner to decide
+1. **Two senders who use the same identifier hide each other's notices, with no warning.** Harbor's notice 17 has lapsed. The next day, a file with `Sender: Power` gives its own 17, or cancels it. With `--book`, that's `0 overdue` and exit code 0. NOTES.md says that one identifier is one notice, but README.md doesn't warn of it. Should a change of sender be shown?
+2. **A file under a write lease holds up the whole watcher,** for 45 s each if the holder doesn't give way. File servers take such leases for their clients. With three, a cancellation in another folder took 136 s, and nothing was shown meanwhile.
+3. **Denying the top folder for two seconds ends the watcher,** with exit code 2. NOTES.md's "the watcher goes on with what it has" reads as if it wouldn't.
+4. **A new run takes another user's half-written file as it stands.** While x.txt was being rewritten, `--once` listed A1, with `it has no notices`, and `--chased A1` was recorded, though the watcher rightly didn't list A1.
+5. **Touching a file can undo an extension of the same day.** If a.txt and the extension share a folder, `touch a.txt` makes A1 overdue, with no problem. So might restoring the tree without its times.
+6. **A `--book` in a folder that doesn't exist is an empty book,** so after a slip in its path every notice is to chase, with no problem and exit code 0.
+
+### Seen, but unlikely to hurt
+- A run that's killed just as it creates the hidden file beside the book leaves it with mode 600. Other users then can't record until it's removed, and the message says so.
+- Running out of watches ends the watcher with `too many files are open`, which points at the wrong limit.
+
 ## 2027-01-07, of cff4821
 **No bug found.** The gaps below are mostly ones that README.md or NOTES.md names, but each could hurt the desk.
 
