@@ -1,8 +1,5 @@
 # Notes
 
-## Open questions
-- **Should `--attachment` ever hide a bulletin?** Skipping by name alone would lose a notice or a cancellation that's sent as `lock.pdf`, or all of them with `--attachment .txt`, against rules 2, 4 and 7. So those rules come first, and a file with such an ending is skipped only if it has no labeled line. The cost falls on rule 12, where a chart can't be told from a bulletin that can't be read. It still shows if it has a line such as `Notice: not for navigation`, if it can't be read, as when access is denied, or if it's a symbolic link.
-
 ## Rules that must always hold
 1. I'm never told to chase a notice until the clock is strictly past its estimated end.
 2. I'm never told to chase a notice that a later file replaces or cancels.
@@ -15,8 +12,11 @@
 9. While the program runs, nothing that's moved, deleted or rewritten reopens a closed notice.
 10. Whatever the book says, each overdue notice is listed exactly once, and it's waiting only if it was chased since its present end, within the wait.
 11. A chase that the program confirmed is never lost, even when several of us record at once, or a run is killed.
-12. A chart or a checksum with an `--attachment` ending never shows on my list or in the log, whether it was there at the start or lands later. Where it can't be told from a bulletin, rules 2, 4 and 7 come first.
+12. A chart or a checksum with an `--attachment` ending never shows on my list or in the log, whether it was there at the start or lands later. Where it can't be told from a bulletin, rules 2, 4 and 7 come first, so the option never hides a file with a labeled line.
 13. A file with any other ending is treated just as it is without the option.
+14. With `--book`, I'm warned whenever files in the tree give one identifier under two senders.
+15. A file that has gone never hides an overdue notice that the tree still gives, whatever takes its place.
+16. Neither files that keep moving nor a folder that was once denied holds up my list.
 
 ## Other rules
 - The later file is the one in the later dated folder, whenever it arrived. Nothing reliably orders several senders' files within a day, so a replacement or a cancellation also counts against a notice of the same day. Rule 6 takes the modification time to be part of the file, though a sender who doesn't preserve it stamps the file as it arrives.
