@@ -946,6 +946,111 @@ test "an unclear sender is its file's last problem, and the book's come last of 
   })
 }
 
+const harbor_17 = ("2026-03-01/h.txt", "Sender: Harbor\nNotice: 17\nEnds: 2026-03-01T18:00:00Z\n")
+const power_17 = ("2026-03-02/p.txt", "Sender: Power\nNotice: 17\nEnds: 2099-01-01T00:00:00Z\n")
+const none_to_chase = "0 overdue at 2026-03-05T12:00:00.000Z, 0 to chase"
+
+fn shared_line(id: Str, givers: Str) -> Text {
+  "  problem: {id} is given by more than one sender: {givers}"
+}
+
+const shared_17 = shared_line("17", "Harbor in 2026-03-01/h.txt, Power in 2026-03-02/p.txt")
+
+test "an identifier that two senders give is a problem, but only with --book" with scenarios {
+  with_tree(() => {
+    expect list_with_book([harbor_17, power_17]) == (1, [none_to_chase, shared_17])
+    expect list_with("--book book.txt", []).stderr.is_empty()
+    expect list_with("", [])
+      == scenarios.CommandResult { stdout: "0 overdue at 2026-03-05T12:00:00.000Z\n" }
+  })
+}
+
+test "it isn't if the other file has no sender, or only replaces or cancels it" with scenarios {
+  with_tree(() => {
+    first = ["A1", "A2", "A3", "A4"].map(id => notice(id, "01T18")).join("")
+    closings = "Notice: P1\nCancels: A3\nNotice: P2\n{far_ahead}Replaces: A4\n"
+    (exit_code, lines) = list_with_book([
+      ("2026-03-01/h.txt", "Sender: Harbor\n{first}"),
+      ("2026-03-02/h.txt", "Sender: Harbor\n{notice("A1", "03T06")}"),
+      ("2026-03-02/n.txt", notice("A2", "04T06")),
+      ("2026-03-02/p.txt", "Sender: Power\n{closings}"),
+    ])
+    expect exit_code == 0
+    expect lines == [
+      "2 overdue at 2026-03-05T12:00:00.000Z, 2 to chase",
+      "  chase Harbor:",
+      entry("A1", "03T06", "02/h.txt"),
+      "  chase (no sender):",
+      entry("A2", "04T06", "02/n.txt"),
+    ]
+  })
+}
+
+test "its senders are named in byte order with their latest files, even if it's closed"
+    with scenarios {
+  with_tree(() => {
+    (exit_code, lines) = list_with_book([
+      ("2026-03-01/r.txt", "Sender: Rail\n{notice("9", "01T18")}{notice("10", "01T18")}"),
+      ("2026-03-02/g.txt", "Sender: grid\n{notice("9", "01T18")}"),
+      ("2026-03-02/p.txt", "Sender: Power\n{notice("9", "01T18")}Notice: 10\n{far_ahead}"),
+      ("2026-03-03/r.txt", "Sender: Rail\n{notice("9", "04T06")}"),
+      ("2026-03-04/n.txt", "Notice: 10\n{far_ahead}"),
+      ("2026-03-04/p.txt", "Sender: Power\nNotice: 11\nCancels: 10\n"),
+    ])
+    expect exit_code == 1
+    expect lines == [
+      "1 overdue at 2026-03-05T12:00:00.000Z, 1 to chase",
+      "  chase Rail:",
+      entry("9", "04T06", "03/r.txt"),
+      shared_line("10", "Power in 2026-03-02/p.txt, Rail in 2026-03-01/r.txt"),
+      shared_line(
+        "9",
+        "Power in 2026-03-02/p.txt, Rail in 2026-03-03/r.txt, grid in 2026-03-02/g.txt",
+      ),
+    ]
+  })
+}
+
+test "its line comes after any circle, and before the book's problems" with scenarios {
+  with_tree(() => {
+    write_file("book.txt", "rang about 17\n")
+    circle = "{notice("C1", "01T18")}Replaces: C2\n{notice("C2", "01T18")}Replaces: C1\n"
+    (exit_code, lines) = list_with_book([
+      harbor_17,
+      power_17,
+      ("2026-03-03/c.txt", "{circle}Notice: C3\nCancels: Z9\n"),
+      ("2026-03-03/e.txt", "Nothing today.\n"),
+    ])
+    expect exit_code == 1
+    expect lines == [
+      none_to_chase,
+      "  problem: 2026-03-03/e.txt: it has no notices",
+      "  problem: replaced only by one another, so not flagged: C1, C2",
+      shared_17,
+      "  problem: book: line 1: expected a time and an identifier",
+      "  unmatched: 2026-03-03/c.txt: C3 cancels Z9",
+    ]
+  })
+}
+
+test "it doesn't stop a chase" with scenarios {
+  with_tree(() => {
+    write_file("at/{harbor_17.0}", harbor_17.1)
+    write_file("at/2026-03-02/p.txt", "Sender: Power\n{notice("17", "03T06")}")
+    expect run_command("--book book.txt --chased 17 --at 2026-03-05T09:00:00Z at")
+      == scenarios.CommandResult { stdout: "chased 17\n" }
+
+    (exit_code, lines) = list_with_book([])
+    expect exit_code == 1
+    expect lines == [
+      "1 overdue at 2026-03-05T12:00:00.000Z, 0 to chase",
+      "  waiting for Power:",
+      entry("17", "03T06", "02/p.txt", "  chases 1, last 2026-03-05T09:00:00Z"),
+      shared_17,
+    ]
+  })
+}
+
 test "--wait takes a whole number from 1 to 1000, and needs --book" with scenarios {
   with_tree(() => {
     for hours in ["0", "1001", "1.5", "-1", "2h", "''"] {
