@@ -1882,6 +1882,26 @@ test "so does all that's printed, logged and recorded with a book" (
   })
 }
 
+test "so does the warning as two senders' files come, change and go" (
+  places: [Place; 4],
+  steps: Steps,
+) with scenarios {
+  set_time_limit(120s)
+  sim.set_max_delay(0ms)
+
+  // The senders take turns to give one notice.
+  opening = List.filled_by(4, at => {
+    drafts: List<Draft> = [Draft { id: :a, ends: 10 + at % 3, note: none }]
+    file = File { drafts, is_newer: at < 2, senders: [model.Sender.all[at % 2]] }
+    (Step.drop(places[at], file), false)
+  })
+
+  follow_with_model(opening + steps, true, (watcher, run) => {
+    expect all_lists(watcher.stdout()) == run.lists
+    expect watcher.stderr() == run.log
+  })
+}
+
 test "the list settles on the model's when the disk takes time" (steps: Steps) with scenarios {
   set_time_limit(120s)
   follow_with_model(steps.map(((step, _)) => (step, false)), false, (watcher, run) => {

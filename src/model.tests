@@ -334,12 +334,38 @@ fn Run.list(self, hour: Hour) -> List<Text> {
     lines.push("  problem: replaced only by one another, so not flagged: {names}")
   }
 
+  for id in ids {
+    givers = @givers(id)
+    if @has_book and givers.size > 1 {
+      lines.push("  problem: {id.text} is given by more than one sender: {givers.join(", ")}")
+    }
+  }
+
   for message in @book_problems() { lines.push("  problem: book: {message}") }
   for place in @tree.sorted_places() {
     for note in @unmatched_in(place, hour) { lines.push("  unmatched: {place.path()}: {note}") }
   }
 
   lines
+}
+
+// Names each sender who gives the notice in the tree as it is now, with their latest such file.
+fn Run.givers(self, id: Id) -> List<Text> {
+  var givers = List<Text>()
+  for sender in [Sender.harbor, Sender.rail] {
+    var files = List<(Int, Bool, Text)>()
+    for place in @tree.sorted_places() {
+      day = place.folder.day else continue
+      file = @tree.file_at(place) else continue
+      if @tree.gives(place, id) and file.sender() == sender.text {
+        files.push((day, file.is_newer, place.path()))
+      }
+    }
+
+    if files.sorted().last() is some((_, _, path)) { givers.push("{sender.text} in {path}") }
+  }
+
+  givers
 }
 
 fn Run.unmatched_in(self, place: Place, hour: Hour) -> List<Text> {
