@@ -72,6 +72,12 @@ A notice waits for 24 hours after its last chase, or for `--wait HOURS`, from 1 
 
 A bulletin names the sender of all its notices with a line such as `Sender: Harbor Office`, anywhere in it. Names are compared exactly. If such a line is empty, has a stray space, lacks its line break or differs from an earlier one, that's a problem, and the file's notices have no sender. Without `--book`, it's free text.
 
+One identifier is one notice, whoever sends it, so one sender's notice can take the place of another's. With `--book`, each identifier that files now in the tree give under different senders is a problem, even if it's closed. The line names each sender, in byte order, with their latest file that gives it.
+
+      problem: 17 is given by more than one sender: Harbor in 2026-03-01/h.txt, Power in 2026-03-02/p.txt
+
+These lines come in order of identifier, after any circle and before the book's problems. They make `--once` exit with 1, but aren't logged and don't stop `--chased`.
+
 You may correct the book by hand. Each line has a time, written as for `Ends:`, a space, an identifier and a line break. They may come in any order. Blank lines are skipped, and any other line is a problem.
 
     2026-03-05T09:00:00Z A1
@@ -81,6 +87,7 @@ A notice takes its end and its file from the latest file that gives it now, by t
 
 ## What to watch out for
 - **Archiving can reopen a notice that was sent again.** Nothing is saved, so a new run knows only what's in the tree. Archive the oldest folders first. Even then, a notice that was sent again after its cancellation reopens in a new run, once its first file has gone.
+- **One sender can still hide another's notice with no warning.** There's none without `--book`, if either file has no sender or has left the tree, or if the notice is replaced or cancelled, and not given again.
 - **A file that stays for under a second may be missed,** and nothing says so. A cancellation can be lost that way, if each bulletin overwrites the last.
 - **A bulletin that's cut short in its free text looks complete,** since no line marks its end.
 - **A bulletin with an `--attachment` ending is skipped if none of its labels can be made out,** as when it's empty, is in UTF-16 or is really a PDF. So don't give an ending that your bulletins use.

@@ -27,6 +27,9 @@ pub data Closing { action: Action, by: Text, day: time.DayNumber, path: Text }
 // A replacement or a cancellation whose notice no file of its day or before has given.
 pub data Unmatched { path: Text, by: Text, action: Action, target: Text }
 
+// An identifier that files in the tree give under several senders, with each sender's latest file.
+pub data SharedId { id: Text, files: Map<Sender, Source> }
+
 // A notice as a file gives it now, with the file's day.
 data Given { notice: Id<Notice>, note: Note?, day: time.DayNumber }
 
@@ -432,6 +435,35 @@ fn Board.should_show(self, target: Text, day: time.DayNumber, now: Moment) -> Bo
   if @notices.find(target) is some(known) and @notices.at(known).first_day <= day { return false }
   time.date(now).day_number() - day <= days_to_show_unmatched
     or @status(target, now) is some(:overdue(_))
+}
+
+// Returns the identifiers that files now give under more than one sender, in no order.
+pub fn Board.shared_ids(self) -> List<SharedId> {
+  var shared = List<SharedId>()
+  for each in @notices.by_id.ids() {
+    if @notices.at(each).outranked.is_empty() { continue }
+    files = @notices.at(each).latest_by_sender()
+    if files.size > 1 { shared.push(SharedId { id: @notices.name_of(each), files }) }
+  }
+
+  shared
+}
+
+// Returns each sender's latest file that gives the notice now.
+fn Notice.latest_by_sender(self) -> Map<Sender, Source> {
+  var files = Map<Sender, Source>()
+  keep_if_later(edit files, @latest)
+  for _, version in @outranked { keep_if_later(edit files, version) }
+  files
+}
+
+fn keep_if_later(edit files: Map<Sender, Source>, version: Version) {
+  sender = version.source.sender else return
+  if version.is_gone or files.get(sender) is some(kept) and kept.supersedes(version.source) {
+    return
+  }
+
+  files[sender] = version.source
 }
 
 // Whether any notice's end is passed as the clock moves between these times, in either direction.

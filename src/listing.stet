@@ -1,7 +1,7 @@
 // The list that the desk sees.
 import printf
 import time
-import ./board { Board, Lapse, Unmatched }
+import ./board { Board, Lapse, SharedId, Unmatched }
 import ./book { Book, Chases }
 import ./bulletin { Sender }
 import ./inbox { Problem }
@@ -12,11 +12,15 @@ data Entry { id: Text, lapse: Lapse, replaces: List<Text>, chases: Chases? }
 data Heading { is_waiting: Bool, sender: Sender? }
 data Group { heading: Heading, entries: List<Entry> }
 
+// A SharedId as it's shown, with each sender and their file's path, in the senders' order.
+data Warning { id: Text, givers: List<(Sender, Text)> }
+
 // It leaves out the time that it was made, so two are equal if the desk has nothing new to see.
 pub type Listing {
   overdue: List<Entry>,
   is_grouped: Bool,
   in_a_circle: List<Text>,
+  shared_ids: List<Warning>,
   problems: List<Problem>,
   pub readonly book_problems: List<Problem>,
   unmatched: List<Unmatched>,
@@ -85,6 +89,9 @@ pub fn Listing.new(notices: Board, problems: [Problem], book: Book?, now: Moment
     overdue,
     is_grouped: book is not none,
     in_a_circle: notices.replaced_in_a_circle(),
+    shared_ids: notices.shared_ids()
+      .map(shared => warning_of(shared))
+      .sorted_by(each => each.id[..]),
     problems: problems.sorted_by(problem => problem.path[..]),
     book_problems: problems_in(book),
     unmatched: in_order(notices.unmatched(now)),
@@ -93,6 +100,11 @@ pub fn Listing.new(notices: Board, problems: [Problem], book: Book?, now: Moment
 
 fn chases_in(book: Book?, id: Text, lapse: Lapse, now: Moment) -> Chases? {
   (try book).chases(id, lapse.at, now)
+}
+
+fn warning_of(shared: SharedId) -> Warning {
+  givers = shared.files.map((sender, file) => (copy sender, copy file.path))
+  Warning { id: shared.id, givers: givers.sorted_by(((sender, _)) => sender.value[..]) }
 }
 
 fn problems_in(book: Book?) -> List<Problem> {
@@ -144,7 +156,10 @@ pub fn Listing.has_every_flag_of(self, other: Listing) -> Bool {
 }
 
 pub fn Listing.has_problems(self) -> Bool {
-  not @problems.is_empty() or not @in_a_circle.is_empty() or not @book_problems.is_empty()
+  not @problems.is_empty()
+    or not @in_a_circle.is_empty()
+    or not @shared_ids.is_empty()
+    or not @book_problems.is_empty()
 }
 
 fn Entry.is_waiting(self) -> Bool { @chases is some(chases) and chases.is_waiting }
@@ -191,6 +206,7 @@ pub fn Listing.text(self, now: Moment) -> Text {
     lines.push("  problem: replaced only by one another, so not flagged: {@in_a_circle.join(", ")}")
   }
 
+  for warning in @shared_ids { lines.push("  problem: {warning.text()}") }
   for problem in @book_problems { lines.push(problem_line(problem)) }
   for line in @unmatched {
     lines.push("  unmatched: {line.path}: {line.by} {line.action.name} {line.target}")
@@ -202,6 +218,11 @@ pub fn Listing.text(self, now: Moment) -> Text {
 }
 
 fn problem_line(problem: Problem) -> Text { "  problem: {problem.path}: {problem.message}" }
+
+fn Warning.text(self) -> Text {
+  givers = @givers.map(((sender, path)) => "{sender.value.utf8_lossy()} in {path}")
+  "{@id} is given by more than one sender: {givers.join(", ")}"
+}
 
 fn Heading.text(self) -> Text {
   name = @sender.map(sender => sender.value.utf8_lossy()) else "(no sender)"
