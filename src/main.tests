@@ -635,6 +635,30 @@ test "so does one that gives way to a symbolic link, or to a mistake" with scena
   })
 }
 
+test "so does one whose name is taken by something that can't be read" with scenarios {
+  while_watching(watcher => {
+    write_file("in/2000-01-03/x/b", "Notice: A1\n{far_ahead}")
+    expect next_list(watcher).is_empty()
+
+    (path, is_open) =
+      each(("2000-01-03/x/b", true), ("2000-01-03/x/b", false), ("2000-01-03/x", false))
+    as_sender(() => {
+      if each(true, false) {
+        io.rename(in_tree(path), "away")
+      } else {
+        io.remove_tree(in_tree(path))
+      }
+
+      io.make_folders(in_tree("2000-01-03/x"))
+      file = io.open_to_write(in_tree("2000-01-03/x/b"))
+      if not is_open { file_details.chmod(in_tree(path), 0) }
+      reason = if is_open { "it's still being written" } else { "access is denied" }
+      expect next_list(watcher) == [a1_entry, "problem: {path}: {reason}"]
+      file.add("The file was open until now.\n")
+    })
+  })
+}
+
 test "an extension that can't be read just now counts as it was last read" with scenarios {
   while_watching(watcher => {
     write_file("in/2000-01-03/x/b", "Notice: A1\n{far_ahead}")
