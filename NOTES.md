@@ -25,7 +25,8 @@
 - A `Notice:` that's joined on to free text, with no line break, is free text. The labels after it go to the notice before.
 - A notice takes its end and its file from the latest file that gives it now: by the folder's date, then the file's modification time, then its path. A later end lowers its flag, and deleting that extension raises it again. Each name of a hard-linked file counts as a file, and all are read again when it's rewritten. If one file gives a notice twice, is rewritten, or has its time changed, what was read last counts, even with an earlier time.
 - A file that was moved, renamed, deleted or rewritten without the notice counts only when no file in the tree gives it. Then the latest such file counts, under the path and the time that it had when it gave the notice. So a renamed file ranks by its new path, but its old one can count again once every file with the notice has gone.
-- A file that can't be read just now counts as last read: one that's open for writing, denied, too large, or in a folder that can't be listed. If it's moved while it's open or denied, it counts under its old path until it's read, so long as its new folder can be listed. A notice that now has a mistake is one that its file no longer gives, and a file that has given way to a link or a pipe has gone.
+- A file that can't be read just now counts as last read: one that's open for writing, denied, too large, or in a folder that can't be listed. If it's moved while it's open or denied, it counts under its old path until it's read, so long as its new folder can be listed. A notice that now has a mistake is one that its file no longer gives.
+- A file has gone once another takes its name or its inode number, even one that can't be read yet, and so has what was in a folder whose name is taken. Files are told apart by when they were made. If one is denied, or its disk doesn't record that, it's the same file only if it has its old size and modification time, or the watch saw how it got where it is. So one that's changed and also moved into a brand-new folder can count as gone until it's read.
 - Neither sending a notice again, nor changing or removing a file, undoes a replacement or a cancellation, and cancelling a replacement doesn't bring back what it replaced.
 - A replacement or a cancellation that's dated before the notice's first day doesn't close it.
 - One is unmatched if no file read, of its day or before, gives the notice that it names. It waits for such a file, and meanwhile is shown at the very end of the list, for as long as its own file says it. Once its folder's date is more than 7 days before the clock's date in UTC, it's shown only while the notice that it names is overdue.

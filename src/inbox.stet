@@ -8,6 +8,8 @@ import unix
 import ./attachments { Attachments }
 import ./board { Board }
 import ./bulletin { Bulletin, Sender, UnclearSender }
+import ./moves { Moves, Trail }
+import ./sightings { Sighting }
 import ./sources { Source }
 
 // A file is read whole, so without a limit one stray disk image could use up the memory.
@@ -38,13 +40,17 @@ pub type Inbox {
   // The files that were changed in place, and so under any other names that they have. The name
   // that was used may be a temporary one.
   edited: Set<Text> = Set(),
-  // The files that the watch saw deleted, and not moved. A new file may have taken such an inode.
-  deleted: Set<Text> = Set(),
+  // What the watch has seen moved or removed since the last reading.
+  moves: Moves = Moves.new(),
   // When the watch last saw a write to each file that it hasn't yet seen closed.
   unclosed: Map<Text, MonotonicTime> = Map(),
-  // How each file looked when it was last listed for reading, until it's known to have gone.
-  listed: SortedMap<Text, io.Stat> = SortedMap.new(),
+  // How each file looked when it was last listed for reading, until it's known to have gone. One
+  // that gives notices keeps the look that it had when they were read.
+  listed: SortedMap<Text, Sighting> = SortedMap.new(),
 }
+
+// The plain files that a reading found and has to try again, by device and inode.
+type Waiting = Map<(Int, Int), List<io.Entry>>
 
 pub fn Inbox.new(top: Path, reads_senders: Bool, expected: Attachments = Attachments {}) -> Inbox {
   Inbox { top, top_at_start: io.stat(top), reads_senders, expected }
@@ -76,8 +82,8 @@ pub fn Inbox.note(edit self, change: unix.Change) {
     @edited.add(path)
   }
 
+  @moves.note(path, change)
   if is_temporary(path) { return }
-  if change.kind is :removed { @deleted.add(path) }
   match change.kind {
     :watch_ended => fail FolderGone {}
     :events_lost => @unclosed.clear()
@@ -94,7 +100,7 @@ pub fn Inbox.note(edit self, change: unix.Change) {
 pub fn Inbox.look_over(edit self) {
   files = files_at(@open_top(), "", (path, _) => { @unread.add(path) })
   for file in files {
-    if @listed.get(file.name) != file.stat { @unread.add(file.name) }
+    if @listed.get(file.name)?.stat != file.stat { @unread.add(file.name) }
   }
 
   @unread.extend(@missing_from(files, ""))
@@ -128,6 +134,7 @@ pub fn Inbox.catch_up(edit self) -> News {
   }
 
   folder = @open_top()
+  moves = replace(edit @moves, Moves.new())
   @unread.extend(linked_names(folder, replace(edit @edited, Set())))
   if @unread.is_empty() { return :nothing }
 
@@ -136,11 +143,10 @@ pub fn Inbox.catch_up(edit self) -> News {
   @problems.retain(problem => not paths.has(problem.path) and not is_below_any(problem.path, paths))
 
   var has_read_any = false, has_withdrawn = false
-  var gone = List<Text>(), to_retry = Set<(Int, Int)>()
+  var gone = List<Text>(), waiting: Waiting = Map()
   for path in paths.keys().sorted() {
     if is_below_any(path, paths) { continue }
 
-    // What's in a folder that can't be listed counts as it was last read.
     var unlisted = Set<Text>()
     files = files_at(folder, path, (below, failure) => {
       @report_failure(below, failure)
@@ -148,23 +154,36 @@ pub fn Inbox.catch_up(edit self) -> News {
     }) catch e {
       if path.is_empty() { fail e }
       @report_failure(path, e)
-      continue
+      unlisted.add(path)
+      []
     }
 
-    gone.extend(@missing_from(files, path).filter(name => not is_below_any(name, unlisted)))
+    // What's in a folder that can't be listed counts as it was last read, if it's the same folder.
+    unlisted.retain(name => moves.follow(name) is :stayed)
+    missing = @missing_from(files, path)
+    gone.extend(missing.filter(name => not unlisted.has(name) and not is_below_any(name, unlisted)))
     for file in files {
-      _ = @listed.put(file.name, file.stat)
       was_given = @board.has_file(file.name)
       may_be_attachment = @expected.may_include(@top, file.name)
       problems_before = @problems.size
-      was_read = @read_file(folder, file.name, may_be_attachment) catch e {
+      was_read = @read_file(folder, file.name, file.stat, may_be_attachment) catch e {
         @report_failure(file.name, e)
         false
       }
 
       if was_read { has_read_any = true }
       if was_read and was_given { has_withdrawn = true }
-      if @unread.has(file.name) { to_retry.add((file.stat.device, file.stat.inode)) }
+      if not was_read and was_given {
+        // Something else may have taken the name of the file that was read.
+        gone.push(file.name)
+        @unread.add(file.name)
+      } else if not was_read {
+        _ = @listed.put(file.name, Sighting { path: file.name, stat: file.stat })
+      }
+
+      if file.stat.kind is :file and @unread.has(file.name) {
+        waiting.get_or_insert((file.stat.device, file.stat.inode), []).push(file)
+      }
 
       // An attachment is no problem even if it's outside the dated folders, open or too large. A
       // file that gave notices is a bulletin until it has been read again.
@@ -174,19 +193,22 @@ pub fn Inbox.catch_up(edit self) -> News {
           and @is_no_bulletin(folder, file.name) {
         @problems.truncate(problems_before)
       }
-
-      // A link or a pipe can't be read, but any file that had its name has gone.
-      if file.stat.kind is not :file and @board.withdraw(file.name) { has_withdrawn = true }
     }
   }
 
-  if @withdraw_gone(gone, to_retry) or has_withdrawn { return :withdrawals }
+  if @withdraw_gone(folder, gone, waiting, moves) or has_withdrawn { return :withdrawals }
   if has_read_any or @problems != old_problems { :additions } else { :nothing }
 }
 
-// Returns false if none of these files had a notice to withdraw. One that was moved to where it
-// can't yet be read counts as it was last read, so it's known by its device and inode.
-fn Inbox.withdraw_gone(edit self, gone: [Text], to_retry: Set<(Int, Int)>) -> Bool {
+// Returns false if none of these files had a notice to withdraw. One that's still in the tree, but
+// can't yet be read, counts as it was last read.
+fn Inbox.withdraw_gone(
+  edit self,
+  folder: io.Folder,
+  gone: [Text],
+  waiting: Waiting,
+  moves: Moves,
+) -> Bool {
   claim result or identical(@board, old @board)
 
   // Each of them is withdrawn, or else is to be tried again, and no other file is touched.
@@ -200,7 +222,6 @@ fn Inbox.withdraw_gone(edit self, gone: [Text], to_retry: Set<(Int, Int)>) -> Bo
     }
   }
 
-  deleted = replace(edit @deleted, Set())
   var has_withdrawn = false
   for at, path in gone {
     invariant every done in gone[..at] {
@@ -213,8 +234,9 @@ fn Inbox.withdraw_gone(edit self, gone: [Text], to_retry: Set<(Int, Int)>) -> Bo
       }
     }
 
-    stat = @listed.get(path) else panic("only a file that was listed can be missed")
-    if to_retry.has((stat.device, stat.inode)) and not deleted.has(path) {
+    edit last = @listed.get(path) else panic("only a file that was listed can be missed")
+    if find_among(folder, waiting, last, moves.follow(last.path)) is some(place) {
+      last.path = place
       @unread.add(path)
       continue
     }
@@ -224,6 +246,18 @@ fn Inbox.withdraw_gone(edit self, gone: [Text], to_retry: Set<(Int, Int)>) -> Bo
   }
 
   has_withdrawn
+}
+
+// Returns the path that the file has now, if it's one of `waiting`.
+fn find_among(folder: io.Folder, waiting: Waiting, last: Sighting, trail: Trail) -> Text? {
+  for file in try waiting.get((last.stat.device, last.stat.inode)) {
+    born = sightings.birth_of(folder.open(file.name)) catch _ { none }
+    if last.is_same_file_as(Sighting { path: file.name, stat: file.stat, born }, trail) {
+      return file.name
+    }
+  }
+
+  none
 }
 
 // Returns every name of those files that have several, since Linux reports a change under only one.
@@ -258,8 +292,14 @@ fn files_at(folder: io.Folder, path: Str, on_failure: fn(Str, io.Error)) -> List
     .map(entry => io.Entry { name: "{prefix}{entry.name}", stat: entry.stat })
 }
 
-// Returns false if the file was passed over.
-fn Inbox.read_file(edit self, folder: io.Folder, path: Str, may_be_attachment: Bool) -> Bool {
+// Returns false if the file was passed over. `stat` is how it looked when it was listed.
+fn Inbox.read_file(
+  edit self,
+  folder: io.Folder,
+  path: Str,
+  stat: io.Stat,
+  may_be_attachment: Bool,
+) -> Bool {
   claim if fails or not result { identical(@board, old @board) }
 
   // The file then gives just the notices that are in it, and no other file is touched.
@@ -306,6 +346,7 @@ fn Inbox.read_file(edit self, folder: io.Folder, path: Str, may_be_attachment: B
 
   // A rewrite that has only just begun would seem to have taken the file's notices out.
   if @board.has_file(path) and @put_off_if_open(folder, path) { return false }
+  _ = @listed.put(path, Sighting { path, stat, born: sightings.birth_of(file) })
   _ = @board.withdraw(path)
   for statement in contents.statements {
     invariant every other: Text {
