@@ -635,6 +635,30 @@ test "so does one that gives way to a symbolic link, or to a mistake" with scena
   })
 }
 
+test "so does one that's deleted after its folder was archived behind a link" with scenarios {
+  while_watching(watcher => {
+    write_file("in/2000-01-03/b", "Notice: A1\n{far_ahead}")
+    expect next_list(watcher).is_empty()
+
+    as_sender(() => {
+      file = io.open_to_write(in_tree("2000-01-03/b"))
+      wait(3s)
+      file.add("More to follow.\n")
+      wait(3s)
+      io.make_folders(in_tree("archive"))
+      io.rename(in_tree("2000-01-03"), in_tree("archive/2000-01-03"))
+      file_details.make_symlink("archive/2000-01-03", in_tree("2000-01-03"))
+      wait(3s)
+      file.close()
+    })
+
+    link = "problem: 2000-01-03: it isn't in a dated folder"
+    expect next_list(watcher) == [link]
+    as_sender(() => io.remove(in_tree("archive/2000-01-03/b")))
+    expect next_list(watcher) == [a1_entry, link] and watcher.stderr().count("flag raised") == 2
+  })
+}
+
 test "so does one whose name is taken by something that can't be read" with scenarios {
   while_watching(watcher => {
     write_file("in/2000-01-03/x/b", "Notice: A1\n{far_ahead}")
