@@ -702,6 +702,73 @@ test "an extension that can't be read just now counts as it was last read" with 
   })
 }
 
+table Spot | path: Str {
+  sender   | "s"
+  dated    | "s/2000-01-03"
+  night    | "s/2000-01-03/night"
+  other    | "2000-01-04"
+}
+
+type Leftover = nothing | link | pipe | file | folder
+
+// Each is done to a folder, or to the extension of A1 in it.
+type Upheaval = extend(Spot) | open(Spot) | remove(Spot) | archive(Spot, Leftover) | close_all
+
+// If a step's Bool is true, the next step comes before the watcher has looked.
+type Upheavals = List<(Upheaval, Bool)> where it.size <= 8
+
+fn Upheaval.apply(self, number: Int, edit open_files: List<io.File>) {
+  match self {
+    :extend(spot) => {
+      io.make_folders(in_tree(spot.path))
+      io.save(in_tree("{spot.path}/b"), "Notice: A1\n{far_ahead}")
+    }
+    :open(spot) => {
+      file = io.open_to_write(in_tree("{spot.path}/b"))
+      file.add("More to follow.\n")
+      open_files.push(file)
+    }
+    :remove(spot) => io.remove(in_tree("{spot.path}/b"))
+    :archive(spot, leftover) => {
+      path = in_tree(spot.path)
+      io.rename(path, in_tree("archive/2000-01-05/{number}"))
+      match leftover {
+        :nothing => {}
+        :link => file_details.make_symlink("elsewhere", path)
+        :pipe => file_details.make_pipe(path, 0x1a4)
+        :file => io.save(path, "This has been archived.\n")
+        :folder => io.make_folders(path)
+      }
+    }
+    :close_all => open_files.clear()
+  }
+}
+
+test "the list settles on a new run's, whatever takes a folder's place" (
+  opened: Spot,
+  steps: Upheavals,
+  is_archive_kept: Bool,
+) with scenarios {
+  set_time_limit(120s)
+  while_watching(watcher => {
+    opening = Spot.all.map(spot => (Upheaval.extend(spot), spot is not :other))
+    as_sender(() => {
+      io.make_folders(in_tree("archive/2000-01-05"))
+      var open_files = List<io.File>()
+      for number, (step, is_hurried) in opening + [(:open(opened), false)] + steps {
+        // An earlier step may have taken away what this one needs.
+        step.apply(number, edit open_files) catch _ {}
+        if not is_hurried { wait(2s) }
+      }
+
+      open_files.clear()
+      if not is_archive_kept { io.remove_tree(in_tree("archive")) }
+    })
+
+    expect next_list(watcher) == last_list(run_command("--once in").stdout)
+  })
+}
+
 // Has the watcher read 2000-01-05/x/b, which says the opposite of A1's other files, and then makes
 // a change just before each call to the disk in turn. A1's flag has to stay as it is.
 fn check_flag_holds_through(change: concurrent fn()) {
