@@ -277,7 +277,8 @@ fn linked_names(folder: io.Folder, paths: Set<Text>) -> List<Text> {
 
 // Returns everything at or below `path` that isn't a folder.
 fn files_at(folder: io.Folder, path: Str, on_failure: fn(Str, io.Error)) -> List<io.Entry> {
-  stat = folder.stat(path) else return []
+  // No link is followed, so there's nothing below one.
+  stat = (folder.stat(path) catch io.Error { reason: :link, .. } { none }) else return []
   if stat.kind is not :folder { return [io.Entry { name: path, stat }] }
 
   prefix = if path.is_empty() { "" } else { "{path}/" }
