@@ -769,6 +769,31 @@ test "the list settles on a new run's, whatever takes a folder's place" (
   })
 }
 
+// Changes the files as their owner would, who isn't denied when the watcher is. It takes no time.
+fn as_owner(change: fn() fails io.Error) {
+  sim.set_max_delay(0ms)
+  main_host().edit_disk(disk => { disk.ignores_modes = true })
+  as_sender(change)
+  main_host().edit_disk(disk => { disk.ignores_modes = false })
+}
+
+test "a folder that was made while its parent was denied is watched like any other" with scenarios {
+  while_watching(watcher => {
+    write_file("in/s/2000-01-02/a", "Notice: A2\n{long_ago}Notice: A3\n{long_ago}")
+    expect next_list(watcher).size == 3
+    set_mode("s", 0)
+    as_owner(() => file_details.make_folder(in_tree("s/2000-01-03"), 0x1ed, durable: false))
+    wait(each(100ms, 2s))
+    set_mode("s", 0x1ed)
+    wait(3s)
+
+    for n in 1..=3 {
+      write_file("in/s/2000-01-03/c", "Notice: C{n}\nCancels: A{n}\n")
+      expect next_list(watcher).size == 3 - n
+    }
+  })
+}
+
 // Has the watcher read 2000-01-05/x/b, which says the opposite of A1's other files, and then makes
 // a change just before each call to the disk in turn. A1's flag has to stay as it is.
 fn check_flag_holds_through(change: concurrent fn()) {
