@@ -794,6 +794,54 @@ test "a folder that was made while its parent was denied is watched like any oth
   })
 }
 
+type Denial = deny(Spot) | allow(Spot) | make(Spot) | move(Spot, Spot)
+type Denials = List<(Denial, Bool)> where it.size <= 8
+
+test "a file is read at once in any folder, whatever was done while others were denied" (
+  denied: Bool,
+  steps: Denials,
+) with scenarios {
+  set_time_limit(120s)
+  while_watching(watcher => {
+    opening = [
+      (Denial.make(:sender), false),
+      (if denied { Denial.deny(:sender) } else { :make(:night) }, false),
+    ]
+    for (step, is_hurried) in opening + steps {
+      // An earlier step may have taken away what this one needs.
+      as_owner(() => match step {
+        :deny(spot) => file_details.chmod(in_tree(spot.path), 0) catch _ {}
+        :allow(spot) => file_details.chmod(in_tree(spot.path), 0x1ed) catch _ {}
+        :make(spot) => io.make_folders(in_tree(spot.path), durable: false)
+        :move(from, to) => io.rename(
+          in_tree(from.path),
+          in_tree(to.path),
+          durable: false,
+        ) catch _ {}
+      })
+
+      wait(if is_hurried { 10ms } else { 2s })
+    }
+
+    // Only the modes that were changed are put back, since that's reported to the watch.
+    var folders = List<Text>()
+    as_owner(() => {
+      for entry in io.walk("in", enter: _ => true) {
+        if entry.stat.kind is not :folder { continue }
+        folders.push(entry.name)
+        if file_details.metadata(in_tree(entry.name), false)?.mode == 0 {
+          file_details.chmod(in_tree(entry.name), 0x1ed)
+        }
+      }
+    })
+
+    // A new problem, unlike a new flag, doesn't have the tree looked over.
+    wait(3s)
+    for folder in folders { write_file("in/{folder}/empty", "") }
+    expect next_list(watcher) == last_list(run_command("--once in").stdout)
+  })
+}
+
 // Has the watcher read 2000-01-05/x/b, which says the opposite of A1's other files, and then makes
 // a change just before each call to the disk in turn. A1's flag has to stay as it is.
 fn check_flag_holds_through(change: concurrent fn()) {
