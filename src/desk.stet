@@ -57,18 +57,29 @@ pub fn watch(top: Path, book_file: BookFile?, expected: Attachments) {
   var desk = Desk.new(top, book_file, expected), looked_over_at = Clock.monotonic()
   while not tasks.is_canceled() {
     desk.refresh()
-    gather_changes(edit tree, edit desk.inbox)
-    if Clock.monotonic() - looked_over_at >= look_over_every {
+
+    // The watch tries a denied folder again when its own mode changes, but not when its parent's
+    // does.
+    rescans = desk.inbox.forget_reopened()
+    gather_changes(edit tree, edit desk.inbox, rescans)
+    if rescans or Clock.monotonic() - looked_over_at >= look_over_every {
       look_over(edit desk.inbox)
       looked_over_at = Clock.monotonic()
     }
   }
 }
 
-fn gather_changes(edit tree: file_watch.TreeWatch, edit changed: Inbox) {
+// A rescan is reported as lost events. That would have every file read again, even another user's
+// that's half written, so it's left to the caller to look the tree over.
+fn gather_changes(edit tree: file_watch.TreeWatch, edit changed: Inbox, rescans: Bool) {
+  if rescans { tree.rescan() }
+  var is_loss_expected = rescans
   tasks.limit_waits(round, () => {
     while tree.next() is some(changes) {
-      for change in changes { changed.note(change) }
+      for change in changes {
+        if change.kind is :events_lost and replace(edit is_loss_expected, false) { continue }
+        changed.note(change)
+      }
     }
   })
 }

@@ -42,6 +42,8 @@ pub type Inbox {
   edited: Set<Text> = Set(),
   // What the watch has seen moved or removed since the last reading.
   moves: Moves = Moves.new(),
+  // The folders that the watch couldn't be put on, since they or a folder above them were denied.
+  unwatched: Set<Text> = Set(),
   // When the watch last saw a write to each file that it hasn't yet seen closed.
   unclosed: Map<Text, MonotonicTime> = Map(),
   // How each file looked when it was last listed for reading, until it's known to have gone. One
@@ -82,6 +84,10 @@ pub fn Inbox.note(edit self, change: unix.Change) {
     @edited.add(path)
   }
 
+  // The watch doesn't say that a folder is unreadable if it was moved over another.
+  is_moved_folder = change.is_folder and change.kind is :moved_here
+  if change.kind is :unreadable or (is_moved_folder and @is_denied(path)) { @unwatched.add(path) }
+
   @moves.note(path, change)
   if is_temporary(path) { return }
   match change.kind {
@@ -93,6 +99,21 @@ pub fn Inbox.note(edit self, change: unix.Change) {
   }
 
   @unread.add(if change.kind is :events_lost { "" } else { path })
+}
+
+// Forgets the unwatched folders that are no longer denied, and returns false if there were none.
+pub fn Inbox.forget_reopened(edit self) -> Bool {
+  before = replace(edit @unwatched, Set())
+  for path in before {
+    if @is_denied(path) { @unwatched.add(path) }
+  }
+
+  @unwatched.size < before.size
+}
+
+fn Inbox.is_denied(self, path: Str) -> Bool {
+  _ = @open_top().subfolder(path) catch io.Error(e) { return e.reason is :denied }
+  false
 }
 
 // Notes what has changed by looking at the whole tree, for the next `catch_up` to read. This finds

@@ -794,6 +794,42 @@ test "a folder that was made while its parent was denied is watched like any oth
   })
 }
 
+test "so is one that was moved over another" with scenarios {
+  while_watching(watcher => {
+    as_sender(() => {
+      for path in ["s/2000-01-03", "2000-01-04"] { io.make_folders(in_tree(path)) }
+    })
+
+    wait(3s)
+    set_mode("s", 0)
+    as_owner(() => io.rename(in_tree("2000-01-04"), in_tree("s/2000-01-03"), durable: false))
+    wait(each(100ms, 2s))
+    set_mode("s", 0x1ed)
+    wait(3s)
+    write_file("in/s/2000-01-03/c", "Notice: X\nCancels: A1\n")
+    expect next_list(watcher).is_empty()
+  })
+}
+
+test "watching such a folder doesn't have another user's file read before it's closed"
+    with scenarios {
+  while_watching(watcher => {
+    as_sender(() => {
+      io.make_folders(in_tree("s"))
+      file = io.open_to_write(in_tree("2000-01-02/slow"))
+      file.add("Notice: X\nCancels: A1\n")
+      wait(1s)
+      set_mode("s", 0)
+      as_owner(() => io.make_folders(in_tree("s/2000-01-03"), durable: false))
+      wait(2s)
+      set_mode("s", 0x1ed)
+      main_host().edit_disk(disk => { disk.user = 1000 })
+      expect next_list(watcher) == [a1_entry, "problem: 2000-01-02/slow: it's still being written"]
+      file.add("The file was open until now.\n")
+    })
+  })
+}
+
 type Denial = deny(Spot) | allow(Spot) | make(Spot) | move(Spot, Spot)
 type Denials = List<(Denial, Bool)> where it.size <= 8
 
