@@ -108,6 +108,9 @@ fn Desk.refresh(edit self) {
     @shown is some(list) and io.printed() == list.text(@checked_at).bytes
   }
 
+  // However fast the tree changes, the list waits for only so many readings of it.
+  claim Inbox.look_over.calls.size <= 2 and Inbox.catch_up.calls.size <= 3
+
   // The clock is read first, since a replacement that lands during the reading may not be seen yet.
   now = @fixed_time else Clock.now()
   news = @inbox.catch_up()

@@ -908,6 +908,37 @@ test "a move between dated folders raises no flag in passing, whenever it comes"
   check_flag_holds_through(() => move("2000-01-{from}", "2000-01-{to}"))
 }
 
+test "nor does one that comes while other changes have the tree looked over again" with scenarios {
+  set_time_limit(120s)
+  while_watching(watcher => {
+    write_file("in/2000-01-05/b", "Notice: A1\n{far_ahead}")
+    write_file("in/2000-01-03/c", "Notice: C\n{long_ago}")
+    write_file("in/2000-01-04/c", "Notice: C\n{far_ahead}")
+    write_file("in/2000-01-03/e", "Notice: E\n{far_ahead}")
+    wait(3.5s)
+
+    // B's flag has the tree looked over, and that finds a removal which the watch wasn't told of.
+    _ = main_host().edit_disk(disk => disk.files.swap_remove("in/2000-01-04/c"))
+    write_file("in/2000-01-03/b", "Notice: B\n{long_ago}")
+    (to, is_replaced) = each(("03/d", false), ("03/d", true), ("03/e", false))
+    operation = each(1..=80)
+    (_, moved) = sim.pause_at_file_operation(
+      operation,
+      1m,
+      () => wait(900ms),
+      _ => {
+        move("2000-01-05/b", "2000-01-{to}")
+        if is_replaced { write_file("in/2000-01-05/b", "Notice: D\n{far_ahead}") }
+      },
+    )
+
+    if operation == 80 { expect moved is none }  // So no operation was left out.
+    wait(3s)
+    expect watcher.stderr().count(`flag raised notice="A1"`) == 1
+    expect watcher.stderr().contains(`flag raised notice="C"`)
+  })
+}
+
 test "nor does the move of a file that's open for writing" with scenarios {
   while_watching(watcher => {
     write_file("in/2000-01-03/b", "Notice: A1\n{far_ahead}")

@@ -1,6 +1,7 @@
 #!/usr/bin/env python3
 """Runs the built program, $PROGRAM, on a large tree in which files keep moving."""
 import datetime
+import itertools
 import os
 import subprocess
 import threading
@@ -35,19 +36,35 @@ def wait_for(text):
 def archive(stop):
     for n in range(MOVING):
         os.rename(f"in/2025-01-01/{n}", f"in/archive/2025-01-01/{n}")
+        # This one goes to a folder that's listed sooner, and so can be missed in both.
+        os.rename(f"in/2025-12-01/x{n}", f"in/2024-01-01/x{n}")
         if stop.wait(1 / MOVES_A_SECOND):
             return
 
 
-def check(stop):
+def pass_round(stop):
+    """Moves one extension on and on, far more often than the tree can be looked over."""
+    months = itertools.cycle(f"in/2024-{month:02}-01/y" for month in range(12, 0, -1))
+    for here, there in itertools.pairwise(months):
+        os.rename(here, there)
+        if stop.wait(0.002):
+            return
+
+
+def check(stop, stop_passing):
     wait_for(f"{MOVING} overdue at ")
     mover = threading.Thread(target=archive, args=[stop])
+    passer = threading.Thread(target=pass_round, args=[stop_passing])
     mover.start()
+    passer.start()
     end = datetime.datetime.now(datetime.timezone.utc) + datetime.timedelta(seconds=3)
     drop("in/2025-01-02/z", f"Notice: Z1\nEnds: {end.isoformat()}\n")
     wait_for("  Z1  lapsed ")
     assert mover.is_alive(), "the flag waited for the moves to stop"
 
+    # With no watch to follow it by, --once could miss that one.
+    stop_passing.set()
+    passer.join()
     once = subprocess.run([PROGRAM, "--once", "in"], capture_output=True, text=True, timeout=60)
     assert mover.is_alive(), "--once waited for the moves to stop"
     assert once.returncode == 0 and once.stdout.startswith(f"{MOVING + 1} overdue at ")
@@ -59,13 +76,18 @@ for n in range(STILL):
     drop(f"in/{day}/s{n}", f"Notice: S{n}\n{FAR_AHEAD}")
 for n in range(MOVING):
     drop(f"in/2025-01-01/{n}", f"Notice: M{n}\n{LONG_AGO}")
+    drop(f"in/2025-12-01/x{n}", f"Notice: X{n}\n{FAR_AHEAD}")
+drop("in/2024-12-01/y", f"Notice: Y\n{FAR_AHEAD}")
+extended = [f"X{n}" for n in range(MOVING)] + ["Y"]
+drop("in/2023-01-01/first", "".join(f"Notice: {id}\n{LONG_AGO}" for id in extended))
 os.makedirs("in/archive/2025-01-01")
 
 with open("out", "w") as out, open("log", "w") as log:
     process = subprocess.Popen([PROGRAM, "in"], stdout=out, stderr=log)
-    stop = threading.Event()
+    stops = [threading.Event(), threading.Event()]
     try:
-        check(stop)
+        check(*stops)
     finally:
-        stop.set()
+        for stop in stops:
+            stop.set()
         process.kill()
