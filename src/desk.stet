@@ -1,12 +1,12 @@
 // The loop that keeps the desk's list up to date.
-import file_watch
+import file_watch { TreeWatch }
 import io
 import logging
 import tasks
 import time
 import ./attachments { Attachments }
 import ./book_file { BookFile }
-import ./inbox { Inbox }
+import ./inbox { Inbox, News }
 import ./journal { Journal }
 import ./listing { Listing }
 
@@ -14,12 +14,17 @@ import ./listing { Listing }
 // read as often, which also copes with its being set, and with a machine that has been asleep.
 const round = 1s
 
+// After the tree has been looked over, the watch has this long to say what moved meanwhile.
+const time_to_hear = 100ms
+
 // Linux doesn't report every write, so the whole tree is looked over this often.
 const look_over_every = 1m
 
 // `shown` is the list that was last printed, and it was still right at `checked_at`.
 type Desk {
   inbox: Inbox,
+  // There's none if the list is printed only once.
+  tree: TreeWatch?,
   book_file: BookFile?,
   journal: Journal = Journal.new(),
   shown: Listing? = none,
@@ -33,9 +38,10 @@ fn Desk.new(
   book_file: BookFile?,
   expected: Attachments,
   fixed_time: Moment? = none,
+  take tree: TreeWatch? = none,
 ) -> Desk {
-  tree = Inbox.new(top, reads_senders: book_file is not none, expected: expected)
-  Desk { inbox: tree, book_file, checked_at: Clock.now(), fixed_time }
+  files = Inbox.new(top, reads_senders: book_file is not none, expected: expected)
+  Desk { inbox: files, tree, book_file, checked_at: Clock.now(), fixed_time }
 }
 
 // Prints the list. Returns false if it has problems, and so may be incomplete.
@@ -53,15 +59,15 @@ pub fn list_once(
 // Prints the list, and prints it again whenever it changes.
 pub fn watch(top: Path, book_file: BookFile?, expected: Attachments) {
   // The watch begins before the first reading, so that no file can land unseen between the two.
-  var tree = file_watch.watch_tree(top, [])
-  var desk = Desk.new(top, book_file, expected), looked_over_at = Clock.monotonic()
+  tree = file_watch.watch_tree(top, [])
+  var desk = Desk.new(top, book_file, expected, tree: tree), looked_over_at = Clock.monotonic()
   while not tasks.is_canceled() {
     desk.refresh()
 
     // The watch tries a denied folder again when its own mode changes, but not when its parent's
     // does.
     rescans = desk.inbox.forget_reopened()
-    gather_changes(edit tree, edit desk.inbox, rescans)
+    desk.gather_changes(round, rescans)
     if rescans or Clock.monotonic() - looked_over_at >= look_over_every {
       look_over(edit desk.inbox)
       looked_over_at = Clock.monotonic()
@@ -71,14 +77,15 @@ pub fn watch(top: Path, book_file: BookFile?, expected: Attachments) {
 
 // A rescan is reported as lost events. That would have every file read again, even another user's
 // that's half written, so it's left to the caller to look the tree over.
-fn gather_changes(edit tree: file_watch.TreeWatch, edit changed: Inbox, rescans: Bool) {
+fn Desk.gather_changes(edit self, duration: Duration, rescans: Bool = false) {
+  edit tree = @tree else return
   if rescans { tree.rescan() }
   var is_loss_expected = rescans
-  tasks.limit_waits(round, () => {
+  tasks.limit_waits(duration, () => {
     while tree.next() is some(changes) {
       for change in changes {
         if change.kind is :events_lost and replace(edit is_loss_expected, false) { continue }
-        changed.note(change)
+        @inbox.note(change)
       }
     }
   })
@@ -129,19 +136,23 @@ fn Desk.refresh(edit self) {
 
   // The watch can be far behind, as after Ctrl-Z, and a file that's moved can slip past a reading.
   // So the tree itself is checked before the first list, before any flag is raised or wait ends,
-  // and before a withdrawal changes the list. A file that's moved during that check can seem to
-  // have gone too.
+  // and before a withdrawal changes the list.
   var list = @list(now)
   var needs_check = not (@shown is some(shown) and shown.has_every_flag_of(list))
     or (news is :withdrawals and @shown != list)
-  while needs_check {
-    look_over(edit @inbox)
-    found = @inbox.catch_up()
-    if found is :nothing { break }
-    checked = @list(now)
-    needs_check = found is :withdrawals and checked != list
-    list = checked
+  if needs_check {
+    found = @check_tree(only_adds: false)
+    needs_check = false
+    if found is not :nothing {
+      checked = @list(now)
+      needs_check = found is :withdrawals and checked != list
+      list = checked
+    }
   }
+
+  // A file that's moved during that check can seem to have gone too. So this one withdraws nothing,
+  // or it would need checking in its turn, for as long as files kept moving.
+  if needs_check and @check_tree(only_adds: true) is not :nothing { list = @list(now) }
 
   prove list.is_current(@inbox.board, now)
   prove list.has_chases_of(@book_file?.book, now)
@@ -151,6 +162,12 @@ fn Desk.refresh(edit self) {
     io.write_stdout(list.text(now))
     @shown = list
   }
+}
+
+fn Desk.check_tree(edit self, only_adds: Bool) -> News {
+  look_over(edit @inbox)
+  if @inbox.has_unread() { @gather_changes(time_to_hear) }
+  @inbox.catch_up(only_adds)
 }
 
 fn Desk.list(self, now: Moment) -> Listing {

@@ -8,7 +8,7 @@ import unix
 import ./attachments { Attachments }
 import ./board { Board }
 import ./bulletin { Bulletin, Sender, UnclearSender }
-import ./moves { Moves, Trail }
+import ./moves { Moves }
 import ./sightings { Sighting }
 import ./sources { Source }
 
@@ -51,8 +51,13 @@ pub type Inbox {
   listed: SortedMap<Text, Sighting> = SortedMap.new(),
 }
 
-// The plain files that a reading found and has to try again, by device and inode.
-type Waiting = Map<(Int, Int), List<io.Entry>>
+// What one reading has to go by, to tell whether a file that it missed is still in the tree.
+type Findings {
+  moves: Moves,
+  paths: Set<Text> = Set(),
+  // The plain files that have to be tried again, by device and inode.
+  waiting: Map<(Int, Int), List<io.Entry>> = Map(),
+}
 
 pub fn Inbox.new(top: Path, reads_senders: Bool, expected: Attachments = Attachments {}) -> Inbox {
   Inbox { top, top_at_start: io.stat(top), reads_senders, expected }
@@ -127,6 +132,8 @@ pub fn Inbox.look_over(edit self) {
   @unread.extend(@missing_from(files, ""))
 }
 
+pub fn Inbox.has_unread(self) -> Bool { not @unread.is_empty() }
+
 // Returns the files that were once listed at or below `path`, and that aren't among `files`.
 fn Inbox.missing_from(self, files: [io.Entry], path: Text) -> List<Text> {
   var below = @listed.iter()
@@ -148,14 +155,15 @@ fn Inbox.open_top(self) -> io.Folder {
   folder
 }
 
-// Reads what has changed. Fails only if the top folder is gone or can't be read.
-pub fn Inbox.catch_up(edit self) -> News {
+// Reads what has changed. Fails only if the top folder is gone or can't be read. With `only_adds`,
+// what a file no longer gives is left for the next reading to withdraw, since it may have moved.
+pub fn Inbox.catch_up(edit self, only_adds: Bool = false) -> News {
   claim if succeeds and result is :nothing {
     identical(@board, old @board) and @problems == old @problems
   }
 
   folder = @open_top()
-  moves = replace(edit @moves, Moves.new())
+  var findings = Findings { moves: replace(edit @moves, Moves.new()) }
   @unread.extend(linked_names(folder, replace(edit @edited, Set())))
   if @unread.is_empty() { return :nothing }
 
@@ -163,8 +171,7 @@ pub fn Inbox.catch_up(edit self) -> News {
   old_problems = copy @problems
   @problems.retain(problem => not paths.has(problem.path) and not is_below_any(problem.path, paths))
 
-  var has_read_any = false, has_withdrawn = false
-  var gone = List<Text>(), waiting: Waiting = Map()
+  var has_read_any = false, has_withdrawn = false, gone = List<Text>()
   for path in paths.keys().sorted() {
     if is_below_any(path, paths) { continue }
 
@@ -180,14 +187,14 @@ pub fn Inbox.catch_up(edit self) -> News {
     }
 
     // What's in a folder that can't be listed counts as it was last read, if it's the same folder.
-    unlisted.retain(name => moves.follow(name) is :stayed)
+    unlisted.retain(name => findings.moves.follow(name) is :stayed)
     missing = @missing_from(files, path)
     gone.extend(missing.filter(name => not unlisted.has(name) and not is_below_any(name, unlisted)))
     for file in files {
       was_given = @board.has_file(file.name)
       may_be_attachment = @expected.may_include(@top, file.name)
       problems_before = @problems.size
-      was_read = @read_file(folder, file.name, file.stat, may_be_attachment) catch e {
+      was_read = @read_file(folder, file.name, file.stat, may_be_attachment, only_adds) catch e {
         @report_failure(file.name, e)
         false
       }
@@ -202,8 +209,9 @@ pub fn Inbox.catch_up(edit self) -> News {
         _ = @listed.put(file.name, Sighting { path: file.name, stat: file.stat })
       }
 
+      findings.paths.add(file.name)
       if file.stat.kind is :file and @unread.has(file.name) {
-        waiting.get_or_insert((file.stat.device, file.stat.inode), []).push(file)
+        findings.waiting.get_or_insert((file.stat.device, file.stat.inode), []).push(file)
       }
 
       // An attachment is no problem even if it's outside the dated folders, open or too large. A
@@ -217,19 +225,19 @@ pub fn Inbox.catch_up(edit self) -> News {
     }
   }
 
-  if @withdraw_gone(folder, gone, waiting, moves) or has_withdrawn { return :withdrawals }
+  if only_adds {
+    @unread.extend(gone)
+    @moves = findings.moves
+  } else if @withdraw_gone(folder, gone, findings) or has_withdrawn {
+    return :withdrawals
+  }
+
   if has_read_any or @problems != old_problems { :additions } else { :nothing }
 }
 
 // Returns false if none of these files had a notice to withdraw. One that's still in the tree, but
 // can't yet be read, counts as it was last read.
-fn Inbox.withdraw_gone(
-  edit self,
-  folder: io.Folder,
-  gone: [Text],
-  waiting: Waiting,
-  moves: Moves,
-) -> Bool {
+fn Inbox.withdraw_gone(edit self, folder: io.Folder, gone: [Text], findings: Findings) -> Bool {
   claim result or identical(@board, old @board)
 
   // Each of them is withdrawn, or else is to be tried again, and no other file is touched.
@@ -256,7 +264,7 @@ fn Inbox.withdraw_gone(
     }
 
     edit last = @listed.get(path) else panic("only a file that was listed can be missed")
-    if find_among(folder, waiting, last, moves.follow(last.path)) is some(place) {
+    if findings.unread_place_of(last, folder) is some(place) {
       last.path = place
       @unread.add(path)
       continue
@@ -269,9 +277,13 @@ fn Inbox.withdraw_gone(
   has_withdrawn
 }
 
-// Returns the path that the file has now, if it's one of `waiting`.
-fn find_among(folder: io.Folder, waiting: Waiting, last: Sighting, trail: Trail) -> Text? {
-  for file in try waiting.get((last.stat.device, last.stat.inode)) {
+// Returns where the file was last known to be, if it's still in the tree and couldn't be read.
+fn Findings.unread_place_of(self, last: Sighting, folder: io.Folder) -> Text? {
+  // If nothing is where the watch saw it go, it has moved again, and the watch has yet to say so.
+  trail = @moves.follow(last.path)
+  if trail is :moved_to(path) and not is_temporary(path) and not @paths.has(path) { return path }
+
+  for file in try @waiting.get((last.stat.device, last.stat.inode)) {
     born = sightings.birth_of(folder.open(file.name)) catch _ { none }
     if last.is_same_file_as(Sighting { path: file.name, stat: file.stat, born }, trail) {
       return file.name
@@ -321,13 +333,17 @@ fn Inbox.read_file(
   path: Str,
   stat: io.Stat,
   may_be_attachment: Bool,
+  only_adds: Bool,
 ) -> Bool {
   claim if fails or not result { identical(@board, old @board) }
 
-  // The file then gives just the notices that are in it, and no other file is touched.
+  // The file then gives just the notices that are in it, or with `only_adds` its old ones too. No
+  // other file is touched.
   claim if succeeds and result {
     last bulletin.parse returned contents and every id: Text {
-      @board.gives_now(path, id) == contents.statements.any(statement => statement.id == id)
+      @board.gives_now(path, id)
+        == (contents.statements.any(statement => statement.id == id)
+          or (only_adds and (old @board).gives_now(path, id)))
     }
   }
 
@@ -369,7 +385,8 @@ fn Inbox.read_file(
   // A rewrite that has only just begun would seem to have taken the file's notices out.
   if @board.has_file(path) and @put_off_if_open(folder, path) { return false }
   _ = @listed.put(path, Sighting { path, stat, born: sightings.birth_of(file) })
-  _ = @board.withdraw(path)
+  if not only_adds { _ = @board.withdraw(path) } else if @board.has_file(path) { @unread.add(path) }
+
   for statement in contents.statements {
     invariant every other: Text {
       every id: Text {

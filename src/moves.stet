@@ -14,18 +14,21 @@ pub type Moves {
   departures: Map<Text, List<Departure>> = Map(),
   // By `move_id`.
   arrivals: Map<Int, Arrival> = Map(),
+  // The turn of the last move to each path.
+  filled_at: Map<Text, Int> = Map(),
 }
 
 pub fn Moves.new() -> Moves { Moves {} }
 
 pub fn Moves.note(edit self, path: Text, change: unix.Change) {
-  if change.kind is not :removed | :moved_away | :moved_here { return }
   @turns += 1
-
-  // A move to a path deletes what was there.
-  move_id = if change.kind is :moved_away { some(change.move_id) } else { none }
-  @departures.get_or_insert(path, []).push(Departure { turn: @turns, move_id })
-  if change.kind is :moved_here { @arrivals[change.move_id] = Arrival { turn: @turns, path } }
+  if change.kind is :removed | :moved_away {
+    move_id = if change.kind is :moved_away { some(change.move_id) } else { none }
+    @departures.get_or_insert(path, []).push(Departure { turn: @turns, move_id })
+  } else if change.kind is :moved_here {
+    @arrivals[change.move_id] = Arrival { turn: @turns, path }
+    @filled_at[path] = @turns
+  }
 }
 
 // Says what became of the file or folder that was at `start` before the first change.
@@ -38,6 +41,9 @@ pub fn Moves.follow(self, start: Str) -> Trail {
     turn = max(arrival.turn, departure.turn)
   }
 
+  // A move to a path deletes what was there. But a file can be read before its own arrival is
+  // reported, so one that then moves on is still followed.
+  if @filled_at.get(path) is some(filled) and filled > turn { return :left }
   if turn == 0 { :stayed } else { :moved_to(path) }
 }
 

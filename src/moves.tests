@@ -7,7 +7,7 @@ fn Spot.path(self) -> Text { "{@folder}{@file.map(name => "/{name}") else ""}" }
 type Step = remove(Spot) | move(Spot, Spot?)
 
 test "a file is followed through any moves of it and its folder" (start: Spot, steps: List<Step>) {
-  var moves = Moves.new(), place: Text? = start.path(), has_moved = false
+  var moves = Moves.new(), place: Text? = start.path(), has_moved = false, is_covered = false
   for move_id, step in steps {
     (from, to): (Text, Text?) = match step {
       :remove(spot) => (spot.path(), none)
@@ -30,13 +30,15 @@ test "a file is followed through any moves of it and its folder" (start: Spot, s
     if now.strip_prefix(from) is some(below) {
       place = to.map(path => path + below)
       has_moved = true
-    } else if to is some(path) and now.starts_with(path) {
-      place = none
+      is_covered = false
+    } else if to == now {
+      is_covered = true
     }
   }
 
   expect moves.follow(start.path()) == match place {
     none => :left
+    some(_) if is_covered => :left
     some(path) => if has_moved { :moved_to(path) } else { :stayed }
   }
 }
