@@ -914,13 +914,13 @@ test "nor does one that comes while other changes have the tree looked over agai
     write_file("in/2000-01-05/b", "Notice: A1\n{far_ahead}")
     write_file("in/2000-01-03/c", "Notice: C\n{long_ago}")
     write_file("in/2000-01-04/c", "Notice: C\n{far_ahead}")
-    write_file("in/2000-01-03/e", "Notice: E\n{far_ahead}")
+    write_file("in/2000-01-06/e", "Notice: E\n{far_ahead}")
     wait(3.5s)
 
     // B's flag has the tree looked over, and that finds a removal which the watch wasn't told of.
     _ = main_host().edit_disk(disk => disk.files.swap_remove("in/2000-01-04/c"))
     write_file("in/2000-01-03/b", "Notice: B\n{long_ago}")
-    (to, is_replaced) = each(("03/d", false), ("03/d", true), ("03/e", false))
+    (to, is_replaced) = each(("03/d", false), ("06/d", false), ("06/d", true), ("06/e", false))
     operation = each(1..=80)
     (_, moved) = sim.pause_at_file_operation(
       operation,
@@ -1534,6 +1534,24 @@ test "a chase isn't refused because its file is moved as the tree is read" with 
 
     if operation == 60 { expect moved is none }  // So no operation was left out.
     expect run == scenarios.CommandResult { stdout: "chased A1\n" }
+  })
+}
+
+test "nor is one recorded because an extension is moved as the tree is read" with scenarios {
+  with_tree(() => {
+    write_file("in/2000-01-04/b", "Notice: A1\n{far_ahead}")
+    to = each("2000-01-03", "2000-01-05")
+    as_sender(() => io.make_folders(in_tree(to)))
+    operation = each(1..=60)
+    (run, moved) = sim.pause_at_file_operation(
+      operation,
+      1m,
+      () => run_command("--book book.txt --chased A1 in"),
+      _ => move("2000-01-04/b", "{to}/b"),
+    )
+
+    if operation == 60 { expect moved is none }  // So no operation was left out.
+    expect run == scenarios.CommandResult { exit_code: 2, stderr: "end-watcher: not overdue: A1\n" }
   })
 }
 

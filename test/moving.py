@@ -36,8 +36,8 @@ def wait_for(text):
 def archive(stop):
     for n in range(MOVING):
         os.rename(f"in/2025-01-01/{n}", f"in/archive/2025-01-01/{n}")
-        # This one goes to a folder that's listed sooner, and so can be missed in both.
-        os.rename(f"in/2025-12-01/x{n}", f"in/2024-01-01/x{n}")
+        # One that goes to a folder which has just been listed is missed in both.
+        os.rename(f"in/2024-12-31/x{n}", f"in/{['2024-01-01', '2025-12-01'][n % 2]}/x{n}")
         if stop.wait(1 / MOVES_A_SECOND):
             return
 
@@ -76,7 +76,7 @@ for n in range(STILL):
     drop(f"in/{day}/s{n}", f"Notice: S{n}\n{FAR_AHEAD}")
 for n in range(MOVING):
     drop(f"in/2025-01-01/{n}", f"Notice: M{n}\n{LONG_AGO}")
-    drop(f"in/2025-12-01/x{n}", f"Notice: X{n}\n{FAR_AHEAD}")
+    drop(f"in/2024-12-31/x{n}", f"Notice: X{n}\n{FAR_AHEAD}")
 drop("in/2024-12-01/y", f"Notice: Y\n{FAR_AHEAD}")
 extended = [f"X{n}" for n in range(MOVING)] + ["Y"]
 drop("in/2023-01-01/first", "".join(f"Notice: {id}\n{LONG_AGO}" for id in extended))
