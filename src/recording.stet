@@ -20,7 +20,7 @@ pub fn record(top: Path, book_path: Path, given: [Text], fixed_time: Moment?) {
 
   // This finds a file that was moved during the reading. If it fails, that reading stands.
   tree.look_over() catch io.Error(_) {}
-  _ = tree.catch_up()
+  _ = tree.catch_up(only_adds: true)
 
   ids = Set.of(given).keys()
   not_overdue = ids.filter(id => tree.board.status(id, now) is not some(:overdue(_)))
