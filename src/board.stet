@@ -439,21 +439,72 @@ fn Board.should_show(self, target: Text, day: time.DayNumber, now: Moment) -> Bo
 
 // Returns the identifiers that files now give under more than one sender, in no order.
 pub fn Board.shared_ids(self) -> List<SharedId> {
-  var shared = List<SharedId>()
-  for each in @notices.by_id.ids() {
-    if @notices.at(each).outranked.is_empty() { continue }
-    files = @notices.at(each).latest_by_sender()
-    if files.size > 1 { shared.push(SharedId { id: @notices.name_of(each), files }) }
+  claim every id: Text {
+    @has_two_senders(id) == any shared in result { shared.id == id }
   }
 
-  shared
+  claim every shared in result { @are_latest_givers(shared.id, shared.files) }
+
+  prove every id: Text {
+    if @has_two_senders(id) { @notices.find(id) is not none }
+  }
+
+  var all = List<SharedId>()
+  ids = @notices.by_id.ids()
+  for at, each in ids {
+    invariant every shared in all {
+      @has_two_senders(shared.id) and @are_latest_givers(shared.id, shared.files)
+    }
+
+    invariant every done in ids[..at] {
+      if @has_two_senders(@notices.name_of(done)) {
+        any shared in all { shared.id == @notices.name_of(done) }
+      }
+    }
+
+    if @shared_id(each) is some(shared) { all.push(shared) }
+  }
+
+  all
+}
+
+fn Board.shared_id(self, known: Id<Notice>) -> SharedId? {
+  proved require @notices.has(known)
+  claim (result is not none) == @has_two_senders(@notices.name_of(known))
+  claim if result is some(shared) {
+    shared.id == @notices.name_of(known) and @are_latest_givers(shared.id, shared.files)
+  }
+
+  notice = @notices.at(known)
+  proof versions_are_givers(self, @notices.name_of(known), notice)
+  if notice.outranked.is_empty() { return none }
+  files = notice.latest_by_sender()
+  if files.size > 1 { SharedId { id: @notices.name_of(known), files } } else { none }
 }
 
 // Returns each sender's latest file that gives the notice now.
 fn Notice.latest_by_sender(self) -> Map<Sender, Source> {
+  proved require @is_ranked()
+  claim every sender, file in result { file.sender == sender and @giver_at(file.path) == file }
+  claim every path: Text {
+    if @giver_at(path) is some(file) and file.sender is some(sender) {
+      result.get(sender) is some(latest) and not is_later(file, latest)
+    }
+  }
+
   var files = Map<Sender, Source>()
   keep_if_later(edit files, @latest)
-  for _, version in @outranked { keep_if_later(edit files, version) }
+  for _, version in @outranked {
+    invariant every sender, file in files { file.sender == sender and @giver_at(file.path) == file }
+    invariant every path: Text {
+      if not _rest.has(path) and @giver_at(path) is some(file) and file.sender is some(sender) {
+        files.get(sender) is some(latest) and not is_later(file, latest)
+      }
+    }
+
+    keep_if_later(edit files, version)
+  }
+
   files
 }
 

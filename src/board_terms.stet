@@ -58,8 +58,45 @@ pub spec fn Board.has_read_only_the_tree_of(self, other: Board) -> Bool {
 // Whether the file at `path` counts as giving the notice now.
 pub spec fn Board.gives_now(self, path: Text, id: Text) -> Bool { gives(@standing, id, path) }
 
+// Whether each file still gives every notice that it did on `earlier`.
+pub spec fn Board.gives_all_of(self, earlier: Board) -> Bool {
+  every path: Text {
+    every id: Text {
+      if earlier.gives_now(path, id) { @gives_now(path, id) }
+    }
+  }
+}
+
 pub spec fn Board.has_in_tree(self, id: Text) -> Bool {
   any reading in @standing { reading.statement.id == id }
+}
+
+// The file at `path` as it was when it last gave the notice, or none if it doesn't give it now.
+pub spec fn Board.giver_at(self, path: Text, id: Text) -> Source? {
+  if gives(@standing, id, path) { last_reading(@readings, id, path)?.source } else { none }
+}
+
+// Whether files now in the tree give this identifier under two senders.
+pub spec fn Board.has_two_senders(self, id: Text) -> Bool {
+  opaque
+  any one: Text {
+    any other: Text {
+      @giver_at(one, id)?.sender is some(first)
+        and @giver_at(other, id)?.sender is some(second)
+        and first != second
+    }
+  }
+}
+
+// Whether `files` has each sender who now gives the notice, with their latest file, and no others.
+spec fn Board.are_latest_givers(self, id: Text, files: Map<Sender, Source>) -> Bool {
+  opaque
+  (every sender, file in files { file.sender == sender and @giver_at(file.path, id) == file })
+    and every path: Text {
+      if @giver_at(path, id) is some(file) and file.sender is some(sender) {
+        files.get(sender) is some(latest) and not is_later(file, latest)
+      }
+    }
 }
 
 // Whether a file still has this note, no file read of its day or before gives the notice that it
@@ -186,6 +223,10 @@ spec fn Notice.is_ranked(self) -> Bool {
   every path, version in @outranked {
     version.source.path == path and path != @latest.source.path and ranks_above(@latest, version)
   }
+}
+
+spec fn Notice.giver_at(self, path: Text) -> Source? {
+  if @version_at(path) is some(version) and not version.is_gone { version.source } else { none }
 }
 
 // Whether `after` is `before`, but for the version from `gone` having been marked as gone.
@@ -349,6 +390,14 @@ proof fn closed_by_a_closing(board: Board, id: Text, notice: Notice, action: Act
   claim was_closed(board.readings, id, action)
     == (board.closings.get(id) is some(closings)
       and any closing in closings { closing.action == action and closing.day >= notice.first_day })
+}
+
+proof fn versions_are_givers(board: Board, id: Text, notice: Notice) {
+  require board.notices.find(id) is some(known) and identical(board.notices.at(known), notice)
+  claim notice.is_ranked()
+  claim every path: Text { notice.giver_at(path) == board.giver_at(path, id) }
+
+  prove comes_from(board.readings, board.standing, id, notice)
 }
 
 proof fn given_was_sent(board: Board, path: Text, given: Given) {

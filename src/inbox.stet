@@ -162,6 +162,8 @@ pub fn Inbox.catch_up(edit self, only_adds: Bool = false) -> News {
     identical(@board, old @board) and @problems == old @problems
   }
 
+  claim if only_adds { @board.gives_all_of(old @board) }
+
   folder = @open_top()
   var findings = Findings { moves: replace(edit @moves, Moves.new()) }
   @unread.extend(linked_names(folder, replace(edit @edited, Set())))
@@ -173,6 +175,8 @@ pub fn Inbox.catch_up(edit self, only_adds: Bool = false) -> News {
 
   var has_read_any = false, has_withdrawn = false, gone = List<Text>()
   for path in paths.keys().sorted() {
+    invariant if only_adds { @board.gives_all_of(old @board) }
+
     if is_below_any(path, paths) { continue }
 
     var unlisted = Set<Text>()
@@ -191,6 +195,8 @@ pub fn Inbox.catch_up(edit self, only_adds: Bool = false) -> News {
     missing = @missing_from(files, path)
     gone.extend(missing.filter(name => not unlisted.has(name) and not is_below_any(name, unlisted)))
     for file in files {
+      invariant if only_adds { @board.gives_all_of(old @board) }
+
       was_given = @board.has_file(file.name)
       may_be_attachment = @expected.may_include(@top, file.name)
       problems_before = @problems.size
@@ -336,6 +342,7 @@ fn Inbox.read_file(
   only_adds: Bool,
 ) -> Bool {
   claim if fails or not result { identical(@board, old @board) }
+  claim if only_adds { @board.gives_all_of(old @board) }
 
   // The file then gives just the notices that are in it, or with `only_adds` its old ones too. No
   // other file is touched.

@@ -48,6 +48,7 @@ pub fn Listing.new(notices: Board, problems: [Problem], book: Book?, now: Moment
 
   // It leaves out no problem.
   claim result.in_a_circle == notices.replaced_in_a_circle()
+  claim result.warns_of_shared_ids(notices)
   claim is_permutation(result.problems, problems)
   claim if book is some(kept) {
     result.book_problems.map(each => each.message) == kept.problems
@@ -122,15 +123,23 @@ fn in_order(take lines: List<Unmatched>) -> List<Unmatched> {
   lines
 }
 
-// Whether it has the notices that are overdue at this time and the unmatched notes, and no others.
+// Whether it has the notices that are overdue at this time, the identifiers that have two senders
+// and the unmatched notes, and no others.
 pub spec fn Listing.is_current(self, notices: Board, now: Moment) -> Bool {
   (every entry in @overdue { notices.status(entry.id, now) == :overdue(entry.lapse) })
+    and @warns_of_shared_ids(notices)
     and (every line: Unmatched { @unmatched.has(line) == notices.shows_unmatched(line, now) })
     and every id: Text {
       if notices.status(id, now) is some(:overdue(_)) {
         any entry in @overdue { entry.id == id }
       }
     }
+}
+
+spec fn Listing.warns_of_shared_ids(self, notices: Board) -> Bool {
+  every id: Text {
+    notices.has_two_senders(id) == any warning in @shared_ids { warning.id == id }
+  }
 }
 
 pub spec fn Listing.has_chases_of(self, book: Book?, now: Moment) -> Bool {
