@@ -15,7 +15,7 @@
 12. A chart or a checksum with an `--attachment` ending never shows on my list or in the log, whether it was there at the start or lands later. Where it can't be told from a bulletin, rules 2, 4 and 7 come first, so the option never hides a file with a labeled line.
 13. A file with any other ending is treated just as it is without the option.
 14. With `--book`, I'm warned whenever files in the tree give one identifier under two senders.
-15. A file that has gone never hides an overdue notice that the tree still gives, whatever takes its place.
+15. A file that has gone never hides an overdue notice that the tree still gives, whatever takes its place. Rules 3 and 9 come first, so what it replaced or cancelled stays closed.
 16. Neither files that keep moving nor a folder that was once denied holds up my list.
 
 ## Other rules

@@ -173,7 +173,7 @@ pub fn Inbox.catch_up(edit self, only_adds: Bool = false) -> News {
   old_problems = copy @problems
   @problems.retain(problem => not paths.has(problem.path) and not is_below_any(problem.path, paths))
 
-  var has_read_any = false, has_withdrawn = false, gone = List<Text>()
+  var has_read_any = false, has_withdrawn = false, gone = Set<Text>()
   for path in paths.keys().sorted() {
     invariant if only_adds { @board.gives_all_of(old @board) }
 
@@ -209,7 +209,7 @@ pub fn Inbox.catch_up(edit self, only_adds: Bool = false) -> News {
       if was_read and was_given { has_withdrawn = true }
       if not was_read and was_given {
         // Something else may have taken the name of the file that was read.
-        gone.push(file.name)
+        gone.add(file.name)
         @unread.add(file.name)
       } else if not was_read {
         _ = @listed.put(file.name, Sighting { path: file.name, stat: file.stat })
@@ -232,9 +232,9 @@ pub fn Inbox.catch_up(edit self, only_adds: Bool = false) -> News {
   }
 
   if only_adds {
-    @unread.extend(gone)
+    @unread.add_all(gone)
     @moves = findings.moves
-  } else if @withdraw_gone(folder, gone, findings) or has_withdrawn {
+  } else if @withdraw_gone(folder, gone.keys(), findings) or has_withdrawn {
     return :withdrawals
   }
 
@@ -269,9 +269,9 @@ fn Inbox.withdraw_gone(edit self, folder: io.Folder, gone: [Text], findings: Fin
       }
     }
 
-    edit last = @listed.get(path) else panic("only a file that was listed can be missed")
-    if findings.unread_place_of(last, folder) is some(place) {
-      last.path = place
+    last = @listed.get(path) else panic("only a file that was listed can be missed")
+    if @unread_place_of(last, folder, findings) is some(place) {
+      _ = @listed.put(path, Sighting { ..last, path: place })
       @unread.add(path)
       continue
     }
@@ -284,12 +284,16 @@ fn Inbox.withdraw_gone(edit self, folder: io.Folder, gone: [Text], findings: Fin
 }
 
 // Returns where the file was last known to be, if it's still in the tree and couldn't be read.
-fn Findings.unread_place_of(self, last: Sighting, folder: io.Folder) -> Text? {
+fn Inbox.unread_place_of(self, last: Sighting, folder: io.Folder, findings: Findings) -> Text? {
   // If nothing is where the watch saw it go, it has moved again, and the watch has yet to say so.
-  trail = @moves.follow(last.path)
-  if trail is :moved_to(path) and not is_temporary(path) and not @paths.has(path) { return path }
+  trail = findings.moves.follow(last.path)
+  if trail is :moved_to(path) and not is_temporary(path) and not findings.paths.has(path) {
+    return path
+  }
 
-  for file in try @waiting.get((last.stat.device, last.stat.inode)) {
+  for file in try findings.waiting.get((last.stat.device, last.stat.inode)) {
+    // A hard link that was read in its own right isn't where this one went.
+    if file.name != last.path and @was_read_as(file) { continue }
     born = sightings.birth_of(folder.open(file.name)) catch _ { none }
     if last.is_same_file_as(Sighting { path: file.name, stat: file.stat, born }, trail) {
       return file.name
@@ -297,6 +301,12 @@ fn Findings.unread_place_of(self, last: Sighting, folder: io.Folder) -> Text? {
   }
 
   none
+}
+
+fn Inbox.was_read_as(self, file: io.Entry) -> Bool {
+  @board.has_file(file.name)
+    and @listed.get(file.name) is some(own)
+    and own.stat.is_same_file(file.stat)
 }
 
 // Returns every name of those files that have several, since Linux reports a change under only one.

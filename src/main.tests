@@ -683,6 +683,25 @@ test "so does one whose name is taken by something that can't be read" with scen
   })
 }
 
+test "so does one that's still open under an earlier name" with scenarios {
+  while_watching(watcher => {
+    write_file("in/2000-01-03/b", "Notice: A1\n{far_ahead}")
+    as_sender(() => {
+      io.make_folders(in_tree("2000-01-01"))
+      file_details.make_hard_link(in_tree("2000-01-03/b"), in_tree("2000-01-01/b"))
+      expect next_list(watcher).is_empty()
+
+      file = io.open_to_write(in_tree("2000-01-01/b"))
+      file_details.chmod(in_tree("2000-01-01/b"), 0x180)
+      wait(3s)
+      later = in_tree("2000-01-03/b")
+      if each(true, false) { io.remove(later) } else { io.rename(later, "away") }
+      expect next_list(watcher) == [a1_entry, "problem: 2000-01-01/b: it's still being written"]
+      file.add("The file was open until now.\n")
+    })
+  })
+}
+
 test "an extension that can't be read just now counts as it was last read" with scenarios {
   while_watching(watcher => {
     write_file("in/2000-01-03/x/b", "Notice: A1\n{far_ahead}")
