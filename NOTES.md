@@ -40,7 +40,7 @@
 - A file with no notices, one outside any dated folder, a symbolic link, a pipe and a device are each shown as a problem, unless it's an attachment.
 - An attachment is a plain file with an `--attachment` ending and no `Notice:`, `Ends:`, `Replaces:` or `Cancels:` line, even a mistaken one. It's never a problem, even if it's open for writing, too large, or gone just as it's about to be read. It's judged by what has been written so far, up to its first 100 MB. A bulletin that's being overwritten by one is still a bulletin until that's been read.
 - A file that's open for writing is shown as a problem, and read once it's closed. Linux won't say whether another user's file is open, so that is read at its close, after a minute with no writes, or at once if no write was seen.
-- A file or a folder that couldn't be read is tried again every second. One that's moved or removed just as it's about to be read is a problem until then.
+- A file or a folder that couldn't be read is tried again every second, and a folder that couldn't be watched is watched within a second of being allowed. One that's moved or removed just as it's about to be read is a problem until then.
 - Before the first list, before any flag is raised, before a waiting notice is to be chased again, before a file that has gone or been rewritten changes the list, and once a minute, the whole tree is looked over for files that haven't been read as they stand. If that too finds a file gone or rewritten, and the list changes, it's looked over once more, and what has gone by then counts until the next round. A file that the watch saw moved counts under its old path until it's found. So a move between dated folders raises no flag in passing, and in a very large tree those changes come later, by at most two looks. If the top folder can't be listed then, that's logged, and the watcher goes on with what it has.
 - A new run logs the flags and the closings again for all that's in the tree.
 - A chase counts if it's strictly after the notice's present end, and not after the clock. A notice is waiting until the clock is strictly more than the wait past its last chase that counts. Two chases are equal if they have the same identifier and instant, however that's written.

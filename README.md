@@ -83,7 +83,7 @@ You may correct the book by hand. Each line has a time, written as for `Ends:`, 
     2026-03-05T09:00:00Z A1
 
 ## Corrections
-A notice takes its end and its file from the latest file that gives it now, by the folder's date, then the modification time, then the path. So to correct an end, move, rewrite or delete the file that's wrong. Such a file still counts if no other gives the notice, and a file that can't be read just now counts as it was last read. A replacement or a cancellation is never taken back while the program runs.
+A notice takes its end and its file from the latest file that gives it now, by the folder's date, then the modification time, then the path. So to correct an end, move, rewrite or delete the file that's wrong. Such a file still counts if no other gives the notice, and a file that can't be read just now counts as it was last read, unless it's a new one under the old name. A replacement or a cancellation is never taken back while the program runs.
 
 ## What to watch out for
 - **Archiving can reopen a notice that was sent again.** Nothing is saved, so a new run knows only what's in the tree. Archive the oldest folders first. Even then, a notice that was sent again after its cancellation reopens in a new run, once its first file has gone.
@@ -113,6 +113,9 @@ Below, a notice is *closed* if it's replaced or cancelled by a file that's dated
 - The notices reported as a circle are exactly those that are closed by nothing but one another.
 - A replacement or a cancellation is shown as unmatched, once for each file that still has it, exactly when no file read of its day or before gives the notice that it names. After 7 days, it's shown only while that notice is overdue.
 
+**Senders**
+- The list has a warning for an identifier exactly when files that give it now have two different senders. That it names each sender with their latest such file, and in what order, is only tested.
+
 **Chases**
 - A notice is waiting exactly when the book has a chase of it that's after its present end, not after the clock and at most the wait ago. Its entry has the number of chases since that end, up to the clock, and the last of them.
 - Grouping puts each entry in just one group, and keeps their order within it. That it's under the right heading, with its own sender and as waiting or to chase, is only tested.
@@ -120,20 +123,21 @@ Below, a notice is *closed* if it's replaced or cancelled by a file that's dated
 - Adding chases to a book's text leaves all that was there. That the saved book has both the old chases and the new, that only overdue notices are recorded, and that no chase is lost to another run or a kill, are only tested.
 
 **Watching**
-- Each time the watcher looks, its last list is up to date with what it has read: the overdue notices, their ends, files, senders and chases, which are waiting, and the unmatched lines. That it also prints again when only a chain or a problem changes is only tested.
+- Each time the watcher looks, its last list is up to date with what it has read: the overdue notices, their ends, files, senders and chases, which are waiting, which identifiers have two senders, and the unmatched lines. That it also prints again when only a chain or another problem changes is only tested.
+- However many files are moving, a list waits for at most one reading of the changes and two looks over the tree, with a reading after each. How long those take is only tested.
 
 **Problems and attachments**
 - Reading a file finds a problem if it has a mistake, whatever its ending, or if it has no notices and isn't an attachment. It finds at most 101, or 102 with `--book`. That each problem reaches the list is only tested.
 - An ending matches exactly the files whose own names end that way, with A to Z in either case, and reading an attachment finds no problem. That just those files are then skipped, but never the book, is only tested. So is keeping one quiet when it's undated, open, too large or just gone.
 
 ## What's only tested
-- **Getting the input:** reading the options, such as `--wait`, finding and watching the files, reading their dates, and noticing what has gone or can't be read. So it isn't proved that every file in the tree gets read, or how soon, that a cancellation which has landed is read before a flag is raised, or that a move raises no flag in passing. A file that's moved twice, so as to slip past two readings in a row, still can.
+- **Getting the input:** reading the options, such as `--wait`, finding and watching the files, reading their dates, and noticing what has gone, whatever has taken its place, or can't be read. So it isn't proved that every file in the tree gets read, or how soon, that a cancellation which has landed is read before a flag is raised, or that a move raises no flag in passing. A file that's moved twice, so as to slip past two readings in a row, still can if the watch can't follow it, as with `--once` or into a brand-new folder.
 - **Parsing** bulletins, their senders and the book, and passing each notice's end, replacement or cancellation on to the proved rules.
 - **Printing:** that the text has every line of the list, its wording, the order of the groups, of a chain and of the unmatched lines, the exit codes and the log.
 
 The tests are of two kinds.
 
-- On a simulated machine, drawn sequences of drops, rewrites, changes of time, renames, hard links, removals, clock moves, restarts, corrections to the book and recorded chases are compared with the plain model in src/model.tests. That covers every list and log line, with and without `--attachment`, and a fresh `--once` after each round, which has to agree with the watcher. Other tests there pause the watcher, change files without its being told, and fail each call to the disk in turn, or move or rewrite a file just before it. Runs that record are paused, killed, and given a failing disk or a power cut, at each call to the disk, alone and beside others.
-- On a real one, 20 senders drop 20,000 files at once, the kernel's queue of changes overflows, and a file of the largest size is read. Chases are recorded by 400 runs, 20 at a time, and half of those are sent a kill at a random moment. Eight senders upload, rename and remove charts at once. Only there is a write to a hard-linked file reported under just one name. slow/unreported.sh, which is run by hand, tries the links that aren't reported at all.
+- On a simulated machine, drawn sequences of drops, rewrites, changes of time, renames, hard links, removals, clock moves, restarts, corrections to the book and recorded chases are compared with the plain model in src/model.tests. That covers every list and log line, with and without `--attachment`, and a fresh `--once` after each round, which has to agree with the watcher. Other drawn sequences archive folders with files open in them, or make and move folders while others are denied. Other tests there pause the watcher, change files without its being told, and fail each call to the disk in turn, or move or rewrite a file just before it. Runs that record are paused, killed, and given a failing disk or a power cut, at each call to the disk, alone and beside others.
+- On a real one, 20 senders drop 20,000 files at once, the kernel's queue of changes overflows, and a file of the largest size is read. Chases are recorded by 400 runs, 20 at a time, and half of those are sent a kill at a random moment. Eight senders upload, rename and remove charts at once. Files are moved 100 times a second in a tree of over 20,000, and one of them far more often. Only there is an inode number used again, by links, pipes, uploads and denied files, and a write to a hard-linked file reported under just one name. slow/unreported.sh, which is run by hand, tries the links that aren't reported at all.
 
 The program isn't proved never to panic. That it reads only the tree and the book, and writes only the book and the hidden file beside it that takes its place, is checked when it's built and as it runs, by the limits in package.stet.
