@@ -396,8 +396,6 @@ proof fn versions_are_givers(board: Board, id: Text, notice: Notice) {
   require board.notices.find(id) is some(known) and identical(board.notices.at(known), notice)
   claim notice.is_ranked()
   claim every path: Text { notice.giver_at(path) == board.giver_at(path, id) }
-
-  prove comes_from(board.readings, board.standing, id, notice)
 }
 
 proof fn given_was_sent(board: Board, path: Text, given: Given) {

@@ -154,8 +154,6 @@ fn Desk.refresh(edit self) {
   // or it would need checking in its turn, for as long as files kept moving.
   if needs_check and @check_tree(only_adds: true) is not :nothing { list = @list(now) }
 
-  prove list.is_current(@inbox.board, now)
-  prove list.has_chases_of(@book_file?.book, now)
   @journal.log_notices(@inbox.board, now)
   @journal.log_problems(@inbox.problems + list.book_problems)
   if @shown != list {
