@@ -1,5 +1,5 @@
 # Estimated End Watcher
-Watches a folder tree of notice bulletins, and lists the notices that have passed their estimated end with nothing to replace or cancel them. With a book of chases, it also shows whom to chase next. It runs on Linux, and writes nothing but that book.
+Watches a folder tree of notice bulletins, and lists the notices that have passed their estimated end with nothing to replace or cancel them. With a book of chases, it also shows whom to chase next. It runs on Linux, and writes nothing but that book and a hidden file beside it.
 
 ## Running it
     stet build -o tmp/end-watcher
@@ -9,7 +9,7 @@ Watches a folder tree of notice bulletins, and lists the notices that have passe
     printf 'Notice: A2\nEnds: 2026-03-03T12:00:00Z\nReplaces: A1\n' > tmp/bulletins/2026-03-02/harbor.txt
     tmp/end-watcher tmp/bulletins
 
-It prints the list, longest lapsed first, and prints it again within about a second of any change. Ctrl-C stops it.
+It prints the list, longest lapsed first, and prints it again whenever it changes, usually within about a second. Ctrl-C stops it.
 
     1 overdue at 2027-01-07T09:00:00.000Z
       A2  lapsed 2026-03-03T12:00:00Z  last mentioned in 2026-03-02/harbor.txt  replaces A1
@@ -58,7 +58,7 @@ A name alone doesn't hide a file, or a notice could be lost. One that has a `Not
 
     tmp/end-watcher --book tmp/book.txt --chased A2 tmp/bulletins
 
-That adds a chase at the clock's time, or at the one that `--at` gives, and prints `chased A2`. It creates the book if need be. If any of the notices isn't overdue, or the book has a problem or can't be written, it records nothing, says why and exits with 2. Several people can record at once, if each may write to the book and to its folder.
+That adds a chase at the clock's time, or at the one that `--at` gives, and prints `chased A2`. It creates the book if need be. If any of the notices isn't overdue, or the book has a problem or can't be written, it records nothing, says why and exits with 2. Several people can record at once. Each has to be able to write to the book and to its folder, and [Limits](#limits) says where that isn't enough.
 
 With `--book`, the list is grouped by sender, whether it's watching or `--once`. The groups to chase come first, and then the waiting ones.
 
@@ -83,16 +83,35 @@ You may correct the book by hand. Each line has a time, written as for `Ends:`, 
     2026-03-05T09:00:00Z A1
 
 ## Corrections
-A notice takes its end and its file from the latest file that gives it now, by the folder's date, then the modification time, then the path. So to correct an end, move, rewrite or delete the file that's wrong. Such a file still counts if no other gives the notice, and a file that can't be read just now counts as it was last read, unless it's a new one under the old name. A replacement or a cancellation is never taken back while the program runs.
+A notice takes its end and its file from the latest file that gives it now, by the folder's date, then the modification time, then the path. So to correct an end, move, rewrite or delete the file that's wrong. Such a file still counts if no other gives the notice, and a file that can't be read just now counts as it was last read, unless it's a new one under the old name, or is another user's and is moved while it's being rewritten. A replacement or a cancellation is never taken back while the program runs.
 
-## What to watch out for
-- **Archiving can reopen a notice that was sent again.** Nothing is saved, so a new run knows only what's in the tree. Archive the oldest folders first. Even then, a notice that was sent again after its cancellation reopens in a new run, once its first file has gone.
-- **One sender can still hide another's notice with no warning.** There's none without `--book`, if either file has no sender or has left the tree, or if the notice is replaced or cancelled, and not given again.
-- **A file that stays for under a second may be missed,** and nothing says so. A cancellation can be lost that way, if each bulletin overwrites the last.
-- **A bulletin that's cut short in its free text looks complete,** since no line marks its end.
-- **A bulletin with an `--attachment` ending is skipped if none of its labels can be made out,** as when it's empty, is in UTF-16 or is really a PDF. So don't give an ending that your bulletins use.
-- **An editor can overwrite a chase** that was recorded after it opened the book. So correct the book while nobody is recording.
-- **A chase that wasn't confirmed may still be in the book,** if the run was killed or the disk failed at the very end. Look at the list before you record it again.
+## Limits
+**A notice can be flagged when it shouldn't be.**
+- Another user's file can raise a false flag if it's moved while it's being rewritten, or if a new run finds it half written. Linux won't say whether such a file is open.
+- An extension that's deleted and uploaded again raises the flag until the upload is closed. A cancellation doesn't count until its file is closed either.
+- Touching a file can undo an extension of the same day, since the file with the later modification time counts.
+- An identifier that's corrected in place stays listed, beside the right one, until the watcher is restarted.
+- Archiving can reopen a notice. Nothing is saved, so a new run knows only what's in the tree. Archive the oldest folders first. Even then, a notice that was sent again after its cancellation reopens in a new run, once its first file has gone.
+
+**Something can be missed or misread, with no warning.**
+- A file that stays for under a second may be missed. A cancellation can be lost that way, if each bulletin overwrites the last.
+- A label is free text if it's cut short, is joined on to free text or has a no-break space. If it was a `Notice:`, the labels after it go to the notice before. A bulletin that's cut short in its free text looks complete too.
+- One sender can still hide another's notice. There's no warning without `--book`, if either file has no sender or has left the tree, or if the notice is replaced or cancelled, and not given again.
+- A bulletin with an `--attachment` ending is skipped if none of its labels can be made out, as when it's empty, is in UTF-16 or is really a PDF. So don't give an ending that your bulletins use.
+- A tar that holds a bulletin is obeyed, even with `--attachment .tar`.
+
+**The book needs some care.**
+- A book in a folder that doesn't exist reads as empty, so after a slip in its path every notice is to chase.
+- Recording can be refused in a sticky folder, or where an access list shares a book of another group.
+- Recording replaces the book's file, so it leaves a hard link to the book behind, with the old contents. Use a symbolic link.
+- A run that's killed can leave a hidden file beside the book, which can block other users from recording until it's removed.
+- A chase that wasn't confirmed may still be in the book, if the run was killed or the disk failed at the very end. Look at the list before you record it again.
+- An editor can overwrite a chase that was recorded after it opened the book. So correct the book while nobody is recording.
+
+**The program can stop or be slow.**
+- Denying the top folder, even briefly, can end the watcher. So does running out of Linux's watches, which is reported as `too many files are open`.
+- A file under a write lease, such as a file server takes, can hold the watcher up for 45 seconds.
+- Every new run reads the attachments, so large ones slow it down.
 
 ## What's proved
 The proofs are about what the program decides from the notices and chases that it has read. Getting those from the files, and turning the list into text, are only tested, as the next section says.
