@@ -16,7 +16,7 @@ It prints the list, longest lapsed first, and prints it again whenever it change
 
 Whatever can't be read is shown below the notices as a `problem:`. Each flag raised or lowered, each notice closed and each thing not read is logged on standard error.
 
-At the very end come the replacements and cancellations that name a notice which no file of their day or before gives, as after a slip in an identifier. They aren't problems, and aren't logged. Once its folder's date is more than 7 days past, in UTC, such a line is shown only while the notice that it names is overdue.
+At the very end come the replacements and cancellations that name a notice which no file of their day or before gives, as after a slip in an identifier. They aren't problems, aren't logged and don't change the exit code. Once its folder's date is more than 7 days past, in UTC, such a line is shown only while the notice that it names is overdue.
 
       unmatched: 2026-03-02/harbor.txt: C1 cancels a1
 
@@ -37,7 +37,7 @@ A bulletin is a text file of up to 100 MB, anywhere below a folder that's named 
 
 - `Notice:` starts a notice, and gives its identifier, which is one word.
 - `Ends:` is its estimated end, in RFC 3339, with seconds and a time zone. Only a cancellation may leave it out.
-- `Replaces:` or `Cancels:` names one earlier notice, of the same day or before.
+- `Replaces:` or `Cancels:` names one earlier notice. Files go by their folders' dates, whenever they arrive. Nothing reliably orders several senders' files within a day, so it closes a notice that was first given on the same day or before.
 - These labels start their lines, in upper or lower case, and those lines have to end with a line break. A space or a tab before a label or its colon is a mistake. All other lines are free text.
 
 Files and folders are ignored if their names begin with a dot, or end in `~`, `.tmp`, `.part` or `.filepart`. NOTES.md has the finer rules.
@@ -47,7 +47,7 @@ A chart or a checksum that's dropped beside a bulletin is a problem, since it ha
 
     tmp/end-watcher --attachment .pdf --attachment .sha256 tmp/bulletins
 
-They then aren't listed or logged, anywhere in the tree, and don't change the exit code or have the list printed again. It works when watching, with `--once` and with `--book`, and `--chased` accepts it. It never applies to the book.
+They then aren't listed or logged, anywhere in the tree, and don't change the exit code or have the list printed again. It works when watching, with `--once` and with `--book`, and `--chased` accepts it. It never applies to the book, or to a file with any other ending.
 
 An ending is a dot and at least one more character, with no slash, such as `.tar.gz`. It's plain text, and is compared with the end of a file's name, never a folder's. A to Z match in either case, so `.pdf` covers `LOCK.PDF`, but not `lock.pdf.txt`.
 
