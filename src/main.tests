@@ -254,7 +254,7 @@ test "a missing folder is an error, and not an empty list" with scenarios {
   })
 }
 
-test "a folder that can't be listed is an error, and not an empty list" with scenarios {
+test "a top folder that can't be listed is an error, and not an empty list" with scenarios {
   with_tree(() => {
     main_host().edit_disk(disk => disk.denied.push("in/2000-01-02"))
     listed = run_command("--once in")
@@ -423,11 +423,13 @@ fn cancel_after(pauses: [(u8, u8)]) {
   })
 }
 
-test "nor is it flagged if the watcher is held up again as it catches up" with scenarios {
+test "a cancelled notice isn't flagged if the watcher is held up again as it catches up"
+    with scenarios {
   cancel_after([(250, 50)])
 }
 
-test "nor is it flagged after any other pauses" (pauses: Pauses) with scenarios {
+test "a cancelled notice isn't flagged, however the watcher was held up before" (pauses: Pauses)
+    with scenarios {
   set_time_limit(120s)
   cancel_after(pauses)
 }
@@ -615,7 +617,8 @@ test "an extension that's taken out of the tree raises the flag again" with scen
   })
 }
 
-test "so does one that gives way to a symbolic link, or to a mistake" with scenarios {
+test "an extension that gives way to a symbolic link or a mistake raises the flag again"
+    with scenarios {
   while_watching(watcher => {
     write_file("in/2000-01-03/x/b", "Notice: A1\n{far_ahead}")
     expect next_list(watcher).is_empty()
@@ -635,7 +638,8 @@ test "so does one that gives way to a symbolic link, or to a mistake" with scena
   })
 }
 
-test "so does one that's deleted after its folder was archived behind a link" with scenarios {
+test "deleting an extension raises the flag after its folder was archived behind a link"
+    with scenarios {
   while_watching(watcher => {
     write_file("in/2000-01-03/b", "Notice: A1\n{far_ahead}")
     expect next_list(watcher).is_empty()
@@ -659,7 +663,8 @@ test "so does one that's deleted after its folder was archived behind a link" wi
   })
 }
 
-test "so does one whose name is taken by something that can't be read" with scenarios {
+test "an extension whose name is taken by something unreadable raises the flag again"
+    with scenarios {
   while_watching(watcher => {
     write_file("in/2000-01-03/x/b", "Notice: A1\n{far_ahead}")
     expect next_list(watcher).is_empty()
@@ -683,7 +688,8 @@ test "so does one whose name is taken by something that can't be read" with scen
   })
 }
 
-test "so does one that's still open under an earlier name" with scenarios {
+test "removing an extension raises the flag, though it's open under an earlier name"
+    with scenarios {
   while_watching(watcher => {
     write_file("in/2000-01-03/b", "Notice: A1\n{far_ahead}")
     as_sender(() => {
@@ -813,7 +819,8 @@ test "a folder that was made while its parent was denied is watched like any oth
   })
 }
 
-test "so is one that was moved over another" with scenarios {
+test "a folder that was moved over another while their parent was denied is watched"
+    with scenarios {
   while_watching(watcher => {
     as_sender(() => {
       for path in ["s/2000-01-03", "2000-01-04"] { io.make_folders(in_tree(path)) }
@@ -830,8 +837,7 @@ test "so is one that was moved over another" with scenarios {
   })
 }
 
-test "watching such a folder doesn't have another user's file read before it's closed"
-    with scenarios {
+test "watching a once-denied folder doesn't have another user's open file read" with scenarios {
   while_watching(watcher => {
     as_sender(() => {
       io.make_folders(in_tree("s"))
@@ -927,7 +933,7 @@ test "a move between dated folders raises no flag in passing, whenever it comes"
   check_flag_holds_through(() => move("2000-01-{from}", "2000-01-{to}"))
 }
 
-test "nor does one that comes while other changes have the tree looked over again" with scenarios {
+test "a move raises no flag while other changes have the tree looked over again" with scenarios {
   set_time_limit(120s)
   while_watching(watcher => {
     write_file("in/2000-01-05/b", "Notice: A1\n{far_ahead}")
@@ -958,7 +964,7 @@ test "nor does one that comes while other changes have the tree looked over agai
   })
 }
 
-test "nor does the move of a file that's open for writing" with scenarios {
+test "moving an extension that's open for writing raises no flag" with scenarios {
   while_watching(watcher => {
     write_file("in/2000-01-03/b", "Notice: A1\n{far_ahead}")
     as_sender(() => io.make_folders(in_tree("2000-01-04")))
@@ -979,7 +985,7 @@ test "nor does the move of a file that's open for writing" with scenarios {
   })
 }
 
-test "nor does a rewrite that begins just as the file is read" with scenarios {
+test "a rewrite that begins just as the extension is read raises no flag" with scenarios {
   set_time_limit(120s)
   while_watching(watcher => {
     write_file("in/2000-01-03/b", "Notice: A1\n{far_ahead}")
@@ -1239,7 +1245,7 @@ test "an identifier that two senders give is a problem, but only with --book" wi
   })
 }
 
-test "it isn't if the other file has no sender, or only replaces or cancels it" with scenarios {
+test "an identifier isn't shared with a file that has no sender, or only closes it" with scenarios {
   with_tree(() => {
     first = ["A1", "A2", "A3", "A4"].map(id => notice(id, "01T18")).join("")
     closings = "Notice: P1\nCancels: A3\nNotice: P2\n{far_ahead}Replaces: A4\n"
@@ -1260,7 +1266,7 @@ test "it isn't if the other file has no sender, or only replaces or cancels it" 
   })
 }
 
-test "its senders are named in byte order with their latest files, even if it's closed"
+test "a shared identifier has its senders' latest files in byte order, even if closed"
     with scenarios {
   with_tree(() => {
     (exit_code, lines) = list_with_book([
@@ -1285,7 +1291,7 @@ test "its senders are named in byte order with their latest files, even if it's 
   })
 }
 
-test "its line comes after any circle, and before the book's problems" with scenarios {
+test "a shared identifier comes after any circle, and before the book's problems" with scenarios {
   with_tree(() => {
     write_file("book.txt", "rang about 17\n")
     circle = "{notice("C1", "01T18")}Replaces: C2\n{notice("C2", "01T18")}Replaces: C1\n"
@@ -1307,7 +1313,7 @@ test "its line comes after any circle, and before the book's problems" with scen
   })
 }
 
-test "it doesn't stop a chase" with scenarios {
+test "a shared identifier doesn't stop a chase" with scenarios {
   with_tree(() => {
     write_file("at/{harbor_17.0}", harbor_17.1)
     write_file("at/2026-03-02/p.txt", "Sender: Power\n{notice("17", "03T06")}")
@@ -1433,7 +1439,7 @@ test "a notice that's cancelled while the watcher is held up isn't chased again"
   })
 }
 
-test "nor is one whose cancellation the watch hasn't reported" with scenarios {
+test "a notice isn't chased again if the watch hasn't reported its cancellation" with scenarios {
   while_watching_with_book(watcher => {
     write_file("book.txt", a1_at_nine)
     expect next_list(watcher) == a1_chased("waiting for")
@@ -1556,7 +1562,7 @@ test "a chase isn't refused because its file is moved as the tree is read" with 
   })
 }
 
-test "nor is one recorded because an extension is moved as the tree is read" with scenarios {
+test "a chase isn't recorded because an extension is moved as the tree is read" with scenarios {
   with_tree(() => {
     write_file("in/2000-01-04/b", "Notice: A1\n{far_ahead}")
     to = each("2000-01-03", "2000-01-05")
@@ -1690,7 +1696,7 @@ test "attachments aren't listed or logged, but only with --attachment" with scen
   })
 }
 
-test "a folder's name is never matched" with scenarios {
+test "an attachment's ending never matches a folder's name" with scenarios {
   with_tree(() => {
     listed = list_with("--attachment .pdf", [
       ("2026-03-01/charts.pdf/b.txt", notice("B1", "03T12")),
@@ -1706,7 +1712,7 @@ test "a folder's name is never matched" with scenarios {
   })
 }
 
-test "an ending is a dot and at least one more character, with no slash" with scenarios {
+test "--attachment takes a dot and at least one more character, with no slash" with scenarios {
   with_tree(() => {
     for ending in ["pdf", ".", "''", "./", ".pdf/", ".a/b", "*.pdf", "-x"] {
       refused = list_with("--attachment .sha256 --attachment {ending}", lock_with_attachments)
@@ -1756,7 +1762,8 @@ test "--chased and --book accept --attachment, even for the book's own ending" w
   })
 }
 
-test "an ending is plain text in either case, and holds anywhere in the tree" with scenarios {
+test "an attachment's ending is plain text in either case, and holds all over the tree"
+    with scenarios {
   with_tree(() => {
     listed = list_with("--attachment .pdf --attachment .TAR.gz --attachment '.*'", [
       lock_with_attachments[0],
@@ -1820,7 +1827,7 @@ test "nothing is printed or logged as a chart is uploaded, moved and removed" wi
   })
 }
 
-test "nor if it's moved, removed or emptied just as it's read" with scenarios {
+test "a chart isn't shown if it's moved, removed or emptied just as it's read" with scenarios {
   set_time_limit(120s)
   while_expecting_charts(watcher => {
     wait(500ms)
@@ -1882,7 +1889,7 @@ test "a bulletin that's overwritten by a chart counts until the chart is closed"
   })
 }
 
-test "such a bulletin isn't passed off as a chart, whichever call to the disk fails"
+test "a bulletin with a chart's ending isn't hidden, whichever call to the disk fails"
     with scenarios {
   set_time_limit(120s)
   with_tree(() => {
@@ -2153,7 +2160,7 @@ test "all that's printed and logged matches a plain model" (opening: Opening, st
   })
 }
 
-test "so does all that's printed, logged and recorded with a book" (
+test "all that's printed, logged and recorded with a book matches the model" (
   files: [File; 3],
   lines: BookLines,
   steps: Steps,
@@ -2174,7 +2181,7 @@ test "so does all that's printed, logged and recorded with a book" (
   })
 }
 
-test "so does the warning as two senders' files come, change and go" (
+test "shared identifiers match the model as two senders' files come, change and go" (
   places: [Place; 4],
   steps: Steps,
 ) with scenarios {
