@@ -10,6 +10,15 @@ import ./model { Chase, Draft, File, Folder, Hour, Place, Run, Tree }
 const long_ago = "Ends: 2001-01-01T00:00:00Z\n"
 const far_ahead = "Ends: 9999-12-31T23:59:59Z\n"
 
+// Modes for files and folders. The program runs as their owner, unless a test changes its user.
+const no_access = 0o000
+const write_only = 0o200
+const read_only = 0o444
+const private_file = 0o600
+const usual_file = 0o644
+const private_folder = 0o700
+const usual_folder = 0o755
+
 // Runs a test on a machine whose tree has one notice, A1, which is overdue.
 fn with_tree(scene: fn()) {
   files: [(Str, [u8])] = [("in/2000-01-02/a.txt", "Notice: A1\nEnds: 2001-01-01T00:00:00Z\n")]
@@ -57,7 +66,7 @@ test "what can't be read is listed, and doesn't hide the rest" with scenarios {
     write_file("in/2000-01-03/empty\n\u{1b}", "")
     write_file("in/misc/d", "Notice: D\n{long_ago}")
     write_file("in/2000-01-04/e", "Notice: E\n{long_ago}")
-    for path in ["2000-01-03/denied", "2000-01-04"] { set_mode(path, 0) }
+    for path in ["2000-01-03/denied", "2000-01-04"] { set_mode(path, no_access) }
     listed = run_command("--once in")
     expect listed.exit_code == 1
     expect last_list(listed.stdout) == [
@@ -437,11 +446,11 @@ test "a cancelled notice isn't flagged, however the watcher was held up before" 
 test "a problem goes away when its file is mended, opened up or removed" with scenarios {
   while_watching(watcher => {
     for path in ["03/b", "03/c", "04/d"] { write_file("in/2000-01-{path}", "Notice: B\n") }
-    set_mode("2000-01-03/c", 0)
+    set_mode("2000-01-03/c", no_access)
     expect next_list(watcher).size == 4
 
     for name in ["b", "c"] {
-      set_mode("2000-01-03/{name}", 0x1a4)
+      set_mode("2000-01-03/{name}", usual_file)
       write_file("in/2000-01-03/{name}", "Notice: B\n{far_ahead}")
     }
 
@@ -680,7 +689,7 @@ test "an extension whose name is taken by something unreadable raises the flag a
 
       io.make_folders(in_tree("2000-01-03/x"))
       file = io.open_to_write(in_tree("2000-01-03/x/b"))
-      if not is_open { file_details.chmod(in_tree(path), 0) }
+      if not is_open { file_details.chmod(in_tree(path), no_access) }
       reason = if is_open { "it's still being written" } else { "access is denied" }
       expect next_list(watcher) == [a1_entry, "problem: {path}: {reason}"]
       file.add("The file was open until now.\n")
@@ -698,7 +707,7 @@ test "removing an extension raises the flag, though it's open under an earlier n
       expect next_list(watcher).is_empty()
 
       file = io.open_to_write(in_tree("2000-01-01/b"))
-      file_details.chmod(in_tree("2000-01-01/b"), 0x180)
+      file_details.chmod(in_tree("2000-01-01/b"), private_file)
       wait(3s)
       later = in_tree("2000-01-03/b")
       if each(true, false) { io.remove(later) } else { io.rename(later, "away") }
@@ -714,14 +723,14 @@ test "an extension that can't be read just now counts as it was last read" with 
     expect next_list(watcher).is_empty()
 
     path = each("2000-01-03/x/b", "2000-01-03/x", "2000-01-03")
-    set_mode(path, 0)
+    set_mode(path, no_access)
 
     // This has the folder above read again too.
-    if path != "2000-01-03" and each(true, false) { set_mode("2000-01-03", 0x1c0) }
+    if path != "2000-01-03" and each(true, false) { set_mode("2000-01-03", private_folder) }
     wait(2m)
     expect next_list(watcher) == ["problem: {path}: access is denied"]
 
-    set_mode(path, 0x1c0)
+    set_mode(path, private_folder)
     as_sender(() => io.rename(in_tree("2000-01-03"), "archive"))
     expect next_list(watcher) == [a1_entry]
   })
@@ -760,7 +769,7 @@ fn Upheaval.apply(self, number: Int, edit open_files: List<io.File>) {
       match leftover {
         :nothing => {}
         :link => file_details.make_symlink("elsewhere", path)
-        :pipe => file_details.make_pipe(path, 0x1a4)
+        :pipe => file_details.make_pipe(path, usual_file)
         :file => io.save(path, "This has been archived.\n")
         :folder => io.make_folders(path)
       }
@@ -806,10 +815,10 @@ test "a folder that was made while its parent was denied is watched like any oth
   while_watching(watcher => {
     write_file("in/s/2000-01-02/a", "Notice: A2\n{long_ago}Notice: A3\n{long_ago}")
     expect next_list(watcher).size == 3
-    set_mode("s", 0)
-    as_owner(() => file_details.make_folder(in_tree("s/2000-01-03"), 0x1ed, durable: false))
+    set_mode("s", no_access)
+    as_owner(() => file_details.make_folder(in_tree("s/2000-01-03"), usual_folder, durable: false))
     wait(each(100ms, 2s))
-    set_mode("s", 0x1ed)
+    set_mode("s", usual_folder)
     wait(3s)
 
     for n in 1..=3 {
@@ -827,10 +836,10 @@ test "a folder that was moved over another while their parent was denied is watc
     })
 
     wait(3s)
-    set_mode("s", 0)
+    set_mode("s", no_access)
     as_owner(() => io.rename(in_tree("2000-01-04"), in_tree("s/2000-01-03"), durable: false))
     wait(each(100ms, 2s))
-    set_mode("s", 0x1ed)
+    set_mode("s", usual_folder)
     wait(3s)
     write_file("in/s/2000-01-03/c", "Notice: X\nCancels: A1\n")
     expect next_list(watcher).is_empty()
@@ -844,10 +853,10 @@ test "watching a once-denied folder doesn't have another user's open file read" 
       file = io.open_to_write(in_tree("2000-01-02/slow"))
       file.add("Notice: X\nCancels: A1\n")
       wait(1s)
-      set_mode("s", 0)
+      set_mode("s", no_access)
       as_owner(() => io.make_folders(in_tree("s/2000-01-03"), durable: false))
       wait(2s)
-      set_mode("s", 0x1ed)
+      set_mode("s", usual_folder)
       main_host().edit_disk(disk => { disk.user = 1000 })
       expect next_list(watcher) == [a1_entry, "problem: 2000-01-02/slow: it's still being written"]
       file.add("The file was open until now.\n")
@@ -871,8 +880,8 @@ test "a file is read at once in any folder, whatever was done while others were 
     for (step, is_hurried) in opening + steps {
       // An earlier step may have taken away what this one needs.
       as_owner(() => match step {
-        :deny(spot) => file_details.chmod(in_tree(spot.path), 0) catch _ {}
-        :allow(spot) => file_details.chmod(in_tree(spot.path), 0x1ed) catch _ {}
+        :deny(spot) => file_details.chmod(in_tree(spot.path), no_access) catch _ {}
+        :allow(spot) => file_details.chmod(in_tree(spot.path), usual_folder) catch _ {}
         :make(spot) => io.make_folders(in_tree(spot.path), durable: false)
         :move(from, to) => io.rename(
           in_tree(from.path),
@@ -890,8 +899,8 @@ test "a file is read at once in any folder, whatever was done while others were 
       for entry in io.walk("in", enter: _ => true) {
         if entry.stat.kind is not :folder { continue }
         folders.push(entry.name)
-        if file_details.metadata(in_tree(entry.name), false)?.mode == 0 {
-          file_details.chmod(in_tree(entry.name), 0x1ed)
+        if file_details.metadata(in_tree(entry.name), false)?.mode == no_access {
+          file_details.chmod(in_tree(entry.name), usual_folder)
         }
       }
     })
@@ -1414,7 +1423,7 @@ test "a book that can't be read gives no chases, and its problems are logged onc
     write_file("book.txt", "{a1_at_nine}rang again\n")
     expect next_list(watcher) == a1_chased("waiting for") + ["problem: book: {bad_line}"]
 
-    as_sender(() => file_details.chmod("book.txt", 0))
+    as_sender(() => file_details.chmod("book.txt", no_access))
     expect next_list(watcher) == a1_to_chase + ["problem: book: access is denied"]
     expect run_command("--once --book book.txt in").exit_code == 1
     expect watcher.stderr().lines()[1..] == [
@@ -1422,7 +1431,7 @@ test "a book that can't be read gives no chases, and its problems are logged onc
       `warn: not read file="book" reason="access is denied"`,
     ]
 
-    as_sender(() => file_details.chmod("book.txt", 0x1a4))
+    as_sender(() => file_details.chmod("book.txt", usual_file))
     expect next_list(watcher) == a1_chased("waiting for") + ["problem: book: {bad_line}"]
   })
 }
@@ -1519,11 +1528,16 @@ test "a chase that's refused doesn't create the book" with scenarios {
 test "a book that has a problem or can't be written is left as it is" with scenarios {
   with_tree(() => {
     (contents, mode, room, reason) = each(
-      (damaged_book, 0x1a4, 1000, "book: line 1: expected a time and an identifier"),
-      ("2026-03-05T10:00:00Z A1", 0x1a4, 1000, "book: line 1: expected a time and an identifier"),
-      (a1_at_nine, 0x124, 1000, `the book can't be written: "book.txt": access is denied`),
-      (a1_at_nine, 0x80, 1000, `the book can't be written: "book.txt": access is denied`),
-      (a1_at_nine, 0x1a4, 10, `the book can't be written: "book.txt": the disk is full`),
+      (damaged_book, usual_file, 1000, "book: line 1: expected a time and an identifier"),
+      (
+        "2026-03-05T10:00:00Z A1",
+        usual_file,
+        1000,
+        "book: line 1: expected a time and an identifier",
+      ),
+      (a1_at_nine, read_only, 1000, `the book can't be written: "book.txt": access is denied`),
+      (a1_at_nine, write_only, 1000, `the book can't be written: "book.txt": access is denied`),
+      (a1_at_nine, usual_file, 10, `the book can't be written: "book.txt": the disk is full`),
     )
     write_file("book.txt", contents)
     as_sender(() => file_details.chmod("book.txt", mode))
@@ -1855,7 +1869,7 @@ test "what may be a bulletin that can't be read is shown, whatever its ending" w
   while_expecting_charts(watcher => {
     cancellation = "Notice: X\nCancels: A1\n"
     for path in ["2000-01-02/denied.pdf", "misc/b.pdf"] { write_file("in/{path}", cancellation) }
-    set_mode("2000-01-02/denied.pdf", 0)
+    set_mode("2000-01-02/denied.pdf", no_access)
     as_sender(() => {
       file_details.make_symlink("elsewhere", in_tree("2000-01-02/link.pdf"))
       file = io.open_to_write(in_tree("2000-01-02/slow.pdf"))
