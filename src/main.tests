@@ -36,6 +36,21 @@ fn as_sender(change: fn() fails io.Error) {
 
 fn set_mode(path: Str, mode: Int) { as_sender(() => file_details.chmod(in_tree(path), mode)) }
 
+// Runs `work`, and pauses the program to run `interruption` just before one of its calls to the
+// disk. The test is repeated for each call in turn, and fails if there are `limit` or more. The
+// second result is none if `work` was over before that call.
+fn interrupt_each_disk_call<A, B>(
+  limit: Int,
+  work: concurrent fn() -> A,
+  interruption: concurrent fn() -> B,
+  longest_pause: Duration = 1m,
+) -> (A, B?) {
+  call = each(1..=limit)
+  results = sim.pause_at_file_operation(call, longest_pause, work, _ => interruption())
+  if call == limit { expect results.1 is none }
+  results
+}
+
 const a1_entry = "A1  lapsed 2001-01-01T00:00:00Z  last mentioned in 2000-01-02/a.txt"
 
 // Returns the lines of the last list that was printed, without its heading.
@@ -313,19 +328,16 @@ test "the first list is right, whatever is moved while the tree is being read" w
       ("2000-01-03", "1/2000-01-03/x"),
     )
     is_once = each(true, false)
-    operation = each(1..=80)
-    (process, moved) = sim.pause_at_file_operation(
-      operation,
-      1m,
+    (process, _) = interrupt_each_disk_call(
+      80,
       () => {
         started = start_command(if is_once { "--once in" } else { "in" })
         wait(500ms)
         started
       },
-      _ => as_sender(() => io.rename(in_tree(from), in_tree(to))),
+      () => as_sender(() => io.rename(in_tree(from), in_tree(to))),
     )
 
-    if operation == 80 { expect moved is none }  // So no operation was left out.
     expect count_lists(process) == 1 and (process.exit_code() == 0) == is_once
     expect last_list(process.stdout()) is [entry] and entry.starts_with("B  lapsed ")
   })
@@ -928,9 +940,7 @@ fn check_flag_holds_through(change: concurrent fn()) {
 
     // The file is read again, and B's flag has the tree looked over.
     write_file("in/2000-01-05/x/b", "Notice: A1\n{latest}Notice: B\n{long_ago}")
-    operation = each(1..=70)
-    (_, changed) = sim.pause_at_file_operation(operation, 1m, () => wait(900ms), _ => change())
-    if operation == 70 { expect changed is none }  // So no operation was left out.
+    _ = interrupt_each_disk_call(70, () => wait(900ms), change)
     expect next_list(watcher) == last_list(run_command("--once in").stdout)
     expect watcher.stderr().count(`notice="A1"`) == changes_before
   })
@@ -955,18 +965,15 @@ test "a move raises no flag while other changes have the tree looked over again"
     _ = main_host().edit_disk(disk => disk.files.swap_remove("in/2000-01-04/c"))
     write_file("in/2000-01-03/b", "Notice: B\n{long_ago}")
     (to, is_replaced) = each(("03/d", false), ("06/d", false), ("06/d", true), ("06/e", false))
-    operation = each(1..=80)
-    (_, moved) = sim.pause_at_file_operation(
-      operation,
-      1m,
+    _ = interrupt_each_disk_call(
+      80,
       () => wait(900ms),
-      _ => {
+      () => {
         move("2000-01-05/b", "2000-01-{to}")
         if is_replaced { write_file("in/2000-01-05/b", "Notice: D\n{far_ahead}") }
       },
     )
 
-    if operation == 80 { expect moved is none }  // So no operation was left out.
     wait(3s)
     expect watcher.stderr().count(`flag raised notice="A1"`) == 1
     expect watcher.stderr().contains(`flag raised notice="C"`)
@@ -1000,20 +1007,17 @@ test "a rewrite that begins just as the extension is read raises no flag" with s
     write_file("in/2000-01-03/b", "Notice: A1\n{far_ahead}")
     wait(3.5s)
     write_file("in/2000-01-03/b", "Notice: A1\n{far_ahead}More to follow.\n")
-    operation = each(1..=30)
     as_sender(() => {
-      (_, opened) = sim.pause_at_file_operation(
-        operation,
-        1m,
+      (_, opened) = interrupt_each_disk_call(
+        30,
         () => wait(900ms),
-        _ => {
+        () => {
           file = io.open_to_write(in_tree("2000-01-03/b")) catch e { panic("{e}") }
           file.resize(0) catch e { panic("{e}") }
           file
         },
       )
 
-      if operation == 30 { expect opened is none }  // So no operation was left out.
       wait(3s)
       if opened is some(file) { file.add("Notice: A1\n{far_ahead}") }
     })
@@ -1563,15 +1567,12 @@ test "a chase counts at once, even just after the end, and the watcher shows it"
 test "a chase isn't refused because its file is moved as the tree is read" with scenarios {
   with_tree(() => {
     as_sender(() => io.make_folders(in_tree("2000-01-01")))
-    operation = each(1..=60)
-    (run, moved) = sim.pause_at_file_operation(
-      operation,
-      1m,
+    (run, _) = interrupt_each_disk_call(
+      60,
       () => run_command("--book book.txt --chased A1 in"),
-      _ => move("2000-01-02/a.txt", "2000-01-01/a.txt"),
+      () => move("2000-01-02/a.txt", "2000-01-01/a.txt"),
     )
 
-    if operation == 60 { expect moved is none }  // So no operation was left out.
     expect run == scenarios.CommandResult { stdout: "chased A1\n" }
   })
 }
@@ -1581,15 +1582,12 @@ test "a chase isn't recorded because an extension is moved as the tree is read" 
     write_file("in/2000-01-04/b", "Notice: A1\n{far_ahead}")
     to = each("2000-01-03", "2000-01-05")
     as_sender(() => io.make_folders(in_tree(to)))
-    operation = each(1..=60)
-    (run, moved) = sim.pause_at_file_operation(
-      operation,
-      1m,
+    (run, _) = interrupt_each_disk_call(
+      60,
       () => run_command("--book book.txt --chased A1 in"),
-      _ => move("2000-01-04/b", "{to}/b"),
+      () => move("2000-01-04/b", "{to}/b"),
     )
 
-    if operation == 60 { expect moved is none }  // So no operation was left out.
     expect run == scenarios.CommandResult { exit_code: 2, stderr: "end-watcher: not overdue: A1\n" }
   })
 }
@@ -1646,15 +1644,13 @@ test "no confirmed chase is lost when three record at once, whatever fails" with
 test "a run gives up if another keeps the book for a minute, and logs nothing else" with scenarios {
   set_time_limit(120s)
   with_three_to_chase(() => {
-    operation = each(1..=70)
-    (first, second) = sim.pause_at_file_operation(
-      operation,
-      5m,
+    (first, second) = interrupt_each_disk_call(
+      70,
       () => run_command("--chased B {with_book_at_noon}"),
-      _ => run_command("--chased C {with_book_at_noon}"),
+      () => run_command("--chased C {with_book_at_noon}"),
+      longest_pause: 5m,
     )
 
-    if operation == 70 { expect second is none }  // So no operation was left out.
     book = scenarios.read_file("book.txt") else ""
     if second is some(run) { check_recorded_or_refused(run, "C", book, ["it's busy"]) }
 
@@ -1848,19 +1844,16 @@ test "a chart isn't shown if it's moved, removed or emptied just as it's read" w
     path = each("2000-01-02/b.pdf", "b.pdf", "2000-01-03/b.pdf")
     write_file("in/{path}", chart)
     change = each(0..=2)
-    operation = each(1..=40)
-    (_, changed) = sim.pause_at_file_operation(
-      operation,
-      1m,
+    _ = interrupt_each_disk_call(
+      40,
       () => wait(900ms),
-      _ => match change {
+      () => match change {
         0 => move(path, "2000-01-02/c.pdf")
         1 => as_sender(() => io.remove(in_tree(path)))
         else => as_sender(() => io.open_to_write(in_tree(path)).resize(0))
       },
     )
 
-    if operation == 40 { expect changed is none }  // So no operation was left out.
     check_stayed_quiet(watcher)
   })
 }
