@@ -130,10 +130,14 @@ test "files with temporary names are left alone" with scenarios {
   })
 }
 
-// Returns what a new run makes of these files, with its clock at `time`.
-fn list_at(time: Str, files: [(Str, Str)]) -> scenarios.CommandResult {
+const noon = "2026-03-05T12:00:00Z"
+const with_book = "--book book.txt"
+
+// Adds these files to a second tree, at/, which starts out missing. Returns what a new run makes of
+// that tree, with its clock at `time`.
+fn list_at(time: Str, options: Str, files: [(Str, Str)]) -> scenarios.CommandResult {
   for (path, contents) in files { write_file("at/{path}", contents) }
-  run_command("--once --at {time} at")
+  run_command("--once --at {time} {options} at")
 }
 
 const a1_until_noon = "Notice: A1\nEnds: 2026-03-02T12:00:00Z\n"
@@ -141,7 +145,7 @@ const a1_until_noon = "Notice: A1\nEnds: 2026-03-02T12:00:00Z\n"
 test "--at sets the clock, and a file of a later date still counts" with scenarios {
   with_tree(() => {
     others = "Notice: B1\nEnds: 2026-03-02T11:59:59Z\nNotice: D1\nEnds: 2026-03-01T18:00:00Z\n"
-    listed = list_at("2026-03-02T13:00:00+01:00", [
+    listed = list_at("2026-03-02T13:00:00+01:00", "", [
       ("2026-03-01/h.txt", a1_until_noon + others),
       ("2026-03-05/h.txt", "Notice: C1\nCancels: D1\n"),
     ])
@@ -192,7 +196,7 @@ test "of two files with the same date, time and end, the later path is named" wi
       as_sender(() => io.rename("staged/{name}", "at/2026-03-01/{name}"))
     }
 
-    listed = list_at("2026-03-05T00:00:00Z", [])
+    listed = list_at("2026-03-05T00:00:00Z", "", [])
     expect listed.exit_code == 0
     expect listed.stdout.lines() == [
       "1 overdue at 2026-03-05T00:00:00.000Z",
@@ -206,7 +210,7 @@ const stray_space =
 
 test "an indented Notice line is a problem, and the notice before it is unharmed" with scenarios {
   with_tree(() => {
-    listed = list_at("2026-03-05T00:00:00Z", [
+    listed = list_at("2026-03-05T00:00:00Z", "", [
       ("2026-03-01/h.txt", a1_until_noon),
       ("2026-03-02/h.txt", "Notice: C1\nCancels: A1\n Notice: A2\nEnds: 2026-03-03T12:00:00Z\n"),
     ])
@@ -219,7 +223,7 @@ test "a space before a label's colon is a problem, and other lines are free text
   with_tree(() => {
     a2 = "Notice: A2\nEnds: 2026-04-01T12:00:00Z\nReplaces : A1\n"
     b2 = "Notice: B2\nEnds: 2026-03-03T12:00:00Z\nReplaces: B1\n"
-    listed = list_at("2026-03-05T00:00:00Z", [
+    listed = list_at("2026-03-05T00:00:00Z", "", [
       ("2026-03-01/h.txt", a1_until_noon),
       ("2026-03-02/h.txt", "{a2}{b2}> Cancels: A1\n  Notice to mariners: keep clear.\n"),
     ])
@@ -237,7 +241,7 @@ test "a space before a label's colon is a problem, and other lines are free text
 test "unmatched notes are shown once each, in order, for 7 days by the date in UTC" with scenarios {
   with_tree(() => {
     slips = "Notice: C2\nCancels: A1,A2\nNotice: C1\nCancels: a1\nNotice: C1\nCancels: a1\n"
-    listed = list_at("2026-03-10T00:59:59+01:00", [
+    listed = list_at("2026-03-10T00:59:59+01:00", "", [
       ("2026-03-01/h.txt", "{a1_until_noon}Notice: C0\nCancels: Z9\n"),
       ("2026-03-02/h.txt", slips),
       ("2026-03-09/p.txt", "Notice: B2\nEnds: 2026-04-01T12:00:00Z\nReplaces: B1\n"),
@@ -256,7 +260,7 @@ test "unmatched notes are shown once each, in order, for 7 days by the date in U
 test "an older unmatched note is shown only if the notice that it names is overdue" with scenarios {
   with_tree(() => {
     later = "Notice: A1\nEnds: 2026-03-04T12:00:00Z\nNotice: B1\nEnds: 2026-12-01T12:00:00Z\n"
-    listed = list_at("2026-06-01T00:00:00Z", [
+    listed = list_at("2026-06-01T00:00:00Z", "", [
       ("2026-03-02/h.txt", "Notice: C1\nCancels: A1\nNotice: C2\nCancels: B1\n"),
       ("2026-03-03/h.txt", later),
     ])
@@ -1107,13 +1111,6 @@ test "the watcher carries on if the tree can't be looked over, and logs that" wi
   })
 }
 
-// Returns the exit code and the lines of a new run with a book, at noon on 2026-03-05.
-fn list_with_book(files: [(Str, Str)], options: Str = "") -> (Int, List<Text>) {
-  for (path, contents) in files { write_file("at/{path}", contents) }
-  listed = run_command("--once --at 2026-03-05T12:00:00Z --book book.txt {options} at")
-  (listed.exit_code, listed.stdout.lines().map(line => copy line))
-}
-
 // Returns a notice that ends on this day and hour of March 2026, such as "02T12".
 fn notice(id: Str, end: Str) -> Text { "Notice: {id}\nEnds: 2026-03-{end}:00:00Z\n" }
 
@@ -1128,14 +1125,14 @@ test "with a book, a notice is listed under the sender of the file that it names
   with_tree(() => {
     first = harbor + notice("A1", "01T18") + notice("A5", "04T06") + notice("A7", "02T06")
     rail = notice("R1", "02T12") + "SENDER:  Rail Control \r\n" + notice("R2", "04T12")
-    (exit_code, lines) = list_with_book([
+    listed = list_at(noon, with_book, [
       ("2026-03-01/h.txt", first),
       ("2026-03-01/r.txt", "{rail}Sender: Rail Control\n"),
       ("2026-03-02/h.txt", "{notice("A2", "03T12")}Replaces: A1\n{harbor}"),
       ("2026-03-02/n.txt", "From: Harbor Office\n{notice("A7", "03T06")}"),
     ])
-    expect exit_code == 0 and scenarios.read_file("book.txt") is none
-    expect lines == [
+    expect listed.exit_code == 0 and scenarios.read_file("book.txt") is none
+    expect listed.stdout.lines() == [
       "5 overdue at 2026-03-05T12:00:00.000Z, 5 to chase",
       "  chase Rail Control:",
       entry("R1", "02T12", "01/r.txt"),
@@ -1159,13 +1156,13 @@ test "a notice waits only if it was chased since its present end, within 24 hour
     ]
     write_file("book.txt", chases.join(""))
     first = notice("A1", "02T12") + notice("B1", "02T13") + notice("C1", "02T14")
-    (exit_code, lines) = list_with_book([
+    listed = list_at(noon, with_book, [
       ("2026-03-01/h.txt", harbor + first + notice("D1", "02T15") + notice("E1", "02T16")),
       ("2026-03-01/r.txt", "Sender: Rail Control\n{notice("R1", "01T12")}"),
       ("2026-03-05/h.txt", "{harbor}{notice("C1", "05T09")}{notice("D2", "05T08")}Replaces: D1\n"),
     ])
-    expect exit_code == 0
-    expect lines == [
+    expect listed.exit_code == 0
+    expect listed.stdout.lines() == [
       "6 overdue at 2026-03-05T12:00:00.000Z, 4 to chase",
       "  chase Harbor Office:",
       entry("B1", "02T13", "01/h.txt", "  chases 1, last 2026-03-04T11:59:59Z"),
@@ -1191,9 +1188,9 @@ const damaged_book = "rang about A1\n2026-03-05T09:00:00Z B1\n2026-03-05T10:00:0
 test "unclear senders and bad lines are problems, but only with --book" with scenarios {
   with_tree(() => {
     write_file("book.txt", damaged_book)
-    (exit_code, lines) = list_with_book(unclear_senders)
-    expect exit_code == 1
-    expect lines == [
+    listed = list_at(noon, with_book, unclear_senders)
+    expect listed.exit_code == 1
+    expect listed.stdout.lines() == [
       "2 overdue at 2026-03-05T12:00:00.000Z, 1 to chase",
       "  chase (no sender):",
       entry("A1", "02T12", "01/a.txt"),
@@ -1207,7 +1204,7 @@ test "unclear senders and bad lines are problems, but only with --book" with sce
       "  unmatched: 2026-03-02/c.txt: C1 cancels a1",
     ]
 
-    plain = list_at("2026-03-05T12:00:00Z", [])
+    plain = list_at(noon, "", [])
     expect plain.exit_code == 0 and scenarios.read_file("book.txt") == damaged_book
     expect plain.stdout.lines() == [
       "2 overdue at 2026-03-05T12:00:00.000Z",
@@ -1223,10 +1220,11 @@ test "an unclear sender is its file's last problem, and the book's come last of 
   with_tree(() => {
     write_file("book.txt", "?\n")
     circle = "{notice("A", "02T12")}Replaces: B\n{notice("B", "02T12")}Replaces: A\n"
-    (_, lines) = list_with_book([
+    listed = list_at(noon, with_book, [
       ("2026-03-01/a", "Sender:\n{circle}{"Notice:\n".repeat(101)}"),
       ("2026-03-01/b", "Sender:\n"),
     ])
+    lines = listed.stdout.lines()
     expect lines[0] == "0 overdue at 2026-03-05T12:00:00.000Z, 0 to chase"
     expect lines[101..] == [
       "  problem: 2026-03-01/a: it has 101 mistakes, and only the first 100 are shown",
@@ -1251,9 +1249,10 @@ const shared_17 = shared_line("17", "Harbor in 2026-03-01/h.txt, Power in 2026-0
 
 test "an identifier that two senders give is a problem, but only with --book" with scenarios {
   with_tree(() => {
-    expect list_with_book([harbor_17, power_17]) == (1, [none_to_chase, shared_17])
-    expect list_with("--book book.txt", []).stderr.is_empty()
-    expect list_with("", [])
+    listed = list_at(noon, with_book, [harbor_17, power_17])
+    expect listed.exit_code == 1 and listed.stdout.lines() == [none_to_chase, shared_17]
+    expect listed.stderr.is_empty()
+    expect list_at(noon, "", [])
       == scenarios.CommandResult { stdout: "0 overdue at 2026-03-05T12:00:00.000Z\n" }
   })
 }
@@ -1262,14 +1261,14 @@ test "an identifier isn't shared with a file that has no sender, or only closes 
   with_tree(() => {
     first = ["A1", "A2", "A3", "A4"].map(id => notice(id, "01T18")).join("")
     closings = "Notice: P1\nCancels: A3\nNotice: P2\n{far_ahead}Replaces: A4\n"
-    (exit_code, lines) = list_with_book([
+    listed = list_at(noon, with_book, [
       ("2026-03-01/h.txt", "Sender: Harbor\n{first}"),
       ("2026-03-02/h.txt", "Sender: Harbor\n{notice("A1", "03T06")}"),
       ("2026-03-02/n.txt", notice("A2", "04T06")),
       ("2026-03-02/p.txt", "Sender: Power\n{closings}"),
     ])
-    expect exit_code == 0
-    expect lines == [
+    expect listed.exit_code == 0
+    expect listed.stdout.lines() == [
       "2 overdue at 2026-03-05T12:00:00.000Z, 2 to chase",
       "  chase Harbor:",
       entry("A1", "03T06", "02/h.txt"),
@@ -1282,7 +1281,7 @@ test "an identifier isn't shared with a file that has no sender, or only closes 
 test "a shared identifier has its senders' latest files in byte order, even if closed"
     with scenarios {
   with_tree(() => {
-    (exit_code, lines) = list_with_book([
+    listed = list_at(noon, with_book, [
       ("2026-03-01/r.txt", "Sender: Rail\n{notice("9", "01T18")}{notice("10", "01T18")}"),
       ("2026-03-02/g.txt", "Sender: grid\n{notice("9", "01T18")}"),
       ("2026-03-02/p.txt", "Sender: Power\n{notice("9", "01T18")}Notice: 10\n{far_ahead}"),
@@ -1290,8 +1289,8 @@ test "a shared identifier has its senders' latest files in byte order, even if c
       ("2026-03-04/n.txt", "Notice: 10\n{far_ahead}"),
       ("2026-03-04/p.txt", "Sender: Power\nNotice: 11\nCancels: 10\n"),
     ])
-    expect exit_code == 1
-    expect lines == [
+    expect listed.exit_code == 1
+    expect listed.stdout.lines() == [
       "1 overdue at 2026-03-05T12:00:00.000Z, 1 to chase",
       "  chase Rail:",
       entry("9", "04T06", "03/r.txt"),
@@ -1308,14 +1307,14 @@ test "a shared identifier comes after any circle, and before the book's problems
   with_tree(() => {
     write_file("book.txt", "rang about 17\n")
     circle = "{notice("C1", "01T18")}Replaces: C2\n{notice("C2", "01T18")}Replaces: C1\n"
-    (exit_code, lines) = list_with_book([
+    listed = list_at(noon, with_book, [
       harbor_17,
       power_17,
       ("2026-03-03/c.txt", "{circle}Notice: C3\nCancels: Z9\n"),
       ("2026-03-03/e.txt", "Nothing today.\n"),
     ])
-    expect exit_code == 1
-    expect lines == [
+    expect listed.exit_code == 1
+    expect listed.stdout.lines() == [
       none_to_chase,
       "  problem: 2026-03-03/e.txt: it has no notices",
       "  problem: replaced only by one another, so not flagged: C1, C2",
@@ -1333,9 +1332,9 @@ test "a shared identifier doesn't stop a chase" with scenarios {
     expect run_command("--book book.txt --chased 17 --at 2026-03-05T09:00:00Z at")
       == scenarios.CommandResult { stdout: "chased 17\n" }
 
-    (exit_code, lines) = list_with_book([])
-    expect exit_code == 1
-    expect lines == [
+    listed = list_at(noon, with_book, [])
+    expect listed.exit_code == 1
+    expect listed.stdout.lines() == [
       "1 overdue at 2026-03-05T12:00:00.000Z, 0 to chase",
       "  waiting for Power:",
       entry("17", "03T06", "02/p.txt", "  chases 1, last 2026-03-05T09:00:00Z"),
@@ -1502,9 +1501,9 @@ test "--chased records each notice once, or else none of them" with scenarios {
       == scenarios.CommandResult { exit_code: 2, stderr: "end-watcher: not overdue: {id}\n" }
     expect scenarios.read_file("book.txt") == "2026-03-05T09:00:00Z B2\n2026-03-05T09:00:00Z A1\n"
 
-    (exit_code, lines) = list_with_book([], "--wait 2")
-    expect exit_code == 1
-    expect lines == [
+    listed = list_at(noon, "{with_book} --wait 2", [])
+    expect listed.exit_code == 1
+    expect listed.stdout.lines() == [
       "3 overdue at 2026-03-05T12:00:00.000Z, 3 to chase",
       "  chase Harbor Office:",
       entry("A1", "02T12", "01/h.txt", "  chases 1, last 2026-03-05T09:00:00Z"),
@@ -1683,19 +1682,14 @@ const lock_with_attachments: [(Str, Str)] = [
 const one_overdue = "1 overdue at 2026-03-05T12:00:00.000Z"
 const lock_entry = "  A1  lapsed 2026-03-02T12:00:00Z  last mentioned in 2026-03-01/lock.txt"
 
-// Returns what a new run with these options makes of these files, at noon on 2026-03-05.
-fn list_with(options: Str, files: [(Str, Str)]) -> scenarios.CommandResult {
-  list_at("2026-03-05T12:00:00Z {options}", files)
-}
-
 test "attachments aren't listed or logged, but only with --attachment" with scenarios {
   with_tree(() => {
     options = "--attachment .pdf --attachment .sha256 --attachment .pdf"
-    listed = list_with(options, lock_with_attachments)
+    listed = list_at(noon, options, lock_with_attachments)
     expect listed.exit_code == 0 and listed.stdout.lines() == [one_overdue, lock_entry]
     expect listed.stderr.lines() is [line] and line.starts_with("warn: flag raised")
 
-    plain = list_with("", [])
+    plain = list_at(noon, "", [])
     expect plain.exit_code == 1
     expect plain.stdout.lines() == [
       one_overdue,
@@ -1708,7 +1702,7 @@ test "attachments aren't listed or logged, but only with --attachment" with scen
 
 test "an attachment's ending never matches a folder's name" with scenarios {
   with_tree(() => {
-    listed = list_with("--attachment .pdf", [
+    listed = list_at(noon, "--attachment .pdf", [
       ("2026-03-01/charts.pdf/b.txt", notice("B1", "03T12")),
       ("2026-03-01/charts.pdf/north.pdf", chart),
       ("2026-03-01/charts.pdf/key.txt", "Depths are in meters.\n"),
@@ -1725,7 +1719,7 @@ test "an attachment's ending never matches a folder's name" with scenarios {
 test "--attachment takes a dot and at least one more character, with no slash" with scenarios {
   with_tree(() => {
     for ending in ["pdf", ".", "''", "./", ".pdf/", ".a/b", "*.pdf", "-x"] {
-      refused = list_with("--attachment .sha256 --attachment {ending}", lock_with_attachments)
+      refused = list_at(noon, "--attachment .sha256 --attachment {ending}", lock_with_attachments)
       expect refused.exit_code == 2 and refused.stdout.is_empty()
       expect refused.stderr.contains("--attachment")
     }
@@ -1738,7 +1732,7 @@ test "--attachment takes a dot and at least one more character, with no slash" w
 
 test "a bulletin with an attachment's ending still counts, and so do its mistakes" with scenarios {
   with_tree(() => {
-    listed = list_with("--attachment .pdf --attachment .txt", [
+    listed = list_at(noon, "--attachment .pdf --attachment .txt", [
       ("2026-03-01/lock.txt", a1_until_noon + notice("B1", "02T12")),
       ("2026-03-02/cancel.pdf", "Notice: C1\nCancels: B1\n"),
       ("2026-03-02/slip.pdf", "Notice: D1\nEnds: soon\n"),
@@ -1749,7 +1743,7 @@ test "a bulletin with an attachment's ending still counts, and so do its mistake
       lock_entry,
       "  problem: 2026-03-02/slip.pdf: line 2: expected a time such as 2027-01-07T18:00:00Z",
     ]
-    expect listed == list_with("", [])
+    expect listed == list_at(noon, "", [])
   })
 }
 
@@ -1762,7 +1756,7 @@ test "--chased and --book accept --attachment, even for the book's own ending" w
     expect run_command("{options} --chased A1 --at 2026-03-05T09:00:00Z at")
       == scenarios.CommandResult { stdout: "chased A1\n" }
 
-    listed = list_with(options, [])
+    listed = list_at(noon, options, [])
     expect listed.exit_code == 0
     expect listed.stdout.lines() == [
       "{one_overdue}, 0 to chase",
@@ -1775,7 +1769,7 @@ test "--chased and --book accept --attachment, even for the book's own ending" w
 test "an attachment's ending is plain text in either case, and holds all over the tree"
     with scenarios {
   with_tree(() => {
-    listed = list_with("--attachment .pdf --attachment .TAR.gz --attachment '.*'", [
+    listed = list_at(noon, "--attachment .pdf --attachment .TAR.gz --attachment '.*'", [
       lock_with_attachments[0],
       ("2026-03-01/LOCK.PDF", chart),
       ("2026-03-01/empty.pdf", ""),
