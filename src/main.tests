@@ -5,60 +5,14 @@ import sim
 import system
 import tasks
 import server/scenarios { HostProcess, main_host, run_command, start_command, wait, write_file }
+import ./end_to_end/helpers {
+  Spot, a1_at_nine, a1_chased, a1_entry, a1_to_chase, a1_until_noon, as_sender, count_lists,
+  damaged_book, entry, far_ahead, harbor, in_tree, interrupt_each_disk_call, last_list, list_at,
+  long_ago, move, next_list, no_access, noon, notice, private_file, private_folder, read_only,
+  set_mode, stage, usual_file, usual_folder, while_watching, while_watching_with_book, with_book,
+  with_tree, write_only,
+}
 import ./model { Chase, Draft, File, Folder, Hour, Place, Run, Tree }
-
-const long_ago = "Ends: 2001-01-01T00:00:00Z\n"
-const far_ahead = "Ends: 9999-12-31T23:59:59Z\n"
-
-// Modes for files and folders. The program runs as their owner, unless a test changes its user.
-const no_access = 0o000
-const write_only = 0o200
-const read_only = 0o444
-const private_file = 0o600
-const usual_file = 0o644
-const private_folder = 0o700
-const usual_folder = 0o755
-
-// Runs a test on a machine whose tree has one notice, A1, which is overdue.
-fn with_tree(scene: fn()) {
-  files: [(Str, [u8])] = [("in/2000-01-02/a.txt", "Notice: A1\nEnds: 2001-01-01T00:00:00Z\n")]
-  scenarios.run(main, autostart: false, files: files, scene)
-}
-
-fn in_tree(path: Str) -> Path { system.any_path("in/{path}") }
-
-// Changes the machine's files, as another program would.
-fn as_sender(change: fn() fails io.Error) {
-  main_host().run_function(() => {
-    change() catch e { panic("{e}") }
-  })
-}
-
-fn set_mode(path: Str, mode: Int) { as_sender(() => file_details.chmod(in_tree(path), mode)) }
-
-// Runs `work`, and pauses the program to run `interruption` just before one of its calls to the
-// disk. The test is repeated for each call in turn, and fails if there are `limit` or more. The
-// second result is none if `work` was over before that call.
-fn interrupt_each_disk_call<A, B>(
-  limit: Int,
-  work: concurrent fn() -> A,
-  interruption: concurrent fn() -> B,
-  longest_pause: Duration = 1m,
-) -> (A, B?) {
-  call = each(1..=limit)
-  results = sim.pause_at_file_operation(call, longest_pause, work, _ => interruption())
-  if call == limit { expect results.1 is none }
-  results
-}
-
-const a1_entry = "A1  lapsed 2001-01-01T00:00:00Z  last mentioned in 2000-01-02/a.txt"
-
-// Returns the lines of the last list that was printed, without its heading.
-fn last_list(output: Str) -> List<Text> {
-  lines = output.lines()
-  heading = lines.find_last_where(line => not line.starts_with("  ")) else panic("no list")
-  lines[heading + 1..].map(line => copy line[2..])
-}
 
 test "the list has the overdue notices, longest lapsed first, with their chains" with scenarios {
   with_tree(() => {
@@ -129,18 +83,6 @@ test "files with temporary names are left alone" with scenarios {
     expect last_list(run_command("--once in").stdout) == [a1_entry]
   })
 }
-
-const noon = "2026-03-05T12:00:00Z"
-const with_book = "--book book.txt"
-
-// Adds these files to a second tree, at/, which starts out missing. Returns what a new run makes of
-// that tree, with its clock at `time`.
-fn list_at(time: Str, options: Str, files: [(Str, Str)]) -> scenarios.CommandResult {
-  for (path, contents) in files { write_file("at/{path}", contents) }
-  run_command("--once --at {time} {options} at")
-}
-
-const a1_until_noon = "Notice: A1\nEnds: 2026-03-02T12:00:00Z\n"
 
 test "--at sets the clock, and a file of a later date still counts" with scenarios {
   with_tree(() => {
@@ -347,23 +289,6 @@ test "the first list is right, whatever is moved while the tree is being read" w
   })
 }
 
-// Runs a test while the tool watches the tree.
-fn while_watching(scene: fn(HostProcess)) {
-  with_tree(() => {
-    watcher = start_command("in")
-    expect next_list(watcher) == [a1_entry]
-    scene(watcher)
-  })
-}
-
-// Returns the list once the watcher has had time to notice what happened.
-fn next_list(watcher: HostProcess) -> List<Text> {
-  wait(3s)
-  last_list(watcher.stdout())
-}
-
-fn count_lists(watcher: HostProcess) -> Int { watcher.stdout().count(" overdue at ") }
-
 test "a cancellation in a new folder closes a notice for good" with scenarios {
   while_watching(watcher => {
     write_file("in/2000-01-03/night/c", "Notice: X\nCancels: A1\n")
@@ -515,13 +440,6 @@ test "a renamed file is listed under its new name" with scenarios {
   })
 }
 
-// Prepares a file outside the tree, where the watcher can't see it before its time is set.
-fn stage(name: Str, contents: Str) {
-  write_file("staged/{name}", contents)
-  modified = system.FileTime.from_seconds(1000)
-  as_sender(() => file_details.set_times("staged/{name}", modified, modified))
-}
-
 test "files that tie give one list in any order, even if two are hard links" with scenarios {
   while_watching(watcher => {
     stage("a", "Notice: A1\n{long_ago}")
@@ -596,8 +514,6 @@ test "a file that's renamed to make way for a new one is listed under its new na
     expect next_list(watcher) == [a1_entry.replace("a.txt", "a.1.txt")]
   })
 }
-
-fn move(from: Str, to: Str) { as_sender(() => io.rename(in_tree(from), in_tree(to))) }
 
 test "a misfiled bulletin loses its wrong date when it's moved" with scenarios {
   while_watching(watcher => {
@@ -750,13 +666,6 @@ test "an extension that can't be read just now counts as it was last read" with 
     as_sender(() => io.rename(in_tree("2000-01-03"), "archive"))
     expect next_list(watcher) == [a1_entry]
   })
-}
-
-table Spot | path: Str {
-  sender   | "s"
-  dated    | "s/2000-01-03"
-  night    | "s/2000-01-03/night"
-  other    | "2000-01-04"
 }
 
 type Leftover = nothing | link | pipe | file | folder
@@ -1111,16 +1020,6 @@ test "the watcher carries on if the tree can't be looked over, and logs that" wi
   })
 }
 
-// Returns a notice that ends on this day and hour of March 2026, such as "02T12".
-fn notice(id: Str, end: Str) -> Text { "Notice: {id}\nEnds: 2026-03-{end}:00:00Z\n" }
-
-// Returns such a notice's line in a group. `file` is its path, after the year and the month.
-fn entry(id: Str, end: Str, file: Str, rest: Str = "") -> Text {
-  "    {id}  lapsed 2026-03-{end}:00:00Z  last mentioned in 2026-03-{file}{rest}"
-}
-
-const harbor = "Sender: Harbor Office\n"
-
 test "with a book, a notice is listed under the sender of the file that it names" with scenarios {
   with_tree(() => {
     first = harbor + notice("A1", "01T18") + notice("A5", "04T06") + notice("A7", "02T06")
@@ -1182,8 +1081,6 @@ const unclear_senders: [(Str, Str)] = [
   ("2026-03-01/b.txt", "Notice: B1\nSender : Rail Control\nEnds: 2026-03-03T12:00:00Z\n"),
   ("2026-03-02/c.txt", "Notice: C1\nCancels: a1\nSender: Har"),
 ]
-
-const damaged_book = "rang about A1\n2026-03-05T09:00:00Z B1\n2026-03-05T10:00:00Z A1"
 
 test "unclear senders and bad lines are problems, but only with --book" with scenarios {
   with_tree(() => {
@@ -1355,24 +1252,6 @@ test "--wait takes a whole number from 1 to 1000, and needs --book" with scenari
 
     refused = run_command(each("--wait 24 in", "--once --wait 24 in"))
     expect refused.exit_code == 2 and refused.stderr.contains("--wait needs --book")
-  })
-}
-
-const a1_to_chase: List<Text> = ["chase (no sender):", "  " + a1_entry]
-
-// The machine's clock starts at 09:00 on 2027-03-01.
-const a1_at_nine = "2027-03-01T09:00:00Z A1\n"
-
-fn a1_chased(heading: Str, at: Str = "09:00") -> List<Text> {
-  ["{heading} (no sender):", "  {a1_entry}  chases 1, last 2027-03-01T{at}:00Z"]
-}
-
-// Runs a test while the tool watches the tree with a book, which is missing at first.
-fn while_watching_with_book(scene: fn(HostProcess)) {
-  with_tree(() => {
-    watcher = start_command("--book book.txt --wait 1 in")
-    expect next_list(watcher) == a1_to_chase
-    scene(watcher)
   })
 }
 
