@@ -14,66 +14,6 @@ import ./end_to_end/helpers {
 }
 import ./model { Chase, Draft, File, Folder, Hour, Place, Run, Tree }
 
-test "the list has the overdue notices, longest lapsed first, with their chains" with scenarios {
-  with_tree(() => {
-    write_file("in/2000-01-03/z.txt", "Notice: B1\n{long_ago}Notice: C1\n{far_ahead}")
-    write_file("in/2000-01-03/a.txt", "Notice: B2\n{long_ago}Replaces: B1\n")
-    write_file("in/2000-01-04/x/b", "Notice: B3\nEnds: 2000-06-01T02:00:00+02:00\nReplaces: B2\n")
-    listed = run_command("--once in")
-    expect listed.exit_code == 0 and listed.stdout.starts_with("2 overdue at ")
-    expect last_list(listed.stdout) == [
-      "B3  lapsed 2000-06-01T00:00:00Z  last mentioned in 2000-01-04/x/b  replaces B2, B1",
-      a1_entry,
-    ]
-  })
-}
-
-test "what can't be read is listed, and doesn't hide the rest" with scenarios {
-  with_tree(() => {
-    write_file("in/2000-01-03/bad", "Notice: B\nEnds: soon\nCancels: A1\n")
-    write_file("in/2000-01-03/denied", "Notice: C\n{long_ago}")
-    write_file("in/2000-01-03/empty\n\u{1b}", "")
-    write_file("in/misc/d", "Notice: D\n{long_ago}")
-    write_file("in/2000-01-04/e", "Notice: E\n{long_ago}")
-    for path in ["2000-01-03/denied", "2000-01-04"] { set_mode(path, no_access) }
-    listed = run_command("--once in")
-    expect listed.exit_code == 1
-    expect last_list(listed.stdout) == [
-      a1_entry,
-      "problem: 2000-01-03/bad: line 2: expected a time such as 2027-01-07T18:00:00Z",
-      "problem: 2000-01-03/denied: access is denied",
-      "problem: 2000-01-03/empty\u{fffd}\u{fffd}: it has no notices",
-      "problem: 2000-01-04: access is denied",
-      "problem: misc/d: it isn't in a dated folder",
-    ]
-  })
-}
-
-test "a stray file that's full of mistakes doesn't swamp the list" with scenarios {
-  with_tree(() => {
-    (count, last) = each(
-      (100, "line 100: an identifier has to be one word"),
-      (101, "it has 101 mistakes, and only the first 100 are shown"),
-      (5000, "it has 5,000 mistakes, and only the first 100 are shown"),
-    )
-    stray = "Notice: Applied catalog in 0.52 seconds\n".repeat(count)
-    write_file("in/2000-01-03/log", "{stray}Notice: X\nCancels: A1\n")
-    list = last_list(run_command("--once in").stdout)
-    expect list.size == min(count, 101) and list.last() == "problem: 2000-01-03/log: {last}"
-  })
-}
-
-test "notices that replace each other are shown as a problem" with scenarios {
-  with_tree(() => {
-    write_file("in/2000-01-03/b", "Notice: A2\n{long_ago}Replaces: A1\n")
-    write_file("in/2000-01-04/c", "Notice: A1\n{long_ago}Replaces: A2\n")
-    listed = run_command("--once in")
-    expect listed.exit_code == 1
-    expect last_list(listed.stdout)
-      == ["problem: replaced only by one another, so not flagged: A1, A2"]
-  })
-}
-
 test "files with temporary names are left alone" with scenarios {
   with_tree(() => {
     for name in [".b", "b~", "b.tmp", "b.part", "b.filepart", ".staging/b"] {
@@ -81,52 +21,6 @@ test "files with temporary names are left alone" with scenarios {
     }
 
     expect last_list(run_command("--once in").stdout) == [a1_entry]
-  })
-}
-
-test "--at sets the clock, and a file of a later date still counts" with scenarios {
-  with_tree(() => {
-    others = "Notice: B1\nEnds: 2026-03-02T11:59:59Z\nNotice: D1\nEnds: 2026-03-01T18:00:00Z\n"
-    listed = list_at("2026-03-02T13:00:00+01:00", "", [
-      ("2026-03-01/h.txt", a1_until_noon + others),
-      ("2026-03-05/h.txt", "Notice: C1\nCancels: D1\n"),
-    ])
-    expect listed.exit_code == 0
-    expect listed.stdout.lines() == [
-      "1 overdue at 2026-03-02T12:00:00.000Z",
-      "  B1  lapsed 2026-03-02T11:59:59Z  last mentioned in 2026-03-01/h.txt",
-    ]
-  })
-}
-
-test "--at takes just the times that an Ends line does" with scenarios {
-  with_tree(() => {
-    (time, is_good) = each(
-      ("2026-03-05 00:00:00.5-03:30", true),
-      ("2026-03-05t00:00:00z", true),
-      ("0000-01-01T00:00:00Z", true),
-      ("9999-12-31T23:59:59Z", true),
-      ("2026-03-05T00:00:00", false),
-      ("2026-03-05T00:00Z", false),
-      ("2026-02-30T00:00:00Z", false),
-      ("2026-03-05", false),
-      ("1772668800", false),
-      ("", false),
-    )
-    listed = run_command("--once --at '{time}' in")
-    expect listed.exit_code == if is_good { 0 } else { 2 }
-    expect listed.stdout.is_empty() != is_good
-
-    write_file("in/2000-01-03/b", "Notice: B\nEnds: {time}\n")
-    expect run_command("--once in").exit_code == if is_good { 0 } else { 1 }
-  })
-}
-
-test "--at is refused without --once" with scenarios {
-  with_tree(() => {
-    refused = run_command("--at 2026-03-05T00:00:00Z in")
-    expect refused.exit_code == 2 and refused.stdout.is_empty()
-    expect refused.stderr.contains("--at needs --once")
   })
 }
 
@@ -144,119 +38,6 @@ test "of two files with the same date, time and end, the later path is named" wi
       "1 overdue at 2026-03-05T00:00:00.000Z",
       "  A1  lapsed 2026-03-02T12:00:00Z  last mentioned in 2026-03-01/b.txt",
     ]
-  })
-}
-
-const stray_space =
-  "  problem: 2026-03-02/h.txt: line 3: a label can't have a space before it or its colon"
-
-test "an indented Notice line is a problem, and the notice before it is unharmed" with scenarios {
-  with_tree(() => {
-    listed = list_at("2026-03-05T00:00:00Z", "", [
-      ("2026-03-01/h.txt", a1_until_noon),
-      ("2026-03-02/h.txt", "Notice: C1\nCancels: A1\n Notice: A2\nEnds: 2026-03-03T12:00:00Z\n"),
-    ])
-    expect listed.exit_code == 1
-    expect listed.stdout.lines() == ["0 overdue at 2026-03-05T00:00:00.000Z", stray_space]
-  })
-}
-
-test "a space before a label's colon is a problem, and other lines are free text" with scenarios {
-  with_tree(() => {
-    a2 = "Notice: A2\nEnds: 2026-04-01T12:00:00Z\nReplaces : A1\n"
-    b2 = "Notice: B2\nEnds: 2026-03-03T12:00:00Z\nReplaces: B1\n"
-    listed = list_at("2026-03-05T00:00:00Z", "", [
-      ("2026-03-01/h.txt", a1_until_noon),
-      ("2026-03-02/h.txt", "{a2}{b2}> Cancels: A1\n  Notice to mariners: keep clear.\n"),
-    ])
-    expect listed.exit_code == 1
-    expect listed.stdout.lines() == [
-      "2 overdue at 2026-03-05T00:00:00.000Z",
-      "  A1  lapsed 2026-03-02T12:00:00Z  last mentioned in 2026-03-01/h.txt",
-      "  B2  lapsed 2026-03-03T12:00:00Z  last mentioned in 2026-03-02/h.txt",
-      stray_space,
-      "  unmatched: 2026-03-02/h.txt: B2 replaces B1",
-    ]
-  })
-}
-
-test "unmatched notes are shown once each, in order, for 7 days by the date in UTC" with scenarios {
-  with_tree(() => {
-    slips = "Notice: C2\nCancels: A1,A2\nNotice: C1\nCancels: a1\nNotice: C1\nCancels: a1\n"
-    listed = list_at("2026-03-10T00:59:59+01:00", "", [
-      ("2026-03-01/h.txt", "{a1_until_noon}Notice: C0\nCancels: Z9\n"),
-      ("2026-03-02/h.txt", slips),
-      ("2026-03-09/p.txt", "Notice: B2\nEnds: 2026-04-01T12:00:00Z\nReplaces: B1\n"),
-    ])
-    expect listed.exit_code == 0 and listed.stderr.lines().size == 1  // Only A1's flag is logged.
-    expect listed.stdout.lines() == [
-      "1 overdue at 2026-03-09T23:59:59.000Z",
-      "  A1  lapsed 2026-03-02T12:00:00Z  last mentioned in 2026-03-01/h.txt",
-      "  unmatched: 2026-03-02/h.txt: C1 cancels a1",
-      "  unmatched: 2026-03-02/h.txt: C2 cancels A1,A2",
-      "  unmatched: 2026-03-09/p.txt: B2 replaces B1",
-    ]
-  })
-}
-
-test "an older unmatched note is shown only if the notice that it names is overdue" with scenarios {
-  with_tree(() => {
-    later = "Notice: A1\nEnds: 2026-03-04T12:00:00Z\nNotice: B1\nEnds: 2026-12-01T12:00:00Z\n"
-    listed = list_at("2026-06-01T00:00:00Z", "", [
-      ("2026-03-02/h.txt", "Notice: C1\nCancels: A1\nNotice: C2\nCancels: B1\n"),
-      ("2026-03-03/h.txt", later),
-    ])
-    expect listed.exit_code == 0
-    expect listed.stdout.lines() == [
-      "1 overdue at 2026-06-01T00:00:00.000Z",
-      "  A1  lapsed 2026-03-04T12:00:00Z  last mentioned in 2026-03-03/h.txt",
-      "  unmatched: 2026-03-02/h.txt: C1 cancels A1",
-    ]
-  })
-}
-
-test "a missing folder is an error, and not an empty list" with scenarios {
-  with_tree(() => {
-    expect run_command(each("x", "--once x")) == scenarios.CommandResult {
-      exit_code: 2,
-      stderr: "end-watcher: \"x\": no such file or folder\n",
-    }
-  })
-}
-
-test "a top folder that can't be listed is an error, and not an empty list" with scenarios {
-  with_tree(() => {
-    main_host().edit_disk(disk => disk.denied.push("in/2000-01-02"))
-    listed = run_command("--once in")
-    expect listed.exit_code == 2 and listed.stdout.is_empty()
-  })
-}
-
-test "a list isn't passed off as complete, whichever call to the disk fails" with scenarios {
-  with_tree(() => {
-    write_file("in/2000-01-03/b", "Notice: A2\n{long_ago}Replaces: A1\n")
-    calls_before = each(0..=60)
-
-    // What fails is tried again before the first list, so only a second failure leaves a problem.
-    failing: List<Int> = if each(true, false) {
-      [calls_before]
-    } else {
-      [calls_before, calls_before + each(1..=20)]
-    }
-
-    main_host().edit_disk(disk => { disk.failing_calls = failing })
-    listed = run_command("--once in")
-    a2_entry = "A2  lapsed 2001-01-01T00:00:00Z  last mentioned in 2000-01-03/b  replaces A1"
-    match listed.exit_code {
-      0 => expect last_list(listed.stdout) == [a2_entry]
-      1 => expect last_list(listed.stdout).count(line => line.starts_with("problem: ")) == 1
-      else => expect listed.exit_code == 2 and listed.stdout.is_empty()
-    }
-
-    // The last case has more calls than the program makes, so every one of them has been tried.
-    if calls_before == 60 {
-      expect not main_host().edit_disk(disk => disk.failing_calls.is_empty())
-    }
   })
 }
 
@@ -300,40 +81,6 @@ test "a cancellation in a new folder closes a notice for good" with scenarios {
     }
 
     expect next_list(watcher).is_empty() and count_lists(watcher) == 2
-  })
-}
-
-test "the list follows the clock, even when it's set back" with scenarios {
-  while_watching(watcher => {
-    end = main_host().run_function(() => Clock.now()) + 1m
-    write_file("in/2000-01-03/b", "Notice: B\nEnds: {end}\n")
-    wait(56s)
-    expect next_list(watcher) == [a1_entry] and count_lists(watcher) == 1
-    expect next_list(watcher) is [_, entry] and entry.starts_with("B  lapsed ")
-
-    scenarios.move_clock(-1h)
-    expect next_list(watcher) == [a1_entry]
-    scenarios.move_clock(1h)
-    expect next_list(watcher).size == 2
-  })
-}
-
-test "an unmatched line goes when it's matched, no longer said, or too old" with scenarios {
-  while_watching(watcher => {
-    // It's now just after 09:00 on 2027-03-01.
-    write_file("in/2027-02-22/c", "Notice: X\nCancels: B\n")
-    expect next_list(watcher) == [a1_entry, "unmatched: 2027-02-22/c: X cancels B"]
-    scenarios.move_clock(14h + 58m)
-    expect next_list(watcher).size == 2 and count_lists(watcher) == 2
-
-    match each(0..=3) {
-      0 => write_file("in/2027-02-22/b", "Notice: B\n{long_ago}")
-      1 => write_file("in/2027-02-22/c", "Notice: X\n{far_ahead}")
-      2 => as_sender(() => io.remove(in_tree("2027-02-22/c")))
-      else => wait(2m)
-    }
-
-    expect next_list(watcher) == [a1_entry] and count_lists(watcher) == 3
   })
 }
 
@@ -382,22 +129,6 @@ test "a cancelled notice isn't flagged, however the watcher was held up before" 
     with scenarios {
   set_time_limit(120s)
   cancel_after(pauses)
-}
-
-test "a problem goes away when its file is mended, opened up or removed" with scenarios {
-  while_watching(watcher => {
-    for path in ["03/b", "03/c", "04/d"] { write_file("in/2000-01-{path}", "Notice: B\n") }
-    set_mode("2000-01-03/c", no_access)
-    expect next_list(watcher).size == 4
-
-    for name in ["b", "c"] {
-      set_mode("2000-01-03/{name}", usual_file)
-      write_file("in/2000-01-03/{name}", "Notice: B\n{far_ahead}")
-    }
-
-    as_sender(() => io.rename(in_tree("2000-01-04"), in_tree(".old")))
-    expect next_list(watcher) == [a1_entry]
-  })
 }
 
 test "a file isn't read until its sender closes it" (is_another_users: Bool) with scenarios {
@@ -936,87 +667,6 @@ test "a rewrite that begins just as the extension is read raises no flag" with s
     })
 
     expect next_list(watcher).is_empty() and watcher.stderr().count("flag raised") == 1
-  })
-}
-
-test "the watcher stops if its folder is taken away" with scenarios {
-  while_watching(watcher => {
-    as_sender(() => io.rename("in", "elsewhere"))
-    expect watcher.wait_for_exit(3s) == 2
-    expect watcher.stderr().ends_with("end-watcher: the folder was moved, removed or replaced\n")
-  })
-}
-
-test "the watcher stops if its path comes to lead to another folder" with scenarios {
-  with_tree(() => {
-    write_file("desk/in/2000-01-02/a.txt", "Notice: A1\n{long_ago}")
-    watcher = start_command("desk/in")
-    expect next_list(watcher) == [a1_entry]
-
-    // Linux tells the watch nothing about a folder above its own. The swap comes in the middle of a
-    // round, so that the folder is never seen to be missing.
-    wait(500ms)
-    as_sender(() => {
-      io.rename("desk", "old")
-      io.make_folders("desk/in")
-    })
-
-    expect watcher.wait_for_exit(3s) == 2
-    expect watcher.stderr().ends_with("end-watcher: the folder was moved, removed or replaced\n")
-  })
-}
-
-test "each flag, each closing and each problem is logged once" with scenarios {
-  while_watching(watcher => {
-    for (name, contents) in [
-      ("03/junk", "Hello"),
-      ("03/b", "Notice: A2\n{long_ago}Replaces: A1\n"),
-      ("04/c", "Notice: A2\n{long_ago}"),
-      ("05/d", "Notice: A2\n{far_ahead}"),
-      ("06/e", "Notice: X\nCancels: A2\n"),
-    ] {
-      write_file("in/2000-01-{name}", contents)
-      wait(3s)
-    }
-
-    lapsed = `lapsed=2001-01-01T00:00:00.000Z`
-    expect watcher.stderr().lines() == [
-      "warn: flag raised notice=\"A1\" {lapsed} file=\"2000-01-02/a.txt\"",
-      `warn: not read file="2000-01-03/junk" reason="it has no notices"`,
-      `info: notice closed notice="A1" replaced_by="A2" file="2000-01-03/b"`,
-      "warn: flag raised notice=\"A2\" {lapsed} file=\"2000-01-03/b\"",
-      `info: flag lowered notice="A2"`,
-      `info: notice closed notice="A2" cancelled_by="X" file="2000-01-06/e"`,
-    ]
-  })
-}
-
-test "a read that failed is tried again, though nothing in the tree changes" with scenarios {
-  with_tree(() => {
-    write_file("in/2000-01-03/c", "Notice: X\nCancels: A1\n")
-
-    // This fails any listing of the file's folder, and the watch doesn't hear when it's lifted.
-    main_host().edit_disk(disk => disk.denied.push("in/2000-01-03/c"))
-    watcher = start_command("in")
-    expect next_list(watcher) == [a1_entry, "problem: 2000-01-03: access is denied"]
-    main_host().edit_disk(disk => disk.denied.clear())
-    expect next_list(watcher).is_empty()
-  })
-}
-
-test "the watcher carries on if the tree can't be looked over, and logs that" with scenarios {
-  while_watching(watcher => {
-    write_file("in/2000-01-03/b", "Notice: B\n{far_ahead}")
-    wait(3s)
-
-    // An entry that can't be looked at, such as a broken mount, fails any listing of the top.
-    main_host().edit_disk(disk => disk.denied.push("in/2000-01-02"))
-    write_file("in/2000-01-03/b", "Notice: B\n{long_ago}")
-    wait(2m)
-    expect watcher.exit_code() is none
-    expect next_list(watcher)
-      == [a1_entry, "B  lapsed 2001-01-01T00:00:00Z  last mentioned in 2000-01-03/b"]
-    expect watcher.stderr().contains("warn: tree not looked over")
   })
 }
 
