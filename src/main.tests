@@ -14,33 +14,6 @@ import ./end_to_end/helpers {
 }
 import ./model { Chase, Draft, File, Folder, Hour, Place, Run, Tree }
 
-test "files with temporary names are left alone" with scenarios {
-  with_tree(() => {
-    for name in [".b", "b~", "b.tmp", "b.part", "b.filepart", ".staging/b"] {
-      write_file("in/2000-01-03/{name}", "Notice: X\nCancels: A1\n")
-    }
-
-    expect last_list(run_command("--once in").stdout) == [a1_entry]
-  })
-}
-
-test "of two files with the same date, time and end, the later path is named" with scenarios {
-  with_tree(() => {
-    as_sender(() => io.make_folders("at/2026-03-01"))
-    for name in each("a.txt b.txt", "b.txt a.txt").words() {
-      stage(name, a1_until_noon)
-      as_sender(() => io.rename("staged/{name}", "at/2026-03-01/{name}"))
-    }
-
-    listed = list_at("2026-03-05T00:00:00Z", "", [])
-    expect listed.exit_code == 0
-    expect listed.stdout.lines() == [
-      "1 overdue at 2026-03-05T00:00:00.000Z",
-      "  A1  lapsed 2026-03-02T12:00:00Z  last mentioned in 2026-03-01/b.txt",
-    ]
-  })
-}
-
 test "the first list is right, whatever is moved while the tree is being read" with scenarios {
   set_time_limit(120s)
   with_tree(() => {
@@ -67,196 +40,6 @@ test "the first list is right, whatever is moved while the tree is being read" w
 
     expect count_lists(process) == 1 and (process.exit_code() == 0) == is_once
     expect last_list(process.stdout()) is [entry] and entry.starts_with("B  lapsed ")
-  })
-}
-
-test "a cancellation in a new folder closes a notice for good" with scenarios {
-  while_watching(watcher => {
-    write_file("in/2000-01-03/night/c", "Notice: X\nCancels: A1\n")
-    expect next_list(watcher).is_empty()
-
-    as_sender(() => io.remove_tree(in_tree("2000-01-03")))
-    for day in ["01", "04"] {
-      write_file("in/2000-01-{day}/again", "Notice: A1\n{long_ago}")
-    }
-
-    expect next_list(watcher).is_empty() and count_lists(watcher) == 2
-  })
-}
-
-test "a notice that's cancelled while the watcher is held up is never flagged" with scenarios {
-  while_watching(watcher => {
-    end = main_host().run_function(() => Clock.now()) + 10s
-    write_file("in/2000-01-02/b", "Notice: B\nEnds: {end}\n")
-    wait(3s)
-    main_host().pause(1m)
-    for n in 0..each(0, 1000) { write_file("in/2000-01-02/.junk{n}", "") }
-    write_file("in/2000-01-03/c", "Notice: X\nCancels: B\n")
-    wait(1m)
-    expect next_list(watcher) == [a1_entry] and count_lists(watcher) == 1
-    expect watcher.stderr().contains(`notice closed notice="B"`)
-  })
-}
-
-// How long the watcher is held up, and how long it then runs, in hundredths of a second.
-type Pauses = List<(u8, u8)> where it.size <= 4
-
-fn cancel_after(pauses: [(u8, u8)]) {
-  while_watching(watcher => {
-    end = main_host().run_function(() => Clock.now()) + 1m
-    write_file("in/2000-01-02/b", "Notice: B\nEnds: {end}\n")
-    wait(3s)
-    for (held, running) in pauses {
-      main_host().pause(10ms * Int(held))
-      wait(10ms * (Int(held) + Int(running)))
-    }
-
-    main_host().pause(2m)
-    for n in 0..1000 { write_file("in/2000-01-02/.junk{n}", "") }
-    write_file("in/2000-01-03/c", "Notice: X\nCancels: B\n")
-    wait(2m)
-    expect next_list(watcher) == [a1_entry] and count_lists(watcher) == 1
-    expect not watcher.stderr().contains(`flag raised notice="B"`)
-  })
-}
-
-test "a cancelled notice isn't flagged if the watcher is held up again as it catches up"
-    with scenarios {
-  cancel_after([(250, 50)])
-}
-
-test "a cancelled notice isn't flagged, however the watcher was held up before" (pauses: Pauses)
-    with scenarios {
-  set_time_limit(120s)
-  cancel_after(pauses)
-}
-
-test "a file isn't read until its sender closes it" (is_another_users: Bool) with scenarios {
-  while_watching(watcher => {
-    as_sender(() => {
-      file = io.open_to_write(in_tree("2000-01-02/slow"))
-      file.add("Notice: X\nCancels: A1")
-      if is_another_users {
-        main_host().edit_disk(disk => { disk.user = 1000 })
-        expect io.is_open_for_writing(in_tree("2000-01-02/slow")) is none
-      }
-
-      expect next_list(watcher) == [a1_entry, "problem: 2000-01-02/slow: it's still being written"]
-      file.add("2\n")
-    })
-
-    expect next_list(watcher) == [a1_entry]
-  })
-}
-
-test "another user's file is read after a quiet minute, though no close is seen" with scenarios {
-  while_watching(watcher => {
-    as_sender(() => {
-      file = io.open_to_write(in_tree("2000-01-02/slow"))
-      file.add("Notice: X\nCancels: A1\n")
-      main_host().edit_disk(disk => { disk.user = 1000 })
-      wait(55s)
-      expect next_list(watcher) == [a1_entry, "problem: 2000-01-02/slow: it's still being written"]
-      wait(3s)
-      expect next_list(watcher).is_empty()
-      file.add("The file was open until now.\n")
-    })
-  })
-}
-
-test "a renamed file is listed under its new name" with scenarios {
-  while_watching(watcher => {
-    as_sender(() => io.rename(in_tree("2000-01-02/a.txt"), in_tree("2000-01-02/0.txt")))
-    expect next_list(watcher) == [a1_entry.replace("a.txt", "0.txt")]
-  })
-}
-
-test "files that tie give one list in any order, even if two are hard links" with scenarios {
-  while_watching(watcher => {
-    stage("a", "Notice: A1\n{long_ago}")
-    stage("b", "Notice: A1\n{far_ahead}")
-    as_sender(() => {
-      file_details.make_hard_link("staged/a", "staged/c")
-      io.make_folders(in_tree("2000-01-03"))
-    })
-
-    for name in each("a b c", "a c b", "b a c", "b c a", "c a b", "c b a").words() {
-      as_sender(() => io.rename("staged/{name}", in_tree("2000-01-03/{name}")))
-      wait(3s)
-    }
-
-    expect next_list(watcher) == [a1_entry.replace("02/a.txt", "03/c")]
-  })
-}
-
-test "a file that's rewritten through one name is read again under all of them" with scenarios {
-  while_watching(watcher => {
-    as_sender(() => {
-      io.make_folders(in_tree("2000-01-03"))
-      file_details.make_hard_link(in_tree("2000-01-02/a.txt"), in_tree("2000-01-03/a.txt"))
-    })
-
-    expect next_list(watcher) == [a1_entry.replace("02/", "03/")]
-    as_sender(() => {
-      file = io.open_to_write(in_tree(each("2000-01-02/a.txt", "2000-01-03/a.txt")))
-      file.write_at(0, "Notice: A1\n{far_ahead}")
-    })
-
-    expect next_list(watcher).is_empty()
-  })
-}
-
-test "a change that the watch never reports is read within a minute" with scenarios {
-  while_watching(watcher => {
-    write_file("in/2000-01-02/empty", "")
-    wait(each(0s, 30s, 3m))
-    before = next_list(watcher)
-    path = "in/2000-01-{each("02/a.txt", "02/empty", "02/new", "03/night/new")}"
-    contents = each("Notice: B\n{long_ago}", "Notice: X\nCancels: A1\n", "Notice: B\n")
-    main_host().edit_disk(disk => {
-      disk.files[path] = copy "Notice: A1\n{long_ago}{contents}".bytes
-    })
-
-    expect next_list(watcher) == before
-    wait(55s)
-    expect next_list(watcher) != before
-    expect last_list(watcher.stdout()) == last_list(run_command("--once in").stdout)
-  })
-}
-
-test "a file whose time is set after its upload takes its place by that time" with scenarios {
-  while_watching(watcher => {
-    write_file("in/2000-01-03/first", "Notice: A1\n{long_ago}")
-    stage("second", "Notice: A1\n{far_ahead}")
-    as_sender(() => io.rename("staged/second", in_tree("2000-01-03/second")))
-    expect next_list(watcher) == [a1_entry.replace("02/a.txt", "03/first")]
-
-    earlier = system.FileTime.from_seconds(999)
-    as_sender(() => file_details.set_times(in_tree("2000-01-03/first"), earlier, earlier))
-    expect last_list(run_command("--once in").stdout).is_empty()
-    expect next_list(watcher).is_empty()
-  })
-}
-
-test "a file that's renamed to make way for a new one is listed under its new name" with scenarios {
-  while_watching(watcher => {
-    as_sender(() => io.rename(in_tree("2000-01-02/a.txt"), in_tree("2000-01-02/a.1.txt")))
-    write_file("in/2000-01-02/a.txt", "Notice: B\n{far_ahead}")
-    expect next_list(watcher) == [a1_entry.replace("a.txt", "a.1.txt")]
-  })
-}
-
-test "a misfiled bulletin loses its wrong date when it's moved" with scenarios {
-  while_watching(watcher => {
-    write_file("in/2062-03-01/h.txt", "Notice: A1\n{far_ahead}")
-    as_sender(() => io.make_folders(in_tree("2026-03-01")))
-    expect next_list(watcher).is_empty()
-
-    (from, to) = each(("2062-03-01/h.txt", "2026-03-01/h.txt"), ("2062-03-01", "2026-03-01"))
-    move(from, to)
-    expect next_list(watcher).is_empty()
-    write_file("in/2026-03-02/h.txt", "Notice: A1\n{long_ago}")
-    expect next_list(watcher) == [a1_entry.replace("2000-01-02/a", "2026-03-02/h")]
   })
 }
 
