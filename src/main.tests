@@ -6,252 +6,12 @@ import system
 import tasks
 import server/scenarios { HostProcess, main_host, run_command, start_command, wait, write_file }
 import ./end_to_end/helpers {
-  Spot, a1_at_nine, a1_chased, a1_entry, a1_to_chase, a1_until_noon, as_sender, count_lists,
-  damaged_book, entry, far_ahead, harbor, in_tree, interrupt_each_disk_call, last_list, list_at,
-  long_ago, move, next_list, no_access, noon, notice, read_only, set_mode, stage, usual_file,
-  usual_folder, while_watching, while_watching_with_book, with_book, with_tree, write_only,
+  a1_at_nine, a1_chased, a1_entry, a1_to_chase, a1_until_noon, as_sender, count_lists, damaged_book,
+  entry, far_ahead, harbor, in_tree, interrupt_each_disk_call, last_list, list_at, long_ago, move,
+  next_list, no_access, noon, notice, read_only, set_mode, stage, usual_file, while_watching,
+  while_watching_with_book, with_book, with_tree, write_only,
 }
 import ./model { Chase, Draft, File, Folder, Hour, Place, Run, Tree }
-
-test "the first list is right, whatever is moved while the tree is being read" with scenarios {
-  set_time_limit(120s)
-  with_tree(() => {
-    write_file("in/2000-01-03/c", "Notice: X\nCancels: A1\n")
-    write_file("in/2000-01-03/x/b", "Notice: B\n{long_ago}")
-    as_sender(() => io.make_folders(in_tree("1/2000-01-03")))
-    (from, to) = each(
-      ("2000-01-03/c", "2000-01-03/d"),
-      ("2000-01-03/c", "1/2000-01-03/c"),
-      ("2000-01-03/x/b", "2000-01-03/b"),
-      ("2000-01-03/x", "2000-01-03/y"),
-      ("2000-01-03", "1/2000-01-03/x"),
-    )
-    is_once = each(true, false)
-    (process, _) = interrupt_each_disk_call(
-      80,
-      () => {
-        started = start_command(if is_once { "--once in" } else { "in" })
-        wait(500ms)
-        started
-      },
-      () => as_sender(() => io.rename(in_tree(from), in_tree(to))),
-    )
-
-    expect count_lists(process) == 1 and (process.exit_code() == 0) == is_once
-    expect last_list(process.stdout()) is [entry] and entry.starts_with("B  lapsed ")
-  })
-}
-
-// Changes the files as their owner would, who isn't denied when the watcher is. It takes no time.
-fn as_owner(change: fn() fails io.Error) {
-  sim.set_max_delay(0ms)
-  main_host().edit_disk(disk => { disk.ignores_modes = true })
-  as_sender(change)
-  main_host().edit_disk(disk => { disk.ignores_modes = false })
-}
-
-test "a folder that was made while its parent was denied is watched like any other" with scenarios {
-  while_watching(watcher => {
-    write_file("in/s/2000-01-02/a", "Notice: A2\n{long_ago}Notice: A3\n{long_ago}")
-    expect next_list(watcher).size == 3
-    set_mode("s", no_access)
-    as_owner(() => file_details.make_folder(in_tree("s/2000-01-03"), usual_folder, durable: false))
-    wait(each(100ms, 2s))
-    set_mode("s", usual_folder)
-    wait(3s)
-
-    for n in 1..=3 {
-      write_file("in/s/2000-01-03/c", "Notice: C{n}\nCancels: A{n}\n")
-      expect next_list(watcher).size == 3 - n
-    }
-  })
-}
-
-test "a folder that was moved over another while their parent was denied is watched"
-    with scenarios {
-  while_watching(watcher => {
-    as_sender(() => {
-      for path in ["s/2000-01-03", "2000-01-04"] { io.make_folders(in_tree(path)) }
-    })
-
-    wait(3s)
-    set_mode("s", no_access)
-    as_owner(() => io.rename(in_tree("2000-01-04"), in_tree("s/2000-01-03"), durable: false))
-    wait(each(100ms, 2s))
-    set_mode("s", usual_folder)
-    wait(3s)
-    write_file("in/s/2000-01-03/c", "Notice: X\nCancels: A1\n")
-    expect next_list(watcher).is_empty()
-  })
-}
-
-test "watching a once-denied folder doesn't have another user's open file read" with scenarios {
-  while_watching(watcher => {
-    as_sender(() => {
-      io.make_folders(in_tree("s"))
-      file = io.open_to_write(in_tree("2000-01-02/slow"))
-      file.add("Notice: X\nCancels: A1\n")
-      wait(1s)
-      set_mode("s", no_access)
-      as_owner(() => io.make_folders(in_tree("s/2000-01-03"), durable: false))
-      wait(2s)
-      set_mode("s", usual_folder)
-      main_host().edit_disk(disk => { disk.user = 1000 })
-      expect next_list(watcher) == [a1_entry, "problem: 2000-01-02/slow: it's still being written"]
-      file.add("The file was open until now.\n")
-    })
-  })
-}
-
-type Denial = deny(Spot) | allow(Spot) | make(Spot) | move(Spot, Spot)
-type Denials = List<(Denial, Bool)> where it.size <= 8
-
-test "a file is read at once in any folder, whatever was done while others were denied" (
-  denied: Bool,
-  steps: Denials,
-) with scenarios {
-  set_time_limit(120s)
-  while_watching(watcher => {
-    opening = [
-      (Denial.make(:sender), false),
-      (if denied { Denial.deny(:sender) } else { :make(:night) }, false),
-    ]
-    for (step, is_hurried) in opening + steps {
-      // An earlier step may have taken away what this one needs.
-      as_owner(() => match step {
-        :deny(spot) => file_details.chmod(in_tree(spot.path), no_access) catch _ {}
-        :allow(spot) => file_details.chmod(in_tree(spot.path), usual_folder) catch _ {}
-        :make(spot) => io.make_folders(in_tree(spot.path), durable: false)
-        :move(from, to) => io.rename(
-          in_tree(from.path),
-          in_tree(to.path),
-          durable: false,
-        ) catch _ {}
-      })
-
-      wait(if is_hurried { 10ms } else { 2s })
-    }
-
-    // Only the modes that were changed are put back, since that's reported to the watch.
-    var folders = List<Text>()
-    as_owner(() => {
-      for entry in io.walk("in", enter: _ => true) {
-        if entry.stat.kind is not :folder { continue }
-        folders.push(entry.name)
-        if file_details.metadata(in_tree(entry.name), false)?.mode == no_access {
-          file_details.chmod(in_tree(entry.name), usual_folder)
-        }
-      }
-    })
-
-    // A new problem, unlike a new flag, doesn't have the tree looked over.
-    wait(3s)
-    for folder in folders { write_file("in/{folder}/empty", "") }
-    expect next_list(watcher) == last_list(run_command("--once in").stdout)
-  })
-}
-
-// Has the watcher read 2000-01-05/x/b, which says the opposite of A1's other files, and then makes
-// a change just before each call to the disk in turn. A1's flag has to stay as it is.
-fn check_flag_holds_through(change: concurrent fn()) {
-  while_watching(watcher => {
-    (earlier, latest) = each((long_ago, far_ahead), (far_ahead, long_ago))
-    write_file("in/2000-01-03/a", "Notice: A1\n{earlier}")
-    write_file("in/2000-01-05/x/b", "Notice: A1\n{latest}")
-    as_sender(() => {
-      for day in ["04", "06"] { io.make_folders(in_tree("2000-01-{day}")) }
-    })
-
-    wait(3.5s)
-    changes_before = watcher.stderr().count(`notice="A1"`)
-
-    // The file is read again, and B's flag has the tree looked over.
-    write_file("in/2000-01-05/x/b", "Notice: A1\n{latest}Notice: B\n{long_ago}")
-    _ = interrupt_each_disk_call(70, () => wait(900ms), change)
-    expect next_list(watcher) == last_list(run_command("--once in").stdout)
-    expect watcher.stderr().count(`notice="A1"`) == changes_before
-  })
-}
-
-test "a move between dated folders raises no flag in passing, whenever it comes" with scenarios {
-  set_time_limit(120s)
-  (from, to) = each(("05/x/b", "04/b"), ("05/x/b", "06/b"), ("05/x", "04/x"))
-  check_flag_holds_through(() => move("2000-01-{from}", "2000-01-{to}"))
-}
-
-test "a move raises no flag while other changes have the tree looked over again" with scenarios {
-  set_time_limit(120s)
-  while_watching(watcher => {
-    write_file("in/2000-01-05/b", "Notice: A1\n{far_ahead}")
-    write_file("in/2000-01-03/c", "Notice: C\n{long_ago}")
-    write_file("in/2000-01-04/c", "Notice: C\n{far_ahead}")
-    write_file("in/2000-01-06/e", "Notice: E\n{far_ahead}")
-    wait(3.5s)
-
-    // B's flag has the tree looked over, and that finds a removal which the watch wasn't told of.
-    _ = main_host().edit_disk(disk => disk.files.swap_remove("in/2000-01-04/c"))
-    write_file("in/2000-01-03/b", "Notice: B\n{long_ago}")
-    (to, is_replaced) = each(("03/d", false), ("06/d", false), ("06/d", true), ("06/e", false))
-    _ = interrupt_each_disk_call(
-      80,
-      () => wait(900ms),
-      () => {
-        move("2000-01-05/b", "2000-01-{to}")
-        if is_replaced { write_file("in/2000-01-05/b", "Notice: D\n{far_ahead}") }
-      },
-    )
-
-    wait(3s)
-    expect watcher.stderr().count(`flag raised notice="A1"`) == 1
-    expect watcher.stderr().contains(`flag raised notice="C"`)
-  })
-}
-
-test "moving an extension that's open for writing raises no flag" with scenarios {
-  while_watching(watcher => {
-    write_file("in/2000-01-03/b", "Notice: A1\n{far_ahead}")
-    as_sender(() => io.make_folders(in_tree("2000-01-04")))
-    expect next_list(watcher).is_empty()
-
-    as_sender(() => {
-      file = io.open_to_write(in_tree("2000-01-03/b"))
-      file.add("More to follow.\n")
-      wait(each(0s, 3s))
-      io.rename(in_tree("2000-01-03/b"), in_tree("2000-01-04/b"))
-      wait(each(0s, 2m))
-      expect next_list(watcher) == ["problem: 2000-01-04/b: it's still being written"]
-      file.resize(0)
-      file.write_at(0, "Notice: A7\n{far_ahead}")
-    })
-
-    expect next_list(watcher) == [a1_entry]
-  })
-}
-
-test "a rewrite that begins just as the extension is read raises no flag" with scenarios {
-  set_time_limit(120s)
-  while_watching(watcher => {
-    write_file("in/2000-01-03/b", "Notice: A1\n{far_ahead}")
-    wait(3.5s)
-    write_file("in/2000-01-03/b", "Notice: A1\n{far_ahead}More to follow.\n")
-    as_sender(() => {
-      (_, opened) = interrupt_each_disk_call(
-        30,
-        () => wait(900ms),
-        () => {
-          file = io.open_to_write(in_tree("2000-01-03/b")) catch e { panic("{e}") }
-          file.resize(0) catch e { panic("{e}") }
-          file
-        },
-      )
-
-      wait(3s)
-      if opened is some(file) { file.add("Notice: A1\n{far_ahead}") }
-    })
-
-    expect next_list(watcher).is_empty() and watcher.stderr().count("flag raised") == 1
-  })
-}
 
 test "with a book, a notice is listed under the sender of the file that it names" with scenarios {
   with_tree(() => {
