@@ -156,7 +156,7 @@ Below, a notice is *closed* if it's replaced or cancelled by a file that's dated
 
 The tests are of two kinds.
 
-- On a simulated machine, drawn sequences of drops, rewrites, changes of time, renames, hard links, removals, clock moves, restarts, corrections to the book and recorded chases are compared with the plain model in src/model.tests. That covers every list and log line, with and without `--attachment`, and a fresh `--once` after each round, which has to agree with the watcher. Other drawn sequences archive folders with files open in them, or make and move folders while others are denied. Other tests there pause the watcher, change files without its being told, and fail each call to the disk in turn, or move or rewrite a file just before it. Runs that record are paused, killed, and given a failing disk or a power cut, at each call to the disk, alone and beside others.
+- On a simulated machine, drawn sequences of drops, rewrites, changes of time, renames, hard links, removals, clock moves, restarts, corrections to the book and recorded chases are compared with the plain model in src/end_to_end/model.tests. That covers every list and log line, with and without `--attachment`, and a fresh `--once` after each round, which has to agree with the watcher. Other drawn sequences archive folders with files open in them, or make and move folders while others are denied. Other tests there pause the watcher, change files without its being told, and fail each call to the disk in turn, or move or rewrite a file just before it. Runs that record are paused, killed, and given a failing disk or a power cut, at each call to the disk, alone and beside others.
 - On a real one, 20 senders drop 20,000 files at once, the kernel's queue of changes overflows, and a file of the largest size is read. Chases are recorded by 400 runs, 20 at a time, and half of those are sent a kill at a random moment. Eight senders upload, rename and remove charts at once. Files are moved 100 times a second in a tree of over 20,000, and one of them far more often. Only there is an inode number used again, by links, pipes, uploads and denied files, and a write to a hard-linked file reported under just one name. slow/unreported.sh, which is run by hand, tries the links that aren't reported at all.
 
 The program isn't proved never to panic. That it reads only the tree and the book, and writes only the book and the hidden file beside it that takes its place, is checked when it's built and as it runs, by the limits in package.stet.

@@ -1,10 +1,11 @@
-// These tests run the real main on a simulated machine.
+// Drawn sequences of changes, whose every list and log line is compared with model.tests.
 import file_details
 import io
 import sim
 import system
 import server/scenarios { HostProcess, run_command, start_command, wait }
-import ./end_to_end/helpers { as_sender, in_tree, last_list }
+import ../main
+import ./helpers { as_sender, in_tree, last_list }
 import ./model { Chase, Draft, File, Folder, Hour, Place, Run, Tree }
 
 // A u8 chooses one of the files that are in the tree.
@@ -162,7 +163,7 @@ fn follow_with_model(
 ) {
   var arguments: Text = if has_book { "--book book.txt --wait 1 in" } else { "in" }
   if expects_charts { arguments.add(" --attachment .pdf") }
-  scenarios.run(main, autostart: false, () => {
+  scenarios.run(main.main, autostart: false, () => {
     as_sender(() => io.make_folders("in"))
     scenarios.move_clock(3h)
     var tree = Tree {}, hour: Hour = 12, watcher = start_command(arguments)
@@ -283,13 +284,6 @@ test "shared identifiers match the model as two senders' files come, change and 
   })
 }
 
-test "the list settles on the model's when the disk takes time" (steps: Steps) with scenarios {
-  set_time_limit(120s)
-  follow_with_model(steps.map(((step, _)) => (step, false)), false, (watcher, run) => {
-    expect all_lists(watcher.stdout()).last() == run.lists.last()
-  })
-}
-
 test "all that's printed and logged with --attachment matches the model" (
   has_book: Bool,
   folder: Folder,
@@ -309,4 +303,11 @@ test "all that's printed and logged with --attachment matches the model" (
       expect watcher.stderr() == run.log
     },
   )
+}
+
+test "the list settles on the model's when the disk takes time" (steps: Steps) with scenarios {
+  set_time_limit(120s)
+  follow_with_model(steps.map(((step, _)) => (step, false)), false, (watcher, run) => {
+    expect all_lists(watcher.stdout()).last() == run.lists.last()
+  })
 }
