@@ -2,8 +2,8 @@
 import io
 import server/scenarios { main_host, run_command, wait, write_file }
 import ./helpers {
-  a1_entry, as_sender, count_lists, in_tree, last_list, long_ago, next_list, while_watching,
-  with_tree,
+  a1_entry, as_sender, count_lists, in_tree, last_list, list_at, long_ago, next_list, noon, notice,
+  while_watching, with_tree,
 }
 
 test "a cancellation in a new folder closes a notice for good" with scenarios {
@@ -27,6 +27,29 @@ test "files with temporary names are left alone" with scenarios {
     }
 
     expect last_list(run_command("--once in").stdout) == [a1_entry]
+  })
+}
+
+test "only files with lasting names count, each by its nearest folder with a real date"
+    with scenarios {
+  with_tree(() => {
+    cancellation = "Notice: X\nCancels: A1\n"
+    for name in [".c", "c~", "c.tmp", "c.part", "c.filepart", ".staging/c", "up.part/c"] {
+      write_file("at/2026-03-03/{name}", cancellation)
+    }
+
+    listed = list_at(noon, "", [
+      ("2026-03-02/a.txt", notice("A1", "02T12") + notice("B1", "02T13")),
+      ("2026-03-04/2026-03-01/b.txt", notice("B1", "09T12")),
+      ("2026-02-30/c.txt", cancellation),
+    ])
+    expect listed.exit_code == 1
+    expect listed.stdout.lines() == [
+      "2 overdue at 2026-03-05T12:00:00.000Z",
+      "  A1  lapsed 2026-03-02T12:00:00Z  last mentioned in 2026-03-02/a.txt",
+      "  B1  lapsed 2026-03-02T13:00:00Z  last mentioned in 2026-03-02/a.txt",
+      "  problem: 2026-02-30/c.txt: it isn't in a dated folder",
+    ]
   })
 }
 

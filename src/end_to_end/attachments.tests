@@ -3,7 +3,7 @@ import file_details
 import io
 import server/scenarios { HostProcess, main_host, run_command, start_command, wait, write_file }
 import ./helpers {
-  a1_chased, a1_entry, a1_to_chase, a1_until_noon, as_sender, count_lists, far_ahead, harbor,
+  a1_chased, a1_entry, a1_to_chase, a1_until_noon, as_sender, count_lists, entry, far_ahead, harbor,
   in_tree, interrupt_each_disk_call, last_list, list_at, move, next_list, no_access, noon, notice,
   set_mode, with_tree,
 }
@@ -127,6 +127,31 @@ test "--chased and --book accept --attachment, even for the book's own ending" w
   })
 }
 
+test "an attachment's ending hides neither the book nor a file with a label" with scenarios {
+  with_tree(() => {
+    a1 = "notice: A1\r\nENDS: 2026-03-01T13:00:00+01:00\r\n"
+    a2 = "\u{c}Notice: A2\r\nEnds: 2026-03-02T12:00:00Z\r\n"
+    listed = list_at(noon, "--book at/book.log --wait 1 --attachment .log", [
+      ("2026-03-01/h.txt", "\u{feff}Sender: Harbor\r\n{a1}{a2}"),
+      ("book.log", "\u{feff}2026-03-05T11:00:00Z A1\r\n2026-03-05T10:59:59Z A2\r\n  "),
+      ("upload.log", "2 files sent\n"),
+      ("misc/c.log", "Notice: X\nCancels: A1\n"),
+      ("2026-03-02/slip.log", "Ends: soon\n"),
+    ])
+    expect listed.exit_code == 1
+    expect listed.stdout.lines() == [
+      "2 overdue at 2026-03-05T12:00:00.000Z, 1 to chase",
+      "  chase Harbor:",
+      entry("A2", "02T12", "01/h.txt", "  chases 1, last 2026-03-05T10:59:59Z"),
+      "  waiting for Harbor:",
+      entry("A1", "01T12", "01/h.txt", "  chases 1, last 2026-03-05T11:00:00Z"),
+      "  problem: 2026-03-02/slip.log: line 1: this comes before any Notice line",
+      "  problem: book.log: it isn't in a dated folder",
+      "  problem: misc/c.log: it isn't in a dated folder",
+    ]
+  })
+}
+
 test "a book that's kept inside the tree isn't an attachment, even a new one" with scenarios {
   with_tree(() => {
     (path, reason) =
@@ -214,6 +239,20 @@ test "a bulletin that's overwritten by a chart counts until the chart is closed"
     })
 
     expect next_list(watcher) == [a1_entry]
+  })
+}
+
+test "a denied extension that leaves the dated folders has gone, whatever its ending"
+    with scenarios {
+  while_expecting_charts(watcher => {
+    write_file("in/2000-01-03/b", "Notice: A1\n{far_ahead}")
+    expect next_list(watcher).is_empty()
+    set_mode("2000-01-03/b", no_access)
+    expect next_list(watcher) == ["problem: 2000-01-03/b: access is denied"]
+
+    path = each("b.txt", "b.pdf")
+    move("2000-01-03/b", path)
+    expect next_list(watcher) == [a1_entry, "problem: {path}: it isn't in a dated folder"]
   })
 }
 

@@ -5,7 +5,7 @@ import system
 import server/scenarios { run_command, wait, write_file }
 import ./helpers {
   a1_entry, a1_until_noon, as_sender, far_ahead, in_tree, last_list, list_at, long_ago, move,
-  next_list, stage, while_watching, with_tree,
+  next_list, noon, notice, stage, while_watching, with_tree,
 }
 
 test "of two files with the same date, time and end, the later path is named" with scenarios {
@@ -21,6 +21,23 @@ test "of two files with the same date, time and end, the later path is named" wi
     expect listed.stdout.lines() == [
       "1 overdue at 2026-03-05T00:00:00.000Z",
       "  A1  lapsed 2026-03-02T12:00:00Z  last mentioned in 2026-03-01/b.txt",
+    ]
+  })
+}
+
+test "a file's last word counts, but doesn't undo a cancellation of the first day" with scenarios {
+  with_tree(() => {
+    again = [("A1", "03"), ("D2", "09"), ("D2", "04"), ("D10", "04"), ("E1", "04"), ("E1", "09")]
+    listed = list_at(noon, "", [
+      ("2026-03-01/a.txt", "Notice: C1\nCancels: A1\n"),
+      ("2026-03-01/z.txt", notice("A1", "01T12")),
+      ("2026-03-03/z.txt", again.map(((id, day)) => notice(id, "{day}T12")).join("")),
+    ])
+    expect listed.exit_code == 0
+    expect listed.stdout.lines() == [
+      "2 overdue at 2026-03-05T12:00:00.000Z",
+      "  D10  lapsed 2026-03-04T12:00:00Z  last mentioned in 2026-03-03/z.txt",
+      "  D2  lapsed 2026-03-04T12:00:00Z  last mentioned in 2026-03-03/z.txt",
     ]
   })
 }

@@ -3,7 +3,7 @@ import io
 import server/scenarios { main_host, run_command, wait, write_file }
 import ./helpers {
   a1_entry, a1_until_noon, as_sender, count_lists, far_ahead, in_tree, last_list, list_at, long_ago,
-  next_list, while_watching, with_tree,
+  next_list, noon, notice, while_watching, with_tree,
 }
 
 test "the list has the overdue notices, longest lapsed first, with their chains" with scenarios {
@@ -16,6 +16,27 @@ test "the list has the overdue notices, longest lapsed first, with their chains"
     expect last_list(listed.stdout) == [
       "B3  lapsed 2000-06-01T00:00:00Z  last mentioned in 2000-01-04/x/b  replaces B2, B1",
       a1_entry,
+    ]
+  })
+}
+
+test "a cancellation ends a whole chain, and can lapse if it has an end" with scenarios {
+  with_tree(() => {
+    third = "{notice("A3", "03T12")}Replaces: A2\nNotice: B3\nCancels: B2\n"
+    listed = list_at(noon, "", [
+      ("2026-03-01/h.txt", ["A1", "B1", "K1"].map(id => notice(id, "01T12")).join("")),
+      (
+        "2026-03-02/h.txt",
+        "{notice("A2", "02T12")}Replaces: A1\n{notice("B2", "02T12")}Replaces: B1\n",
+      ),
+      ("2026-03-03/h.txt", "{third}{notice("K2", "03T06")}Cancels: K1\n"),
+      ("2026-03-04/h.txt", "{notice("A4", "04T12")}Replaces: A3\n"),
+    ])
+    expect listed.exit_code == 0
+    expect listed.stdout.lines() == [
+      "2 overdue at 2026-03-05T12:00:00.000Z",
+      "  K2  lapsed 2026-03-03T06:00:00Z  last mentioned in 2026-03-03/h.txt",
+      "  A4  lapsed 2026-03-04T12:00:00Z  last mentioned in 2026-03-04/h.txt  replaces A3, A2, A1",
     ]
   })
 }

@@ -3,7 +3,7 @@ import io
 import server/scenarios { main_host, run_command, start_command, wait, write_file }
 import ./helpers {
   a1_entry, a1_until_noon, as_sender, far_ahead, in_tree, last_list, list_at, long_ago, next_list,
-  no_access, set_mode, usual_file, while_watching, with_tree,
+  no_access, noon, notice, set_mode, usual_file, while_watching, with_tree,
 }
 
 test "what can't be read is listed, and doesn't hide the rest" with scenarios {
@@ -23,6 +23,41 @@ test "what can't be read is listed, and doesn't hide the rest" with scenarios {
       "problem: 2000-01-03/empty\u{fffd}\u{fffd}: it has no notices",
       "problem: 2000-01-04: access is denied",
       "problem: misc/d: it isn't in a dated folder",
+    ]
+  })
+}
+
+test "each kind of mistake is shown with its line, and costs only its own notice" with scenarios {
+  with_tree(() => {
+    notices = [
+      "Cancels: A1\n",
+      "Notice: B 1\nEnds: 2026-03-02T12:00:00Z\n",
+      "Notice: B2\nEnds: 2026-03-02T12:00Z\n",
+      "Notice: B3\nReplaces: A1\n",
+      "Notice: B4\nEnds: 2026-03-02T12:00:00Z\nEnds: 2026-03-02T12:00:00Z\n",
+      "Notice: B5\nCancels: A1\nReplaces: A1\n",
+      "Notice: B6\nCancels: B6\n",
+      "Notice: G1\nEnds: 2026-03-02T12:00:00Z\n",
+      "Notice: B7\nCancels: A1",
+    ]
+    listed = list_at(noon, "", [
+      ("2026-03-01/a.txt", notice("A1", "01T12")),
+      ("2026-03-02/b.txt", notices.join("")),
+    ])
+    line = "  problem: 2026-03-02/b.txt: line"
+    expect listed.exit_code == 1
+    expect listed.stdout.lines() == [
+      "2 overdue at 2026-03-05T12:00:00.000Z",
+      "  A1  lapsed 2026-03-01T12:00:00Z  last mentioned in 2026-03-01/a.txt",
+      "  G1  lapsed 2026-03-02T12:00:00Z  last mentioned in 2026-03-02/b.txt",
+      "{line} 1: this comes before any Notice line",
+      "{line} 2: an identifier has to be one word",
+      "{line} 5: expected a time such as 2027-01-07T18:00:00Z",
+      "{line} 6: the notice has no Ends line",
+      "{line} 10: the notice already has an Ends line",
+      "{line} 13: the notice already has a Replaces or Cancels line",
+      "{line} 15: a notice can't replace or cancel itself",
+      "{line} 19: the line has no line break, so it may have been cut short",
     ]
   })
 }
@@ -149,7 +184,7 @@ test "the watcher carries on if the tree can't be looked over, and logs that" wi
 
 test "a missing folder is an error, and not an empty list" with scenarios {
   with_tree(() => {
-    expect run_command(each("x", "--once x")) == scenarios.CommandResult {
+    expect run_command(each("x", "--once x", "--once --at {noon} x")) == scenarios.CommandResult {
       exit_code: 2,
       stderr: "end-watcher: \"x\": no such file or folder\n",
     }

@@ -45,6 +45,7 @@ test "a chase that's refused doesn't create the book" with scenarios {
       ("--book book.txt --chased B in", "not overdue: B"),
       ("--book book.txt --chased A1 x", "no such file or folder"),
       ("--book x/book.txt --chased A1 in", "the book can't be written"),
+      ("--book desk/book.txt --chased A1 --at {noon} in", "the book can't be written"),
     )
     refused = run_command(command)
     expect refused.exit_code == 2 and refused.stdout.is_empty() and refused.stderr.contains(reason)
@@ -97,6 +98,26 @@ test "a chase isn't refused because its file is moved as the tree is read" with 
     )
 
     expect run == scenarios.CommandResult { stdout: "chased A1\n" }
+  })
+}
+
+test "--chased logs nothing if the tree can't be looked over" with scenarios {
+  with_tree(() => {
+    // An entry that can't be looked at, such as a broken mount, fails any listing of the top.
+    write_file("in/stray", "")
+    (run, _) = interrupt_each_disk_call(
+      60,
+      () => run_command("--book book.txt --chased A1 in"),
+      () => main_host().edit_disk(disk => disk.denied.push("in/stray")),
+    )
+
+    // Only the first reading has to be able to list the top.
+    if run.exit_code == 0 {
+      expect run == scenarios.CommandResult { stdout: "chased A1\n" }
+    } else {
+      expect run.exit_code == 2 and run.stdout.is_empty()
+      expect run.stderr.lines() is [line] and line.ends_with("access is denied")
+    }
   })
 }
 

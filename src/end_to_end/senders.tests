@@ -1,8 +1,11 @@
 // Whom a notice is listed under, and the warning of an identifier that two senders give.
+import file_details
+import system
 import server/scenarios { run_command, write_file }
 import ./helpers {
-  a1_entry, a1_until_noon, count_lists, damaged_book, entry, far_ahead, harbor, list_at, long_ago,
-  next_list, noon, notice, while_watching, while_watching_with_book, with_book, with_tree,
+  a1_entry, a1_until_noon, as_sender, count_lists, damaged_book, entry, far_ahead, harbor, in_tree,
+  list_at, long_ago, next_list, noon, notice, while_watching, while_watching_with_book, with_book,
+  with_tree,
 }
 
 test "with a book, a notice is listed under the sender of the file that it names" with scenarios {
@@ -84,6 +87,26 @@ test "unclear senders and bad lines are problems, but only with --book" with sce
       "  B1  lapsed 2026-03-03T12:00:00Z  last mentioned in 2026-03-01/b.txt",
       "  unmatched: 2026-03-02/c.txt: C1 cancels a1",
     ]
+  })
+}
+
+test "an unclear sender isn't one of the 100 mistakes that are shown" with scenarios {
+  with_tree(() => {
+    log = "Sender:\n{"Notice:\n".repeat(101)}{notice("A1", "01T12")}"
+    listed = list_at(noon, with_book, [("2026-03-01/log", log)])
+    problem = "  problem: 2026-03-01/log:"
+    var expected: List<Text> = [
+      "1 overdue at 2026-03-05T12:00:00.000Z, 1 to chase",
+      "  chase (no sender):",
+      entry("A1", "01T12", "01/log"),
+    ]
+    for line in 2..=101 {
+      expected.push("{problem} line {line}: an identifier has to be one word")
+    }
+
+    expected.push("{problem} it has 101 mistakes, and only the first 100 are shown")
+    expected.push("{problem} line 1: it's unclear who the sender is")
+    expect listed.exit_code == 1 and listed.stdout == expected.join("\n") + "\n"
   })
 }
 
@@ -194,6 +217,19 @@ test "a shared identifier comes after any circle, and before the book's problems
       "  problem: book: line 1: expected a time and an identifier",
       "  unmatched: 2026-03-03/c.txt: C3 cancels Z9",
     ]
+  })
+}
+
+test "a shared identifier isn't printed again when one of its files is touched" with scenarios {
+  while_watching_with_book(watcher => {
+    for (path, contents) in [harbor_17, power_17] { write_file("in/{path}", contents) }
+    expect next_list(watcher).last() == shared_17.trim()
+    lists_before = count_lists(watcher)
+
+    path = each(harbor_17.0, power_17.0)
+    modified = system.FileTime.from_seconds(1000)
+    as_sender(() => file_details.set_times(in_tree(path), modified, modified))
+    expect next_list(watcher).last() == shared_17.trim() and count_lists(watcher) == lists_before
   })
 }
 
