@@ -4,32 +4,11 @@
 The simulated disk never uses an inode number twice, so only a real one can show this.
 """
 import os
-import subprocess
 import time
 
-COMMAND = [os.environ["PROGRAM"], "--attachment", ".pdf", "in"]
-LONG_AGO = "Ends: 2001-01-01T00:00:00Z\n"
-FAR_AHEAD = "Ends: 9999-01-01T00:00:00Z\n"
+from helpers import FAR_AHEAD, LONG_AGO, drop, watching
+
 uploads = []
-
-
-def drop(path, text):
-    os.makedirs(os.path.dirname(path), exist_ok=True)
-    with open(path, "w") as file:
-        file.write(text)
-
-
-def wait_for(ids):
-    """Waits until just these notices are overdue."""
-    deadline = time.monotonic() + 20
-    while True:
-        with open("out") as out:
-            heading, _, rest = out.read().rpartition(" overdue at ")
-        found = {line.split()[0] for line in rest.splitlines() if "  lapsed " in line}
-        if heading and found == set(ids):
-            return
-        assert time.monotonic() < deadline, f"wrongly on or off the list: {sorted(found ^ set(ids))}"
-        time.sleep(0.1)
 
 
 def extend(ids):
@@ -130,35 +109,30 @@ STAYING = {
 }
 
 
-def check():
-    wait_for([])
+def check_extensions(watcher):
+    watcher.wait_for_overdue([])
     paths = [move_about(id, *how) for id, how in STAYING.items()]
     for id, how in GOING.items():
         give_way(id, *how)
-    wait_for(GOING)
+    watcher.wait_for_overdue(GOING)
 
     # Nothing changes as the uploads go on.
     for file in uploads:
         file.write(b"More.\n")
     time.sleep(2.5)
-    wait_for(GOING)
-    with open("log") as log:
-        assert log.read().count("flag ") == len(GOING)
+    watcher.wait_for_overdue(GOING)
+    assert watcher.log().count("flag ") == len(GOING)
 
     for path in paths:
         move_out(path)
-    wait_for(GOING | STAYING)
+    watcher.wait_for_overdue(GOING | STAYING)
 
 
 # Root may read any file, unless the program is started without that privilege.
-if os.geteuid() == 0:
-    COMMAND = ["setpriv", "--bounding-set=-dac_override,-dac_read_search", *COMMAND]
+unprivileged = ["setpriv", "--bounding-set=-dac_override,-dac_read_search"]
+launcher = unprivileged if os.geteuid() == 0 else []
 
 os.mkdir("spare")
 extend(GOING | STAYING)
-with open("out", "w") as out, open("log", "w") as log:
-    process = subprocess.Popen(COMMAND, stdout=out, stderr=log)
-    try:
-        check()
-    finally:
-        process.kill()
+with watching("--attachment", ".pdf", "in", launcher=launcher, patience=20) as watcher:
+    check_extensions(watcher)

@@ -3,34 +3,13 @@
 import datetime
 import itertools
 import os
-import subprocess
 import threading
-import time
 
-PROGRAM = os.environ["PROGRAM"]
-LONG_AGO = "Ends: 2001-01-01T00:00:00Z\n"
-FAR_AHEAD = "Ends: 9999-01-01T00:00:00Z\n"
+from helpers import FAR_AHEAD, LONG_AGO, drop, run, watching
+
 STILL = 20_000
 MOVING = 2250
 MOVES_A_SECOND = 50
-
-
-def drop(path, text):
-    os.makedirs(os.path.dirname(path), exist_ok=True)
-    with open(path, "w") as file:
-        file.write(text)
-
-
-def read(path):
-    with open(path) as file:
-        return file.read()
-
-
-def wait_for(text):
-    deadline = time.monotonic() + 60
-    while text not in read("out"):
-        assert time.monotonic() < deadline, f"{text} wasn't printed"
-        time.sleep(0.1)
 
 
 def archive(stop):
@@ -51,24 +30,24 @@ def pass_round(stop):
             return
 
 
-def check(stop, stop_passing):
-    wait_for(f"{MOVING} overdue at ")
+def check_list_is_prompt(watcher, stop, stop_passing):
+    watcher.wait_for_text(f"{MOVING} overdue at ")
     mover = threading.Thread(target=archive, args=[stop])
     passer = threading.Thread(target=pass_round, args=[stop_passing])
     mover.start()
     passer.start()
     end = datetime.datetime.now(datetime.timezone.utc) + datetime.timedelta(seconds=3)
     drop("in/2025-01-02/z", f"Notice: Z1\nEnds: {end.isoformat()}\n")
-    wait_for("  Z1  lapsed ")
+    watcher.wait_for_text("  Z1  lapsed ")
     assert mover.is_alive(), "the flag waited for the moves to stop"
 
     # With no watch to follow it by, --once could miss that one.
     stop_passing.set()
     passer.join()
-    once = subprocess.run([PROGRAM, "--once", "in"], capture_output=True, text=True, timeout=60)
+    once = run("--once", "in")
     assert mover.is_alive(), "--once waited for the moves to stop"
     assert once.returncode == 0 and once.stdout.startswith(f"{MOVING + 1} overdue at ")
-    assert read("log").count("flag ") == MOVING + 1
+    assert watcher.log().count("flag ") == MOVING + 1
 
 
 for n in range(STILL):
@@ -82,12 +61,10 @@ extended = [f"X{n}" for n in range(MOVING)] + ["Y"]
 drop("in/2023-01-01/first", "".join(f"Notice: {id}\n{LONG_AGO}" for id in extended))
 os.makedirs("in/archive/2025-01-01")
 
-with open("out", "w") as out, open("log", "w") as log:
-    process = subprocess.Popen([PROGRAM, "in"], stdout=out, stderr=log)
+with watching("in") as watcher:
     stops = [threading.Event(), threading.Event()]
     try:
-        check(*stops)
+        check_list_is_prompt(watcher, *stops)
     finally:
         for stop in stops:
             stop.set()
-        process.kill()

@@ -1,5 +1,5 @@
 #!/bin/sh
-# Runs the built program, $PROGRAM, on a real tree that has more than plain files in it.
+# Runs the built program, $PROGRAM, on links, a pipe, a name that isn't UTF-8 and the largest files.
 set -eu
 
 mkdir -p in/2000-01-02 outside
