@@ -61,7 +61,7 @@ pub type Board {
     @notices.find(reading.statement.id) is some(known)
       and covers(@notices.at(known), reading.source)
   }
-  claim were_all_read(@notices, @readings, @standing)
+  claim notices_match_readings(@notices, @readings, @standing)
   claim every reading in @readings {
     if reading.statement.note is some(note) {
       @closings.get(note.target) is some(closings) and closings.has(Closing {
@@ -99,7 +99,7 @@ pub fn Board.add(edit self, statement: Statement, source: Source) {
   }
 
   spec before = @notices
-  is_earliest = record(edit @notices, edit @given_in, statement, source, @readings, @standing)
+  is_earliest = add_version(edit @notices, edit @given_in, statement, source, @readings, @standing)
   relink(edit @links, @notices, @closings, statement.id, is_earliest, proof_only(before))
 
   if statement.note is some(note) {
@@ -112,8 +112,9 @@ pub fn Board.add(edit self, statement: Statement, source: Source) {
 }
 
 // Takes it that the file at this path has gone, or is about to be read again. The ends that it gave
-// then count only as a last resort, but its replacements and cancellations hold. Returns false if
-// it gave no notice.
+// then count only as a last resort, its unmatched notes are no longer shown, and it has no part in
+// a warning of two senders. But its replacements and cancellations hold. Returns false if it gave
+// no notice.
 pub fn Board.withdraw(edit self, path: Text) -> Bool {
   claim @readings == old @readings
   claim @standing == without_file(old @standing, path)
@@ -127,7 +128,7 @@ pub fn Board.withdraw(edit self, path: Text) -> Bool {
   }
 
   if not @has_file(path) { return false }
-  mark_gone(edit @notices, edit @given_in, path, @readings, @standing)
+  withdraw_versions(edit @notices, edit @given_in, path, @readings, @standing)
   proof others_keep_last_words(@standing, @readings, path)
   @standing = proof_only(without_file(@standing, path))
   true
@@ -136,16 +137,17 @@ pub fn Board.withdraw(edit self, path: Text) -> Bool {
 // Whether the file at this path gives any notice, as it was last read.
 pub fn Board.has_file(self, path: Text) -> Bool { @given_in.has(path) }
 
-fn mark_gone(
+// Marks each version that this file gives as gone, and forgets what it gives.
+fn withdraw_versions(
   edit notices: NamedIdMap<Text, Notice>,
   edit given_in: Map<Text, List<Given>>,
   path: Text,
   readings: ProofOnly<List<Reading>>,
   standing: ProofOnly<List<Reading>>,
 ) {
-  proved require were_all_read(notices, readings, standing),
+  proved require notices_match_readings(notices, readings, standing),
     lists_all_given(given_in, notices, standing)
-  claim were_all_read(notices, readings, without_file(standing, path))
+  claim notices_match_readings(notices, readings, without_file(standing, path))
   claim lists_all_given(given_in, notices, without_file(standing, path))
   claim keeps_first_days(old notices, notices, none)
 
@@ -168,7 +170,7 @@ fn mark_gone(
 }
 
 // Returns true if no file of this day or before has given the notice.
-fn record(
+fn add_version(
   edit notices: NamedIdMap<Text, Notice>,
   edit given_in: Map<Text, List<Given>>,
   statement: Statement,
@@ -176,9 +178,9 @@ fn record(
   readings: ProofOnly<List<Reading>>,
   standing: ProofOnly<List<Reading>>,
 ) -> Bool {
-  proved require were_all_read(notices, readings, standing),
+  proved require notices_match_readings(notices, readings, standing),
     lists_all_given(given_in, notices, standing)
-  claim were_all_read(
+  claim notices_match_readings(
     notices,
     readings + [Reading { statement, source }],
     standing + [Reading { statement, source }],
@@ -485,9 +487,12 @@ fn Board.shared_id(self, known: Id<Notice>) -> SharedId? {
 // Returns each sender's latest file that gives the notice now.
 fn Notice.latest_by_sender(self) -> Map<Sender, Source> {
   proved require @is_ranked()
-  claim every sender, file in result { file.sender == sender and @giver_at(file.path) == file }
+  claim every sender, file in result {
+    file.sender == sender and @standing_source(file.path) == file
+  }
+
   claim every path: Text {
-    if @giver_at(path) is some(file) and file.sender is some(sender) {
+    if @standing_source(path) is some(file) and file.sender is some(sender) {
       result.get(sender) is some(latest) and not is_later(file, latest)
     }
   }
@@ -495,9 +500,14 @@ fn Notice.latest_by_sender(self) -> Map<Sender, Source> {
   var files = Map<Sender, Source>()
   keep_if_later(edit files, @latest)
   for _, version in @outranked {
-    invariant every sender, file in files { file.sender == sender and @giver_at(file.path) == file }
+    invariant every sender, file in files {
+      file.sender == sender and @standing_source(file.path) == file
+    }
+
     invariant every path: Text {
-      if not _rest.has(path) and @giver_at(path) is some(file) and file.sender is some(sender) {
+      if not _rest.has(path)
+          and @standing_source(path) is some(file)
+          and file.sender is some(sender) {
         files.get(sender) is some(latest) and not is_later(file, latest)
       }
     }

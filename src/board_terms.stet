@@ -225,7 +225,8 @@ spec fn Notice.is_ranked(self) -> Bool {
   }
 }
 
-spec fn Notice.giver_at(self, path: Text) -> Source? {
+// The source of the version from `path`, or none if that file doesn't give the notice now.
+spec fn Notice.standing_source(self, path: Text) -> Source? {
   if @version_at(path) is some(version) and not version.is_gone { version.source } else { none }
 }
 
@@ -244,7 +245,9 @@ spec fn ranks_above(one: Version, other: Version) -> Bool {
   if one.is_gone == other.is_gone { is_later(one.source, other.source) } else { other.is_gone }
 }
 
-spec fn were_all_read(
+// Whether each notice is just what the readings make it. Its first day is one that was read, each
+// version is its file's last word and is gone exactly if that no longer stands, and they're ranked.
+spec fn notices_match_readings(
   notices: NamedIdMap<Text, Notice>,
   readings: [Reading],
   standing: [Reading],
@@ -395,7 +398,7 @@ proof fn closed_by_a_closing(board: Board, id: Text, notice: Notice, action: Act
 proof fn versions_are_givers(board: Board, id: Text, notice: Notice) {
   require board.notices.find(id) is some(known) and identical(board.notices.at(known), notice)
   claim notice.is_ranked()
-  claim every path: Text { notice.giver_at(path) == board.giver_at(path, id) }
+  claim every path: Text { notice.standing_source(path) == board.giver_at(path, id) }
 }
 
 proof fn given_was_sent(board: Board, path: Text, given: Given) {
