@@ -1,5 +1,5 @@
 // Every notice that has been read, and the rules for when one is overdue or closed.
-part board/versions, board/links, board/terms
+part board/versions, board/links, board/status, board/chains, board/terms
 
 import idmap { Id, ManyToMany, NamedIdMap }
 import time
@@ -17,9 +17,6 @@ pub data Unmatched { path: Text, by: Text, action: Action, target: Text }
 
 // An identifier that files in the tree give under several senders, with each sender's latest file.
 pub data SharedId { id: Text, files: Map<Sender, Source> }
-
-pub type Status = open | overdue(Lapse) | closed(Closing)
-pub data Lapse { at: Moment, last_mentioned_in: Text, sender: Sender? = none }
 
 // One call of `Board.add`. The claims state the rules in terms of these alone.
 data Reading { statement: Statement, source: Source }
@@ -122,62 +119,12 @@ pub fn Board.withdraw(edit self, path: Text) -> Bool {
 // Whether the file at this path gives any notice, as it was last read.
 pub fn Board.has_file(self, path: Text) -> Bool { @given_in.has(path) }
 
-// It's measured from the first day, so that sending a notice again can't reopen it.
-fn Notice.is_closed_by(self, closing: Closing) -> Bool { closing.day >= @first_day }
-
 // Returns the identifier of every notice, in the order they were first read.
 pub fn Board.ids(self) -> List<Text> {
   claim every id: Text { result.has(id) == (@notices.find(id) is not none) }
   claim result.all_distinct(id => id)
 
   @notices.by_id.ids().map(each => copy @notices.name_of(each))
-}
-
-// Returns none if no notice with this identifier has been read.
-pub fn Board.status(self, id: Text, now: Moment) -> Status? {
-  claim (result is not none) == any reading in @readings { reading.statement.id == id }
-
-  // The notice is closed exactly when a file has replaced or cancelled it.
-  claim (result is some(:closed(_)))
-    == (was_closed(@readings, id, :cancels) or was_closed(@readings, id, :replaces))
-  claim (result is some(:closed(Closing { action: :cancels, .. })))
-    == was_closed(@readings, id, :cancels)
-
-  claim if result is some(:closed(closing)) { was_sent(@readings, id, closing) }
-
-  // Otherwise the latest file that gives the notice now decides, or else the latest that once did.
-  claim if result is some(:overdue(lapse)) {
-    now > lapse.at and any last in @readings {
-      is_last_word(@readings, @standing, id, last)
-        and last.statement.ends == lapse.at
-        and last.source.path == lapse.last_mentioned_in
-        and last.source.sender == lapse.sender
-    }
-  }
-
-  claim if result is some(:open) {
-    any last in @readings {
-      is_last_word(@readings, @standing, id, last)
-        and not (last.statement.ends is some(end) and now > end)
-    }
-  }
-
-  notice = @notices.at(try @notices.find(id))
-  proof closed_by_a_closing(self, id, notice, :cancels)
-  proof closed_by_a_closing(self, id, notice, :replaces)
-  if @closings.get(id) is some(closings) {
-    if closing_of(notice, closings, :cancels) is some(closing) { return :closed(closing) }
-    if closing_of(notice, closings, :replaces) is some(closing) { return :closed(closing) }
-  }
-
-  // Any file that tried to close the notice is older than it, so `latest` is the last mention.
-  proof latest_has_the_last_word(self, id, notice)
-  if notice.latest.ends is some(end) and now > end {
-    source = notice.latest.source
-    :overdue(Lapse { at: end, last_mentioned_in: source.path, sender: source.sender })
-  } else {
-    :open
-  }
 }
 
 // Returns the unmatched notes that are to be shown, in no order, and as often as a file has them.
@@ -310,191 +257,4 @@ fn keep_if_later(edit files: Map<Sender, Source>, version: Version) {
   }
 
   files[sender] = version.source
-}
-
-// Whether any notice's end is passed as the clock moves between these times, in either direction.
-pub fn Board.has_end_between(self, one: Moment, other: Moment) -> Bool {
-  claim result or every id: Text { @status(id, one) == @status(id, other) }
-
-  @notices.by_id.values.any(
-    notice => notice.latest.ends is some(end) and (one > end) != (other > end)
-  )
-}
-
-fn closing_of(notice: Notice, closings: Set<Closing>, action: Action) -> Closing? {
-  for closing in closings {
-    if closing.action == action and notice.is_closed_by(closing) { return closing }
-  }
-
-  none
-}
-
-// Returns the notices that this one has replaced, directly or through others, nearest first.
-pub fn Board.chain(self, id: Text) -> List<Text> {
-  // Each was replaced by this notice, or by one that's before it in the chain.
-  claim every at, older in result {
-    @replaces(id, older) or any before in 0..at { @replaces(result[before], older) }
-  }
-
-  // None is left out, and none is there twice.
-  claim every newer: Text {
-    every older: Text {
-      if (newer == id or result.has(newer)) and @replaces(newer, older) {
-        older == id or result.has(older)
-      }
-    }
-  }
-
-  claim not result.has(id) and result.all_distinct(each => each)
-
-  start = @notices.find(id) else return []
-  found = @with_all_replaced([start]).keys()
-  names = found[1..].map(each => copy @notices.name_of(each))
-  prove found.all_distinct(each => each)
-  prove every at in 0..names.size { @notices.find(names[at]) == found[at + 1] }
-  prove every name: Text {
-    (name == id or names.has(name)) == (@notices.find(name) is some(known) and found.has(known))
-  }
-
-  prove every newer in found {
-    every older: Id<Notice> {
-      if @links.has(newer, older) { found.has(older) }
-    }
-  }
-
-  prove every at, older in names {
-    @is_linked(id, older) or any before in 0..at { @is_linked(names[before], older) }
-  }
-
-  names
-}
-
-// Returns the notices whose replacements only lead round in a circle, sorted. The rules close them,
-// though nothing has really taken their place.
-pub fn Board.replaced_in_a_circle(self) -> List<Text> {
-  claim @is_a_circle(result)
-  claim every group: List<Text> {
-    if @is_a_circle(group) {
-      every id in group { result.has(id) }
-    }
-  }
-
-  all = @notices.by_id.ids()
-  chain_ends = all.filter(each => @links.lefts_of(each).is_empty() or @is_canceled(each))
-  in_a_chain = @with_all_replaced(chain_ends)
-  circle =
-    all.filter(each => not in_a_chain.has(each)).map(each => copy @notices.name_of(each)).sorted()
-  prove every id: Text {
-    circle.has(id) == (@notices.find(id) is some(known) and not in_a_chain.has(known))
-  }
-
-  prove every each in all {
-    chain_ends.has(each) == not @is_only_replaced(@notices.name_of(each))
-  } by {
-    replaced_has_a_link(self, each)
-  }
-
-  prove every id: Text {
-    if @is_only_replaced(id) { @notices.find(id) is not none }
-  }
-
-  prove every group: List<Text> {
-    if @is_a_circle(group) {
-      every id in group { circle.has(id) }
-    }
-  } by {
-    chains_miss_circles(self, chain_ends, in_a_chain.keys(), group)
-    prove every id in group {
-      @notices.find(id) is some(known) and not in_a_chain.has(known)
-    }
-  }
-
-  circle
-}
-
-fn Board.is_canceled(self, notice: Id<Notice>) -> Bool {
-  proved require @notices.has(notice)
-  claim result == was_closed(@readings, @notices.name_of(notice), :cancels)
-
-  closings = @closings.get(@notices.name_of(notice)) else return false
-  closing_of(@notices.at(notice), closings, :cancels) is not none
-}
-
-// Returns `starts`, and then every notice that their links lead to, breadth first.
-fn Board.with_all_replaced(self, starts: [Id<Notice>]) -> Set<Id<Notice>> {
-  proved require every start in starts { @notices.has(start) }
-  claim every start in starts { result.has(start) }
-  claim every each in result { @notices.has(each) }
-  claim starts.is_empty() or result.keys()[0] == starts[0]
-  claim follows_links(@links, starts, result.keys())
-  claim every newer in result { has_all_replaced_by(@links, newer, result) }
-
-  var found = Set.of(starts), waiting = Deque<Id<Notice>>()
-  for at, start in starts {
-    invariant waiting.items() == starts[..at]
-
-    waiting.push_back(start)
-  }
-
-  while waiting.pop_front() is some(replacement) {
-    invariant every start in starts { found.has(start) }
-    invariant every each in found { @notices.has(each) }
-    invariant every each in waiting { found.has(each) }
-    invariant starts.is_empty() or found.keys()[0] == starts[0]
-    invariant follows_links(@links, starts, found.keys())
-    invariant every newer in found {
-      waiting.items().has(newer) or has_all_replaced_by(@links, newer, found)
-    }
-
-    nearest = @links.rights_of(replacement).sorted_by(each => @notices.name_of(each)[..])
-    for at, replaced in nearest {
-      invariant every start in starts { found.has(start) }
-      invariant every each in found { @notices.has(each) }
-      invariant every each in waiting { found.has(each) }
-      invariant found.has(replacement)
-      invariant starts.is_empty() or found.keys()[0] == starts[0]
-      invariant follows_links(@links, starts, found.keys())
-      invariant every done in nearest[..at] { found.has(done) }
-      invariant every newer in found {
-        newer == replacement
-          or waiting.items().has(newer)
-          or has_all_replaced_by(@links, newer, found)
-      }
-
-      if found.add(replaced) { waiting.push_back(replaced) }
-    }
-  }
-
-  found
-}
-
-// The order in which the files arrive, and how often each is read, doesn't change what's overdue.
-pub proof fn order_is_ignored(one: Board, other: Board, id: Text, now: Moment) {
-  require one.has_read_the_same_as(other)
-
-  claim lapse_of(one.status(id, now)) == lapse_of(other.status(id, now))
-}
-
-// A notice in the tree that isn't closed has the end and the file that a new run would give it.
-pub proof fn agrees_with_a_new_run(board: Board, new_run: Board, id: Text, now: Moment) {
-  require new_run.has_read_only_the_tree_of(board), board.has_in_tree(id)
-  require board.status(id, now) is not some(:closed(_))
-
-  claim board.status(id, now) == new_run.status(id, now)
-
-  prove new_run.status(id, now) is some(status) and status is not :closed(_)
-  prove every one in board.readings {
-    every other in new_run.readings {
-      if is_last_word(board.readings, board.standing, id, one)
-          and is_last_word(new_run.readings, new_run.standing, id, other) {
-        one == other
-      }
-    }
-  }
-}
-
-// Two notices are linked exactly when the first replaces the second.
-pub proof fn links_are_right(board: Board, newer: Text, older: Text) {
-  about board.replaces(newer, older)
-  claim board.is_linked(newer, older) == board.replaces(newer, older)
 }
