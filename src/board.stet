@@ -1,22 +1,16 @@
-// Every notice that has been read, and the rules for when one is overdue or closed.
-part board/versions, board/links, board/status, board/chains, board/terms
+// Every notice that has been read. This file changes the board, with the help of its first two
+// parts, and the next four answer questions about it. The last has the terms that the claims use.
+part board/versions, board/links
+part board/status, board/chains, board/unmatched, board/senders
+part board/terms
 
 import idmap { Id, ManyToMany, NamedIdMap }
 import time
 import ./bulletin { Action, Note, Sender, Statement }
 import ./sources { Source }
 
-// Archiving leaves many unmatched notes, so an older one is shown only if its notice is overdue.
-const days_to_show_unmatched = 7
-
 // A replacement or a cancellation. `by` is the notice that carries it.
 pub data Closing { action: Action, by: Text, day: time.DayNumber, path: Text }
-
-// A replacement or a cancellation whose notice no file of its day or before has given.
-pub data Unmatched { path: Text, by: Text, action: Action, target: Text }
-
-// An identifier that files in the tree give under several senders, with each sender's latest file.
-pub data SharedId { id: Text, files: Map<Sender, Source> }
 
 // One call of `Board.add`. The claims state the rules in terms of these alone.
 data Reading { statement: Statement, source: Source }
@@ -125,136 +119,4 @@ pub fn Board.ids(self) -> List<Text> {
   claim result.all_distinct(id => id)
 
   @notices.by_id.ids().map(each => copy @notices.name_of(each))
-}
-
-// Returns the unmatched notes that are to be shown, in no order, and as often as a file has them.
-pub fn Board.unmatched(self, now: Moment) -> List<Unmatched> {
-  claim every line: Unmatched { result.has(line) == @shows_unmatched(line, now) }
-
-  var lines = List<Unmatched>()
-  for path, all_given in @given_in {
-    invariant every line in lines { @shows_unmatched(line, now) }
-    invariant every done, each_given in @given_in {
-      _rest.has(done) or every given in each_given { @has_line_for(lines, done, given, now) }
-    }
-
-    spec before = lines
-    for at, given in all_given {
-      invariant every line in lines { @shows_unmatched(line, now) }
-      invariant every line in before { lines.has(line) }
-      invariant every done in all_given[..at] { @has_line_for(lines, path, done, now) }
-
-      if given.note is some(note) and @should_show(note.target, given.day, now) {
-        by = @notices.name_of(given.notice)
-        line = Unmatched { path, by, action: note.action, target: note.target }
-        prove @shows_unmatched(line, now) by { given_was_sent(self, path, given) }
-        lines.push(line)
-      }
-    }
-  }
-
-  prove every sent in @standing {
-    @given_in.get(sent.source.path) is some(all_given) and any given in all_given {
-      stands_for(@notices, given, sent) and @has_line_for(lines, sent.source.path, given, now)
-    }
-  }
-
-  lines
-}
-
-// Whether a note of this day that names `target` is unmatched, and is still of interest.
-fn Board.should_show(self, target: Text, day: time.DayNumber, now: Moment) -> Bool {
-  claim result == @is_to_show(target, day, now)
-
-  if @notices.find(target) is some(known) and @notices.at(known).first_day <= day { return false }
-  time.date(now).day_number() - day <= days_to_show_unmatched
-    or @status(target, now) is some(:overdue(_))
-}
-
-// Returns the identifiers that files now give under more than one sender, in no order.
-pub fn Board.shared_ids(self) -> List<SharedId> {
-  claim every id: Text {
-    @has_two_senders(id) == any shared in result { shared.id == id }
-  }
-
-  claim every shared in result { @are_latest_givers(shared.id, shared.files) }
-
-  prove every id: Text {
-    if @has_two_senders(id) { @notices.find(id) is not none }
-  }
-
-  var all = List<SharedId>()
-  ids = @notices.by_id.ids()
-  for at, each in ids {
-    invariant every shared in all {
-      @has_two_senders(shared.id) and @are_latest_givers(shared.id, shared.files)
-    }
-
-    invariant every done in ids[..at] {
-      if @has_two_senders(@notices.name_of(done)) {
-        any shared in all { shared.id == @notices.name_of(done) }
-      }
-    }
-
-    if @shared_id(each) is some(shared) { all.push(shared) }
-  }
-
-  all
-}
-
-fn Board.shared_id(self, known: Id<Notice>) -> SharedId? {
-  proved require @notices.has(known)
-  claim (result is not none) == @has_two_senders(@notices.name_of(known))
-  claim if result is some(shared) {
-    shared.id == @notices.name_of(known) and @are_latest_givers(shared.id, shared.files)
-  }
-
-  notice = @notices.at(known)
-  proof versions_are_givers(self, @notices.name_of(known), notice)
-  if notice.outranked.is_empty() { return none }
-  files = notice.latest_by_sender()
-  if files.size > 1 { SharedId { id: @notices.name_of(known), files } } else { none }
-}
-
-// Returns each sender's latest file that gives the notice now.
-fn Notice.latest_by_sender(self) -> Map<Sender, Source> {
-  proved require @is_ranked()
-  claim every sender, file in result {
-    file.sender == sender and @standing_source(file.path) == file
-  }
-
-  claim every path: Text {
-    if @standing_source(path) is some(file) and file.sender is some(sender) {
-      result.get(sender) is some(latest) and not is_later(file, latest)
-    }
-  }
-
-  var files = Map<Sender, Source>()
-  keep_if_later(edit files, @latest)
-  for _, version in @outranked {
-    invariant every sender, file in files {
-      file.sender == sender and @standing_source(file.path) == file
-    }
-
-    invariant every path: Text {
-      if not _rest.has(path)
-          and @standing_source(path) is some(file)
-          and file.sender is some(sender) {
-        files.get(sender) is some(latest) and not is_later(file, latest)
-      }
-    }
-
-    keep_if_later(edit files, version)
-  }
-
-  files
-}
-
-fn keep_if_later(edit files: Map<Sender, Source>, version: Version) {
-  sender = version.source.sender else return
-  if version.is_gone or files.get(sender) is some(kept) and kept.supersedes(version.source) {
-    return
-  }
-
-  files[sender] = version.source
 }
