@@ -1,36 +1,22 @@
 // The terms that the board's claims use, and lemmas about them. None of this runs.
 part of board
 
-pub spec fn Board.is_linked(self, newer: Text, older: Text) -> Bool {
-  @notices.find(newer) is some(left)
-    and @notices.find(older) is some(right)
-    and @links.has(left, right)
-}
+// --- What was read ---
 
-// Whether a file has `newer` replace `older`, on or after the day of some file that gives `older`.
-pub spec fn Board.replaces(self, newer: Text, older: Text) -> Bool {
-  opaque
-  any issue in @readings {
-    issue.statement.id == older and any later in @readings {
-      later.statement.id == newer
-        and carries(later, older, :replaces)
-        and later.source.day >= issue.source.day
+// Whether the file at `path` counts as giving the notice now.
+pub spec fn Board.gives_now(self, path: Text, id: Text) -> Bool { gives(@standing, id, path) }
+
+// Whether each file still gives every notice that it did on `earlier`.
+pub spec fn Board.gives_all_of(self, earlier: Board) -> Bool {
+  every path: Text {
+    every id: Text {
+      if earlier.gives_now(path, id) { @gives_now(path, id) }
     }
   }
 }
 
-// Whether these notices are closed by nothing but one another.
-pub spec fn Board.is_a_circle(self, group: [Text]) -> Bool {
-  every id in group {
-    @is_only_replaced(id) and every newer: Text {
-      if @replaces(newer, id) { group.has(newer) }
-    }
-  }
-}
-
-spec fn Board.is_only_replaced(self, id: Text) -> Bool {
-  opaque
-  was_closed(@readings, id, :replaces) and not was_closed(@readings, id, :cancels)
+pub spec fn Board.has_in_tree(self, id: Text) -> Bool {
+  any reading in @standing { reading.statement.id == id }
 }
 
 // Only the order within each file has to agree, and which files have since gone.
@@ -55,99 +41,140 @@ pub spec fn Board.has_read_only_the_tree_of(self, other: Board) -> Bool {
     }
 }
 
-// Whether the file at `path` counts as giving the notice now.
-pub spec fn Board.gives_now(self, path: Text, id: Text) -> Bool { gives(@standing, id, path) }
+// Whether one of these readings has the notice, and is from this path.
+spec fn gives(readings: [Reading], id: Text, path: Text) -> Bool {
+  any reading in readings { reading.statement.id == id and reading.source.path == path }
+}
 
-// Whether each file still gives every notice that it did on `earlier`.
-pub spec fn Board.gives_all_of(self, earlier: Board) -> Bool {
-  every path: Text {
-    every id: Text {
-      if earlier.gives_now(path, id) { @gives_now(path, id) }
+spec fn carries(reading: Reading, target: Text, action: Action) -> Bool {
+  reading.statement.note is some(note) and note.target == target and note.action == action
+}
+
+// Whether a file really had this replacement or cancellation of `target`.
+spec fn was_sent(readings: [Reading], target: Text, closing: Closing) -> Bool {
+  any reading in readings {
+    carries(reading, target, closing.action)
+      and reading.statement.id == closing.by
+      and reading.source.day == closing.day
+      and reading.source.path == closing.path
+  }
+}
+
+// The last thing that this file said about the notice. It may give it more than once, or be read
+// again with any other time.
+spec fn last_reading(readings: [Reading], id: Text, path: Text) -> Reading? {
+  claim if result is some(found) {
+    readings.has(found) and found.statement.id == id and found.source.path == path
+  }
+
+  claim (result is not none) == gives(readings, id, path)
+
+  last = try readings.last()
+  if last.statement.id == id and last.source.path == path { return last }
+  last_reading(readings[..readings.size - 1], id, path)
+}
+
+spec fn without_file(readings: [Reading], path: Text) -> [Reading] {
+  readings.filter(reading => reading.source.path != path)
+}
+
+spec fn is_later(one: Source, other: Source) -> Bool {
+  (one.day, one.modified, one.path) > (other.day, other.modified, other.path)
+}
+
+spec fn has_last_words(standing: [Reading], readings: [Reading]) -> Bool {
+  opaque
+  every id: Text {
+    every path: Text {
+      if gives(standing, id, path) {
+        last_reading(standing, id, path) == last_reading(readings, id, path)
+      }
     }
   }
 }
 
-pub spec fn Board.has_in_tree(self, id: Text) -> Bool {
-  any reading in @standing { reading.statement.id == id }
-}
+proof fn others_keep_last_words(standing: [Reading], readings: [Reading], gone: Text) {
+  require has_last_words(standing, readings)
+  claim has_last_words(without_file(standing, gone), readings)
 
-// The file at `path` as it was when it last gave the notice, or none if it doesn't give it now.
-pub spec fn Board.giver_at(self, path: Text, id: Text) -> Source? {
-  if gives(@standing, id, path) { last_reading(@readings, id, path)?.source } else { none }
-}
-
-// Whether files now in the tree give this identifier under two senders.
-pub spec fn Board.has_two_senders(self, id: Text) -> Bool {
-  opaque
-  any one: Text {
-    any other: Text {
-      @giver_at(one, id)?.sender is some(first)
-        and @giver_at(other, id)?.sender is some(second)
-        and first != second
+  prove every id: Text {
+    every path: Text {
+      if path != gone {
+        last_reading(without_file(standing, gone), id, path) == last_reading(standing, id, path)
+      }
     }
+  } by {
+    other_keeps_last_word(standing, gone, id, path)
   }
 }
 
-// Whether `files` has each sender who now gives the notice, with their latest file, and no others.
-spec fn Board.are_latest_givers(self, id: Text, files: Map<Sender, Source>) -> Bool {
+proof fn other_keeps_last_word(readings: [Reading], gone: Text, id: Text, path: Text) {
+  claim if path != gone {
+    last_reading(without_file(readings, gone), id, path) == last_reading(readings, id, path)
+  }
+
+  if not readings.is_empty() {
+    other_keeps_last_word(readings[..readings.size - 1], gone, id, path)
+  }
+}
+
+// --- Versions ---
+
+// Whether each notice is just what the readings make it. Its first day is one that was read, each
+// version is its file's last word and is gone exactly if that no longer stands, and they're ranked.
+spec fn notices_match_readings(
+  notices: NamedIdMap<Text, Notice>,
+  readings: [Reading],
+  standing: [Reading],
+) -> Bool {
   opaque
-  (every sender, file in files { file.sender == sender and @giver_at(file.path, id) == file })
+  every id: Text {
+    if notices.find(id) is some(known) { comes_from(readings, standing, id, notices.at(known)) }
+  }
+}
+
+// Whether each of the notice's fields was really read.
+spec fn comes_from(readings: [Reading], standing: [Reading], id: Text, notice: Notice) -> Bool {
+  (any first in readings {
+    first.statement.id == id and first.source.day == notice.first_day
+  })
+    and notice.is_ranked()
     and every path: Text {
-      if @giver_at(path, id) is some(file) and file.sender is some(sender) {
-        files.get(sender) is some(latest) and not is_later(file, latest)
+      if notice.version_at(path) is some(version) {
+        last_reading(readings, id, path) is some(last)
+          and version.source == last.source
+          and version.ends == last.statement.ends
+          and version.is_gone == not gives(standing, id, path)
       }
     }
 }
 
-// Whether a file still has this note, no file read of its day or before gives the notice that it
-// names, and either it's at most 7 days old or that notice is overdue.
-pub spec fn Board.shows_unmatched(self, line: Unmatched, now: Moment) -> Bool {
-  any sent in @standing {
-    sent.source.path == line.path
-      and sent.statement.id == line.by
-      and carries(sent, line.target, line.action)
-      and @is_to_show(line.target, sent.source.day, now)
+// Whether the notice has taken this file into account.
+spec fn covers(notice: Notice, source: Source) -> Bool {
+  opaque
+  notice.first_day <= source.day and notice.version_at(source.path) is not none
+}
+
+// Whether `latest` ranks above all the others.
+spec fn Notice.is_ranked(self) -> Bool {
+  every path, version in @outranked {
+    version.source.path == path and path != @latest.source.path and ranks_above(@latest, version)
   }
 }
 
-spec fn Board.is_to_show(self, target: Text, day: time.DayNumber, now: Moment) -> Bool {
-  opaque
-  not (any issue in @readings { issue.statement.id == target and issue.source.day <= day })
-    and (day >= time.date(now).day_number() - 7 or @status(target, now) is some(:overdue(_)))
+spec fn ranks_above(one: Version, other: Version) -> Bool {
+  if one.is_gone == other.is_gone { is_later(one.source, other.source) } else { other.is_gone }
 }
 
-spec fn Board.has_line_for(
-  self,
-  lines: [Unmatched],
-  path: Text,
-  given: Given,
-  now: Moment,
-) -> Bool {
-  if given.note is some(note) and @is_to_show(note.target, given.day, now) {
-    any line in lines {
-      line.path == path
-        and @notices.find(line.by) == given.notice
-        and line.action == note.action
-        and line.target == note.target
+// Whether `after` is `before`, but for the version from `gone` having been marked as gone.
+spec fn is_marked(before: Notice, after: Notice, gone: Text?) -> Bool {
+  after.is_ranked() and after.first_day == before.first_day and every path: Text {
+    if before.version_at(path) is some(version) {
+      after.version_at(path) == Version { ..version, is_gone: version.is_gone or path == gone }
+    } else {
+      after.version_at(path) is none
     }
   }
-}
-
-pub spec fn lapse_of(status: Status?) -> Lapse? {
-  if status is some(:overdue(lapse)) { lapse } else { none }
-}
-
-spec fn calls_for_link(
-  notices: NamedIdMap<Text, Notice>,
-  target: Text,
-  closing: Closing,
-  newer: Id<Notice>,
-  older: Id<Notice>,
-) -> Bool {
-  closing.action == :replaces
-    and notices.find(closing.by) == newer
-    and notices.find(target) == older
-    and closing.day >= notices.at(older).first_day
 }
 
 // Whether every notice is still there, and only `moved` may be new or have an earlier first day.
@@ -166,6 +193,64 @@ spec fn keeps_first_days(
       id == moved or after.find(id) is none
     }
   }
+}
+
+spec fn lists_all_given(
+  given_in: Map<Text, List<Given>>,
+  notices: NamedIdMap<Text, Notice>,
+  standing: [Reading],
+) -> Bool {
+  opaque
+  (every reading in standing {
+    given_in.get(reading.source.path) is some(all_given)
+      and any given in all_given { stands_for(notices, given, reading) }
+  })
+    and every path, all_given in given_in {
+      every given in all_given {
+        any reading in standing {
+          reading.source.path == path and stands_for(notices, given, reading)
+        }
+      }
+    }
+}
+
+spec fn stands_for(notices: NamedIdMap<Text, Notice>, given: Given, reading: Reading) -> Bool {
+  notices.find(reading.statement.id) == given.notice
+    and given.note == reading.statement.note
+    and given.day == reading.source.day
+}
+
+// --- Links ---
+
+pub spec fn Board.is_linked(self, newer: Text, older: Text) -> Bool {
+  @notices.find(newer) is some(left)
+    and @notices.find(older) is some(right)
+    and @links.has(left, right)
+}
+
+// Whether a file has `newer` replace `older`, on or after the day of some file that gives `older`.
+pub spec fn Board.replaces(self, newer: Text, older: Text) -> Bool {
+  opaque
+  any issue in @readings {
+    issue.statement.id == older and any later in @readings {
+      later.statement.id == newer
+        and carries(later, older, :replaces)
+        and later.source.day >= issue.source.day
+    }
+  }
+}
+
+spec fn calls_for_link(
+  notices: NamedIdMap<Text, Notice>,
+  target: Text,
+  closing: Closing,
+  newer: Id<Notice>,
+  older: Id<Notice>,
+) -> Bool {
+  closing.action == :replaces
+    and notices.find(closing.by) == newer
+    and notices.find(target) == older
+    and closing.day >= notices.at(older).first_day
 }
 
 spec fn has_every_link(
@@ -202,143 +287,10 @@ spec fn has_only_true_links(
   }
 }
 
-// Whether a file really had this replacement or cancellation of `target`.
-spec fn was_sent(readings: [Reading], target: Text, closing: Closing) -> Bool {
-  any reading in readings {
-    carries(reading, target, closing.action)
-      and reading.statement.id == closing.by
-      and reading.source.day == closing.day
-      and reading.source.path == closing.path
-  }
-}
+// --- Status ---
 
-// Whether the notice has taken this file into account.
-spec fn covers(notice: Notice, source: Source) -> Bool {
-  opaque
-  notice.first_day <= source.day and notice.version_at(source.path) is not none
-}
-
-// Whether `latest` ranks above all the others.
-spec fn Notice.is_ranked(self) -> Bool {
-  every path, version in @outranked {
-    version.source.path == path and path != @latest.source.path and ranks_above(@latest, version)
-  }
-}
-
-// The source of the version from `path`, or none if that file doesn't give the notice now.
-spec fn Notice.standing_source(self, path: Text) -> Source? {
-  if @version_at(path) is some(version) and not version.is_gone { version.source } else { none }
-}
-
-// Whether `after` is `before`, but for the version from `gone` having been marked as gone.
-spec fn is_marked(before: Notice, after: Notice, gone: Text?) -> Bool {
-  after.is_ranked() and after.first_day == before.first_day and every path: Text {
-    if before.version_at(path) is some(version) {
-      after.version_at(path) == Version { ..version, is_gone: version.is_gone or path == gone }
-    } else {
-      after.version_at(path) is none
-    }
-  }
-}
-
-spec fn ranks_above(one: Version, other: Version) -> Bool {
-  if one.is_gone == other.is_gone { is_later(one.source, other.source) } else { other.is_gone }
-}
-
-// Whether each notice is just what the readings make it. Its first day is one that was read, each
-// version is its file's last word and is gone exactly if that no longer stands, and they're ranked.
-spec fn notices_match_readings(
-  notices: NamedIdMap<Text, Notice>,
-  readings: [Reading],
-  standing: [Reading],
-) -> Bool {
-  opaque
-  every id: Text {
-    if notices.find(id) is some(known) { comes_from(readings, standing, id, notices.at(known)) }
-  }
-}
-
-// Whether each of the notice's fields was really read.
-spec fn comes_from(readings: [Reading], standing: [Reading], id: Text, notice: Notice) -> Bool {
-  (any first in readings {
-    first.statement.id == id and first.source.day == notice.first_day
-  })
-    and notice.is_ranked()
-    and every path: Text {
-      if notice.version_at(path) is some(version) {
-        last_reading(readings, id, path) is some(last)
-          and version.source == last.source
-          and version.ends == last.statement.ends
-          and version.is_gone == not gives(standing, id, path)
-      }
-    }
-}
-
-spec fn lists_all_given(
-  given_in: Map<Text, List<Given>>,
-  notices: NamedIdMap<Text, Notice>,
-  standing: [Reading],
-) -> Bool {
-  opaque
-  (every reading in standing {
-    given_in.get(reading.source.path) is some(all_given)
-      and any given in all_given { stands_for(notices, given, reading) }
-  })
-    and every path, all_given in given_in {
-      every given in all_given {
-        any reading in standing {
-          reading.source.path == path and stands_for(notices, given, reading)
-        }
-      }
-    }
-}
-
-spec fn stands_for(notices: NamedIdMap<Text, Notice>, given: Given, reading: Reading) -> Bool {
-  notices.find(reading.statement.id) == given.notice
-    and given.note == reading.statement.note
-    and given.day == reading.source.day
-}
-
-// Whether one of these readings has the notice, and is from this path.
-spec fn gives(readings: [Reading], id: Text, path: Text) -> Bool {
-  any reading in readings { reading.statement.id == id and reading.source.path == path }
-}
-
-spec fn has_last_words(standing: [Reading], readings: [Reading]) -> Bool {
-  opaque
-  every id: Text {
-    every path: Text {
-      if gives(standing, id, path) {
-        last_reading(standing, id, path) == last_reading(readings, id, path)
-      }
-    }
-  }
-}
-
-spec fn without_file(readings: [Reading], path: Text) -> [Reading] {
-  readings.filter(reading => reading.source.path != path)
-}
-
-spec fn is_later(one: Source, other: Source) -> Bool {
-  (one.day, one.modified, one.path) > (other.day, other.modified, other.path)
-}
-
-// The last thing that this file said about the notice. It may give it more than once, or be read
-// again with any other time.
-spec fn last_reading(readings: [Reading], id: Text, path: Text) -> Reading? {
-  claim if result is some(found) {
-    readings.has(found) and found.statement.id == id and found.source.path == path
-  }
-
-  claim (result is not none) == gives(readings, id, path)
-
-  last = try readings.last()
-  if last.statement.id == id and last.source.path == path { return last }
-  last_reading(readings[..readings.size - 1], id, path)
-}
-
-spec fn carries(reading: Reading, target: Text, action: Action) -> Bool {
-  reading.statement.note is some(note) and note.target == target and note.action == action
+pub spec fn lapse_of(status: Status?) -> Lapse? {
+  if status is some(:overdue(lapse)) { lapse } else { none }
 }
 
 // Whether a file replaces or cancels the notice, on or after the day of some file that gives it.
@@ -367,45 +319,11 @@ spec fn is_last_word(readings: [Reading], standing: [Reading], id: Text, last: R
     }
 }
 
-// Whether each notice in `found` is one of `starts`, or has a link from one that's before it.
-spec fn follows_links(
-  links: ManyToMany<Notice, Notice, ()>,
-  starts: [Id<Notice>],
-  found: [Id<Notice>],
-) -> Bool {
-  every at, older in found {
-    starts.has(older) or any before in 0..at { links.has(found[before], older) }
-  }
-}
-
-spec fn has_all_replaced_by(
-  links: ManyToMany<Notice, Notice, ()>,
-  newer: Id<Notice>,
-  found: Set<Id<Notice>>,
-) -> Bool {
-  every older: Id<Notice> {
-    if links.has(newer, older) { found.has(older) }
-  }
-}
-
 proof fn closed_by_a_closing(board: Board, id: Text, notice: Notice, action: Action) {
   require board.notices.find(id) is some(known) and identical(board.notices.at(known), notice)
   claim was_closed(board.readings, id, action)
     == (board.closings.get(id) is some(closings)
       and any closing in closings { closing.action == action and closing.day >= notice.first_day })
-}
-
-proof fn versions_are_givers(board: Board, id: Text, notice: Notice) {
-  require board.notices.find(id) is some(known) and identical(board.notices.at(known), notice)
-  claim notice.is_ranked()
-  claim every path: Text { notice.standing_source(path) == board.giver_at(path, id) }
-}
-
-proof fn given_was_sent(board: Board, path: Text, given: Given) {
-  require board.given_in.get(path) is some(all_given) and all_given.has(given)
-  claim any sent in board.standing {
-    sent.source.path == path and stands_for(board.notices, given, sent)
-  }
 }
 
 proof fn latest_has_the_last_word(board: Board, id: Text, notice: Notice) {
@@ -433,28 +351,40 @@ proof fn latest_has_the_last_word(board: Board, id: Text, notice: Notice) {
   }
 }
 
-proof fn others_keep_last_words(standing: [Reading], readings: [Reading], gone: Text) {
-  require has_last_words(standing, readings)
-  claim has_last_words(without_file(standing, gone), readings)
+// --- Chains ---
 
-  prove every id: Text {
-    every path: Text {
-      if path != gone {
-        last_reading(without_file(standing, gone), id, path) == last_reading(standing, id, path)
-      }
+// Whether these notices are closed by nothing but one another.
+pub spec fn Board.is_a_circle(self, group: [Text]) -> Bool {
+  every id in group {
+    @is_only_replaced(id) and every newer: Text {
+      if @replaces(newer, id) { group.has(newer) }
     }
-  } by {
-    other_keeps_last_word(standing, gone, id, path)
   }
 }
 
-proof fn other_keeps_last_word(readings: [Reading], gone: Text, id: Text, path: Text) {
-  claim if path != gone {
-    last_reading(without_file(readings, gone), id, path) == last_reading(readings, id, path)
-  }
+spec fn Board.is_only_replaced(self, id: Text) -> Bool {
+  opaque
+  was_closed(@readings, id, :replaces) and not was_closed(@readings, id, :cancels)
+}
 
-  if not readings.is_empty() {
-    other_keeps_last_word(readings[..readings.size - 1], gone, id, path)
+// Whether each notice in `found` is one of `starts`, or has a link from one that's before it.
+spec fn follows_links(
+  links: ManyToMany<Notice, Notice, ()>,
+  starts: [Id<Notice>],
+  found: [Id<Notice>],
+) -> Bool {
+  every at, older in found {
+    starts.has(older) or any before in 0..at { links.has(found[before], older) }
+  }
+}
+
+spec fn has_all_replaced_by(
+  links: ManyToMany<Notice, Notice, ()>,
+  newer: Id<Notice>,
+  found: Set<Id<Notice>>,
+) -> Bool {
+  every older: Id<Notice> {
+    if links.has(newer, older) { found.has(older) }
   }
 }
 
@@ -490,4 +420,88 @@ proof fn chains_miss_circles(
       }
     }
   }
+}
+
+// --- Unmatched notes ---
+
+// Whether a file still has this note, no file read of its day or before gives the notice that it
+// names, and either it's at most 7 days old or that notice is overdue.
+pub spec fn Board.shows_unmatched(self, line: Unmatched, now: Moment) -> Bool {
+  any sent in @standing {
+    sent.source.path == line.path
+      and sent.statement.id == line.by
+      and carries(sent, line.target, line.action)
+      and @is_to_show(line.target, sent.source.day, now)
+  }
+}
+
+spec fn Board.is_to_show(self, target: Text, day: time.DayNumber, now: Moment) -> Bool {
+  opaque
+  not (any issue in @readings { issue.statement.id == target and issue.source.day <= day })
+    and (day >= time.date(now).day_number() - 7 or @status(target, now) is some(:overdue(_)))
+}
+
+spec fn Board.has_line_for(
+  self,
+  lines: [Unmatched],
+  path: Text,
+  given: Given,
+  now: Moment,
+) -> Bool {
+  if given.note is some(note) and @is_to_show(note.target, given.day, now) {
+    any line in lines {
+      line.path == path
+        and @notices.find(line.by) == given.notice
+        and line.action == note.action
+        and line.target == note.target
+    }
+  }
+}
+
+proof fn given_was_sent(board: Board, path: Text, given: Given) {
+  require board.given_in.get(path) is some(all_given) and all_given.has(given)
+  claim any sent in board.standing {
+    sent.source.path == path and stands_for(board.notices, given, sent)
+  }
+}
+
+// --- Senders ---
+
+// The file at `path` as it was when it last gave the notice, or none if it doesn't give it now.
+pub spec fn Board.giver_at(self, path: Text, id: Text) -> Source? {
+  if gives(@standing, id, path) { last_reading(@readings, id, path)?.source } else { none }
+}
+
+// Whether files now in the tree give this identifier under two senders.
+pub spec fn Board.has_two_senders(self, id: Text) -> Bool {
+  opaque
+  any one: Text {
+    any other: Text {
+      @giver_at(one, id)?.sender is some(first)
+        and @giver_at(other, id)?.sender is some(second)
+        and first != second
+    }
+  }
+}
+
+// Whether `files` has each sender who now gives the notice, with their latest file, and no others.
+spec fn Board.are_latest_givers(self, id: Text, files: Map<Sender, Source>) -> Bool {
+  opaque
+  (every sender, file in files { file.sender == sender and @giver_at(file.path, id) == file })
+    and every path: Text {
+      if @giver_at(path, id) is some(file) and file.sender is some(sender) {
+        files.get(sender) is some(latest) and not is_later(file, latest)
+      }
+    }
+}
+
+// The source of the version from `path`, or none if that file doesn't give the notice now.
+spec fn Notice.standing_source(self, path: Text) -> Source? {
+  if @version_at(path) is some(version) and not version.is_gone { version.source } else { none }
+}
+
+proof fn versions_are_givers(board: Board, id: Text, notice: Notice) {
+  require board.notices.find(id) is some(known) and identical(board.notices.at(known), notice)
+  claim notice.is_ranked()
+  claim every path: Text { notice.standing_source(path) == board.giver_at(path, id) }
 }
