@@ -12,15 +12,12 @@ data Entry { id: Text, lapse: Lapse, replaces: List<Text>, chases: Chases? }
 data Heading { is_waiting: Bool, sender: Sender? }
 data Group { heading: Heading, entries: List<Entry> }
 
-// A SharedId as it's shown, with each sender and their file's path, in the senders' order.
-data Warning { id: Text, givers: List<(Sender, Text)> }
-
 // It leaves out the time that it was made, so two are equal if the desk has nothing new to see.
 pub type Listing {
   overdue: List<Entry>,
   is_grouped: Bool,
   in_a_circle: List<Text>,
-  shared_ids: List<Warning>,
+  shared_ids: List<SharedId>,
   problems: List<Problem>,
   pub readonly book_problems: List<Problem>,
   unmatched: List<Unmatched>,
@@ -90,9 +87,7 @@ pub fn Listing.new(notices: Board, problems: [Problem], book: Book?, now: Moment
     overdue,
     is_grouped: book is not none,
     in_a_circle: notices.replaced_in_a_circle(),
-    shared_ids: notices.shared_ids()
-      .map(shared => warning_of(shared))
-      .sorted_by(each => each.id[..]),
+    shared_ids: notices.shared_ids().sorted_by(shared => shared.id[..]),
     problems: problems.sorted_by(problem => problem.path[..]),
     book_problems: problems_in(book),
     unmatched: in_order(notices.unmatched(now)),
@@ -101,11 +96,6 @@ pub fn Listing.new(notices: Board, problems: [Problem], book: Book?, now: Moment
 
 fn chases_in(book: Book?, id: Text, lapse: Lapse, now: Moment) -> Chases? {
   (try book).chases(id, lapse.at, now)
-}
-
-fn warning_of(shared: SharedId) -> Warning {
-  givers = shared.files.map((sender, file) => (copy sender, copy file.path))
-  Warning { id: shared.id, givers: givers.sorted_by(((sender, _)) => sender.value[..]) }
 }
 
 fn problems_in(book: Book?) -> List<Problem> {
@@ -138,7 +128,7 @@ pub spec fn Listing.is_current(self, notices: Board, now: Moment) -> Bool {
 
 spec fn Listing.warns_of_shared_ids(self, notices: Board) -> Bool {
   every id: Text {
-    notices.has_two_senders(id) == any warning in @shared_ids { warning.id == id }
+    notices.has_two_senders(id) == any shared in @shared_ids { shared.id == id }
   }
 }
 
@@ -215,7 +205,7 @@ pub fn Listing.text(self, now: Moment) -> Text {
     lines.push("  problem: replaced only by one another, so not flagged: {@in_a_circle.join(", ")}")
   }
 
-  for warning in @shared_ids { lines.push("  problem: {warning.text()}") }
+  for shared in @shared_ids { lines.push(shared_id_line(shared)) }
   for problem in @book_problems { lines.push(problem_line(problem)) }
   for line in @unmatched {
     lines.push("  unmatched: {line.path}: {line.by} {line.action.name} {line.target}")
@@ -228,9 +218,11 @@ pub fn Listing.text(self, now: Moment) -> Text {
 
 fn problem_line(problem: Problem) -> Text { "  problem: {problem.path}: {problem.message}" }
 
-fn Warning.text(self) -> Text {
-  givers = @givers.map(((sender, path)) => "{sender.value.utf8_lossy()} in {path}")
-  "{@id} is given by more than one sender: {givers.join(", ")}"
+fn shared_id_line(shared: SharedId) -> Text {
+  givers = shared.paths.entry_list()
+    .sorted_by(giver => giver.key.value[..])
+    .map(giver => "{giver.key.value.utf8_lossy()} in {giver.value}")
+  "  problem: {shared.id} is given by more than one sender: {givers.join(", ")}"
 }
 
 fn Heading.text(self) -> Text {

@@ -2,7 +2,8 @@
 part of board
 
 // An identifier that files in the tree give under several senders, with each sender's latest file.
-pub data SharedId { id: Text, files: Map<Sender, Source> }
+// That's only a path, so that touching the file doesn't change the list and have it printed again.
+pub data SharedId { id: Text, paths: Map<Sender, Text> }
 
 // Returns the identifiers that files now give under more than one sender, in no order.
 pub fn Board.shared_ids(self) -> List<SharedId> {
@@ -10,7 +11,7 @@ pub fn Board.shared_ids(self) -> List<SharedId> {
     @has_two_senders(id) == any shared in result { shared.id == id }
   }
 
-  claim every shared in result { @are_latest_givers(shared.id, shared.files) }
+  claim every shared in result { @are_latest_givers(shared.id, shared.paths) }
 
   prove every id: Text {
     if @has_two_senders(id) { @notices.find(id) is not none }
@@ -20,7 +21,7 @@ pub fn Board.shared_ids(self) -> List<SharedId> {
   ids = @notices.by_id.ids()
   for at, each in ids {
     invariant every shared in all {
-      @has_two_senders(shared.id) and @are_latest_givers(shared.id, shared.files)
+      @has_two_senders(shared.id) and @are_latest_givers(shared.id, shared.paths)
     }
 
     invariant every done in ids[..at] {
@@ -39,14 +40,25 @@ fn Board.shared_id(self, known: Id<Notice>) -> SharedId? {
   proved require @notices.has(known)
   claim (result is not none) == @has_two_senders(@notices.name_of(known))
   claim if result is some(shared) {
-    shared.id == @notices.name_of(known) and @are_latest_givers(shared.id, shared.files)
+    shared.id == @notices.name_of(known) and @are_latest_givers(shared.id, shared.paths)
   }
 
   notice = @notices.at(known)
   proof versions_are_givers(self, @notices.name_of(known), notice)
   if notice.outranked.is_empty() { return none }
   files = notice.latest_by_sender()
-  if files.size > 1 { SharedId { id: @notices.name_of(known), files } } else { none }
+  prove (files.size > 1) == @has_two_senders(@notices.name_of(known))
+  if files.size <= 1 { return none }
+  SharedId { id: @notices.name_of(known), paths: paths_of(files) }
+}
+
+fn paths_of(files: Map<Sender, Source>) -> Map<Sender, Text> {
+  claim every sender, path in result { files.get(sender)?.path == path }
+  claim every sender, file in files { result.get(sender) == file.path }
+
+  var paths = Map<Sender, Text>()
+  for sender, file in files { paths[sender] = file.path }
+  paths
 }
 
 // Returns each sender's latest file that gives the notice now.

@@ -484,15 +484,16 @@ pub spec fn Board.has_two_senders(self, id: Text) -> Bool {
   }
 }
 
-// Whether `files` has each sender who now gives the notice, with their latest file, and no others.
-spec fn Board.are_latest_givers(self, id: Text, files: Map<Sender, Source>) -> Bool {
+// Whether `paths` has each sender who now gives the notice, with their latest file, and no others.
+spec fn Board.are_latest_givers(self, id: Text, paths: Map<Sender, Text>) -> Bool {
   opaque
-  (every sender, file in files { file.sender == sender and @giver_at(file.path, id) == file })
-    and every path: Text {
-      if @giver_at(path, id) is some(file) and file.sender is some(sender) {
-        files.get(sender) is some(latest) and not is_later(file, latest)
-      }
+  (every sender, path in paths { @giver_at(path, id)?.sender == sender }) and every path: Text {
+    if @giver_at(path, id) is some(file) and file.sender is some(sender) {
+      paths.get(sender) is some(named)
+        and @giver_at(named, id) is some(latest)
+        and not is_later(file, latest)
     }
+  }
 }
 
 // The source of the version from `path`, or none if that file doesn't give the notice now.
