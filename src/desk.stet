@@ -155,7 +155,7 @@ fn Desk.refresh(edit self) {
   if needs_check and @check_tree(only_adds: true) is not :nothing { list = @list(now) }
 
   @journal.log_notices(@inbox.board, now)
-  @journal.log_problems(@inbox.problems + list.book_problems)
+  @journal.log_problems(@inbox.problems, list.book_problems)
   if @shown != list {
     io.write_stdout(list.text(now))
     @shown = list

@@ -13,8 +13,11 @@ table stage_of(status: Status) -> Stage {
   :closed(Closing { action: :cancels, .. })  => :canceled
 }
 
+// A problem in the words of the log, whose `file` is a path in the tree or else "book".
+data NotRead { file: Text, reason: Text }
+
 // What has been logged so far. A notice that isn't in `stages` has always been open.
-pub type Journal { stages: Map<Text, Stage> = Map(), problems: Set<Problem> = Set() }
+pub type Journal { stages: Map<Text, Stage> = Map(), not_read: Set<NotRead> = Set() }
 
 pub fn Journal.new() -> Journal { Journal {} }
 
@@ -47,12 +50,14 @@ fn log_change(id: Text, status: Status) {
   }
 }
 
-pub fn Journal.log_problems(edit self, problems: [Problem]) {
-  for problem in problems {
-    if not @problems.has(problem) {
-      logging.warn("not read", [("file", "{problem.path}"), ("reason", "{problem.message}")])
+pub fn Journal.log_problems(edit self, in_tree: [Problem], in_book: [Text]) {
+  lines = in_tree.map(problem => NotRead { file: problem.path, reason: problem.message })
+    + in_book.map(reason => NotRead { file: "book", reason })
+  for line in lines {
+    if not @not_read.has(line) {
+      logging.warn("not read", [("file", "{line.file}"), ("reason", "{line.reason}")])
     }
   }
 
-  @problems = Set.of(problems)
+  @not_read = Set.of(lines)
 }

@@ -19,7 +19,7 @@ pub type Listing {
   in_a_circle: List<Text>,
   shared_ids: List<SharedId>,
   problems: List<Problem>,
-  pub readonly book_problems: List<Problem>,
+  pub readonly book_problems: List<Text>,
   unmatched: List<Unmatched>,
 }
 
@@ -47,9 +47,7 @@ pub fn Listing.new(notices: Board, problems: [Problem], book: Book?, now: Moment
   claim result.in_a_circle == notices.replaced_in_a_circle()
   claim result.warns_of_shared_ids(notices)
   claim is_permutation(result.problems, problems)
-  claim if book is some(kept) {
-    result.book_problems.map(each => each.message) == kept.problems
-  }
+  claim if book is some(kept) { result.book_problems == kept.problems }
 
   // No notice is listed twice, and the one that lapsed first comes first.
   claim result.overdue.all_distinct(entry => entry.id)
@@ -89,18 +87,13 @@ pub fn Listing.new(notices: Board, problems: [Problem], book: Book?, now: Moment
     in_a_circle: notices.replaced_in_a_circle(),
     shared_ids: notices.shared_ids().sorted_by(shared => shared.id[..]),
     problems: problems.sorted_by(problem => problem.path[..]),
-    book_problems: problems_in(book),
+    book_problems: book?.problems else [],
     unmatched: in_order(notices.unmatched(now)),
   }
 }
 
 fn chases_in(book: Book?, id: Text, lapse: Lapse, now: Moment) -> Chases? {
   (try book).chases(id, lapse.at, now)
-}
-
-fn problems_in(book: Book?) -> List<Problem> {
-  kept = book else return []
-  kept.problems.map(message => Problem { path: "book", message })
 }
 
 // An identifier has no space or control character, so this sorts them as their text would.
@@ -200,13 +193,13 @@ pub fn Listing.text(self, now: Moment) -> Text {
     for entry in @overdue { lines.push("  {entry.text()}") }
   }
 
-  for problem in @problems { lines.push(problem_line(problem)) }
+  for problem in @problems { lines.push("  problem: {problem.path}: {problem.message}") }
   if not @in_a_circle.is_empty() {
     lines.push("  problem: replaced only by one another, so not flagged: {@in_a_circle.join(", ")}")
   }
 
   for shared in @shared_ids { lines.push(shared_id_line(shared)) }
-  for problem in @book_problems { lines.push(problem_line(problem)) }
+  for message in @book_problems { lines.push("  problem: book: {message}") }
   for line in @unmatched {
     lines.push("  unmatched: {line.path}: {line.by} {line.action.name} {line.target}")
   }
@@ -215,8 +208,6 @@ pub fn Listing.text(self, now: Moment) -> Text {
   // screen.
   lines.map(line => printf.replace_control_chars(line) + "\n").join("")
 }
-
-fn problem_line(problem: Problem) -> Text { "  problem: {problem.path}: {problem.message}" }
 
 fn shared_id_line(shared: SharedId) -> Text {
   givers = shared.paths.entry_list()
