@@ -1,6 +1,5 @@
-// Reads the bulletins in the folder tree onto a board. Others fill the tree, so no link in it is
-// followed, and whatever can't be read becomes a problem for the desk to see.
-import file_details
+// Reads the bulletins in the folder tree onto a board. Whatever can't be read becomes a problem for
+// the desk to see.
 import io
 import sorted { SortedMap }
 import system
@@ -11,6 +10,7 @@ import ./bulletin { Bulletin, Sender, UnclearSender }
 import ./moves { Moves }
 import ./sightings { Sighting }
 import ./sources { Source }
+import ./tree { FolderGone, Top }
 
 // A file is read whole, so without a limit one stray disk image could use up the memory.
 const max_file_bytes = 100_000_000
@@ -21,15 +21,11 @@ const max_mistakes_shown = 100
 // Paths here are relative to the top of the tree, which is itself "".
 pub data Problem { path: Text, message: Text }
 
-// The top's path no longer leads to the folder that's being watched.
-pub data FolderGone {}
-
 // What a reading of the tree brought. With `withdrawals`, some file has gone or was read again.
 pub type News = nothing | additions | withdrawals
 
 pub type Inbox {
-  top: Path,
-  top_at_start: io.Stat?,
+  top: Top,
   // If not, a Sender line is free text.
   reads_senders: Bool,
   expected: Attachments,
@@ -60,26 +56,7 @@ type Findings {
 }
 
 pub fn Inbox.new(top: Path, reads_senders: Bool, expected: Attachments = Attachments {}) -> Inbox {
-  Inbox { top, top_at_start: io.stat(top), reads_senders, expected }
-}
-
-// Senders give a file such a name until it's complete.
-fn is_temporary(path: Str) -> Bool {
-  path.split('/').any(
-    name => name.starts_with(".")
-      or ["~", ".tmp", ".part", ".filepart"].any(suffix => name.ends_with(suffix))
-  )
-}
-
-// Whether `path` is somewhere below one of `folders`.
-fn is_below_any(path: Str, folders: Set<Text>) -> Bool {
-  var rest = path
-  while rest.cut_last('/') is (parent, some(_)) {
-    if folders.has(parent) { return true }
-    rest = parent
-  }
-
-  not path.is_empty() and folders.has("")
+  Inbox { top: Top.new(top), reads_senders, expected }
 }
 
 // Notes a change that the watch reported, for the next `catch_up` to read.
@@ -91,10 +68,10 @@ pub fn Inbox.note(edit self, change: unix.Change) {
 
   // The watch doesn't say that a folder is unreadable if it was moved over another.
   is_moved_folder = change.is_folder and change.kind is :moved_here
-  if change.kind is :unreadable or (is_moved_folder and @is_denied(path)) { @unwatched.add(path) }
+  if change.kind is :unreadable or (is_moved_folder and @top.denies(path)) { @unwatched.add(path) }
 
   @moves.note(path, change)
-  if is_temporary(path) { return }
+  if tree.is_temporary(path) { return }
   match change.kind {
     :watch_ended => fail FolderGone {}
     :events_lost => @unclosed.clear()
@@ -110,21 +87,16 @@ pub fn Inbox.note(edit self, change: unix.Change) {
 pub fn Inbox.forget_reopened(edit self) -> Bool {
   before = replace(edit @unwatched, Set())
   for path in before {
-    if @is_denied(path) { @unwatched.add(path) }
+    if @top.denies(path) { @unwatched.add(path) }
   }
 
   @unwatched.size < before.size
 }
 
-fn Inbox.is_denied(self, path: Str) -> Bool {
-  _ = @open_top().subfolder(path) catch io.Error(e) { return e.reason is :denied }
-  false
-}
-
 // Notes what has changed by looking at the whole tree, for the next `catch_up` to read. This finds
 // what the watch hasn't reported, and a file that was moved while the tree was being read.
 pub fn Inbox.look_over(edit self) {
-  files = files_at(@open_top(), "", (path, _) => { @unread.add(path) })
+  files = tree.files_at(@top.open(), "", (path, _) => { @unread.add(path) })
   for file in files {
     if @listed.get(file.name)?.stat != file.stat { @unread.add(file.name) }
   }
@@ -146,15 +118,6 @@ fn Inbox.missing_from(self, files: [io.Entry], path: Text) -> List<Text> {
   missing
 }
 
-// It's opened each time, since Linux doesn't report the removal of a folder that's held open.
-fn Inbox.open_top(self) -> io.Folder {
-  folder = io.Folder.open_to_read(@top)
-  is_same_top =
-    folder.stat() is some(now) and @top_at_start is some(then) and now.is_same_file(then)
-  if not is_same_top { fail FolderGone {} }
-  folder
-}
-
 // Reads what has changed. Fails only if the top folder is gone or can't be read. With `only_adds`,
 // what a file no longer gives is left for the next reading to withdraw, since it may have moved.
 pub fn Inbox.catch_up(edit self, only_adds: Bool = false) -> News {
@@ -164,23 +127,23 @@ pub fn Inbox.catch_up(edit self, only_adds: Bool = false) -> News {
 
   claim if only_adds { @board.gives_all_of(old @board) }
 
-  folder = @open_top()
+  folder = @top.open()
   var findings = Findings { moves: replace(edit @moves, Moves.new()) }
-  @unread.extend(linked_names(folder, replace(edit @edited, Set())))
+  @unread.extend(tree.linked_names(folder, replace(edit @edited, Set())))
   if @unread.is_empty() { return :nothing }
 
   paths = replace(edit @unread, Set())
   old_problems = copy @problems
-  @problems.retain(problem => not paths.has(problem.path) and not is_below_any(problem.path, paths))
+  @problems.retain(problem => not tree.is_at_or_below_any(problem.path, paths))
 
   var has_read_any = false, has_withdrawn = false, gone = Set<Text>()
   for path in paths.keys().sorted() {
     invariant if only_adds { @board.gives_all_of(old @board) }
 
-    if is_below_any(path, paths) { continue }
+    if tree.is_below_any(path, paths) { continue }
 
     var unlisted = Set<Text>()
-    files = files_at(folder, path, (below, failure) => {
+    files = tree.files_at(folder, path, (below, failure) => {
       @report_failure(below, failure)
       unlisted.add(below)
     }) catch e {
@@ -193,12 +156,12 @@ pub fn Inbox.catch_up(edit self, only_adds: Bool = false) -> News {
     // What's in a folder that can't be listed counts as it was last read, if it's the same folder.
     unlisted.retain(name => findings.moves.follow(name) is :stayed)
     missing = @missing_from(files, path)
-    gone.extend(missing.filter(name => not unlisted.has(name) and not is_below_any(name, unlisted)))
+    gone.extend(missing.filter(name => not tree.is_at_or_below_any(name, unlisted)))
     for file in files {
       invariant if only_adds { @board.gives_all_of(old @board) }
 
       was_given = @board.has_file(file.name)
-      may_be_attachment = @expected.may_include(@top, file.name)
+      may_be_attachment = @expected.may_include(@top.path, file.name)
       problems_before = @problems.size
       was_read = @read_file(folder, file.name, file.stat, may_be_attachment, only_adds) catch e {
         @report_failure(file.name, e)
@@ -287,7 +250,7 @@ fn Inbox.withdraw_gone(edit self, folder: io.Folder, gone: [Text], findings: Fin
 fn Inbox.unread_place_of(self, last: Sighting, folder: io.Folder, findings: Findings) -> Text? {
   // If nothing is where the watch saw it go, it has moved again, and the watch has yet to say so.
   trail = findings.moves.follow(last.path)
-  if trail is :moved_to(path) and not is_temporary(path) and not findings.paths.has(path) {
+  if trail is :moved_to(path) and not tree.is_temporary(path) and not findings.paths.has(path) {
     return path
   }
 
@@ -307,39 +270,6 @@ fn Inbox.was_read_as(self, file: io.Entry) -> Bool {
   @board.has_file(file.name)
     and @listed.get(file.name) is some(own)
     and own.stat.is_same_file(file.stat)
-}
-
-// Returns every name of those files that have several, since Linux reports a change under only one.
-// A path that can't be looked at is passed over here, and reported when it's read.
-fn linked_names(folder: io.Folder, paths: Set<Text>) -> List<Text> {
-  var inodes = Set<Int>()
-  for path in paths {
-    details = file_details.metadata_in(folder, path) catch _ { continue }
-    if details is some(file) and file.kind is :file and file.links > 1 { inodes.add(file.inode) }
-  }
-
-  if inodes.is_empty() { return [] }
-  files_at(folder, "", (_, _) => {})
-    .filter(entry => inodes.has(entry.stat.inode))
-    .map(entry => entry.name)
-}
-
-// Returns everything at or below `path` that isn't a folder.
-fn files_at(folder: io.Folder, path: Str, on_failure: fn(Str, io.Error)) -> List<io.Entry> {
-  // No link is followed, so there's nothing below one.
-  stat = (folder.stat(path) catch io.Error { reason: :link, .. } { none }) else return []
-  if stat.kind is not :folder { return [io.Entry { name: path, stat }] }
-
-  prefix = if path.is_empty() { "" } else { "{path}/" }
-  entries = folder.walk(
-    path,
-    enter: below => not is_temporary(below),
-    on_failure: (below, e) => on_failure("{prefix}{below}", e),
-  )
-
-  entries
-    .filter(entry => entry.stat.kind is not :folder and not is_temporary(entry.name))
-    .map(entry => io.Entry { name: "{prefix}{entry.name}", stat: entry.stat })
 }
 
 // Returns false if the file was passed over. `stat` is how it looked when it was listed.

@@ -6,8 +6,8 @@ import system
 import ./attachments { Attachments, Ending }
 import ./book_file { BookFile }
 import ./desk
-import ./inbox
 import ./recording
+import ./tree
 
 const default_wait_hours = 24
 
@@ -63,7 +63,7 @@ fn main() -> u8 {
   run(options) catch e {
     match e {
       io.Error(failure) => io.report(2, "end-watcher: {failure}")
-      inbox.FolderGone(_) => io.report(2, "end-watcher: the folder was moved, removed or replaced")
+      tree.FolderGone(_) => io.report(2, "end-watcher: the folder was moved, removed or replaced")
       recording.Refusal(refusal) =>
         io.report(2, "end-watcher: {system.unquoted_line(refusal.message())}")
     }
