@@ -1,5 +1,4 @@
 // The loop that keeps the desk's list up to date.
-import file_watch { TreeWatch }
 import io
 import logging
 import tasks
@@ -9,6 +8,7 @@ import ./book_file { BookFile }
 import ./inbox { Inbox, News }
 import ./journal { Journal }
 import ./listing { Listing }
+import ./watch { Watch }
 
 // Changes are gathered for this long, so that a burst of files gives one new list. The clock is
 // read as often, which also copes with its being set, and with a machine that has been asleep.
@@ -23,8 +23,6 @@ const look_over_every = 1m
 // `shown` is the list that was last printed, and it was still right at `checked_at`.
 type Desk {
   inbox: Inbox,
-  // There's none if the list is printed only once.
-  tree: TreeWatch?,
   book_file: BookFile?,
   journal: Journal = Journal.new(),
   shown: Listing? = none,
@@ -38,10 +36,10 @@ fn Desk.new(
   book_file: BookFile?,
   expected: Attachments,
   fixed_time: Moment? = none,
-  take tree: TreeWatch? = none,
+  take watch: Watch? = none,
 ) -> Desk {
-  files = Inbox.new(top, reads_senders: book_file is not none, expected: expected)
-  Desk { inbox: files, tree, book_file, checked_at: Clock.now(), fixed_time }
+  files = Inbox.new(top, reads_senders: book_file is not none, expected: expected, watch: watch)
+  Desk { inbox: files, book_file, checked_at: Clock.now(), fixed_time }
 }
 
 // Prints the list. Returns false if it has problems, and so may be incomplete.
@@ -57,38 +55,18 @@ pub fn list_once(
 }
 
 // Prints the list, and prints it again whenever it changes.
-pub fn watch(top: Path, book_file: BookFile?, expected: Attachments) {
+pub fn keep_listing(top: Path, book_file: BookFile?, expected: Attachments) {
   // The watch begins before the first reading, so that no file can land unseen between the two.
-  tree = file_watch.watch_tree(top, [])
-  var desk = Desk.new(top, book_file, expected, tree: tree), looked_over_at = Clock.monotonic()
+  var desk = Desk.new(top, book_file, expected, watch: Watch.start(top))
+  var looked_over_at = Clock.monotonic()
   while not tasks.is_canceled() {
     desk.refresh()
-
-    // The watch tries a denied folder again when its own mode changes, but not when its parent's
-    // does.
-    rescans = desk.inbox.forget_reopened()
-    desk.gather_changes(round, rescans)
-    if rescans or Clock.monotonic() - looked_over_at >= look_over_every {
+    heard = desk.inbox.wait_for_changes(round)
+    if heard is :gaps or Clock.monotonic() - looked_over_at >= look_over_every {
       look_over(edit desk.inbox)
       looked_over_at = Clock.monotonic()
     }
   }
-}
-
-// A rescan is reported as lost events. That would have every file read again, even another user's
-// that's half written, so it's left to the caller to look the tree over.
-fn Desk.gather_changes(edit self, duration: Duration, rescans: Bool = false) {
-  edit tree = @tree else return
-  if rescans { tree.rescan() }
-  var is_loss_expected = rescans
-  tasks.limit_waits(duration, () => {
-    while tree.next() is some(changes) {
-      for change in changes {
-        if change.kind is :events_lost and replace(edit is_loss_expected, false) { continue }
-        @inbox.note(change)
-      }
-    }
-  })
 }
 
 // One broken entry can fail a listing of the top folder, and the watch still works without that.
@@ -164,7 +142,7 @@ fn Desk.refresh(edit self) {
 
 fn Desk.check_tree(edit self, only_adds: Bool) -> News {
   look_over(edit @inbox)
-  if @inbox.has_unread() { @gather_changes(time_to_hear) }
+  if @inbox.has_unread() { @inbox.listen(time_to_hear) }
   @inbox.catch_up(only_adds)
 }
 

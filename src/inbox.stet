@@ -2,15 +2,15 @@
 // the desk to see.
 import io
 import sorted { SortedMap }
-import system
-import unix
 import ./attachments { Attachments }
 import ./board { Board }
 import ./bulletin { Bulletin, Sender, UnclearSender }
+import ./changes { Changes }
 import ./moves { Moves }
 import ./sightings { Sighting }
 import ./sources { Source }
-import ./tree { FolderGone, Top }
+import ./tree { Top }
+import ./watch { Heard, Watch }
 
 // A file is read whole, so without a limit one stray disk image could use up the memory.
 const max_file_bytes = 100_000_000
@@ -31,17 +31,11 @@ pub type Inbox {
   expected: Attachments,
   pub readonly board: Board = Board.new(),
   pub readonly problems: List<Problem> = [],
-  // The files and folders that have changed, or that couldn't be read last time.
+  // There's none if the tree is read only once.
+  watch: Watch?,
+  changes: Changes = Changes.new(),
+  // The files and folders that the next reading has to read, whether or not the watch reports them.
   unread: Set<Text> = Set.of([""]),
-  // The files that were changed in place, and so under any other names that they have. The name
-  // that was used may be a temporary one.
-  edited: Set<Text> = Set(),
-  // What the watch has seen moved or removed since the last reading.
-  moves: Moves = Moves.new(),
-  // The folders that the watch couldn't be put on, since they or a folder above them were denied.
-  unwatched: Set<Text> = Set(),
-  // When the watch last saw a write to each file that it hasn't yet seen closed.
-  unclosed: Map<Text, MonotonicTime> = Map(),
   // How each file looked when it was last listed for reading, until it's known to have gone. One
   // that gives notices keeps the look that it had when they were read.
   listed: SortedMap<Text, Sighting> = SortedMap.new(),
@@ -55,42 +49,24 @@ type Findings {
   waiting: Map<(Int, Int), List<io.Entry>> = Map(),
 }
 
-pub fn Inbox.new(top: Path, reads_senders: Bool, expected: Attachments = Attachments {}) -> Inbox {
-  Inbox { top: Top.new(top), reads_senders, expected }
+pub fn Inbox.new(
+  top: Path,
+  reads_senders: Bool,
+  expected: Attachments = Attachments {},
+  take watch: Watch? = none,
+) -> Inbox {
+  Inbox { top: Top.new(top), reads_senders, expected, watch }
 }
 
-// Notes a change that the watch reported, for the next `catch_up` to read.
-pub fn Inbox.note(edit self, change: unix.Change) {
-  path = system.decode_file_name(change.name)
-  if change.kind is :closed_after_write | :metadata_changed and not change.was_listed {
-    @edited.add(path)
-  }
-
-  // The watch doesn't say that a folder is unreadable if it was moved over another.
-  is_moved_folder = change.is_folder and change.kind is :moved_here
-  if change.kind is :unreadable or (is_moved_folder and @top.denies(path)) { @unwatched.add(path) }
-
-  @moves.note(path, change)
-  if tree.is_temporary(path) { return }
-  match change.kind {
-    :watch_ended => fail FolderGone {}
-    :events_lost => @unclosed.clear()
-    :written => @unclosed[path] = Clock.monotonic()
-    :closed_after_write | :removed | :moved_away | :moved_here => @unclosed.swap_remove(path)
-    :created | :metadata_changed | :unreadable => {}
-  }
-
-  @unread.add(if change.kind is :events_lost { "" } else { path })
+// Notes what the watch reports in the next `duration`, for the next `catch_up` to read.
+pub fn Inbox.listen(edit self, duration: Duration) {
+  if edit @watch is some(watch) { watch.listen(@top, duration, edit @changes) }
 }
 
-// Forgets the unwatched folders that are no longer denied, and returns false if there were none.
-pub fn Inbox.forget_reopened(edit self) -> Bool {
-  before = replace(edit @unwatched, Set())
-  for path in before {
-    if @top.denies(path) { @unwatched.add(path) }
-  }
-
-  @unwatched.size < before.size
+// Does the same between two rounds, when the watch also goes back to folders that were denied.
+pub fn Inbox.wait_for_changes(edit self, duration: Duration) -> Heard {
+  edit watch = @watch else panic("only an inbox with a watch has rounds")
+  watch.renew_and_listen(@top, duration, edit @changes)
 }
 
 // Notes what has changed by looking at the whole tree, for the next `catch_up` to read. This finds
@@ -128,8 +104,8 @@ pub fn Inbox.catch_up(edit self, only_adds: Bool = false) -> News {
   claim if only_adds { @board.gives_all_of(old @board) }
 
   folder = @top.open()
-  var findings = Findings { moves: replace(edit @moves, Moves.new()) }
-  @unread.extend(tree.linked_names(folder, replace(edit @edited, Set())))
+  var findings = Findings { moves: replace(edit @changes.moves, Moves.new()) }
+  @unread.add_all(@changes.take_paths(folder))
   if @unread.is_empty() { return :nothing }
 
   paths = replace(edit @unread, Set())
@@ -196,7 +172,7 @@ pub fn Inbox.catch_up(edit self, only_adds: Bool = false) -> News {
 
   if only_adds {
     @unread.add_all(gone)
-    @moves = findings.moves
+    @changes.moves = findings.moves
   } else if @withdraw_gone(folder, gone.keys(), findings) or has_withdrawn {
     return :withdrawals
   }
@@ -395,19 +371,13 @@ fn start_of(folder: io.Folder, path: Str) -> List<u8> {
 // Returns true if the file is open for writing, and so has to be read later.
 fn Inbox.put_off_if_open(edit self, folder: io.Folder, path: Str) -> Bool {
   // Linux won't say whether another user's file is open, and then the watch is all there is.
-  is_open = folder.is_open_for_writing(path) else @seems_open(path)
+  is_open = folder.is_open_for_writing(path) else @changes.seems_open(path)
   if is_open {
     @report(path, "it's still being written")
     @unread.add(path)
   }
 
   is_open
-}
-
-// Setting a file's time can be reported as a write, and no close follows that. So the wait has to
-// end.
-fn Inbox.seems_open(self, path: Str) -> Bool {
-  @unclosed.get(path) is some(written_at) and Clock.monotonic() - written_at < 1m
 }
 
 // A failure may clear up with no change for the watch to report, so the path is tried again.

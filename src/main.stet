@@ -54,7 +54,7 @@ fn run(options: Options) -> u8 {
     return if desk.list_once(top, book, expected, options.at) { 0 } else { 1 }
   }
 
-  desk.watch(top, book, expected)
+  desk.keep_listing(top, book, expected)
   0
 }
 
