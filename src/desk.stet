@@ -1,21 +1,17 @@
 // The loop that keeps the desk's list up to date.
 import io
-import logging
 import tasks
 import time
 import ./attachments { Attachments }
 import ./book_file { BookFile }
 import ./inbox { Inbox, News }
-import ./journal { Journal }
+import ./journal { Journal, log_failed_look }
 import ./listing { Listing }
 import ./watch { Watch }
 
 // Changes are gathered for this long, so that a burst of files gives one new list. The clock is
 // read as often, which also copes with its being set, and with a machine that has been asleep.
 const round = 1s
-
-// After the tree has been looked over, the watch has this long to say what moved meanwhile.
-const time_to_hear = 100ms
 
 // Linux doesn't report every write, so the whole tree is looked over this often.
 const look_over_every = 1m
@@ -63,16 +59,9 @@ pub fn keep_listing(top: Path, book_file: BookFile?, expected: Attachments) {
     desk.refresh()
     heard = desk.inbox.wait_for_changes(round)
     if heard is :gaps or Clock.monotonic() - looked_over_at >= look_over_every {
-      look_over(edit desk.inbox)
+      desk.inbox.look_over(log_failed_look)
       looked_over_at = Clock.monotonic()
     }
-  }
-}
-
-// One broken entry can fail a listing of the top folder, and the watch still works without that.
-fn look_over(edit tree: Inbox) {
-  tree.look_over() catch io.Error(failure) {
-    logging.warn("tree not looked over", [("reason", "{failure.reason}")])
   }
 }
 
@@ -112,26 +101,7 @@ fn Desk.refresh(edit self) {
     return
   }
 
-  // The watch can be far behind, as after Ctrl-Z, and a file that's moved can slip past a reading.
-  // So the tree itself is checked before the first list, before any flag is raised or wait ends,
-  // and before a withdrawal changes the list.
-  var list = @list(now)
-  var needs_check = not (@shown is some(shown) and shown.has_every_flag_of(list))
-    or (news is :withdrawals and @shown != list)
-  if needs_check {
-    found = @check_tree(only_adds: false)
-    needs_check = false
-    if found is not :nothing {
-      checked = @list(now)
-      needs_check = found is :withdrawals and checked != list
-      list = checked
-    }
-  }
-
-  // A file that's moved during that check can seem to have gone too. So this one withdraws nothing,
-  // or it would need checking in its turn, for as long as files kept moving.
-  if needs_check and @check_tree(only_adds: true) is not :nothing { list = @list(now) }
-
+  list = @checked_list(news, now)
   @journal.log_notices(@inbox.board, now)
   @journal.log_problems(@inbox.problems, list.book_problems)
   if @shown != list {
@@ -140,10 +110,33 @@ fn Desk.refresh(edit self) {
   }
 }
 
-fn Desk.check_tree(edit self, only_adds: Bool) -> News {
-  look_over(edit @inbox)
-  if @inbox.has_unread() { @inbox.listen(time_to_hear) }
-  @inbox.catch_up(only_adds)
+// The watch can be far behind, as after Ctrl-Z, and a file that's moved can slip past a reading. So
+// the tree itself is checked before a list that could mislead the desk.
+fn Desk.checked_list(edit self, news: News, now: Moment) -> Listing {
+  claim if succeeds {
+    result.is_current(@inbox.board, now) and result.has_chases_of(@book_file?.book, now)
+  }
+
+  var list = @list(now)
+  if not @needs_check(list, news) { return list }
+  found = @inbox.check_tree(withdrawals: :now, log_failed_look)
+  if found is :nothing { return list }
+
+  checked = @list(now)
+  has_withdrawn_more = found is :withdrawals and checked != list
+  list = checked
+  if not has_withdrawn_more { return list }
+
+  // A file that's moved during that check can seem to have gone too. So this one withdraws nothing,
+  // or it would need checking in its turn, for as long as files kept moving.
+  if @inbox.check_tree(withdrawals: :put_off, log_failed_look) is :nothing { return list }
+  @list(now)
+}
+
+// Whether this list is the first, raises a flag, ends a wait or was changed by a withdrawal.
+fn Desk.needs_check(self, list: Listing, news: News) -> Bool {
+  shown = @shown else return true
+  not shown.has_every_flag_of(list) or (news is :withdrawals and shown != list)
 }
 
 fn Desk.list(self, now: Moment) -> Listing {

@@ -18,11 +18,18 @@ const max_file_bytes = 100_000_000
 // A stray log can have millions of lines that look like notices.
 const max_mistakes_shown = 100
 
+// After the tree has been looked over, the watch has this long to say what moved meanwhile.
+const time_to_hear = 100ms
+
 // Paths here are relative to the top of the tree, which is itself "".
 pub data Problem { path: Text, message: Text }
 
 // What a reading of the tree brought. With `withdrawals`, some file has gone or was read again.
 pub type News = nothing | additions | withdrawals
+
+// When a reading withdraws what a file no longer gives. If that's put off, the reading only adds,
+// and the next one has to decide, by which time a file that was moving may have been found.
+pub type Withdrawals = now | put_off
 
 pub type Inbox {
   top: Top,
@@ -59,28 +66,36 @@ pub fn Inbox.new(
 }
 
 // Notes what the watch reports in the next `duration`, for the next `catch_up` to read.
-pub fn Inbox.listen(edit self, duration: Duration) {
-  if edit @watch is some(watch) { watch.listen(@top, duration, edit @changes) }
+pub fn Inbox.wait_for_changes(edit self, duration: Duration) -> Heard {
+  edit watch = @watch else panic("only an inbox with a watch waits for changes")
+  watch.renew_and_listen(@top, duration, edit @changes)
 }
 
-// Does the same between two rounds, when the watch also goes back to folders that were denied.
-pub fn Inbox.wait_for_changes(edit self, duration: Duration) -> Heard {
-  edit watch = @watch else panic("only an inbox with a watch has rounds")
-  watch.renew_and_listen(@top, duration, edit @changes)
+// Looks the tree over, and reads whatever the last reading missed.
+pub fn Inbox.check_tree(edit self, withdrawals: Withdrawals, on_failure: fn(io.Error)) -> News {
+  @look_over(on_failure)
+  if not @unread.is_empty() and edit @watch is some(watch) {
+    watch.listen(@top, time_to_hear, edit @changes)
+  }
+
+  @catch_up(withdrawals)
 }
 
 // Notes what has changed by looking at the whole tree, for the next `catch_up` to read. This finds
 // what the watch hasn't reported, and a file that was moved while the tree was being read.
-pub fn Inbox.look_over(edit self) {
-  files = tree.files_at(@top.open(), "", (path, _) => { @unread.add(path) })
+pub fn Inbox.look_over(edit self, on_failure: fn(io.Error)) {
+  // One broken entry can fail a listing of the top folder, and what has been read still stands.
+  files = tree.files_at(@top.open(), "", (path, _) => { @unread.add(path) }) catch io.Error(e) {
+    on_failure(e)
+    return
+  }
+
   for file in files {
     if @listed.get(file.name)?.stat != file.stat { @unread.add(file.name) }
   }
 
   @unread.extend(@missing_from(files, ""))
 }
-
-pub fn Inbox.has_unread(self) -> Bool { not @unread.is_empty() }
 
 // Returns the files that were once listed at or below `path`, and that aren't among `files`.
 fn Inbox.missing_from(self, files: [io.Entry], path: Text) -> List<Text> {
@@ -94,14 +109,13 @@ fn Inbox.missing_from(self, files: [io.Entry], path: Text) -> List<Text> {
   missing
 }
 
-// Reads what has changed. Fails only if the top folder is gone or can't be read. With `only_adds`,
-// what a file no longer gives is left for the next reading to withdraw, since it may have moved.
-pub fn Inbox.catch_up(edit self, only_adds: Bool = false) -> News {
+// Reads what has changed. Fails only if the top folder is gone or can't be read.
+pub fn Inbox.catch_up(edit self, withdrawals: Withdrawals = :now) -> News {
   claim if succeeds and result is :nothing {
     identical(@board, old @board) and @problems == old @problems
   }
 
-  claim if only_adds { @board.gives_all_of(old @board) }
+  claim if withdrawals is :put_off { @board.gives_all_of(old @board) }
 
   folder = @top.open()
   var findings = Findings { moves: replace(edit @changes.moves, Moves.new()) }
@@ -114,7 +128,7 @@ pub fn Inbox.catch_up(edit self, only_adds: Bool = false) -> News {
 
   var has_read_any = false, has_withdrawn = false, gone = Set<Text>()
   for path in paths.keys().sorted() {
-    invariant if only_adds { @board.gives_all_of(old @board) }
+    invariant if withdrawals is :put_off { @board.gives_all_of(old @board) }
 
     if tree.is_below_any(path, paths) { continue }
 
@@ -134,12 +148,12 @@ pub fn Inbox.catch_up(edit self, only_adds: Bool = false) -> News {
     missing = @missing_from(files, path)
     gone.extend(missing.filter(name => not tree.is_at_or_below_any(name, unlisted)))
     for file in files {
-      invariant if only_adds { @board.gives_all_of(old @board) }
+      invariant if withdrawals is :put_off { @board.gives_all_of(old @board) }
 
       was_given = @board.has_file(file.name)
       may_be_attachment = @expected.may_include(@top.path, file.name)
       problems_before = @problems.size
-      was_read = @read_file(folder, file.name, file.stat, may_be_attachment, only_adds) catch e {
+      was_read = @read_file(folder, file.name, file.stat, may_be_attachment, withdrawals) catch e {
         @report_failure(file.name, e)
         false
       }
@@ -170,7 +184,7 @@ pub fn Inbox.catch_up(edit self, only_adds: Bool = false) -> News {
     }
   }
 
-  if only_adds {
+  if withdrawals is :put_off {
     @unread.add_all(gone)
     @changes.moves = findings.moves
   } else if @withdraw_gone(folder, gone.keys(), findings) or has_withdrawn {
@@ -255,18 +269,18 @@ fn Inbox.read_file(
   path: Str,
   stat: io.Stat,
   may_be_attachment: Bool,
-  only_adds: Bool,
+  withdrawals: Withdrawals,
 ) -> Bool {
   claim if fails or not result { identical(@board, old @board) }
-  claim if only_adds { @board.gives_all_of(old @board) }
+  claim if withdrawals is :put_off { @board.gives_all_of(old @board) }
 
-  // The file then gives just the notices that are in it, or with `only_adds` its old ones too. No
-  // other file is touched.
+  // The file then gives just the notices that are in it, and its old ones too if withdrawals are
+  // put off. No other file is touched.
   claim if succeeds and result {
     last bulletin.parse returned contents and every id: Text {
       @board.gives_now(path, id)
         == (contents.statements.any(statement => statement.id == id)
-          or (only_adds and (old @board).gives_now(path, id)))
+          or (withdrawals is :put_off and (old @board).gives_now(path, id)))
     }
   }
 
@@ -308,7 +322,11 @@ fn Inbox.read_file(
   // A rewrite that has only just begun would seem to have taken the file's notices out.
   if @board.has_file(path) and @put_off_if_open(folder, path) { return false }
   _ = @listed.put(path, Sighting { path, stat, born: sightings.birth_of(file) })
-  if not only_adds { _ = @board.withdraw(path) } else if @board.has_file(path) { @unread.add(path) }
+  if withdrawals is :now {
+    _ = @board.withdraw(path)
+  } else if @board.has_file(path) {
+    @unread.add(path)
+  }
 
   for statement in contents.statements {
     invariant every other: Text {

@@ -1,4 +1,5 @@
-// Logs each change to a notice, and each problem, once.
+// Logs each change to a notice and each problem once, and each look over the tree that fails.
+import io
 import logging
 import ./board { Board, Closing, Status }
 import ./inbox { Problem }
@@ -60,4 +61,8 @@ pub fn Journal.log_problems(edit self, in_tree: [Problem], in_book: [Text]) {
   }
 
   @not_read = Set.of(lines)
+}
+
+pub fn log_failed_look(failure: io.Error) {
+  logging.warn("tree not looked over", [("reason", "{failure.reason}")])
 }

@@ -15,15 +15,14 @@ pub fn record(top: Path, book_path: Path, given: [Text], fixed_time: Moment?) {
   claim never uses files except [files.read, io.update]
 
   now = fixed_time else Clock.now()
-  var tree = Inbox.new(top, reads_senders: false)
-  _ = tree.catch_up()
+  var files = Inbox.new(top, reads_senders: false)
+  _ = files.catch_up()
 
-  // This finds a file that was moved during the reading. If it fails, that reading stands.
-  tree.look_over() catch io.Error(_) {}
-  _ = tree.catch_up(only_adds: true)
+  // This finds a file that was moved during the reading. If the look fails, that reading stands.
+  _ = files.check_tree(withdrawals: :put_off, on_failure: _ => {})
 
   ids = Set.of(given).keys()
-  not_overdue = ids.filter(id => tree.board.status(id, now) is not some(:overdue(_)))
+  not_overdue = ids.filter(id => files.board.status(id, now) is not some(:overdue(_)))
   if not not_overdue.is_empty() { fail Refusal.not_overdue(not_overdue) }
 
   // The file is replaced whole, since a kill could leave part of a line that was being appended.
