@@ -1,5 +1,7 @@
 // Reads the bulletins in the folder tree onto a board. Whatever can't be read becomes a problem for
 // the desk to see.
+part inbox/files
+
 import io
 import sorted { SortedMap }
 import ./attachments { Attachments }
@@ -11,12 +13,6 @@ import ./sightings { Sighting }
 import ./sources { Source }
 import ./tree { Top }
 import ./watch { Heard, Watch }
-
-// A file is read whole, so without a limit one stray disk image could use up the memory.
-const max_file_bytes = 100_000_000
-
-// A stray log can have millions of lines that look like notices.
-const max_mistakes_shown = 100
 
 // After the tree has been looked over, the watch has this long to say what moved meanwhile.
 const time_to_hear = 100ms
@@ -150,36 +146,14 @@ pub fn Inbox.catch_up(edit self, withdrawals: Withdrawals = :now) -> News {
     for file in files {
       invariant if withdrawals is :put_off { @board.gives_all_of(old @board) }
 
-      was_given = @board.has_file(file.name)
       may_be_attachment = @expected.may_include(@top.path, file.name)
-      problems_before = @problems.size
-      was_read = @read_file(folder, file.name, file.stat, may_be_attachment, withdrawals) catch e {
-        @report_failure(file.name, e)
-        false
-      }
-
-      if was_read { has_read_any = true }
-      if was_read and was_given { has_withdrawn = true }
-      if not was_read and was_given {
-        // Something else may have taken the name of the file that was read.
-        gone.add(file.name)
-        @unread.add(file.name)
-      } else if not was_read {
-        _ = @listed.put(file.name, Sighting { path: file.name, stat: file.stat })
-      }
-
+      outcome = @read_file(folder, file, may_be_attachment, withdrawals)
+      if outcome is :added | :replaced { has_read_any = true }
+      if outcome is :replaced { has_withdrawn = true }
+      if outcome is :in_doubt { gone.add(file.name) }
       findings.paths.add(file.name)
-      if file.stat.kind is :file and @unread.has(file.name) {
+      if file.stat.kind is :file and outcome is :in_doubt | :retried {
         findings.waiting.get_or_insert((file.stat.device, file.stat.inode), []).push(file)
-      }
-
-      // An attachment is no problem even if it's outside the dated folders, open or too large. A
-      // file that gave notices is a bulletin until it has been read again.
-      if may_be_attachment
-          and not was_read
-          and not was_given
-          and @is_no_bulletin(folder, file.name) {
-        @problems.truncate(problems_before)
       }
     }
   }
@@ -260,142 +234,6 @@ fn Inbox.was_read_as(self, file: io.Entry) -> Bool {
   @board.has_file(file.name)
     and @listed.get(file.name) is some(own)
     and own.stat.is_same_file(file.stat)
-}
-
-// Returns false if the file was passed over. `stat` is how it looked when it was listed.
-fn Inbox.read_file(
-  edit self,
-  folder: io.Folder,
-  path: Str,
-  stat: io.Stat,
-  may_be_attachment: Bool,
-  withdrawals: Withdrawals,
-) -> Bool {
-  claim if fails or not result { identical(@board, old @board) }
-  claim if withdrawals is :put_off { @board.gives_all_of(old @board) }
-
-  // The file then gives just the notices that are in it, and its old ones too if withdrawals are
-  // put off. No other file is touched.
-  claim if succeeds and result {
-    last bulletin.parse returned contents and every id: Text {
-      @board.gives_now(path, id)
-        == (contents.statements.any(statement => statement.id == id)
-          or (withdrawals is :put_off and (old @board).gives_now(path, id)))
-    }
-  }
-
-  claim every other: Text {
-    every id: Text {
-      other == path or @board.gives_now(other, id) == (old @board).gives_now(other, id)
-    }
-  }
-
-  // An attachment adds no problem. Any other file with no notices does, and so does a mistake,
-  // whatever its file is called.
-  claim if succeeds and result {
-    last bulletin.parse returned contents
-      and if contents == Bulletin {} and may_be_attachment {
-        @problems == old @problems
-      } else if contents.statements.is_empty() or not contents.mistakes.is_empty() {
-        @problems.size > old @problems.size
-      }
-  }
-
-  // No file can swamp the list, whatever is in it.
-  claim @problems.size <= old @problems.size + if @reads_senders { 102 } else { 101 }
-
-  day = sources.day_of(path) else {
-    @report(path, "it isn't in a dated folder")
-    return false
-  }
-
-  if @put_off_if_open(folder, path) { return false }
-  file = folder.open(path)
-  if file.size() > max_file_bytes {
-    @report(path, "it has more than {max_file_bytes.with_commas()} bytes")
-    return false
-  }
-
-  (contents, sender, unclear) = @parse(file.read_all(max_file_bytes))
-  source = Source { day, modified: file.stat().modified.moment(), path, sender }
-
-  // A rewrite that has only just begun would seem to have taken the file's notices out.
-  if @board.has_file(path) and @put_off_if_open(folder, path) { return false }
-  _ = @listed.put(path, Sighting { path, stat, born: sightings.birth_of(file) })
-  if withdrawals is :now {
-    _ = @board.withdraw(path)
-  } else if @board.has_file(path) {
-    @unread.add(path)
-  }
-
-  for statement in contents.statements {
-    invariant every other: Text {
-      every id: Text {
-        other == path or @board.gives_now(other, id) == (old @board).gives_now(other, id)
-      }
-    }
-
-    @board.add(statement, source)
-  }
-
-  for mistake in contents.mistakes.first_items(max_mistakes_shown) {
-    @report(path, "line {mistake.line_number}: {mistake.reason.message}")
-  }
-
-  if contents.mistakes.size > max_mistakes_shown {
-    count = contents.mistakes.size.with_commas()
-    @report(path, "it has {count} mistakes, and only the first {max_mistakes_shown} are shown")
-  }
-
-  if contents == Bulletin {} {
-    if may_be_attachment { return true }
-    @report(path, "it has no notices")
-  }
-
-  if unclear is some(line) {
-    @report(path, "line {line.line_number}: it's unclear who the sender is")
-  }
-
-  true
-}
-
-fn Inbox.parse(self, bytes: [u8]) -> (Bulletin, Sender?, UnclearSender?) {
-  contents = bulletin.parse(bytes)
-  if not @reads_senders { return (contents, none, none) }
-  sender = bulletin.parse_sender(bytes) catch unclear { return (contents, none, unclear) }
-  (contents, sender, none)
-}
-
-// Whether a file that wasn't read has no labeled line so far, or has gone. One that can't be looked
-// into may be a bulletin, and is tried again.
-fn Inbox.is_no_bulletin(edit self, folder: io.Folder, path: Str) -> Bool {
-  start = start_of(folder, path) catch e {
-    @unread.add(path)
-    return e.reason is :missing
-  }
-
-  bulletin.parse(start) == Bulletin {}
-}
-
-// Unlike `read_all`, this doesn't fail if the file is too large or keeps changing.
-fn start_of(folder: io.Folder, path: Str) -> List<u8> {
-  file = folder.open(path)
-  var start = List.filled(min(file.size(), max_file_bytes), u8(0))
-  size = file.read_at(0, edit start)
-  start.truncate(size)
-  start
-}
-
-// Returns true if the file is open for writing, and so has to be read later.
-fn Inbox.put_off_if_open(edit self, folder: io.Folder, path: Str) -> Bool {
-  // Linux won't say whether another user's file is open, and then the watch is all there is.
-  is_open = folder.is_open_for_writing(path) else @changes.seems_open(path)
-  if is_open {
-    @report(path, "it's still being written")
-    @unread.add(path)
-  }
-
-  is_open
 }
 
 // A failure may clear up with no change for the watch to report, so the path is tried again.
