@@ -64,7 +64,7 @@ fn Inbox.read_file(
 
   attempt = @load(folder, file.name) catch failure { :passed_over(:failed(failure)) }
   outcome = match attempt {
-    :loaded(contents) => @take_in(file, contents, withdrawals)
+    :loaded(contents) => @take_in(contents, file.stat, withdrawals)
     :passed_over(obstacle) => @pass_over(file, obstacle)
   }
 
@@ -105,22 +105,28 @@ fn Inbox.parse(self, bytes: [u8]) -> (Bulletin, Sender?, UnclearSender?) {
 
 fn Inbox.take_in(
   edit self,
-  file: io.Entry,
   contents: Contents,
+  stat: io.Stat,
   withdrawals: Withdrawals,
 ) -> Outcome {
-  gave_notices = @board.has_file(file.name)
-  _ = @listed.put(file.name, Sighting { path: file.name, stat: file.stat, born: contents.born })
+  claim every id: Text {
+    @board.gives_now(contents.source.path, id)
+      == (contents.parsed.statements.any(statement => statement.id == id)
+        or (withdrawals is :put_off and (old @board).gives_now(contents.source.path, id)))
+  }
+
+  path = contents.source.path
+  gave_notices = @board.has_file(path)
+  _ = @listed.put(path, Sighting { path, stat, born: contents.born })
   match withdrawals {
-    :now => _ = @board.withdraw(file.name)
-    :put_off => if gave_notices { @unread.add(file.name) }
+    :now => _ = @board.withdraw(path)
+    :put_off => if gave_notices { @unread.add(path) }
   }
 
   for statement in contents.parsed.statements {
     invariant every other: Text {
       every id: Text {
-        other == contents.source.path
-          or @board.gives_now(other, id) == (old @board).gives_now(other, id)
+        other == path or @board.gives_now(other, id) == (old @board).gives_now(other, id)
       }
     }
 
