@@ -140,8 +140,7 @@ fn Inbox.read_path(
   }
 }
 
-// Returns the files at or below `path`, and puts in doubt any that were there before and aren't
-// now.
+// Returns the files at or below `path`, and puts in doubt any that are no longer there.
 fn Inbox.list_files(
   edit self,
   folder: io.Folder,

@@ -468,7 +468,7 @@ proof fn given_was_sent(board: Board, path: Text, given: Given) {
 // --- Senders ---
 
 // The file at `path` as it was when it last gave the notice, or none if it doesn't give it now.
-pub spec fn Board.giver_at(self, path: Text, id: Text) -> Source? {
+spec fn Board.giver_at(self, path: Text, id: Text) -> Source? {
   if gives(@standing, id, path) { last_reading(@readings, id, path)?.source } else { none }
 }
 
