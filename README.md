@@ -1,26 +1,74 @@
 # Estimated End Watcher
-Watches a folder tree of notice bulletins, and lists the notices that have passed their estimated end with nothing to replace or cancel them. With a book of chases, it also shows whom to chase next. It runs on Linux, and writes nothing but that book and a hidden file beside it.
+This is a Linux program for a duty desk that receives notices of closures, outages and restrictions. Senders drop them as files, called bulletins, into dated folders, and each notice has an estimated end. The program watches those folders and lists the notices that are overdue: their end has passed, and nothing has replaced or cancelled them. The desk can then chase the sender, and record the chase in a book so that nobody repeats it too soon.
 
-## Running it
-    stet build -o tmp/end-watcher
+## An example
+From the top of this project, build the program and move to an empty folder.
 
-    mkdir -p tmp/bulletins/2026-03-01 tmp/bulletins/2026-03-02
-    printf 'Notice: A1\nEnds: 2026-03-02T12:00:00Z\n' > tmp/bulletins/2026-03-01/harbor.txt
-    printf 'Notice: A2\nEnds: 2026-03-03T12:00:00Z\nReplaces: A1\n' > tmp/bulletins/2026-03-02/harbor.txt
-    tmp/end-watcher tmp/bulletins
+```sh
+stet build -o tmp/end-watcher
+PATH="$PWD/tmp:$PATH"
+cd "$(mktemp -d)"
+```
 
-It prints the list, longest lapsed first, and prints it again whenever it changes, usually within about a second. Ctrl-C stops it.
+Two senders each give a notice on March 1. The next day, the harbor replaces its own.
 
-    1 overdue at 2027-01-07T09:00:00.000Z
-      A2  lapsed 2026-03-03T12:00:00Z  last mentioned in 2026-03-02/harbor.txt  replaces A1
+```sh
+mkdir -p bulletins/2026-03-01 bulletins/2026-03-02
+printf 'Sender: Harbor Office\nNotice: A1\nEnds: 2026-03-02T12:00:00Z\n' > bulletins/2026-03-01/harbor.txt
+printf 'Sender: Rail Control\nNotice: R1\nEnds: 2026-03-04T06:00:00Z\n' > bulletins/2026-03-01/rail.txt
+printf 'Sender: Harbor Office\nNotice: A2\nEnds: 2026-03-03T12:00:00Z\nReplaces: A1\n' > bulletins/2026-03-02/harbor.txt
+```
 
-Whatever can't be read is shown below the notices as a `problem:`. Each flag raised or lowered, each notice closed and each thing not read is logged on standard error.
+Ask what's overdue on the morning of March 5. Here `--at` sets the clock, so that you get just this output, and the program's log is sent to a file.
 
-At the very end come the replacements and cancellations that name a notice which no file of their day or before gives, as after a slip in an identifier. They aren't problems, aren't logged and don't change the exit code. Once its folder's date is more than 7 days past, in UTC, such a line is shown only while the notice that it names is overdue.
+```sh
+end-watcher --once --at 2026-03-05T08:00:00Z bulletins 2>> log
+```
 
-      unmatched: 2026-03-02/harbor.txt: C1 cancels a1
+```text
+2 overdue at 2026-03-05T08:00:00.000Z
+  A2  lapsed 2026-03-03T12:00:00Z  last mentioned in 2026-03-02/harbor.txt  replaces A1
+  R1  lapsed 2026-03-04T06:00:00Z  last mentioned in 2026-03-01/rail.txt
+```
 
-With `--once` it prints the list and exits, with 1 if the list has problems. To reproduce a list, add `--at TIME`, which uses TIME, written as for `Ends:`, as the clock. Every file still counts, whatever its date. Exit code 2 means that the command line is wrong, or that it couldn't carry on, as when the folder is missing or is taken away.
+You ring the harbor about A2 at nine, and record that in a new book.
+
+```sh
+end-watcher --book book.txt --chased A2 --at 2026-03-05T09:00:00Z bulletins
+```
+
+```text
+chased A2
+```
+
+With the book, the list at noon shows whom you still have to chase, and whom you're waiting for.
+
+```sh
+end-watcher --once --book book.txt --at 2026-03-05T12:00:00Z bulletins 2>> log
+```
+
+```text
+2 overdue at 2026-03-05T12:00:00.000Z, 1 to chase
+  chase Rail Control:
+    R1  lapsed 2026-03-04T06:00:00Z  last mentioned in 2026-03-01/rail.txt
+  waiting for Harbor Office:
+    A2  lapsed 2026-03-03T12:00:00Z  last mentioned in 2026-03-02/harbor.txt  replaces A1  chases 1, last 2026-03-05T09:00:00Z
+```
+
+## Watching
+At the desk, leave out `--once` and `--at`.
+
+    end-watcher --book book.txt bulletins
+
+The program then prints the list, and prints it again whenever it changes, usually within about a second. Ctrl-C stops it. It writes no file, except when it records a chase.
+
+- The overdue notices come first, starting with the one that lapsed longest ago. A notice is said to be *flagged* while it's overdue, and *closed* once it has been replaced or cancelled.
+- Whatever can't be read comes below them, on a line that begins with `problem:`.
+- Last comes each replacement or cancellation that names a notice which no file of its day or before gives, as after a slip in an identifier. Such a line reads `unmatched: 2026-03-02/harbor.txt: C1 cancels a1`. It isn't a problem, isn't logged and doesn't change the exit code. Once its folder's date is more than 7 days past, in UTC, it's shown only while the notice that it names is overdue.
+
+The log goes to standard error. It has a line for each flag that's raised or lowered, each notice that's closed and each thing that can't be read.
+
+With `--once`, the program prints the list and exits, with 0 or, if the list has problems, with 1. You can then add `--at TIME`, written as for `Ends:`, to set the clock. Every file still counts, whatever its date. Exit code 2 means that the command line is wrong, or that the program couldn't carry on, as when the folder is missing or is taken away.
 
 Run it on the machine that holds the tree, since Linux doesn't report what other machines write to a network share. Nor does it report a write through a hard link that's outside the tree, or that's renamed or removed in the same second. The watcher finds such changes by looking the tree over once a minute, unless they leave a file's size and modification time as they were.
 
@@ -45,28 +93,18 @@ Files and folders are ignored if their names begin with a dot, or end in `~`, `.
 ## Attachments
 A chart or a checksum that's dropped beside a bulletin is a problem, since it has no notices. To keep such files off the list, give each ending that you expect with `--attachment`:
 
-    tmp/end-watcher --attachment .pdf --attachment .sha256 tmp/bulletins
+    end-watcher --attachment .pdf --attachment .sha256 bulletins
 
-They then aren't listed or logged, anywhere in the tree, and don't change the exit code or have the list printed again. It works when watching, with `--once` and with `--book`, and `--chased` accepts it. It never applies to the book, or to a file with any other ending.
+Those files then aren't listed or logged, anywhere in the tree, and don't change the exit code or have the list printed again. The option works when watching, with `--once` and with `--book`, and `--chased` accepts it. It never applies to the book, or to a file with any other ending.
 
 An ending is a dot and at least one more character, with no slash, such as `.tar.gz`. It's plain text, and is compared with the end of a file's name, never a folder's. A to Z match in either case, so `.pdf` covers `LOCK.PDF`, but not `lock.pdf.txt`.
 
 A name alone doesn't hide a file, or a notice could be lost. One that has a `Notice:`, `Ends:`, `Replaces:` or `Cancels:` line is a bulletin, whatever its ending, so its notices count and its mistakes are shown. A symbolic link, a pipe and a file that can't be read are still problems too.
 
 ## Chasing
-`--book FILE` names the desk's record of chases. Keep it outside the tree. To record that you've chased some notices, name each with `--chased`:
+`--book FILE` names the desk's record of chases. Keep it outside the tree. To record that you've chased some notices, name each with a `--chased` of its own, as in the example. That adds a chase at the clock's time, or at the one that `--at` gives, and prints a line for each. It creates the book if need be. If any of the notices isn't overdue, or the book has a problem or can't be written, it records nothing, says why and exits with 2. Several people can record at once. Each has to be able to write to the book and to its folder, and [Limits](#limits) says where that isn't enough.
 
-    tmp/end-watcher --book tmp/book.txt --chased A2 tmp/bulletins
-
-That adds a chase at the clock's time, or at the one that `--at` gives, and prints `chased A2`. It creates the book if need be. If any of the notices isn't overdue, or the book has a problem or can't be written, it records nothing, says why and exits with 2. Several people can record at once. Each has to be able to write to the book and to its folder, and [Limits](#limits) says where that isn't enough.
-
-With `--book`, the list is grouped by sender, whether it's watching or `--once`. The groups to chase come first, and then the waiting ones.
-
-    2 overdue at 2026-03-05T12:00:00.000Z, 1 to chase
-      chase (no sender):
-        B1  lapsed 2026-03-04T12:00:00Z  last mentioned in 2026-03-01/b.txt
-      waiting for Harbor Office:
-        A1  lapsed 2026-03-02T12:00:00Z  last mentioned in 2026-03-01/h.txt  chases 1, last 2026-03-05T09:00:00Z
+With `--book`, the list is grouped by sender, whether it's watching or `--once`. The groups to chase come first, and then the waiting ones. Notices with no sender are listed under `(no sender)`.
 
 A notice waits for 24 hours after its last chase, or for `--wait HOURS`, from 1 to 1000. Only chases since its present end count, so one that's extended and lapses again starts afresh, and a replacement inherits nothing.
 
@@ -83,6 +121,8 @@ You may correct the book by hand. Each line has a time, written as for `Ends:`, 
     2026-03-05T09:00:00Z A1
 
 ## Corrections
+A later file can extend a notice by giving it again with a later end, which lowers its flag. Deleting that extension raises the flag again.
+
 A notice takes its end and its file from the latest file that gives it now, by the folder's date, then the modification time, then the path. So to correct an end, move, rewrite or delete the file that's wrong. Such a file still counts if no other gives the notice, and a file that can't be read just now counts as it was last read, unless it's a new one under the old name, or is another user's and is moved while it's being rewritten. A replacement or a cancellation is never taken back while the program runs.
 
 ## Limits
