@@ -27,7 +27,7 @@ These are the ones that neither SPEC.md nor README.md gives.
 - A file's first 100 mistakes are shown, and then how many it has.
 - A `Sender:` line neither starts nor ends a notice, and isn't one of those 100.
 - If dated folders are nested, the one nearest the file counts. A date in the future is taken as it stands.
-- A file with no notices, one outside any dated folder, one of over 100 MB, a symbolic link, a pipe and a device are each shown as a problem.
+- A file with no notices, one outside any dated folder, one of over 100 MB, a symbolic link, a pipe and a device are each shown as a problem, and give no notices.
 
 ### Replacements and cancellations
 - A cancellation that gives an end of its own can become overdue like any other notice.

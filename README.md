@@ -114,7 +114,7 @@ One identifier is one notice, whoever sends it, so one sender's notice can take 
 
       problem: 17 is given by more than one sender: Harbor in 2026-03-01/h.txt, Power in 2026-03-02/p.txt
 
-These lines come in order of identifier, after any circle and before the book's problems. They make `--once` exit with 1, but aren't logged and don't stop `--chased`.
+These lines come in order of identifier, after the line for any notices that only replace one another in a circle, and before the book's problems. They make `--once` exit with 1, but aren't logged and don't stop `--chased`.
 
 You may correct the book by hand. Each line has a time, written as for `Ends:`, a space, an identifier and a line break. They may come in any order. Blank lines are skipped, and any other line is a problem.
 
@@ -123,12 +123,17 @@ You may correct the book by hand. Each line has a time, written as for `Ends:`, 
 ## Corrections
 A later file can extend a notice by giving it again with a later end, which lowers its flag. Deleting that extension raises the flag again.
 
-A notice takes its end and its file from the latest file that gives it now, by the folder's date, then the modification time, then the path. So to correct an end, move, rewrite or delete the file that's wrong. Such a file still counts if no other gives the notice, and a file that can't be read just now counts as it was last read, unless it's a new one under the old name, or is another user's and is moved while it's being rewritten. A replacement or a cancellation is never taken back while the program runs.
+A notice takes its end and its file from the latest file that gives it now, by the folder's date, then the modification time, then the path. So to correct an end, move, rewrite or delete the file that's wrong. Such a file still counts if no other gives the notice.
+
+A file that can't be read just now counts as it was last read, unless it's a new one under the old name, or is another user's and is moved while it's being rewritten.
+
+A replacement or a cancellation is never taken back while the program runs.
 
 ## Limits
 **A notice can be flagged when it shouldn't be.**
 - Another user's file can raise a false flag if it's moved while it's being rewritten, or if a new run finds it half written. Linux won't say whether such a file is open.
 - An extension that's deleted and uploaded again raises the flag until the upload is closed. A cancellation doesn't count until its file is closed either.
+- A file that's moved twice in quick succession can raise a false flag if no watch can follow it, as with `--once` or into a brand-new folder.
 - Touching a file can undo an extension of the same day, since the file with the later modification time counts.
 - An identifier that's corrected in place stays listed, beside the right one, until the watcher is restarted.
 - Archiving can reopen a notice. Nothing is saved, so a new run knows only what's in the tree. Archive the oldest folders first. Even then, a notice that was sent again after its cancellation reopens in a new run, once its first file has gone.
@@ -143,7 +148,7 @@ A notice takes its end and its file from the latest file that gives it now, by t
 **The book needs some care.**
 - A book in a folder that doesn't exist reads as empty, so after a slip in its path every notice is to chase.
 - Recording can be refused in a sticky folder, or where an access list shares a book of another group.
-- Recording replaces the book's file, so it leaves a hard link to the book behind, with the old contents. Use a symbolic link.
+- Recording replaces the book's file, so it leaves a hard link to the book behind, with the old contents. Use a symbolic link, which is followed.
 - A run that's killed can leave a hidden file beside the book, which can block other users from recording until it's removed.
 - A chase that wasn't confirmed may still be in the book, if the run was killed or the disk failed at the very end. Look at the list before you record it again.
 - An editor can overwrite a chase that was recorded after it opened the book. So correct the book while nobody is recording.
@@ -154,49 +159,64 @@ A notice takes its end and its file from the latest file that gives it now, by t
 - Every new run reads the attachments, so large ones slow it down.
 
 ## What's proved
-The proofs are about what the program decides from the notices and chases that it has read. Getting those from the files, and turning the list into text, are only tested, as the next section says.
-
-Below, a notice is *closed* if it's replaced or cancelled by a file that's dated no earlier than the first to give it.
+The compiler proves these for every input. They're about what the program decides from the notices and chases that it has read. Here a notice is closed if it's replaced or cancelled by a file that's dated no earlier than the first to give it.
 
 **Overdue notices**
-- The file that counts for a notice is the latest that gives it now, or if none does, the latest that once did. If that file gives it more than once, what was read last counts.
-- A notice is listed as overdue exactly when it isn't closed, and the clock is strictly past the end in that file. Its entry names that file, and has the end and the sender that were given there.
-- Whatever the book says, each overdue notice is listed once. Before any grouping, they're in order of lapse time and then identifier.
+- A notice is listed as overdue exactly when it isn't closed and the clock is strictly past its end.
+- Its end, its file and its sender come from the latest file that gives it now, or if none does, from the latest that once did. If that file gives it twice, what was read last counts.
+- Each overdue notice is listed once, whatever the book says. Before they're grouped, they're in order of lapse time and then identifier.
 - While the program runs, nothing that lands, changes or goes reopens a closed notice.
-- A notice in the tree that isn't closed is overdue just when it would be in a new run, and with the same end, file and sender.
-- The order in which files are read, and how often, doesn't change what's overdue, or its ends, files and senders. That's so long as the same versions were read, the same version of each file was read last, and the same files have gone.
+- If a notice is in the tree and isn't closed, a new run would agree on whether it's overdue, and give it the same end, file and sender.
+- The order in which files are read, and how often, doesn't change what's overdue. This compares runs that have read the same versions, agree on each file's last version, and have seen the same files go.
 
 **Replacements and cancellations**
-- Every replacement link joins two notices that have been read, and there's a link exactly when one closes the other by replacing it.
-- An entry's chain has every notice that it replaces, directly or through others, once each, and no others.
-- The notices reported as a circle are exactly those that are closed by nothing but one another.
-- A replacement or a cancellation is shown as unmatched, once for each file that still has it, exactly when no file read of its day or before gives the notice that it names. After 7 days, it's shown only while that notice is overdue.
+- Two notices are linked exactly when one closes the other by replacing it, and both have been read.
+- An entry's chain has every notice that it replaces, directly or through others, once each. It has no others.
+- Notices are reported as a circle exactly when they're closed by nothing but one another.
+- A replacement or a cancellation is shown as unmatched exactly when its file still has it, and no file read of its day or before gives its notice. After 7 days, that notice also has to be overdue. It's shown once for each file.
 
-**Senders**
-- The list has a warning for an identifier exactly when files that give it now have two different senders. That it names each sender with their latest such file, and in what order, is only tested.
-
-**Chases**
-- A notice is waiting exactly when the book has a chase of it that's after its present end, not after the clock and at most the wait ago. Its entry has the number of chases since that end, up to the clock, and the last of them.
-- Grouping puts each entry in just one group, and keeps their order within it. That it's under the right heading, with its own sender and as waiting or to chase, is only tested.
-- Nothing is written without `--book` and `--chased`, and `chased` is printed only after the book has been saved.
-- Adding chases to a book's text leaves all that was there. That the saved book has both the old chases and the new, that only overdue notices are recorded, and that no chase is lost to another run or a kill, are only tested.
+**Senders and chases**
+- The list warns of an identifier exactly when the files that give it now have two different senders.
+- A notice is waiting exactly when the book has a chase of it that's after its present end, not after the clock, and at most the wait ago.
+- An entry counts the chases from its end up to the clock, and has the last of them.
+- Grouping puts each entry in just one group, and keeps their order within it.
+- No file is written without `--book` and `--chased`, and `chased` is printed only after the book has been saved.
+- Adding chases to a book's text leaves all that was there.
 
 **Watching**
-- Each time the watcher looks, its last list is up to date with what it has read: the overdue notices, their ends, files, senders and chases, which are waiting, which identifiers have two senders, and the unmatched lines. That it also prints again when only a chain or another problem changes is only tested.
-- However many files are moving, a list waits for at most one reading of the changes and two looks over the tree, with a reading after each. How long those take is only tested.
+- After each round, the last list is up to date with what the watcher has read. That covers the overdue notices, their chases, the identifiers with two senders and the unmatched lines.
+- However many files are moving, a list waits for at most two looks over the tree and three readings of what has changed.
 
 **Problems and attachments**
-- Reading a file finds a problem if it has a mistake, whatever its ending, or if it has no notices and isn't an attachment. It finds at most 101, or 102 with `--book`. That each problem reaches the list is only tested.
-- An ending matches exactly the files whose own names end that way, with A to Z in either case, and reading an attachment finds no problem. That just those files are then skipped, but never the book, is only tested. So is keeping one quiet when it's undated, open, too large or just gone.
+- A file that's read has a problem if it has a mistake, whatever its ending, or if it has no notices and isn't an attachment. An attachment that's read has none.
+- Reading a file adds at most one problem beyond the limit on the mistakes that are shown, or two with `--book`.
+- An ending matches exactly the files whose own names end that way, with A to Z in either case.
+
+The limits in package.stet let the program read only the tree and the book, and write only the book and the hidden file that takes its place. That's checked when it's built, and again as it runs.
 
 ## What's only tested
-- **Getting the input:** reading the options, such as `--wait`, finding and watching the files, reading their dates, and noticing what has gone, whatever has taken its place, or can't be read. So it isn't proved that every file in the tree gets read, or how soon, that a cancellation which has landed is read before a flag is raised, or that a move raises no flag in passing. A file that's moved twice, so as to slip past two readings in a row, still can if the watch can't follow it, as with `--once` or into a brand-new folder.
-- **Parsing** bulletins, their senders and the book, and passing each notice's end, replacement or cancellation on to the proved rules.
-- **Printing:** that the text has every line of the list, its wording, the order of the groups, of a chain and of the unmatched lines, the exit codes and the log.
+Everything around those rules is only tested, and the program isn't proved never to panic.
 
-The tests are of two kinds.
+- **Finding the files** is only tested. That includes watching them, reading their dates, and noticing what has gone or can't be read. So it isn't proved that every file gets read, or how soon, that a cancellation which has landed is read before a flag is raised, or that a move raises no flag in passing.
+- **Parsing** the options, the bulletins, their senders and the book is only tested. So is passing what they say on to the proved rules.
+- **Printing** is only tested. That includes the wording, the log, the exit codes, and that every entry and problem reaches the page, with 100 mistakes for a file at most. It also includes the order of the groups, chains and unmatched lines, each group's heading, the senders and files that a warning names, and printing again when only a chain or a problem changes.
+- **Recording** is only tested to take just overdue notices, to save both the old chases and the new, and to lose none to another run or a kill.
+- **Skipping attachments** is only tested to pick the files with the given endings, never the book, and to keep quiet about one that's undated, open, too large or just gone.
 
-- On a simulated machine, drawn sequences of drops, rewrites, changes of time, renames, hard links, removals, clock moves, restarts, corrections to the book and recorded chases are compared with the plain model in src/end_to_end/model.tests. That covers every list and log line, with and without `--attachment`, and a fresh `--once` after each round, which has to agree with the watcher. Other drawn sequences archive folders with files open in them, or make and move folders while others are denied. Other tests there pause the watcher, change files without its being told, and fail each call to the disk in turn, or move or rewrite a file just before it. Runs that record are paused, killed, and given a failing disk or a power cut, at each call to the disk, alone and beside others.
-- On a real one, 20 senders drop 20,000 files at once, the kernel's queue of changes overflows, and a file of the largest size is read. Chases are recorded by 400 runs, 20 at a time, and half of those are sent a kill at a random moment. Eight senders upload, rename and remove charts at once. Files are moved 100 times a second in a tree of over 20,000, and one of them far more often. Only there is an inode number used again, by links, pipes, uploads and denied files, and a write to a hard-linked file reported under just one name. slow/unreported.sh, which is run by hand, tries the links that aren't reported at all.
+The tests in src/end_to_end/ run the whole program on a simulated machine. They draw sequences of drops, rewrites, moves, removals, restarts and chases, and compare every list and log line with a plain model and with a new run. They also deny folders, pause the watcher, and interrupt or fail each call to the disk in turn. Runs that record are killed, or lose their power, at each such call.
 
-The program isn't proved never to panic. That it reads only the tree and the book, and writes only the book and the hidden file beside it that takes its place, is checked when it's built and as it runs, by the limits in package.stet.
+The scripts in test/ run the built program on real files. Twenty senders drop 20,000 files at once, the kernel's queue of changes overflows, files keep moving in a large tree, inode numbers are used again, and a file of the largest size is read. Four hundred runs record chases, 20 at a time, and half of them are sent a kill.
+
+## Working on it
+`stet prove --thorough` checks the proofs, and `stet test --thorough --scripts` runs the tests. slow/unreported.sh takes a minute and is run by hand, to try the writes that Linux doesn't report.
+
+| In src/ | What it does |
+|-|-|
+| main.stet | It reads the options. |
+| desk.stet, listing.stet, journal.stet | They keep the list up to date, print it and write the log. |
+| board.stet, board/, sources.stet | They hold the notices that have been read, and the proved rules about them. |
+| inbox.stet, inbox/, sightings.stet | They read files onto the board, and decide which have gone. |
+| tree.stet, watch.stet, changes.stet, moves.stet | They walk the folders, and follow what Linux reports. |
+| bulletin.stet, attachments.stet | They parse a bulletin, and match an attachment's ending. |
+| book.stet, book_file.stet, recording.stet | They read the book, and record chases in it. |
+| end_to_end/ | It has a file of tests for each subject, and what they share is in helpers.tests. |
