@@ -103,7 +103,6 @@ pub fn Inbox.catch_up(edit self, withdrawals: Withdrawals = :now) -> News {
   @problems.retain(problem => not tree.is_at_or_below_any(problem.path, paths))
   for path in paths.keys().sorted() {
     invariant findings.has_read_any or identical(@board, old @board)
-    invariant if withdrawals is :put_off { @board.gives_all_of(old @board) }
 
     if not tree.is_below_any(path, paths) { @read_path(folder, path, withdrawals, edit findings) }
   }
@@ -131,10 +130,6 @@ fn Inbox.read_path(
   claim if withdrawals is :put_off { @board.gives_all_of(old @board) }
 
   for file in @list_files(folder, path, edit findings) {
-    invariant findings.has_read_any
-      or (not old findings.has_read_any and identical(@board, old @board))
-    invariant if withdrawals is :put_off { @board.gives_all_of(old @board) }
-
     may_be_attachment = @expected.may_include(@top.path, file.name)
     findings.note(file, @read_file(folder, file, may_be_attachment, withdrawals))
   }

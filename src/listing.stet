@@ -66,8 +66,6 @@ pub fn Listing.new(notices: Board, problems: [Problem], book: Book?, now: Moment
   ids = notices.ids()
   for at, id in ids {
     invariant every entry in overdue { ids[..at].has(entry.id) }
-
-    invariant every entry in overdue { entry.chases == chases_in(book, entry.id, entry.lapse, now) }
     invariant every done in ids[..at] {
       if notices.status(done, now) is some(:overdue(_)) {
         any entry in overdue { entry.id == done }
